@@ -1,0 +1,28 @@
+import ./section { Section, Minutes, names_in }
+
+pub fn section_of(title: Str, minutes: Minutes, gives: Str = "", needs: Str = "") -> Section {
+  Section { title, minutes, provides: names_in(gives), needs: names_in(needs) }
+}
+
+// Generated sections draw on just a few ideas, so that they often depend on each other.
+pub type Idea = paths | pipes | loops | scripts
+pub type Length = Int where 5 <= it <= 120
+
+pub data Sketch {
+  minutes: Length,
+  gives: Idea?,
+  also_gives: Idea?,
+  needs: Idea?,
+  also_needs: Idea?,
+}
+
+pub fn lesson_of(sketches: [Sketch]) -> List<Section> {
+  var lesson = List<Section>()
+  for at, sketch in sketches {
+    gives = "{sketch.gives?.name else ""},{sketch.also_gives?.name else ""}"
+    needs = "{sketch.needs?.name else ""},{sketch.also_needs?.name else ""}"
+    lesson.push(section_of("Part {at}", sketch.minutes, gives, needs))
+  }
+
+  lesson
+}
