@@ -1,0 +1,58 @@
+import ./helpers { Sketch, lesson_of, section_of }
+import ./needs
+
+test "a section that a later one depends on isn't offered" {
+  lesson = [
+    section_of("Loops", 30, gives: "loops"),
+    section_of("Drill", 10, gives: "out.txt", needs: "loops"),
+    section_of("Second drill", 10, needs: "out.txt"),
+    section_of("Aside", 5, gives: "history"),
+  ]
+  expect safe_cuts(lesson) == [2, 3]
+}
+
+test "of two sections that teach the same thing, only one is offered" {
+  lesson = [
+    section_of("Loops", 30, gives: "loops"),
+    section_of("Loops again", 30, gives: "loops"),
+    section_of("Drill", 10, needs: "loops"),
+  ]
+  expect safe_cuts(lesson) == [1, 2]
+}
+
+test "an essential section isn't offered, and nor is one that's only in the wrong place" {
+  expect safe_cuts([Section { title: "Wrap-up", minutes: 5, is_essential: true }]).is_empty()
+  expect safe_cuts([
+    section_of("Drill", 10, needs: "loops"),
+    section_of("Loops", 30, gives: "loops"),
+  ]) == [0]
+}
+
+test "a section that provides nothing that's needed is always offered" (sketches: List<Sketch>) {
+  lesson = lesson_of(sketches)
+  cuts = safe_cuts(lesson)
+  for position, section in lesson {
+    is_needed = lesson.any(other => other.needs.any(name => section.provides.has(name)))
+    expect is_needed or cuts.has(position)
+  }
+
+  expect needs.gaps(without(lesson, cuts)).size <= needs.gaps(lesson).size
+}
+
+test "fitting the day gives up an exercise before teaching, and no more than it has to" {
+  lesson = [
+    section_of("Loops", 30, gives: "loops"),
+    Section { title: "Long drill", minutes: 20, needs: ["loops"], is_exercise: true },
+    Section { title: "Short drill", minutes: 10, needs: ["loops"], is_exercise: true },
+    section_of("Aside", 10),
+  ]
+  expect cuts_to_fit(lesson, Day { start: 0, end: 70 }) == some([])
+  expect cuts_to_fit(lesson, Day { start: 0, end: 60 }) == some([2])
+  expect cuts_to_fit(lesson, Day { start: 0, end: 59 }) == some([1])
+  expect cuts_to_fit(lesson, Day { start: 0, end: 30 }) == some([1, 2, 3])
+  expect cuts_to_fit(lesson, Day { start: 0, end: 29 }) is none
+}
+
+test "cutting the whole lesson isn't a way to fit the day" {
+  expect cuts_to_fit([section_of("Loops", 30)], Day { start: 0, end: 20 }) is none
+}
