@@ -1,0 +1,151 @@
+// One instructor's version of the lesson, and the Markdown that it's written in:
+//
+//     # The Unix Shell
+//     instructor: Maya
+//
+//     ## Count the owls (15 min, exercise)
+//     - needs: pipes, survey/
+//     - makes: counts.txt
+//     > Work in pairs.
+//
+// A line that isn't understood is refused. If a misspelled "needs" were taken for a note, the
+// lesson could be called ready when it isn't.
+import unicode
+import ./section { Minutes, Section, is_file, names_in, single_spaced }
+
+pub data Version { title: Text, instructor: Text, sections: List<Section> }
+
+// Lines count from 1.
+pub data Problem { line: Size, message: Text }
+pub data Unreadable { problems: List<Problem> }
+
+type BadLine { message: Text }
+
+pub fn read(text: Str) -> Version {
+  var version = Version { title: "", instructor: "", sections: [] }
+  var problems = List<Problem>()
+  for index, line in (text.strip_prefix("\u{feff}") else text).lines() {
+    version.read_line(unicode.trim(line)) catch bad {
+      problems.push(Problem { line: index + 1, message: bad.message })
+    }
+  }
+
+  if problems.is_empty() and version.lack() is some(message) {
+    problems.push(Problem { line: 1, message })
+  }
+
+  if not problems.is_empty() { fail Unreadable { problems } }
+  version
+}
+
+fn Version.lack(self) -> Text? {
+  if @title.is_empty() {
+    return "Begin with the lesson’s title, as in “# The Unix Shell”."
+  }
+
+  if @instructor.is_empty() {
+    return "Say whose version this is, as in “instructor: Maya”."
+  }
+
+  if @sections.is_empty() { return "Add a section, as in “## Loops (30 min)”." }
+  none
+}
+
+fn Version.read_line(edit self, line: Str) {
+  if line.is_empty() { return }
+
+  if line.strip_prefix("## ") is some(heading) {
+    // The section is opened first, so that a bad heading doesn't spoil the lines below it too.
+    @sections.push(Section { title: "", minutes: 1 })
+    @sections[@sections.size - 1] = read_heading(heading)
+  } else if line.strip_prefix("# ") is some(title) and @sections.is_empty() {
+    @title = single_spaced(title)
+  } else if edit @sections.last() is some(last) {
+    read_detail(edit last, line)
+  } else if field_in(line) is some(("instructor", name)) {
+    @instructor = single_spaced(name)
+  } else if not line.starts_with(">") {
+    fail BadLine { message: "Expected “# Title”, “instructor: Name” or “## Section (20 min)”." }
+  }
+}
+
+fn read_heading(heading: Str) -> Section {
+  (title, bracket) = heading.cut_last('(')
+  details = bracket?.strip_suffix(")")
+    else fail BadLine { message: "End the heading with its minutes, as in “## Loops (30 min)”." }
+  if single_spaced(title).is_empty() { fail BadLine { message: "Give the section a title." } }
+
+  (length, marks) = details.cut(',')
+  var made = Section { title: single_spaced(title), minutes: read_minutes(length) }
+  for mark in names_in(marks else "") {
+    match mark {
+      "exercise" => made.is_exercise = true
+      "essential" => made.is_essential = true
+      else => fail BadLine { message: "“{mark}” should be “exercise” or “essential”." }
+    }
+  }
+
+  made
+}
+
+fn read_minutes(length: Str) -> Minutes {
+  (digits, unit) = unicode.split_prefix_where(length.trim(), c => c.is_digit())
+  if unit.trim() is "min" | "mins" | "minute" | "minutes" | "m"
+      and digits.to_int() is some(number) {
+    if Minutes.of(number) is some(minutes) { return minutes }
+  }
+
+  fail BadLine { message: "Give from 1 to 1440 whole minutes, as in “(30 min)”." }
+}
+
+fn read_detail(edit current: Section, line: Str) {
+  if line.strip_prefix(">") is some(note) {
+    current.notes = single_spaced("{current.notes} {note}")
+    return
+  }
+
+  match field_in(line) {
+    some(("teaches" | "introduces" | "makes", list)) => add_names(edit current.provides, list)
+    some(("needs", list)) => add_names(edit current.needs, list)
+    else => fail BadLine {
+      message: "Begin with “teaches:”, “makes:” or “needs:”, or “>” for a note.",
+    }
+  }
+}
+
+fn add_names(edit names: List<Text>, list: Str) {
+  for name in names_in(list) { names.push_unique(name) }
+}
+
+// Splits a line such as "- Needs: loops" into "needs" and the rest.
+fn field_in(line: Str) -> (Text, Text)? {
+  (name, rest) = (line.strip_prefix("- ") else line.strip_prefix("* ") else line).cut(':')
+  (unicode.lower(name.trim()), Text(try rest))
+}
+
+// `preface` is written as notes above the first section, which `read` passes over.
+pub fn Version.text(self, preface: [Text] = []) -> Text {
+  var text = "# {@title}\ninstructor: {@instructor}\n"
+  if not preface.is_empty() { text.add("\n") }
+  for line in preface { text.add("> {line}\n") }
+  for listed in @sections { text.add("\n{section_text(listed)}") }
+
+  text
+}
+
+fn section_text(listed: Section) -> Text {
+  var text = "## {listed.title} ({listed.minutes} min"
+  if listed.is_exercise { text.add(", exercise") }
+  if listed.is_essential { text.add(", essential") }
+  text.add(")\n")
+  text.add(field_text("needs", listed.needs))
+  text.add(field_text("teaches", listed.provides.filter(name => not is_file(name))))
+  text.add(field_text("makes", listed.provides.filter(name => is_file(name))))
+  if not listed.notes.is_empty() { text.add("> {listed.notes}\n") }
+
+  text
+}
+
+fn field_text(field: Str, names: [Text]) -> Text {
+  if names.is_empty() { "" } else { "- {field}: {names.join(", ")}\n" }
+}

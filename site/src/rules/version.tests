@@ -1,0 +1,66 @@
+import ./helpers { Sketch, lesson_of }
+
+const head = "# Shell\ninstructor: Maya\n"
+
+fn bad_lines(text: Str) -> List<Int> {
+  _ = read(text) catch unreadable { return unreadable.problems.map(problem => Int(problem.line)) }
+  []
+}
+
+test "a version is read with all of its details" {
+  text =
+    "\u{feff}# Shell\r\nInstructor:  Maya \r\n\r\n## Count (fast) (15min, Exercise, essential)\r\n"
+      + "Needs: Pipes\n* needs: survey/, pipes\n- makes: `counts.txt`\n> Work\n> in pairs."
+  counting = Section {
+    title: "Count (fast)",
+    minutes: 15,
+    provides: ["counts.txt"],
+    needs: ["pipes", "survey/"],
+    is_exercise: true,
+    is_essential: true,
+    notes: "Work in pairs.",
+  }
+
+  expect read(text) == Version { title: "Shell", instructor: "Maya", sections: [counting] }
+}
+
+test "a misspelled field is refused, and not taken for a note" {
+  expect bad_lines("{head}## Drill (5 min)\nneed: loops") == [4]
+}
+
+test "each bad heading is reported once, on its own line" {
+  heading = each(
+    "## A",
+    "## (5 min)",
+    "## A (0 min)",
+    "## A (1441 min)",
+    "## A (1.5 min)",
+    "## A (2 h)",
+    "## A (5 min, fun)",
+  )
+  expect bad_lines("{head}{heading}\nneeds: loops\n{heading}") == [3, 5]
+}
+
+test "a version needs a title, an instructor and a section" {
+  expect bad_lines(each("", head, "# Shell\n## A (5 min)", "instructor: Maya\n## A (5 min)")) == [1]
+}
+
+test "what's written reads back the same" (
+  first: Sketch,
+  rest: List<Sketch>,
+  words: Text,
+  is_marked: Bool,
+) {
+  var sections = lesson_of([first] + rest)
+  sections[0].title = single_spaced("A {words}")
+  sections[0].notes = single_spaced(words)
+  sections[0].is_exercise = is_marked
+  sections[0].is_essential = not is_marked
+  version = Version { title: "Shell", instructor: "Maya", sections }
+  expect read(version.text(preface: ["## Not a section"])) == version
+}
+
+test "no text makes the reader panic" (text: Text) {
+  _ = bad_lines("{head}## {text}")
+  _ = bad_lines(text)
+}
