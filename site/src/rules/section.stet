@@ -20,6 +20,14 @@ pub data Section {
 
 pub Section is Json
 
+// The order in which ideas and files are listed makes no difference.
+pub fn Section.is_same_as(self, other: Section) -> Bool {
+  if @title != other.title { return false }
+
+  Section { ..self, provides: @provides.sorted(), needs: @needs.sorted() }
+    == Section { ..other, provides: other.provides.sorted(), needs: other.needs.sorted() }
+}
+
 // A name such as counts.txt or survey/ is a file's, and any other is an idea's.
 pub fn is_file(name: Str) -> Bool { not name.has(' ') and (name.has('.') or name.has('/')) }
 
