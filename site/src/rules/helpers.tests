@@ -1,3 +1,6 @@
+import ../example/example
+import ./merge { Merge }
+import ./pair { Entry }
 import ./section { Section, Minutes, names_in }
 
 pub fn section_of(title: Str, minutes: Minutes, gives: Str = "", needs: Str = "") -> Section {
@@ -26,3 +29,13 @@ pub fn lesson_of(sketches: [Sketch]) -> List<Section> {
 
   lesson
 }
+
+pub fn example_merge() -> Merge { Merge(example.maya, example.tomas) }
+
+// Finds a section by its title. For one that both have, that's the left one.
+pub fn id_of(merge: Merge, title: Str) -> Int {
+  entries = merge.entries(:left) + merge.entries(:right)
+  entries.first_where(entry => entry.section.title == title)?.id else panic("no “{title}”")
+}
+
+pub fn titles_of(entries: [Entry]) -> List<Text> { entries.map(entry => entry.section.title) }
