@@ -1,6 +1,7 @@
 // The work in progress: both versions, the pairs, and the lesson that's been chosen so far.
 import json { Json }
 import ./day { Day }
+import ./needs
 import ./ordering
 import ./pair { Choice, Entry, Pair, Side, outline }
 import ./pairing
@@ -8,6 +9,7 @@ import ./review { Review }
 import ./section { Section }
 import ./version { Version }
 
+part merge_choosing
 part merge_revising
 
 data Heading { title: Text = "", instructor: Text = "" }

@@ -1,5 +1,5 @@
 import ../example/example { maya, tomas }
-import ./helpers { example_merge, id_of, titles_of }
+import ./helpers { Sketch, example_merge, id_of, lesson_of, titles_of }
 
 const shared: List<Text> = ["Welcome and setup", "Making and moving files", "Wrap-up"]
 
@@ -55,4 +55,119 @@ test "two instructors with the same name can be told apart" {
   merge = Merge(maya, maya)
   expect (merge.name(:left), merge.name(:right)) == ("Maya 1", "Maya 2")
   expect sections_of(merge.lesson()) == maya.sections
+}
+
+test "a section brings its own instructor's groundwork, in an order that can be taught" {
+  var merge = example_merge()
+  id = id_of(merge, "The busiest site")
+  groundwork: List<Text> = ["Finding your way around", "Wildcards", "Pipes and filters"]
+  expect titles_of(merge.effects_of(id, :only(:left)).brings) == groundwork
+
+  merge.choose(id, :only(:left))
+  expect titles_of(merge.lesson()) == [
+    "Welcome and setup",
+    "Finding your way around",
+    "Making and moving files",
+    "Wildcards",
+    "Pipes and filters",
+    "The busiest site",
+    "Wrap-up",
+  ]
+  expect merge.review().open_differences == 9
+}
+
+test "nothing comes along that the other instructor's section already covers" {
+  var merge = example_merge()
+  merge.choose(id_of(merge, "Navigating the file system"), :only(:right))
+  expect merge.effects_of(id_of(merge, "Treasure hunt"), :only(:left)).brings.is_empty()
+}
+
+test "switching sides says what it would strand, and supplying that keeps both" {
+  var merge = example_merge()
+  (owls, paths) = (id_of(merge, "Spot the owls"), id_of(merge, "Finding your way around"))
+  merge.choose(owls, :only(:right))
+  expect titles_of(merge.effects_of(paths, :only(:left)).strands) == ["Spot the owls"]
+
+  merge.choose(paths, :only(:left))
+  expect merge.review().gaps.map(gap => gap.name) == ["tab completion"]
+  merge.supply(owls)
+  expect merge.review().gaps.is_empty()
+  expect merge.choice_in(merge.pair_with(paths) else panic("it's there")) == :both
+}
+
+test "two sections that would each wait for the other bring a way in" {
+  var merge = example_merge()
+  merge.settle_rest(:left)
+  id = id_of(merge, "Loops inside scripts")
+  expect titles_of(merge.effects_of(id, :only(:right)).brings) == ["Writing scripts"]
+}
+
+test "settling everything one instructor's way gives back their lesson" {
+  var merge = example_merge()
+  side = each(Side.left, Side.right)
+  merge.settle_rest(side)
+  merge.follow(side)
+  expect sections_of(merge.lesson()) == merge.version(side).sections
+  expect merge.review().is_ready()
+}
+
+test "a revision reopens only the sections that it changes" {
+  var merge = example_merge(), longer = maya
+  merge.settle_rest(:left)
+  longer.sections[2].minutes = 20
+  merge.revise(:left, longer)
+  expect titles_of(merge.pairs.filter(row => row.is_open()).map(row => row.first()))
+    == ["Treasure hunt"]
+  expect merge.lesson().size == 11
+}
+
+// Small numbers, so that most of them are the ids of entries.
+type Id = Int where 0 <= it < 26
+
+type Step =
+  | choose(Id, Choice)
+  | supply(Id)
+  | leave_out(Id)
+  | move(Id, Id?)
+  | split(Id)
+  | join(Id, Id)
+  | follow(Side)
+  | settle_rest(Side)
+  | revise(Side, List<Sketch>)
+
+fn take_step(edit merge: Merge, step: Step) {
+  match step {
+    :choose(id, choice) => merge.choose(id, choice)
+    :supply(id) => merge.supply(id)
+    :leave_out(id) => merge.leave_out([id])
+    :move(id, before) => merge.move(id, before.map(other => Int(other)))
+    :split(id) => merge.split(id)
+    :join(id, other) => merge.join(id, other)
+    :follow(side) => merge.follow(side)
+    :settle_rest(side) => merge.settle_rest(side)
+    :revise(side, sketches) =>
+      merge.revise(side, Version { ..maya, sections: lesson_of(sketches.first_items(6)) })
+  }
+}
+
+test "no steps leave a merge in pieces, and it's saved whole" (steps: List<Step>) {
+  var merge = example_merge()
+  for step in steps.first_items(12) {
+    take_step(edit merge, step)
+    expect merge.is_intact()
+  }
+
+  expect json.try_decode<Merge>(json.encode(merge)) == merge
+}
+
+test "a section that's just been chosen has all that it needs" (steps: List<Step>, id: Id) {
+  var merge = example_merge()
+  for step in steps.first_items(8) {
+    if step is not :revise(_, _) { take_step(edit merge, step) }
+  }
+
+  entry = merge.entry(id) else return
+  merge.choose(id, :only(entry.side))
+  at = sections_of(merge.lesson()).find(entry.section) else panic("it wasn't added")
+  expect not merge.review().gaps.any(gap => gap.position == at)
 }

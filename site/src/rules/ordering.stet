@@ -9,23 +9,20 @@ pub fn teaching_order(lesson: [Section]) -> List<Int> {
   var waiting = List.filled_by(lesson.size, position => position)
   var order = List<Int>(), taught = Set<Text>()
 
-  // It's no use waiting for what nothing else provides, or for sections that wait for each other.
-  awaited = List.filled_by(lesson.size, position => needs_on_offer(lesson, position))
+  // It's no use waiting for what no order could give, so some section is always free to go next.
+  reachable = within_reach(lesson)
+  awaited = lesson.map(section => section.needs.filter(name => reachable.has(name)))
   while not waiting.is_empty() {
     invariant is_permutation(order + waiting, range_list(0, lesson.size))
 
-    next = waiting.find_where(position => awaited[position].all(name => taught.has(name))) else 0
+    next = waiting.find_where(position => awaited[position].all(name => taught.has(name)))
+      else panic("every section is waiting")
     position = waiting.remove(next)
     taught.extend(lesson[position].provides)
     order.push(position)
   }
 
   order
-}
-
-fn needs_on_offer(lesson: [Section], position: Int) -> List<Text> {
-  others = lesson[..position] + lesson[position + 1..]
-  lesson[position].needs.filter(name => others.any(other => other.provides.has(name)))
 }
 
 // Everything that learners could have by the end of these sections, in the best order for them.

@@ -15,9 +15,9 @@ test "a section whose need is missing altogether stays where it is" {
   expect teaching_order([drill, aside]) == [0, 1]
 }
 
-test "sections that need each other are both kept" {
+test "sections that need each other stay where they are" {
   circular = section_of("Paths", 20, gives: "paths", needs: "loops")
-  expect teaching_order([circular, loops]) == [0, 1]
+  expect teaching_order([circular, loops, aside]) == [0, 1, 2]
 }
 
 // The slow, plain way: try every order.

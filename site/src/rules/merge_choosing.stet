@@ -1,0 +1,111 @@
+// Settling the differences, and putting the chosen sections in order.
+part of merge
+
+// What a step would do beyond what was asked: the sections that would have to come along, and
+// those that would be left without something that they need.
+pub data Effects { brings: List<Entry>, strands: List<Entry> }
+
+// Settles the pair that has this entry. Whatever the kept sections need comes along.
+pub fn Merge.choose(edit self, id: Int, choice: Choice) {
+  row = copy (@pair_with(id) else return)
+  kept = row.kept_by(choice).map(entry => entry.id)
+
+  // The new section goes in before the old one comes out, so that it takes the old one's place.
+  for keeper in kept { @place(keeper) }
+  @leave_out(row.entries().map(entry => entry.id).filter(other => not kept.has(other)))
+  @mark_settled(id)
+  for keeper in kept { @supply(keeper) }
+}
+
+// Gives a chosen section what it needs, by bringing in other sections or by moving it after them.
+pub fn Merge.supply(edit self, id: Int) {
+  if not @is_chosen(id) { return }
+  wanted = @entry(id) else return
+
+  others = @lesson().filter(entry => entry.id != id)
+  offers = @offers_for(wanted)
+  for at in ordering.companions(wanted.section, sections_of(others), sections_of(offers)) {
+    @place(offers[at].id)
+    @mark_settled(offers[at].id)
+  }
+
+  @arrange()
+}
+
+// The sections that aren't in the lesson, best first. Those that the instructors have turned down
+// come last, and otherwise a section goes best with the ones that it was written to follow.
+fn Merge.offers_for(self, wanted: Entry) -> List<Entry> {
+  @pairs
+    .flat_map(row => row.options())
+    .filter(entry => not @is_chosen(entry.id))
+    .sorted_by(entry => {
+      (@pair_with(entry.id)?.is_settled else false, entry.side != wanted.side, entry.position)
+    })
+}
+
+fn Merge.mark_settled(edit self, id: Int) {
+  if edit @pairs.first_where(row => row.has(id)) is some(row) { row.is_settled = true }
+}
+
+// Takes sections out of the lesson, and neither adds nor moves any other.
+pub fn Merge.leave_out(edit self, ids: [Int]) {
+  for id in ids {
+    if @is_chosen(id) { @mark_settled(id) }
+  }
+
+  @order.retain(id => not ids.has(id))
+}
+
+// Settles every open pair as one instructor has it.
+pub fn Merge.settle_rest(edit self, side: Side) {
+  for entry in @entries(side) + @singles(side.other()) {
+    if @pair_with(entry.id)?.is_open() else false { @choose(entry.id, :only(side)) }
+  }
+}
+
+// Puts the lesson in one version's order, as far as its needs allow.
+pub fn Merge.follow(edit self, side: Side) {
+  @lead = side
+  @pairs = outline(@pairs, side)
+  @order = @pairs.flat_map(row => row.entries()).map(entry => entry.id).filter(id => @is_chosen(id))
+  @arrange()
+}
+
+// Moves a section by hand, to the end if there's no `before`. The review reports any harm done.
+pub fn Merge.move(edit self, id: Int, before: Int?) {
+  @order.remove(@order.find(id) else return)
+  @order.insert(@order.find_where(other => other == before) else @order.size, id)
+}
+
+// It's none while the pair is open. A shared section that's kept counts as `both`.
+pub fn Merge.choice_in(self, row: Pair) -> Choice? {
+  if row.is_open() { return none }
+
+  match row.options().filter(entry => @is_chosen(entry.id)) {
+    [] => Choice.neither
+    [entry] if not row.is_shared() => Choice.only(entry.side)
+    else => Choice.both
+  }
+}
+
+// The effects are found by taking the step on a copy, so they can't differ from what it does.
+pub fn Merge.effects_of(self, id: Int, choice: Choice) -> Effects {
+  var after = copy self
+  after.choose(id, choice)
+  @effects_in(after, @pair_with(id)?.kept_by(choice) else [])
+}
+
+pub fn Merge.effects_in(self, after: Merge, asked_for: [Entry]) -> Effects {
+  (had, lesson) = (@unmet_needs(), after.lesson())
+  lost = after.unmet_needs().filter(need => @is_chosen(need.0) and not had.has(need))
+  Effects {
+    brings: lesson.filter(entry => not @is_chosen(entry.id) and not asked_for.has(entry)),
+    strands: lesson.filter(entry => lost.any(need => need.0 == entry.id)),
+  }
+}
+
+// Each is an entry's id, and the name that it lacks.
+fn Merge.unmet_needs(self) -> List<(Int, Text)> {
+  lesson = @lesson()
+  needs.gaps(sections_of(lesson)).map(gap => (lesson[gap.position].id, gap.name))
+}
