@@ -104,6 +104,13 @@ pub fn Merge.effects_in(self, after: Merge, asked_for: [Entry]) -> Effects {
   }
 }
 
+// The sections that would be stranded if this one were left out.
+pub fn Merge.dependents(self, id: Int) -> List<Entry> {
+  var after = copy self
+  after.leave_out([id])
+  @effects_in(after, []).strands
+}
+
 // Each is an entry's id, and the name that it lacks.
 fn Merge.unmet_needs(self) -> List<(Int, Text)> {
   lesson = @lesson()

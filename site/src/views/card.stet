@@ -1,0 +1,92 @@
+import icons { Icon }
+import ../rules/day { length_text }
+import ../rules/merge { Effects }
+import ../rules/pair { Entry, Pair }
+import ../words { title_list }
+import ../workshop
+import ./names { Names }
+
+// One instructor's section, with what choosing it would do.
+pub view Card(entry: Entry, row: Pair) {
+  live is_chosen = workshop.current.is_chosen(entry.id)
+  live choice = workshop.current.choice_in(row)
+  live is_only_choice = @is_chosen and (row.is_shared() or @choice != :both)
+  live owner = if row.is_shared() { "the shared" } else { "{workshop.current.name(entry.side)}’s" }
+
+  <article
+    class="take side-{entry.side.name}"
+    class.side-shared={row.is_shared()}
+    class.chosen={@is_chosen}
+    class.passed-over={not @is_chosen and @choice is not none}
+  >
+    <header>
+      <h3>{entry.section.title}</h3>
+      if entry.section.is_exercise {
+        <span class="kind"><Icon name={icons.pencil_line}/>"Exercise"</span>
+      }
+      <span class="minutes">"{entry.section.minutes} min"</span>
+    </header>
+    if not entry.section.notes.is_empty() { <p class="notes">{entry.section.notes}</p> }
+    <Names shown={entry.section} rival={row.on(entry.side.other())?.section}/>
+    if not @is_only_choice {
+      <Consequences effects={workshop.current.effects_of(entry.id, :only(entry.side))}/>
+    }
+    if @is_chosen { <Dependents entry={entry}/> }
+    <footer>
+      <button
+        class="small use"
+        aria-label="Use {@owner} {entry.section.title}"
+        aria-pressed={@is_chosen}
+        on.click={workshop.choose(entry.id, :only(entry.side))}
+      >
+        if @is_only_choice {
+          <Icon name={icons.check}/>
+          "In the lesson"
+        } else if @is_chosen {
+          "Use only this"
+        } else {
+          "Use {@owner}"
+        }
+      </button>
+      if row.is_shared() {
+        <button
+          class="small ghost"
+          aria-label="Leave out {entry.section.title}"
+          aria-pressed={not @is_chosen}
+          on.click={workshop.choose(entry.id, :neither)}
+        >
+          if @is_chosen { "Leave out" } else { "Left out" }
+        </button>
+      }
+    </footer>
+  </article>
+}
+
+view Consequences(effects: Effects) {
+  live minutes = effects.brings.sum(entry => entry.section.minutes)
+
+  if not effects.brings.is_empty() {
+    <div class="brings">
+      <strong><Icon name={icons.link}/>"Brings along {length_text(@minutes)}"</strong>
+      <ul>
+        for entry in effects.brings {
+          <li class="side-{entry.side.name}">{entry.section.title}</li>
+        }
+      </ul>
+    </div>
+  }
+  if not effects.strands.is_empty() {
+    <p class="strands">
+      <Icon name={icons.triangle_alert}/>
+      "Using only this would strand {title_list(effects.strands)}."
+    </p>
+  }
+}
+
+view Dependents(entry: Entry) {
+  live dependents = workshop.current.dependents(entry.id)
+
+  if not @dependents.is_empty() {
+    <p class="dependents">"Needed for {title_list(@dependents)}."</p>
+  }
+}

@@ -1,0 +1,72 @@
+import test_tabs { css, open_tab }
+
+with test_tabs
+
+// Maya's sections have the ids 0 to 11, in her order, and Tomás's have 12 to 23.
+test "a card says what must come along, and choosing it brings just that" {
+  tab = open_tab("/")
+  expect tab.texts(css("#pair-6 .side-right .brings li"))
+    == ["Navigating the file system", "Searching with grep", "Spot the owls", "Building pipelines"]
+  expect tab.texts(css("#pair-6 .brings strong"))
+    == ["Brings along 1 h 10 min", "Brings along 1 h 35 min"]
+
+  tab.click("Use Maya’s Wildcards")
+  expect tab.is_visible("“Finding your way around” came along.")
+  expect tab.texts(css(".take.chosen h3")) == [
+    "Welcome and setup",
+    "Finding your way around",
+    "Making and moving files",
+    "Wildcards",
+    "Wrap-up",
+  ]
+  expect tab.texts(css("#pair-6 .take.side-left .brings li")) == ["Pipes and filters"]
+}
+
+test "the names that only one of a pair has stand out" {
+  tab = open_tab("/")
+  expect tab.texts(css("#pair-5 .differs")) == ["wildcards", "survey/", "counts.txt", "grep"]
+}
+
+test "a card warns of what it would strand, before and after" {
+  tab = open_tab("/")
+  tab.click("Use Maya’s The busiest site")
+  expect tab.texts(css("#pair-5 .strands")) == ["Using only this would strand “The busiest site”."]
+  expect tab.texts(css("#pair-5 .dependents")) == ["Needed for “The busiest site”."]
+  tab.click("Use Tomás’s Building pipelines")
+  expect tab.is_visible("That strands “The busiest site”.")
+}
+
+test "both takes can be kept, or neither" {
+  tab = open_tab("/")
+  tab.click("Both takes on Finding your way around")
+  expect tab.count(css("#pair-1 .chosen")) == 2
+  tab.click("Use Tomás’s Navigating the file system")
+  expect tab.texts(css("#pair-1 .chosen h3")) == ["Navigating the file system"]
+  tab.click("Neither take on Finding your way around")
+  expect tab.count(css("#pair-1 .chosen")) == 0 and tab.count(css(".pair.open")) == 12
+}
+
+test "a shared section can be left out and put back" {
+  tab = open_tab("/")
+  tab.click("Leave out Wrap-up")
+  expect tab.count(css("#pair-11 .chosen")) == 0
+  tab.click("Use the shared Wrap-up")
+  expect tab.count(css("#pair-11 .chosen")) == 1
+}
+
+test "sections can be unpaired, and paired by hand" {
+  tab = open_tab("/")
+  tab.click("Unpair Loops")
+  expect tab.texts(css("#pair-7 h3")) == ["Loops"]
+  tab.click("Pair Wildcards with")
+  tab.click(css("[role=menuitem]", text: "Loops inside scripts"))
+  expect tab.texts(css("#pair-4 h3")) == ["Wildcards", "Loops inside scripts"]
+}
+
+test "settling the rest leaves earlier choices alone" {
+  tab = open_tab("/")
+  tab.click("Use Tomás’s Navigating the file system")
+  tab.click("Settle the rest Maya’s way")
+  expect tab.texts(css(".take.side-right.chosen h3")) == ["Navigating the file system"]
+  expect tab.count(css(".pair.open")) == 0 and tab.is_disabled("Settle the rest Tomás’s way")
+}
