@@ -10,7 +10,8 @@ pub fn teaching_order(lesson: [Section]) -> List<Int> {
   var order = List<Int>(), taught = Set<Text>()
 
   // It's no use waiting for what no order could give, so some section is always free to go next.
-  reachable = within_reach(lesson)
+  missing = unprovided(lesson)
+  reachable = within_reach(lesson, missing).difference(missing)
   awaited = lesson.map(section => section.needs.filter(name => reachable.has(name)))
   while not waiting.is_empty() {
     invariant is_permutation(order + waiting, range_list(0, lesson.size))
@@ -25,10 +26,16 @@ pub fn teaching_order(lesson: [Section]) -> List<Int> {
   order
 }
 
-// Everything that learners could have by the end of these sections, in the best order for them.
-// A section whose own needs can't be met gives nothing.
-fn within_reach(sections: [Section]) -> Set<Text> {
-  var taught = Set<Text>()
+// The needs that none of these sections provides.
+fn unprovided(sections: [Section]) -> Set<Text> {
+  Set.of(sections.flat_map(section => section.needs))
+    .difference(Set.of(sections.flat_map(section => section.provides)))
+}
+
+// Everything that learners could have by the end of these sections, in the best order for them,
+// if they came with what's `assumed`. A section whose own needs can't be met gives nothing.
+fn within_reach(sections: [Section], assumed: Set<Text>) -> Set<Text> {
+  var taught = copy assumed
   loop {
     known = taught.size
     for section in sections {
@@ -43,13 +50,19 @@ fn within_reach(sections: [Section]) -> Set<Text> {
 // None of them could be done without, and where there's a choice, earlier offers are preferred.
 // A need that no offer can meet is left for the review to report.
 pub fn companions(wanted: Section, lesson: [Section], offers: [Section]) -> List<Int> {
-  on_offer = within_reach(lesson + offers)
+  everything = lesson + offers
+
+  // One need that nobody provides, such as a misspelled one, mustn't hide all that's built on it.
+  soundly = within_reach(everything, Set())
+  is_sound = wanted.needs.all(name => soundly.has(name))
+  assumed = if is_sound { Set<Text>() } else { unprovided(everything) }
+  on_offer = within_reach(everything, assumed)
   goals = wanted.needs.filter(name => on_offer.has(name))
 
-  var taken = related_offers(goals, lesson, offers)
+  var taken = related_offers(goals, within_reach(lesson, assumed), lesson, offers)
   for doubtful in taken.reversed() {
     fewer = taken.filter(position => position != doubtful)
-    taught = within_reach(lesson + fewer.map(position => offers[position]))
+    taught = within_reach(lesson + fewer.map(position => offers[position]), assumed)
     if goals.all(name => taught.has(name)) { taken = fewer }
   }
 
@@ -57,8 +70,13 @@ pub fn companions(wanted: Section, lesson: [Section], offers: [Section]) -> List
 }
 
 // The offers that could help toward the goals, however indirectly. This only saves time.
-fn related_offers(goals: [Text], lesson: [Section], offers: [Section]) -> List<Int> {
-  (taught, everything) = (within_reach(lesson), lesson + offers)
+fn related_offers(
+  goals: [Text],
+  taught: Set<Text>,
+  lesson: [Section],
+  offers: [Section],
+) -> List<Int> {
+  everything = lesson + offers
   var sought = Set.of(goals.filter(name => not taught.has(name)))
   loop {
     known = sought.size

@@ -47,6 +47,13 @@ test "a provider that's in the lesson but stranded gets what it needs too" {
   expect companions(drill, [loops], [paths]) == [0]
 }
 
+test "a need that nobody provides doesn't hide the sections that are built on it" {
+  misspelled = section_of("Paths", 20, gives: "paths", needs: "the promtp")
+  expect companions(drill, [], [loops, misspelled]) == [0, 1]
+  expect companions(drill, [], [loops, misspelled, paths]) == [0, 2]
+  expect teaching_order([drill, loops, misspelled]) == [2, 1, 0]
+}
+
 test "the earlier of two offers is preferred" {
   expect companions(loops, [], [section_of("Other paths", 60, gives: "paths"), paths]) == [0]
 }
