@@ -34,3 +34,14 @@ h1 { margin: 0; font-size: clamp(1.4rem, 4vw, 2rem) }
 }
 .wordmark { margin: 0 auto 0 0; font: 600 1.05rem/1.2 var(--font-heading) }
 .wordmark em { font-weight: 400 }
+
+.sheet { display: grid; gap: 0.7rem; padding: 1rem; border: 1px solid var(--border); border-radius: var(--radius); background: var(--card) }
+.sheet h2 { margin: 0; font: 600 1.1rem var(--font-heading) }
+
+.with-aside { display: grid; grid-template-columns: minmax(0, 1fr) 20rem; gap: 1.5rem; align-items: start }
+.with-aside > aside { display: grid; gap: 0.9rem }
+
+@media (width < 64rem) {
+  .with-aside { grid-template-columns: minmax(0, 1fr) }
+  .with-aside > aside { order: -1 }
+}

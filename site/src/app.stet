@@ -1,6 +1,7 @@
 import icons { Icon }
 import widgets/toasts
 import widgets/tooltips
+import ./views/checklist { Checklist, Verdict }
 import ./views/compare { Compare }
 import ./workshop
 
@@ -26,10 +27,14 @@ view Page() {
       >
         <Icon name={icons.redo_2}/>
       </button>
+      <Verdict/>
     </header>
     <main>
       <h1>{workshop.current.title()}</h1>
-      <Compare/>
+      <div class="with-aside">
+        <div><Compare/></div>
+        <aside><section class="sheet"><Checklist/></section></aside>
+      </div>
     </main>
     <toasts.ToastList/>
     <tooltips.Tooltips/>

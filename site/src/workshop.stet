@@ -59,3 +59,11 @@ fn announce(effects: Effects) {
     toasts.show("That strands {title_list(effects.strands)}.", kind: :warning)
   }
 }
+
+pub fn supply(id: Int) { change(it => it.supply(id)) }
+
+pub fn show_pair(id: Int) {
+  row = @current.pair_with(id) else return
+  Window.scroll_to("pair-{row.first().id}")
+  Window.focus("pair-{row.first().id}")
+}

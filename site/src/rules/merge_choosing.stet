@@ -112,7 +112,7 @@ pub fn Merge.dependents(self, id: Int) -> List<Entry> {
 }
 
 // Each is an entry's id, and the name that it lacks.
-fn Merge.unmet_needs(self) -> List<(Int, Text)> {
+pub fn Merge.unmet_needs(self) -> List<(Int, Text)> {
   lesson = @lesson()
   needs.gaps(sections_of(lesson)).map(gap => (lesson[gap.position].id, gap.name))
 }

@@ -1,0 +1,32 @@
+// Explains each gap in the lesson, and what would close it.
+import ./merge { Merge }
+import ./pair { Entry }
+
+pub type Remedy =
+  // The lesson provides it, but too late.
+  | reorder
+  // These sections would provide it, and they haven't been settled yet.
+  | settle(List<Entry>)
+  // These would too, but at least one of them was left out.
+  | bring_back(List<Entry>)
+  // Nothing in either version can provide it in time.
+  | rewrite
+
+pub data Snag { entry: Entry, name: Text, remedy: Remedy }
+
+pub fn snags(merge: Merge) -> List<Snag> {
+  merge.unmet_needs().filter_map(((id, name)) => {
+    Snag { entry: try merge.entry(id), name, remedy: remedy_for(merge, id, name) }
+  })
+}
+
+fn remedy_for(merge: Merge, id: Int, name: Text) -> Remedy {
+  var after = copy merge
+  after.supply(id)
+  if after.unmet_needs().has((id, name)) { return :rewrite }
+
+  brought = merge.effects_in(after, []).brings
+  if brought.is_empty() { return :reorder }
+  is_pending = brought.all(entry => merge.pair_with(entry.id)?.is_open() else false)
+  if is_pending { :settle(brought) } else { :bring_back(brought) }
+}
