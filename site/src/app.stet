@@ -3,6 +3,7 @@ import widgets/toasts
 import widgets/tooltips
 import ./views/checklist { Checklist, Verdict }
 import ./views/compare { Compare }
+import ./views/loom { Loom }
 import ./workshop
 
 view Page() {
@@ -31,6 +32,7 @@ view Page() {
     </header>
     <main>
       <h1>{workshop.current.title()}</h1>
+      <Loom/>
       <div class="with-aside">
         <div><Compare/></div>
         <aside><section class="sheet"><Checklist/></section></aside>

@@ -11,6 +11,7 @@
   transition: background-color 0.2s, border-color 0.2s;
 }
 .take.chosen { border-color: var(--side); background: var(--side-tint) }
+.take.called-for { outline: 2px dashed var(--foreground); outline-offset: 1px }
 .take.passed-over { border-top-color: var(--border); background: transparent }
 .take.passed-over h3 { color: var(--muted-foreground) }
 

@@ -2,6 +2,7 @@ import icons { Icon }
 import ../rules/day { length_text }
 import ../rules/merge { Effects }
 import ../rules/pair { Entry, Pair }
+import ../spotlight
 import ../words { title_list }
 import ../workshop
 import ./names { Names }
@@ -18,6 +19,11 @@ pub view Card(entry: Entry, row: Pair) {
     class.side-shared={row.is_shared()}
     class.chosen={@is_chosen}
     class.passed-over={not @is_chosen and @choice is not none}
+    class.called-for={spotlight.companions.has(entry.id)}
+    on.pointerenter={spotlight.point_at(entry.id)}
+    on.pointerleave={spotlight.point_at(none)}
+    on.focusin={spotlight.point_at(entry.id)}
+    on.focusout={spotlight.point_at(none)}
   >
     <header>
       <h3>{entry.section.title}</h3>

@@ -1,0 +1,76 @@
+.loom {
+  display: grid;
+  grid-template-columns: 5.5rem minmax(0, 1fr);
+  gap: 0.5rem;
+  margin: 0;
+  padding: 2rem 1.5rem 1rem 1rem;
+  overflow: hidden;
+  border: 1px solid var(--border);
+  border-radius: var(--radius);
+  background: var(--card);
+}
+
+.labels { display: flex; flex-direction: column; justify-content: space-between }
+.labels p { display: grid; align-content: center; height: 46px; margin: 0; line-height: 1.2 }
+.labels strong { overflow: hidden; color: var(--side-ink, inherit); font: 600 1.05rem var(--font-heading); text-overflow: ellipsis; white-space: nowrap }
+.labels small { color: var(--muted-foreground); font-size: 0.75rem; white-space: nowrap }
+
+.cloth { position: relative; height: 240px }
+.cloth > svg { position: absolute; inset: 0; width: 100%; height: 100% }
+.hour { position: absolute; top: -1.4rem; translate: -50%; color: var(--muted-foreground); font-size: 0.7rem; white-space: nowrap }
+.hour::after { content: ""; position: absolute; top: 1.1rem; left: 50%; height: 244px; border-left: 1px solid var(--border) }
+.overtime {
+  position: absolute;
+  inset: -4px 0;
+  border-left: 2px solid var(--destructive);
+  background: repeating-linear-gradient(135deg, color-mix(in srgb, var(--destructive) 22%, transparent) 0 2px, transparent 2px 7px);
+}
+
+.lane { position: absolute; inset-inline: 0; height: 46px }
+.lane.right { bottom: 0 }
+.lane.merged { top: 94px; height: 52px; border-radius: 5px; background: color-mix(in srgb, var(--foreground) 5%, transparent) }
+
+.tile, .pause { position: absolute; top: 0; height: 100%; min-width: 0; min-height: 0 }
+.tile {
+  display: block;
+  padding: 0;
+  overflow: hidden;
+  container-type: inline-size;
+  border: 0;
+  border-radius: 5px;
+  background: var(--side-tint);
+  box-shadow: inset 0 0 0 1px var(--card), inset 0 0 0 2px var(--side);
+  color: var(--side-ink);
+  font-size: 0.6875rem;
+  font-weight: 500;
+  line-height: 1.15;
+  text-align: center;
+  white-space: normal;
+}
+.tile span { display: -webkit-box; padding-inline: 3px; overflow: hidden; -webkit-box-orient: vertical; -webkit-line-clamp: 3 }
+@container (width < 60px) { .tile span { padding-inline: 2px; font-size: 0.59rem; letter-spacing: -0.02em } }
+@container (width < 44px) { .tile span { display: none } }
+.tile.passed-over { background: var(--card); box-shadow: inset 0 0 0 1px var(--card), inset 0 0 0 2px var(--border); color: var(--muted-foreground); text-decoration: line-through }
+.merged .tile { background: var(--side-ink); box-shadow: inset 0 0 0 1px var(--card); color: var(--card) }
+.tile.pointed { z-index: 1; outline: 2px solid var(--foreground) }
+.tile.called-for { z-index: 1; outline: 2px dashed var(--foreground) }
+
+.pause { display: grid; place-items: center; overflow: hidden; color: var(--muted-foreground) }
+.pause :global(svg) { width: min(0.9rem, 80%) }
+
+.ribbon { fill: var(--side); opacity: 0.3 }
+.ribbon.pointed { opacity: 0.7 }
+.thread { fill: none; stroke: var(--input); stroke-dasharray: 3 4; stroke-width: 1.5; vector-effect: non-scaling-stroke }
+.thread.pointed { stroke: var(--foreground); stroke-dasharray: none }
+
+@media (prefers-reduced-motion: no-preference) {
+  .tile, .pause, .overtime { transition: left 0.35s, width 0.35s }
+  .ribbon { transition: d 0.35s, opacity 0.35s }
+  @starting-style { .ribbon { opacity: 0 } }
+}
+
+@media (width < 44rem) {
+  .loom { grid-template-columns: 3.9rem minmax(0, 1fr); padding-inline: 0.6rem 1.1rem }
+  .labels strong { font-size: 0.9rem }
+  .labels small, .hour { font-size: 0.625rem }
+}

@@ -1,0 +1,53 @@
+import test_tabs { css, open_tab }
+
+with test_tabs
+
+test "each lane shows its length, and the merged one follows the choices" {
+  tab = open_tab("/")
+  expect tab.texts(css(".labels small")) == ["5 h 15 min", "50 min", "5 h 35 min"]
+  expect tab.texts(css(".hour")) == ["09:00", "10:00", "11:00", "12:00", "13:00", "14:00", "15:00"]
+  expect (tab.count(css(".thread")), tab.count(css(".ribbon"))) == (5, 6)
+
+  tab.click("Use Tomás’s Navigating the file system")
+  expect tab.texts(css(".labels small"))[1] == "1 h 10 min"
+  expect (tab.count(css(".thread")), tab.count(css(".ribbon"))) == (4, 7)
+  expect tab.attribute(css(".tile.passed-over"), "aria-label") == "Finding your way around, 25 min"
+}
+
+test "a ribbon runs from a section's time in its version to its time in the lesson" {
+  tab = open_tab("/")
+  tab.click("Use Tomás’s Searching with grep")
+  tab.click("Use Maya’s Treasure hunt")
+  tab.hover("Use Tomás’s Searching with grep")
+
+  // It takes minutes 35 to 60 of Tomás's day, and comes after the 15 of the hunt in the lesson.
+  expect tab.attribute(css(".ribbon.pointed"), "d")
+    == "M35 194 C35 170 50 170 50 146 H75 C75 170 60 170 60 194 Z"
+}
+
+test "tiles are drawn to scale, and overtime begins where the day ends" {
+  tab = open_tab("/")
+  expect tab.count(css(".overtime")) == 0
+  tab.click("Settle the rest Maya’s way")
+  tab.click("Use Tomás’s Searching with grep")
+  tab.click("Use Tomás’s Finding files")
+
+  // The picture now covers 375 minutes, of which the day is 360 and the welcome is 15.
+  expect (tab.attribute(css(".overtime"), "style") else "").contains("left: 96%")
+  expect (tab.attribute(css(".merged .tile:first-child"), "style") else "").contains("width: 4%")
+}
+
+test "pointing at a section lights up what would come along" {
+  tab = open_tab("/")
+  tab.hover("Use Maya’s Loops")
+  expect tab.texts(css(".take.called-for h3")) == ["Finding your way around", "Wildcards"]
+  expect tab.count(css(".left .tile.called-for")) == 2
+  tab.click("Use Maya’s Loops")
+  expect tab.count(css(".called-for")) == 0
+}
+
+test "a tile leads to its pair" {
+  tab = open_tab("/")
+  tab.click("Writing scripts, 25 min")
+  expect tab.is_focused(css("#pair-9"))
+}
