@@ -41,6 +41,10 @@ h1 { margin: 0; font-size: clamp(1.4rem, 4vw, 2rem) }
 .with-aside { display: grid; grid-template-columns: minmax(0, 1fr) 20rem; gap: 1.5rem; align-items: start }
 .with-aside > aside { display: grid; gap: 0.9rem }
 
+@media (width >= 64rem) {
+  .follows { position: sticky; top: 4rem; max-height: calc(100dvh - 5rem); overflow-y: auto }
+}
+
 @media (width < 64rem) {
   .with-aside { grid-template-columns: minmax(0, 1fr) }
   .with-aside > aside { order: -1 }

@@ -1,9 +1,12 @@
 import icons { Icon }
+import widgets/tabs
 import widgets/toasts
 import widgets/tooltips
+import ./navigation { Stage }
 import ./views/checklist { Checklist, Verdict }
 import ./views/compare { Compare }
 import ./views/loom { Loom }
+import ./views/running_order { LessonSoFar, RunningOrder }
 import ./workshop
 
 view Page() {
@@ -33,12 +36,31 @@ view Page() {
     <main>
       <h1>{workshop.current.title()}</h1>
       <Loom/>
-      <div class="with-aside">
-        <div><Compare/></div>
-        <aside><section class="sheet"><Checklist/></section></aside>
-      </div>
+      <tabs.Tabs
+        id="stages"
+        aria-label="Stages"
+        items={Stage.all}
+        selected={navigation.stage}
+        on.select={navigation.go_to(value)}
+      >
+        view label(stage) { {stage.label} }
+      </tabs.Tabs>
+      <tabs.Panel id="stages"><CurrentStage/></tabs.Panel>
     </main>
     <toasts.ToastList/>
     <tooltips.Tooltips/>
   </div>
+}
+
+view CurrentStage() {
+  match navigation.stage {
+    :compare => <div class="with-aside">
+      <div><Compare/></div>
+      <aside class="follows"><Checklist/><LessonSoFar/></aside>
+    </div>
+    :timetable => <div class="with-aside">
+      <RunningOrder/>
+      <aside><Checklist/></aside>
+    </div>
+  }
 }

@@ -1,5 +1,6 @@
 // Phrases that several parts of the page share.
 import ./rules/pair { Entry }
+import ./rules/timetable { Break }
 
 pub fn and_list(items: [Text]) -> Text {
   last = items.last() else return ""
@@ -11,3 +12,7 @@ pub fn title_list(entries: [Entry]) -> Text {
 }
 
 expect and_list([]) == "" and and_list(["a"]) == "a" and and_list(["a", "b", "c"]) == "a, b and c"
+
+pub fn pause_name(pause: Break) -> Str {
+  if pause.kind == :lunch { "Lunch" } else { "Break" }
+}

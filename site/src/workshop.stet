@@ -4,6 +4,7 @@ import storage
 import extra/undo { History }
 import widgets/toasts
 import ./example/example
+import ./rules/agenda
 import ./rules/merge { Effects, Merge }
 import ./rules/pair { Choice }
 import ./words { title_list }
@@ -16,6 +17,7 @@ var history = History<Merge>.new(max_steps: 200)
 pub live current = @saved.value
 pub live lesson = @current.lesson()
 pub live review = @current.review()
+pub live items = agenda.items(@current)
 pub live can_undo = @history.can_undo()
 pub live can_redo = @history.can_redo()
 
@@ -61,9 +63,3 @@ fn announce(effects: Effects) {
 }
 
 pub fn supply(id: Int) { change(it => it.supply(id)) }
-
-pub fn show_pair(id: Int) {
-  row = @current.pair_with(id) else return
-  Window.scroll_to("pair-{row.first().id}")
-  Window.focus("pair-{row.first().id}")
-}

@@ -14,7 +14,7 @@
 }
 .verdict.ready { background: var(--success); color: var(--card) }
 
-.checks { display: grid; gap: 0.75rem; margin: 0; padding: 0; list-style: none; outline: none }
+.checks { margin: 0; list-style: none; outline: none }
 .check { display: grid; grid-template-columns: 1.1rem minmax(0, 1fr); gap: 0.5rem; margin: 0; font-size: 0.8125rem }
 .check > :global(svg) { margin-top: 0.15rem; color: var(--warning) }
 .check.met > :global(svg) { color: var(--success) }

@@ -1,5 +1,6 @@
 // Whether the lesson is ready, and what stands in the way if it isn't.
 import icons { Icon }
+import ../navigation
 import ../rules/day { clock_text, length_text }
 import ../rules/snags { Snag }
 import ../words { title_list }
@@ -15,7 +16,7 @@ pub view Verdict() {
 }
 
 pub view Checklist() {
-  <ul class="checks" aria-label="Checks" tabindex="-1">
+  <ul class="sheet checks" aria-label="Checks" tabindex="-1">
     <Differences/>
     <Order/>
     <Length/>
@@ -39,7 +40,7 @@ view Differences() {
 
   <Check is_met={@open == 0} title={@title}>
     if workshop.current.pairs.first_where(row => row.is_open()) is some(next) {
-      <button class="link" on.click={workshop.show_pair(next.first().id)}>
+      <button class="link" on.click={navigation.show_pair(next.first().id)}>
         "Go to the next one"
       </button>
     }
@@ -80,7 +81,7 @@ view SnagNote(snag: Snag) {
       >
         "Add {title_list(entries)}"
       </button>
-      :rewrite => <button class="link" on.click={workshop.show_pair(@id)}>
+      :rewrite => <button class="link" on.click={navigation.show_pair(@id)}>
         "Show the section"
       </button>
     }

@@ -1,5 +1,6 @@
 // The three days drawn to one scale, with ribbons from each version into the merged lesson.
 import icons { Icon }
+import ../navigation
 import ../rules/day { clock_text, length_text }
 import ../rules/weave { Block, Lane, Ribbon, Thread, Weave }
 import ../spotlight
@@ -87,7 +88,7 @@ view Tile(block: Block, span: Int) {
     data-tip={@description}
     on.pointerenter={spotlight.point_at(@id)}
     on.pointerleave={spotlight.point_at(none)}
-    on.click={workshop.show_pair(@id)}
+    on.click={navigation.show_pair(@id)}
   >
     <span>{@entry.section.title}</span>
   </button>

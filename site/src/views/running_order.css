@@ -1,0 +1,25 @@
+header { display: flex; flex-wrap: wrap; align-items: center; gap: 0.25rem }
+header h2 { flex: 1 1 10rem }
+
+.line { display: grid; grid-template-columns: minmax(2.8rem, auto) minmax(0, 1fr) auto; gap: 0.6rem; align-items: baseline; width: 100% }
+.clock, .minutes { color: var(--muted-foreground); font-size: 0.875em; font-variant-numeric: tabular-nums; white-space: nowrap }
+.late .clock, .late .minutes { color: var(--destructive); font-weight: 600 }
+.what { padding-left: 0.6rem; border-left: 3px solid var(--side, transparent) }
+.what strong { margin-right: 0.5rem; font-weight: 600 }
+.what small { color: var(--side-ink); white-space: nowrap }
+.unmet { margin: 0; color: var(--destructive); font-size: 0.8125rem }
+.pause .what { color: var(--muted-foreground); font-style: italic }
+.pause :global(svg) { display: inline; width: 0.9em; height: 0.9em; margin-right: 0.35rem }
+
+.running-order { gap: 0 }
+.running-order > :global(li) { align-items: end; padding-block: 0.3rem; border-color: transparent }
+.slot { display: grid; flex: 1; gap: 0.6rem }
+.slot .line { padding-block: 0.15rem }
+.slot .pause { margin-inline: -0.4rem; padding: 0.3rem 0.4rem; width: auto; border-radius: 0.4rem; background: var(--paper) }
+
+.totals { display: flex; flex-wrap: wrap; align-items: baseline; justify-content: space-between; gap: 0 1rem; margin: 0; padding-top: 0.6rem; border-top: 1px solid var(--border) }
+.totals span { color: var(--muted-foreground); font-size: 0.875em }
+
+.so-far { font-size: 0.8125rem }
+.so-far .line { margin-block: 0.2rem; gap: 0.3rem }
+@media (width < 64rem) { .so-far { display: none } }

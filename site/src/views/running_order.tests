@@ -1,0 +1,62 @@
+import test_tabs { css, open_tab }
+
+with test_tabs
+
+test "every section and break is listed with its time, and they add up" {
+  tab = open_tab("/")
+  tab.click("Settle the rest Tomás’s way")
+  tab.click("Timetable")
+  tab.click("Follow Tomás’s order")
+  expect tab.texts(css(".slot .clock")).join(" ")
+    == "09:00 09:15 09:35 10:00 10:15 10:30 11:05 11:25 11:50 12:35 13:00 13:25 13:45 14:00 14:25"
+  expect tab.texts(css(".slot .minutes")).join(" ").replace(" min", "")
+    == "15 20 25 15 15 35 20 25 45 25 25 20 15 25 10"
+  expect tab.texts(css(".slot .pause .what")) == ["Break", "Lunch", "Break"]
+  expect tab.texts(css(".totals > *"))
+    == ["260 min of sections + 75 min of breaks = 335 min", "5 h 35 min, 09:00 to 14:35"]
+}
+
+test "the short list beside the comparison follows each choice" {
+  tab = open_tab("/")
+  tab.resize(1400, 900)
+  expect tab.texts(css(".so-far .unmet")) == ["Making and moving files"]
+  tab.click("Use Tomás’s Navigating the file system")
+  expect tab.texts(css(".so-far .line > *")).join(", ")
+    == "09:00, Welcome and setup, 15 min, 09:15, Navigating the file system, 20 min, "
+      + "09:35, Making and moving files, 25 min, 10:00, Wrap-up, 10 min"
+}
+
+test "moving a section ahead of what it needs takes away ready, until the order is fixed" {
+  tab = open_tab("/")
+  tab.click("Settle the rest Maya’s way")
+  tab.click("Timetable")
+  tab.press_in("Move Treasure hunt", "space")
+  tab.press("up")
+  tab.press("space")
+  expect tab.texts(css(".slot strong"))[1] == "Treasure hunt"
+  expect tab.texts(css(".slot .unmet")) == ["Needs paths and cd, which nothing before it provides."]
+  expect tab.texts(css(".verdict")) == ["Not ready yet"]
+
+  tab.click(css(".snag:first-of-type button"))
+  expect tab.texts(css(".slot strong"))[2] == "Treasure hunt"
+  expect tab.texts(css(".verdict")) == ["Ready to teach"]
+}
+
+test "a move that's called off changes nothing" {
+  tab = open_tab("/")
+  tab.click("Timetable")
+  tab.press_in("Move Wrap-up", "space")
+  tab.press("up")
+  tab.press("escape")
+  expect tab.texts(css(".slot strong")).last() == "Wrap-up" and tab.is_disabled("Undo")
+}
+
+test "an empty lesson says so, and isn't ready" {
+  tab = open_tab("/")
+  for title in ["Welcome and setup", "Making and moving files", "Wrap-up"] {
+    tab.click("Leave out {title}")
+  }
+
+  tab.click("Timetable")
+  expect tab.is_visible("The lesson is empty") and tab.count(css(".slot")) == 0
+}
