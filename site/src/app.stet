@@ -5,6 +5,7 @@ import widgets/tooltips
 import ./navigation { Stage }
 import ./views/checklist { Checklist, Verdict }
 import ./views/compare { Compare }
+import ./views/day_settings { DaySettings }
 import ./views/loom { Loom }
 import ./views/running_order { LessonSoFar, RunningOrder }
 import ./workshop
@@ -60,7 +61,7 @@ view CurrentStage() {
     </div>
     :timetable => <div class="with-aside">
       <RunningOrder/>
-      <aside><Checklist/></aside>
+      <aside><Checklist/><DaySettings/></aside>
     </div>
   }
 }

@@ -30,9 +30,10 @@ pub fn Weave.new(merge: Merge) -> Weave {
     (lane_of(merge.entries(:left), merge.day), lane_of(merge.entries(:right), merge.day))
   merged = lane_of(merge.lesson(), merge.day)
 
+  originals = left.blocks + right.blocks
   var ribbons = List<Ribbon>(), threads = List<Thread>()
   for row in merge.pairs {
-    sources = (left.blocks + right.blocks).filter(block => row.has(block.entry.id))
+    sources = originals.filter(block => row.has(block.entry.id))
     if row.is_open() and sources is [one, other] {
       threads.push(Thread { left: one, right: other })
     }
