@@ -8,6 +8,7 @@ import ./views/compare { Compare }
 import ./views/day_settings { DaySettings }
 import ./views/loom { Loom }
 import ./views/running_order { LessonSoFar, RunningOrder }
+import ./views/safe_cuts { SafeCuts }
 import ./workshop
 
 view Page() {
@@ -61,7 +62,7 @@ view CurrentStage() {
     </div>
     :timetable => <div class="with-aside">
       <RunningOrder/>
-      <aside><Checklist/><DaySettings/></aside>
+      <aside><Checklist/><SafeCuts/><DaySettings/></aside>
     </div>
   }
 }

@@ -22,3 +22,8 @@ pub fn show_pair(id: Int) {
   Window.scroll_to("pair-{row.first().id}")
   Window.focus("pair-{row.first().id}")
 }
+
+pub fn show_cuts() {
+  go_to(:timetable)
+  Window.focus("safe-cuts")
+}

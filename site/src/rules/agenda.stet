@@ -1,5 +1,7 @@
 // The merged lesson as it's listed, with all that a row shows gathered in one place.
-import ./merge { Merge }
+import ./cuts
+import ./day { Day }
+import ./merge { Merge, sections_of }
 import ./pair { Entry }
 import ./review { Review }
 import ./timetable { Slot }
@@ -31,5 +33,26 @@ fn item(merge: Merge, checked: Review, entry: Entry, position: Int) -> Item {
     source: if is_shared { "Both" } else { merge.name(entry.side) },
     unmet: checked.gaps.filter(gap => gap.position == position).map(gap => gap.name),
     runs_over: slot.end() > checked.day.end,
+  }
+}
+
+// Sections to cut, and when the lesson would then end, with its breaks laid out afresh.
+pub data Cut { entries: List<Entry>, ends_at: Int }
+
+// Each of these has one section.
+pub fn safe_cuts(merge: Merge) -> List<Cut> {
+  lesson = merge.lesson()
+  cuts.safe_cuts(sections_of(lesson)).map(position => cut_of(lesson, [position], merge.day))
+}
+
+pub fn cut_to_fit(merge: Merge) -> Cut? {
+  lesson = merge.lesson()
+  cut_of(lesson, try cuts.cuts_to_fit(sections_of(lesson), merge.day), merge.day)
+}
+
+fn cut_of(lesson: [Entry], positions: [Int], day: Day) -> Cut {
+  Cut {
+    entries: positions.map(position => lesson[position]),
+    ends_at: timetable.plan(cuts.without(sections_of(lesson), positions), day).end(),
   }
 }

@@ -14,7 +14,6 @@ header h2 { flex: 1 1 10rem }
 .running-order { gap: 0 }
 .running-order > :global(li) { align-items: end; padding-block: 0.3rem; border-color: transparent }
 .slot { display: grid; flex: 1; gap: 0.6rem }
-.slot .line { padding-block: 0.15rem }
 .slot .pause { margin-inline: -0.4rem; padding: 0.3rem 0.4rem; width: auto; border-radius: 0.4rem; background: var(--paper) }
 
 .totals { display: flex; flex-wrap: wrap; align-items: baseline; justify-content: space-between; gap: 0 1rem; margin: 0; padding-top: 0.6rem; border-top: 1px solid var(--border) }

@@ -1,0 +1,59 @@
+// The sections that can go without stranding anything, and a way to fit the day.
+import icons { Icon }
+import ../rules/agenda { Cut }
+import ../rules/day { clock_text }
+import ../spotlight
+import ../words { title_list }
+import ../workshop
+
+pub view SafeCuts() {
+  live offered = agenda.safe_cuts(workshop.current)
+
+  <section id="safe-cuts" class="sheet" tabindex="-1">
+    <h2>"Safe cuts"</h2>
+    if workshop.review.spare_minutes() < 0 { <FitTheDay/> }
+    if @offered.is_empty() {
+      <p class="hint">"There are none. Every section is essential, or another depends on it."</p>
+    } else {
+      <p class="hint">
+        "Any of these can go, in any combination, and the rest still have what they need."
+      </p>
+      <ul>
+        for cut in @offered key cut.entries[0].id { <CutLine cut={cut}/> }
+      </ul>
+    }
+  </section>
+}
+
+view CutLine(cut: Cut) {
+  live entry = cut.entries[0]
+
+  <li on.pointerenter={spotlight.point_at(@entry.id)} on.pointerleave={spotlight.point_at(none)}>
+    <div>
+      <strong>{@entry.section.title}</strong>
+      <small>"{@entry.section.minutes} min, to end at {clock_text(cut.ends_at)}"</small>
+    </div>
+    <button class="small" aria-label="Cut {@entry.section.title}" on.click={make_cut(cut)}>
+      <Icon name={icons.scissors}/>
+      "Cut"
+    </button>
+  </li>
+}
+
+view FitTheDay() {
+  <div class="fit">
+    if agenda.cut_to_fit(workshop.current) is some(cut) {
+      <p>"Without {title_list(cut.entries)}, the lesson ends at {clock_text(cut.ends_at)}."</p>
+      <button class="primary small" on.click={make_cut(cut)}>"Cut to fit the day"</button>
+    } else {
+      <p>
+        "The safe cuts aren’t enough to fit the day. Making one may free others, or you can shorten sections or lengthen the day."
+      </p>
+    }
+  </div>
+}
+
+fn make_cut(cut: Cut) {
+  workshop.change(it => it.leave_out(cut.entries.map(entry => entry.id)))
+  spotlight.point_at(none)
+}
