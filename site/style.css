@@ -49,3 +49,9 @@ h1 { margin: 0; font-size: clamp(1.4rem, 4vw, 2rem) }
   .with-aside { grid-template-columns: minmax(0, 1fr) }
   .with-aside > aside { order: -1 }
 }
+
+@media print {
+  body { background: none }
+  .page > main { display: block; padding: 0 }
+  .page:has(.handout) :is(.top-bar, h1, .loom, [role="tablist"]) { display: none }
+}

@@ -6,6 +6,7 @@ import ./navigation { Stage }
 import ./views/checklist { Checklist, Verdict }
 import ./views/compare { Compare }
 import ./views/day_settings { DaySettings }
+import ./views/handout_sheet { HandoutSheet }
 import ./views/loom { Loom }
 import ./views/running_order { LessonSoFar, RunningOrder }
 import ./views/safe_cuts { SafeCuts }
@@ -60,6 +61,7 @@ view CurrentStage() {
       <div><Compare/></div>
       <aside class="follows"><Checklist/><LessonSoFar/></aside>
     </div>
+    :handout => <HandoutSheet/>
     :timetable => <div class="with-aside">
       <RunningOrder/>
       <aside><Checklist/><SafeCuts/><DaySettings/></aside>

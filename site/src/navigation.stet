@@ -5,6 +5,7 @@ import ./workshop
 pub table Stage | label: Str {
   compare       | "Compare"
   timetable     | "Timetable"
+  handout       | "Handout"
 }
 
 pub var stage = Stage.compare

@@ -1,6 +1,6 @@
 // Phrases that several parts of the page share.
+import unicode
 import ./rules/pair { Entry }
-import ./rules/timetable { Break }
 
 pub fn and_list(items: [Text]) -> Text {
   last = items.last() else return ""
@@ -13,6 +13,13 @@ pub fn title_list(entries: [Entry]) -> Text {
 
 expect and_list([]) == "" and and_list(["a"]) == "a" and and_list(["a", "b", "c"]) == "a, b and c"
 
-pub fn pause_name(pause: Break) -> Str {
-  if pause.kind == :lunch { "Lunch" } else { "Break" }
+// Turns "The Unix Shell" into "the-unix-shell".
+pub fn file_stem(title: Str) -> Text {
+  lowered = unicode.lower(title)
+  parts = unicode
+    .split_where(lowered, c => not unicode.is_word_char(c))
+    .filter(part => not part.is_empty())
+  if parts.is_empty() { "lesson" } else { parts.map(part => Text(part)).join("-") }
 }
+
+expect file_stem("Git / GitHub: Día 1") == "git-github-día-1" and file_stem("?") == "lesson"

@@ -2,7 +2,10 @@
 import ./day { Day }
 import ./section { Minutes, Section }
 
-pub type Pause = short_break | lunch
+pub table Pause | label: Str {
+  short_break   | "Break"
+  lunch         | "Lunch"
+}
 
 // A section's place in the day, and the pause that comes just before it, if there is one.
 pub data Slot { pause: Break?, start: Int, minutes: Minutes }
@@ -35,6 +38,10 @@ pub type Timetable {
   claim if @slots.last() is some(last) { last.end() == @start + @length }
 
 pub fn Timetable.end(self) -> Int { @start + @length }
+
+pub fn Timetable.sum_text(self) -> Text {
+  "{@teaching} min of sections + {@breaks} min of breaks = {@length} min"
+}
 
 // Gives each section a slot, in order, with breaks between sections and never inside one.
 pub fn plan(lesson: [Section], day: Day) -> Timetable {

@@ -6,7 +6,7 @@ import ../rules/day { clock_text, length_text }
 import ../rules/pair { Side }
 import ../rules/timetable { Break }
 import ../spotlight
-import ../words { and_list, pause_name }
+import ../words { and_list }
 import ../workshop
 
 pub view RunningOrder() {
@@ -73,7 +73,7 @@ view PauseLine(pause: Break) {
     <span class="clock">{clock_text(pause.start)}</span>
     <span class="what">
       <Icon name={if pause.kind == :lunch { icons.utensils } else { icons.coffee }}/>
-      {pause_name(pause)}
+      {pause.kind.label}
     </span>
     <span class="minutes">"{pause.minutes} min"</span>
   </div>
@@ -83,9 +83,7 @@ pub view Totals() {
   live planned = workshop.review.timetable
 
   <p class="totals">
-    <span>
-      "{@planned.teaching} min of sections + {@planned.breaks} min of breaks = {@planned.length} min"
-    </span>
+    <span>{@planned.sum_text()}</span>
     <strong>
       "{length_text(@planned.length)}, {clock_text(@planned.start)} to {clock_text(@planned.end())}"
     </strong>

@@ -1,0 +1,47 @@
+// The merged lesson as a file. It's a version too, so it can be merged again another year.
+import ./agenda
+import ./day { clock_text }
+import ./merge { Merge, sections_of }
+import ./version { Version }
+
+pub fn markdown(merge: Merge) -> Text {
+  merged = Version {
+    title: merge.title(),
+    instructor: "{merge.name(:left)} and {merge.name(:right)}",
+    sections: sections_of(merge.lesson()),
+  }
+
+  merged.text(preface: summary(merge) + schedule(merge) + cut_list(merge))
+}
+
+fn summary(merge: Merge) -> List<Text> {
+  checked = merge.review()
+  [
+    if checked.is_ready() { "Ready to teach." } else { "DRAFT: not ready to teach." },
+    "{checked.timetable.sum_text()}, ending at {clock_text(checked.timetable.end())}.",
+  ]
+}
+
+fn schedule(merge: Merge) -> List<Text> {
+  var lines = List<Text>()
+  for item in agenda.items(merge) {
+    if item.slot.pause is some(pause) {
+      lines.push("- {clock_text(pause.start)} {pause.kind.label} ({pause.minutes} min)")
+    }
+
+    lines.push(
+      "- {clock_text(item.slot.start)} {item.entry.section.title} ({item.slot.minutes} min)"
+    )
+  }
+
+  lines
+}
+
+fn cut_list(merge: Merge) -> List<Text> {
+  titles = agenda.safe_cuts(merge).map(cut => cut.entries[0].section.title)
+  if titles.is_empty() {
+    []
+  } else {
+    ["", "Safe to cut, in any combination: {titles.join("; ")}."]
+  }
+}

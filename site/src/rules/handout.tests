@@ -1,0 +1,27 @@
+import ./helpers { example_merge }
+
+test "the file gives the verdict, the times and the cuts" {
+  var merge = example_merge()
+  merge.day.longest_stretch = 30
+  expect markdown(merge).lines()[..12] == [
+    "# The Unix Shell for Field Biologists",
+    "instructor: Maya and Tomás",
+    "",
+    "> DRAFT: not ready to teach.",
+    "> 50 min of sections + 30 min of breaks = 80 min, ending at 10:20.",
+    "> - 09:00 Welcome and setup (15 min)",
+    "> - 09:15 Break (15 min)",
+    "> - 09:30 Making and moving files (25 min)",
+    "> - 09:55 Break (15 min)",
+    "> - 10:10 Wrap-up (10 min)",
+    "> ",
+    "> Safe to cut, in any combination: Making and moving files.",
+  ]
+}
+
+test "the file can be opened as a version" {
+  var merge = example_merge()
+  merge.settle_rest(:right)
+  expect markdown(merge).contains("> Ready to teach.")
+  expect version.read(markdown(merge)).sections == sections_of(merge.lesson())
+}
