@@ -1,7 +1,9 @@
 import icons { Icon }
+import widgets/dialog
 import widgets/tabs
 import widgets/toasts
 import widgets/tooltips
+import ./drafts
 import ./navigation { Stage }
 import ./views/checklist { Checklist, Verdict }
 import ./views/compare { Compare }
@@ -10,6 +12,7 @@ import ./views/handout_sheet { HandoutSheet }
 import ./views/loom { Loom }
 import ./views/running_order { LessonSoFar, RunningOrder }
 import ./views/safe_cuts { SafeCuts }
+import ./views/versions { Versions }
 import ./workshop
 
 view Page() {
@@ -46,17 +49,24 @@ view Page() {
         selected={navigation.stage}
         on.select={navigation.go_to(value)}
       >
-        view label(stage) { {stage.label} }
+        view label(stage) { <StageLabel stage={stage}/> }
       </tabs.Tabs>
       <tabs.Panel id="stages"><CurrentStage/></tabs.Panel>
     </main>
+    <dialog.ConfirmDialog/>
     <toasts.ToastList/>
     <tooltips.Tooltips/>
   </div>
 }
 
+view StageLabel(stage: Stage) {
+  {stage.label}
+  if stage == :versions and drafts.exist() { <span class="badge warning">"not applied"</span> }
+}
+
 view CurrentStage() {
   match navigation.stage {
+    :versions => <Versions/>
     :compare => <div class="with-aside">
       <div><Compare/></div>
       <aside class="follows"><Checklist/><LessonSoFar/></aside>

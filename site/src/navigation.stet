@@ -3,6 +3,7 @@ import ./spotlight
 import ./workshop
 
 pub table Stage | label: Str {
+  versions      | "Versions"
   compare       | "Compare"
   timetable     | "Timetable"
   handout       | "Handout"

@@ -1,0 +1,68 @@
+import test_tabs { BrowserTab, css, open_tab }
+
+with test_tabs
+
+const ada = "# Git\ninstructor: Ada\n## Commits (20 min)\nteaches: commits\n## Branches (30 min)\nneeds: commits"
+const ben = "# Git\ninstructor: Ben\n## Your first commit (25 min)\nteaches: Commits"
+
+fn open_versions() -> BrowserTab {
+  tab = open_tab("/")
+  tab.click("Versions")
+  tab
+}
+
+test "two new versions, one typed and one opened, are paired with each other" {
+  tab = open_versions()
+  tab.type("Maya’s version", ada)
+  tab.click("Apply Maya’s changes")
+  tab.add_file("ben.md", "text/markdown", ben.bytes)
+  tab.drop_files(css(".editor.side-right"), ["ben.md"])
+  tab.click("Compare")
+  expect tab.texts(css("h1")) == ["Git"]
+  expect tab.texts(css(".pair:first-child h3")) == ["Commits", "Your first commit"]
+  expect tab.count(css(".pair")) == 2
+}
+
+test "text with a mistake can't be applied, and the line is named" {
+  tab = open_versions()
+  tab.type("Maya’s version", ada.replace("needs", "neds"))
+  expect tab.texts(css(".findings li"))
+    == ["Line 6: Begin with “teaches:”, “makes:” or “needs:”, or “>” for a note."]
+  expect tab.is_disabled("Apply Maya’s changes")
+}
+
+test "a version that uses something too early gets a warning" {
+  tab = open_versions()
+  tab.type("Maya’s version", ada.replace("needs: commits", "needs: remotes"))
+  expect tab.texts(css(".findings li"))
+    == ["“Branches” needs remotes, which nothing before it here provides."]
+}
+
+test "half-typed text outlasts a reload, until it's discarded" {
+  tab = open_versions()
+  tab.type("Maya’s version", "# Gi")
+  tab.reload()
+  tab.click(css("[role=tab]:has(.badge)"))
+  expect tab.value("Maya’s version") == "# Gi"
+  tab.click("Discard Maya’s changes")
+  expect tab.value("Maya’s version").starts_with("# The Unix Shell")
+  expect tab.count(css("[role=tab] .badge")) == 0
+}
+
+test "Undo takes the text back with the version" {
+  tab = open_versions()
+  tab.type("Maya’s version", ada)
+  tab.click("Apply Maya’s changes")
+  tab.click("Undo")
+  expect tab.value("Maya’s version").starts_with("# The Unix Shell")
+}
+
+test "a file doesn't replace typing without asking, and a bad one is only shown" {
+  tab = open_versions()
+  tab.type("Maya’s version", "# Gi")
+  tab.add_file("notes.md", "text/markdown", "Buy milk".bytes)
+  tab.drop_files(css(".editor.side-left"), ["notes.md"])
+  expect tab.value("Maya’s version") == "# Gi"
+  tab.click("Replace")
+  expect tab.value("Maya’s version") == "Buy milk" and tab.is_disabled("Undo")
+}
