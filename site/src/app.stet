@@ -12,6 +12,7 @@ import ./views/handout_sheet { HandoutSheet }
 import ./views/loom { Loom }
 import ./views/running_order { LessonSoFar, RunningOrder }
 import ./views/safe_cuts { SafeCuts }
+import ./views/section_form { SectionDialog }
 import ./views/versions { Versions }
 import ./workshop
 
@@ -53,6 +54,7 @@ view Page() {
       </tabs.Tabs>
       <tabs.Panel id="stages"><CurrentStage/></tabs.Panel>
     </main>
+    <SectionDialog/>
     <dialog.ConfirmDialog/>
     <toasts.ToastList/>
     <tooltips.Tooltips/>

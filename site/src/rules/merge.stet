@@ -70,6 +70,12 @@ pub fn Merge.review(self) -> Review {
   Review(sections_of(@lesson()), @day, @pairs.count(row => row.is_open()))
 }
 
+// Every idea and file that either version mentions.
+pub fn Merge.names(self) -> List<Text> {
+  sections = sections_of(@entries(:left) + @entries(:right))
+  Set.of(sections.flat_map(listed => listed.provides + listed.needs)).into_list()
+}
+
 pub fn sections_of(entries: [Entry]) -> List<Section> { entries.map(entry => entry.section) }
 
 // Adds an entry to the lesson, after its partner or else after the nearest chosen pair above it.

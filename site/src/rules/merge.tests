@@ -121,6 +121,15 @@ test "a revision reopens only the sections that it changes" {
   expect merge.lesson().size == 11
 }
 
+test "two takes that are rewritten to be the same are taught once" {
+  var merge = example_merge()
+  (hers, his) =
+    (id_of(merge, "Finding your way around"), id_of(merge, "Navigating the file system"))
+  merge.choose(hers, :both)
+  merge.rewrite(his, maya.sections[1])
+  expect titles_of(merge.lesson()).count(title => title == "Finding your way around") == 1
+}
+
 // Small numbers, so that most of them are the ids of entries.
 type Id = Int where 0 <= it < 26
 
@@ -130,6 +139,7 @@ type Step =
   | leave_out(Id)
   | move(Id, Id?)
   | split(Id)
+  | copy_over(Id, Id)
   | join(Id, Id)
   | follow(Side)
   | settle_rest(Side)
@@ -142,6 +152,7 @@ fn take_step(edit merge: Merge, step: Step) {
     :leave_out(id) => merge.leave_out([id])
     :move(id, before) => merge.move(id, before.map(other => Int(other)))
     :split(id) => merge.split(id)
+    :copy_over(id, other) => merge.rewrite(id, merge.entry(other)?.section else return)
     :join(id, other) => merge.join(id, other)
     :follow(side) => merge.follow(side)
     :settle_rest(side) => merge.settle_rest(side)
@@ -163,7 +174,7 @@ test "no steps leave a merge in pieces, and it's saved whole" (steps: List<Step>
 test "a section that's just been chosen has all that it needs" (steps: List<Step>, id: Id) {
   var merge = example_merge()
   for step in steps.first_items(8) {
-    if step is not :revise(_, _) { take_step(edit merge, step) }
+    if step is not (:revise(_, _) | :copy_over(_, _)) { take_step(edit merge, step) }
   }
 
   entry = merge.entry(id) else return

@@ -22,10 +22,21 @@ pub fn Merge.revise(edit self, side: Side, revised: Version) {
   @reconcile()
 }
 
+// Changes one section, and leaves what was chosen alone. A shared one changes in both versions.
+pub fn Merge.rewrite(edit self, id: Int, rewritten: Section) {
+  edit row = @pairs.first_where(listed => listed.has(id)) else return
+  is_shared = row.is_shared()
+  for entry in row.entries() {
+    if is_shared or entry.id == id { row.put(Entry { ..entry, section: rewritten }) }
+  }
+
+  @reconcile()
+}
+
 fn Merge.replace_entry(edit self, entry: Entry) {
   before = @entry(entry.id) else return
   edit row = @pairs.first_where(listed => listed.has(entry.id)) else return
-  if entry.side == :left { row.left = entry } else { row.right = entry }
+  row.put(entry)
   if not before.section.is_same_as(entry.section) { row.is_settled = false }
 }
 

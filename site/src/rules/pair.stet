@@ -30,6 +30,10 @@ pub fn Pair.on(self, side: Side) -> Entry? {
   if side == :left { @left } else { @right }
 }
 
+pub fn Pair.put(edit self, entry: Entry) {
+  if entry.side == :left { @left = entry } else { @right = entry }
+}
+
 pub fn Pair.entries(self) -> List<Entry> { Side.all.filter_map(side => @on(side)) }
 
 pub fn Pair.first(self) -> Entry { @left else @right else panic("a pair is never empty") }

@@ -6,6 +6,7 @@ import ../spotlight
 import ../words { title_list }
 import ../workshop
 import ./names { Names }
+import ./section_form { EditButton }
 
 // One instructor's section, with what choosing it would do.
 pub view Card(entry: Entry, row: Pair) {
@@ -64,6 +65,7 @@ pub view Card(entry: Entry, row: Pair) {
           if @is_chosen { "Leave out" } else { "Left out" }
         </button>
       }
+      <EditButton entry={entry}/>
     </footer>
   </article>
 }

@@ -5,6 +5,7 @@ import ../rules/day { clock_text, length_text }
 import ../rules/snags { Snag }
 import ../words { title_list }
 import ../workshop
+import ./section_form
 
 pub view Verdict() {
   live is_ready = workshop.review.is_ready()
@@ -81,9 +82,7 @@ view SnagNote(snag: Snag) {
       >
         "Add {title_list(entries)}"
       </button>
-      :rewrite => <button class="link" on.click={navigation.show_pair(@id)}>
-        "Show the section"
-      </button>
+      :rewrite => <button class="link" on.click={section_form.open(@id)}>"Edit the section"</button>
     }
   </div>
 }

@@ -2,6 +2,9 @@ header { display: flex; flex-wrap: wrap; align-items: center; gap: 0.25rem }
 header h2 { flex: 1 1 10rem }
 
 .line { display: grid; grid-template-columns: minmax(2.8rem, auto) minmax(0, 1fr) auto; gap: 0.6rem; align-items: baseline; width: 100% }
+.line.editable { grid-template-columns: minmax(2.8rem, auto) minmax(0, 1fr) auto minmax(2.8rem, auto) }
+.editable :global(button) { align-self: center; margin-block: -0.3rem }
+.minutes { text-align: end }
 .clock, .minutes { color: var(--muted-foreground); font-size: 0.875em; font-variant-numeric: tabular-nums; white-space: nowrap }
 .late .clock, .late .minutes { color: var(--destructive); font-weight: 600 }
 .what { padding-left: 0.6rem; border-left: 3px solid var(--side, transparent) }

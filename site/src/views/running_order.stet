@@ -8,6 +8,7 @@ import ../rules/timetable { Break }
 import ../spotlight
 import ../words { and_list }
 import ../workshop
+import ./section_form { EditButton }
 
 pub view RunningOrder() {
   fn move(id: Int, before: Int?) { workshop.change(it => it.move(id, before)) }
@@ -48,7 +49,7 @@ view SectionLine(item: Item) {
   live shown = item.entry.section
 
   <div
-    class="line side-{item.entry.side.name}"
+    class="line editable side-{item.entry.side.name}"
     class.side-shared={item.is_shared}
     class.late={item.runs_over}
     on.pointerenter={spotlight.point_at(item.id)}
@@ -64,6 +65,7 @@ view SectionLine(item: Item) {
         <p class="unmet">"Needs {and_list(item.unmet)}, which nothing before it provides."</p>
       }
     </div>
+    <EditButton entry={item.entry}/>
     <span class="minutes">"{item.slot.minutes} min"</span>
   </div>
 }

@@ -1,0 +1,57 @@
+import test_tabs { BrowserTab, css, open_tab }
+
+with test_tabs
+
+fn open_editing(label: Str) -> BrowserTab {
+  tab = open_tab("/")
+  tab.click("Settle the rest Maya’s way")
+  tab.click(label)
+  tab
+}
+
+test "a chosen section can be renamed and shortened, and stays chosen" {
+  tab = open_editing("Edit Maya’s Shell scripts")
+  tab.type("Title", " Quick  scripts ")
+  tab.type("Minutes", "20")
+  tab.click("Save")
+  expect tab.texts(css("#pair-9 .chosen h3")) == ["Quick scripts"]
+  expect tab.is_visible("It ends at 14:05, with 55 min to spare.")
+}
+
+test "a need that's typed and not entered still counts, and takes away ready" {
+  tab = open_editing("Edit Maya’s Loops")
+  tab.type("Needs", "SSH")
+  tab.click("Save")
+  expect tab.texts(css(".snag p")) == ["“Loops” needs ssh, which neither version provides in time."]
+  expect tab.texts(css(".verdict")) == ["Not ready yet"]
+  tab.click("Edit the section")
+  expect tab.value("Title") == "Loops"
+}
+
+test "a shared section changes in both versions" {
+  tab = open_editing("Edit Maya’s Wrap-up")
+  tab.type("Minutes", "5")
+  tab.click("Save")
+  tab.click("Versions")
+  expect tab.value(each("Maya’s version", "Tomás’s version"))
+    .contains("## Wrap-up (5 min, essential)")
+}
+
+test "a half-filled form is refused, and Cancel forgets it" {
+  tab = open_editing("Edit Maya’s Loops")
+  tab.type(each("Title", "Minutes"), "")
+  tab.click("Save")
+  expect tab.count(css("dialog .alert")) == 1
+  tab.click("Cancel")
+  tab.click("Edit Maya’s Loops")
+  expect tab.value("Title") == "Loops" and tab.value("Minutes") == "30"
+}
+
+test "a form doesn't save over another tab's edit" {
+  (first, second) = (open_editing("Edit Maya’s Loops"), open_tab("/"))
+  second.click("Edit Maya’s Loops")
+  second.type("Minutes", "40")
+  second.click("Save")
+  first.click("Save")
+  expect first.has_text(css("dialog .alert"), "another tab")
+}
