@@ -19,21 +19,9 @@ button { overflow-wrap: normal }
 
 .page { --gutter: max(1rem, 50vw - 42rem) }
 .page > main { display: grid; grid-template-columns: minmax(0, 1fr); gap: 1rem; padding: 1.25rem var(--gutter) 5rem }
+.intro { display: flex; flex-wrap: wrap; align-items: baseline; justify-content: space-between; gap: 0.25rem 2rem }
+.intro p { margin: 0; color: var(--muted-foreground); font-size: 0.875rem }
 h1 { margin: 0; font-size: clamp(1.4rem, 4vw, 2rem) }
-
-.top-bar {
-  position: sticky;
-  top: 0;
-  z-index: 5;
-  display: flex;
-  align-items: center;
-  gap: 0.25rem;
-  padding: 0.5rem var(--gutter);
-  border-bottom: 1px solid var(--border);
-  background: var(--paper);
-}
-.wordmark { margin: 0 auto 0 0; font: 600 1.05rem/1.2 var(--font-heading) }
-.wordmark em { font-weight: 400 }
 
 .sheet { display: grid; gap: 0.7rem; padding: 1rem; border: 1px solid var(--border); border-radius: var(--radius); background: var(--card) }
 .sheet h2 { margin: 0; font: 600 1.1rem var(--font-heading) }
@@ -53,5 +41,5 @@ h1 { margin: 0; font-size: clamp(1.4rem, 4vw, 2rem) }
 @media print {
   body { background: none }
   .page > main { display: block; padding: 0 }
-  .page:has(.handout) :is(.top-bar, h1, .loom, [role="tablist"]) { display: none }
+  .page:has(.handout) :is(.top-bar, .intro, .loom, [role="tablist"]) { display: none }
 }

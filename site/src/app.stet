@@ -1,11 +1,12 @@
-import icons { Icon }
 import widgets/dialog
+import widgets/shortcuts
 import widgets/tabs
 import widgets/toasts
 import widgets/tooltips
 import ./drafts
+import ./example/example
 import ./navigation { Stage }
-import ./views/checklist { Checklist, Verdict }
+import ./views/checklist { Checklist }
 import ./views/compare { Compare }
 import ./views/day_settings { DaySettings }
 import ./views/handout_sheet { HandoutSheet }
@@ -13,35 +14,30 @@ import ./views/loom { Loom }
 import ./views/running_order { LessonSoFar, RunningOrder }
 import ./views/safe_cuts { SafeCuts }
 import ./views/section_form { SectionDialog }
+import ./views/top_bar { TopBar }
 import ./views/versions { Versions }
 import ./workshop
 
+type Command = undo | redo
+
+const commands: List<shortcuts.Command<Command>> = [
+  shortcuts.Command { id: Command.undo, label: "Undo", keys: "mod+z" },
+  shortcuts.Command { id: Command.redo, label: "Redo", keys: "mod+shift+z" },
+]
+
 view Page() {
-  <div class="page">
-    <header class="top-bar">
-      <p class="wordmark">"Two Instructors, " <em>"One Lesson"</em></p>
-      <button
-        class="ghost icon"
-        aria-label="Undo"
-        data-tip="Undo"
-        disabled={not workshop.can_undo}
-        on.click={workshop.undo()}
-      >
-        <Icon name={icons.undo_2}/>
-      </button>
-      <button
-        class="ghost icon"
-        aria-label="Redo"
-        data-tip="Redo"
-        disabled={not workshop.can_redo}
-        on.click={workshop.redo()}
-      >
-        <Icon name={icons.redo_2}/>
-      </button>
-      <Verdict/>
-    </header>
+  var listener = shortcuts.Listener()
+
+  <div
+    class="page"
+    on.keydown={match @listener.press(event, commands) else return {
+      :undo => workshop.undo()
+      :redo => workshop.redo()
+    }}
+  >
+    <TopBar/>
     <main>
-      <h1>{workshop.current.title()}</h1>
+      <Intro/>
       <Loom/>
       <tabs.Tabs
         id="stages"
@@ -59,6 +55,26 @@ view Page() {
     <toasts.ToastList/>
     <tooltips.Tooltips/>
   </div>
+}
+
+view Intro() {
+  <header class="intro">
+    <h1>{workshop.current.title()}</h1>
+    if workshop.current.title() == example.maya.title {
+      <p>
+        "Two instructors adapted this example. Settle their differences below, or "
+        <button class="link" on.click={top_bar.replace_all(example.blank(), :versions)}>
+          "merge your own lesson"
+        </button>
+        "."
+      </p>
+    }
+  </header>
+  if workshop.is_unreadable {
+    <p class="alert warning" role="alert">
+      "The merge that was saved here can’t be read, so this is the example."
+    </p>
+  }
 }
 
 view StageLabel(stage: Stage) {

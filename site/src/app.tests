@@ -35,3 +35,21 @@ test "work goes on when the browser's storage is full" {
   tab.click("Use Maya’s Loops")
   expect tab.count(css(".take.chosen")) == 6
 }
+
+test "Undo and Redo have their usual keys" {
+  tab = open_tab("/")
+  tab.click("Use Maya’s Wildcards")
+  tab.press("ctrl+z")
+  expect tab.count(css(".take.chosen")) == 3
+  tab.press("ctrl+shift+z")
+  expect tab.count(css(".take.chosen")) == 5
+}
+
+test "saved work that doesn't hold together is set aside, and the page says so" {
+  tab = open_tab("/")
+  tab.click("Use Maya’s Wildcards")
+  saved = tab.stored(:local, "merge") else panic("nothing was saved")
+  tab.store(:local, "merge", saved.replace(`"order":[0,`, `"order":[0,0,`))
+  tab.reload()
+  expect tab.has_text(css("main > .alert"), "can’t be read") and tab.count(css(".take.chosen")) == 3
+}

@@ -10,7 +10,7 @@ import ./rules/pair { Choice }
 import ./words { title_list }
 
 live saved =
-  storage.slot("merge", example_merge(), from_text: read_merge, on.outside_change: @history.clear())
+  storage.slot("merge", example.start(), from_text: read_merge, on.outside_change: @history.clear())
 
 var history = History<Merge>.new(max_steps: 200)
 
@@ -18,10 +18,9 @@ pub live current = @saved.value
 pub live lesson = @current.lesson()
 pub live review = @current.review()
 pub live items = agenda.items(@current)
+pub live is_unreadable = @saved.is_unreadable
 pub live can_undo = @history.can_undo()
 pub live can_redo = @history.can_redo()
-
-pub fn example_merge() -> Merge { Merge(example.maya, example.tomas) }
 
 pub fn read_merge(text: Str) -> Merge? {
   found = try json.try_decode<Merge>(text)

@@ -30,7 +30,7 @@ pub fn lesson_of(sketches: [Sketch]) -> List<Section> {
   lesson
 }
 
-pub fn example_merge() -> Merge { Merge(example.maya, example.tomas) }
+pub fn example_merge() -> Merge { example.start() }
 
 // Finds a section by its title. For one that both have, that's the left one.
 pub fn id_of(merge: Merge, title: Str) -> Int {

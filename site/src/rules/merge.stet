@@ -12,24 +12,34 @@ import ./version { Version }
 part merge_choosing
 part merge_revising
 
-data Heading { title: Text = "", instructor: Text = "" }
+data Heading { title: Text, instructor: Text }
 
 pub type Merge {
-  left: Heading = Heading {},
-  right: Heading = Heading {},
-  pub readonly pairs: List<Pair> = [],
+  left: Heading,
+  right: Heading,
+  pub readonly pairs: List<Pair>,
   // The ids of the lesson's entries, in the order that they're taught.
-  order: List<Int> = [],
+  order: List<Int>,
   // The version whose order the pairs are listed in, and new choices are placed by.
-  pub readonly lead: Side = :left,
-  pub day: Day = Day {},
-  next_id: Int = 0,
+  pub readonly lead: Side,
+  pub day: Day,
+  next_id: Int,
 }
 
 pub Merge is Json
 
 pub fn Merge.new(left: Version, right: Version) -> Merge {
-  var merge = Merge {}
+  unnamed = Heading { title: "", instructor: "" }
+  var merge = Merge {
+    left: unnamed,
+    right: unnamed,
+    pairs: [],
+    order: [],
+    lead: :left,
+    day: Day {},
+    next_id: 0,
+  }
+
   merge.revise(:left, left)
   merge.revise(:right, right)
   merge

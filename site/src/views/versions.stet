@@ -22,25 +22,27 @@ pub view Versions() {
   </p>
   <div class="editors">
     for side in Side.all {
-      applied = workshop.current.version(side).text()
-      <Editor key={applied} side={side} applied={applied}/>
+      <Editor side={side} applied={workshop.current.version(side).text()}/>
     }
   </div>
 }
 
 view Editor(side: Side, applied: Text) {
   var text = drafts.get(side) else applied
+  live latest = drafts.get(side) else applied
   live name = workshop.current.name(side)
   live problems = problems_in(@text)
   live is_changed = @text != applied
 
-  fn keep_draft() {
-    drafts.set(side, if @text == applied { none } else { @text })
+  // Undo, the File menu and another tab can all change the text from outside.
+  task follow_latest {
+    restart on @latest
+
+    @text = @latest
   }
 
-  fn discard() {
-    @text = applied
-    drafts.set(side, none)
+  fn keep_draft() {
+    drafts.set(side, if @text == applied { none } else { @text })
   }
 
   fn apply() {
@@ -108,7 +110,7 @@ view Editor(side: Side, applied: Text) {
       <button
         aria-label="Discard {@name}’s changes"
         disabled={not @is_changed}
-        on.click={discard()}
+        on.click={drafts.set(side, none)}
       >
         "Discard"
       </button>
