@@ -9,7 +9,9 @@
   --paper: light-dark(#f7f3ec, #161412);
 }
 
-body { background: var(--paper); overflow-wrap: anywhere }
+html { scroll-padding-top: 4rem }
+html, body { background: var(--paper) }
+body { overflow-wrap: anywhere }
 button { overflow-wrap: normal }
 
 /* Each instructor has a color, and so do the sections that they share. */
@@ -39,7 +41,7 @@ h1 { margin: 0; font-size: clamp(1.4rem, 4vw, 2rem) }
 }
 
 @media print {
-  body { background: none }
+  html, body { background: none }
   .page > main { display: block; padding: 0 }
   .page:has(.handout) :is(.top-bar, .intro, .loom, [role="tablist"]) { display: none }
 }

@@ -10,6 +10,7 @@ import ./views/checklist { Checklist }
 import ./views/compare { Compare }
 import ./views/day_settings { DaySettings }
 import ./views/handout_sheet { HandoutSheet }
+import ./views/ideas { Ideas }
 import ./views/loom { Loom }
 import ./views/running_order { LessonSoFar, RunningOrder }
 import ./views/safe_cuts { SafeCuts }
@@ -89,10 +90,11 @@ view CurrentStage() {
       <div><Compare/></div>
       <aside class="follows"><Checklist/><LessonSoFar/></aside>
     </div>
-    :handout => <HandoutSheet/>
     :timetable => <div class="with-aside">
       <RunningOrder/>
       <aside><Checklist/><SafeCuts/><DaySettings/></aside>
     </div>
+    :ideas => <Ideas/>
+    :handout => <HandoutSheet/>
   }
 }

@@ -53,3 +53,14 @@ test "saved work that doesn't hold together is set aside, and the page says so" 
   tab.reload()
   expect tab.has_text(css("main > .alert"), "can’t be read") and tab.count(css(".take.chosen")) == 3
 }
+
+test "every stage fits a phone" {
+  set_time_limit(120s)
+  tab = open_tab("/")
+  tab.resize(360, 740)
+  tab.click("Use Tomás’s The busiest site for owls")
+  for stage in Stage.all {
+    tab.click(stage.label)
+    expect not tab.overflows_horizontally(css("html"))
+  }
+}

@@ -6,6 +6,7 @@ pub table Stage | label: Str {
   versions      | "Versions"
   compare       | "Compare"
   timetable     | "Timetable"
+  ideas         | "Ideas"
   handout       | "Handout"
 }
 

@@ -24,7 +24,7 @@ pub fn items(merge: Merge) -> List<Item> {
 
 fn item(merge: Merge, checked: Review, entry: Entry, position: Int) -> Item {
   slot = checked.timetable.slots[position]
-  is_shared = merge.pair_with(entry.id)?.is_shared() else false
+  is_shared = merge.is_shared(entry.id)
   Item {
     id: entry.id,
     entry,

@@ -53,6 +53,15 @@ pub fn Merge.name(self, side: Side) -> Text {
   if @left.instructor == @right.instructor { "{name} {Int(side) + 1}" } else { name }
 }
 
+// The words to put before a section's title, such as "Maya’s".
+pub fn Merge.whose(self, entry: Entry) -> Text {
+  if @is_shared(entry.id) { "the shared" } else { "{@name(entry.side)}’s" }
+}
+
+pub fn Merge.is_shared(self, id: Int) -> Bool { @pair_with(id)?.is_shared() else false }
+
+pub fn Merge.is_open(self, id: Int) -> Bool { @pair_with(id)?.is_open() else false }
+
 fn Merge.heading(self, side: Side) -> Heading {
   if side == :left { @left } else { @right }
 }

@@ -59,7 +59,7 @@ pub fn Merge.leave_out(edit self, ids: [Int]) {
 // Settles every open pair as one instructor has it.
 pub fn Merge.settle_rest(edit self, side: Side) {
   for entry in @entries(side) + @singles(side.other()) {
-    if @pair_with(entry.id)?.is_open() else false { @choose(entry.id, :only(side)) }
+    if @is_open(entry.id) { @choose(entry.id, :only(side)) }
   }
 }
 

@@ -27,6 +27,6 @@ fn remedy_for(merge: Merge, id: Int, name: Text) -> Remedy {
 
   brought = merge.effects_in(after, []).brings
   if brought.is_empty() { return :reorder }
-  is_pending = brought.all(entry => merge.pair_with(entry.id)?.is_open() else false)
+  is_pending = brought.all(entry => merge.is_open(entry.id))
   if is_pending { :settle(brought) } else { :bring_back(brought) }
 }

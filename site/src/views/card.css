@@ -18,7 +18,7 @@
 header { display: flex; align-items: baseline; gap: 0.5rem }
 h3 { margin: 0; font-size: 1.05rem; line-height: 1.25 }
 p { margin: 0; font-size: 0.8125rem }
-.kind { display: inline-flex; gap: 0.2rem; align-items: center; color: var(--side-ink); font-size: 0.75rem; white-space: nowrap }
+.kind { display: inline-flex; gap: 0.2rem; align-items: center; align-self: center; color: var(--side-ink); font-size: 0.75rem; white-space: nowrap }
 .minutes { margin-left: auto; font-weight: 600; font-variant-numeric: tabular-nums; white-space: nowrap }
 .notes, .dependents { color: var(--muted-foreground) }
 .take :is(.kind, .brings, .strands) :global(svg) { flex: none; width: 0.85rem; height: 0.85rem }
@@ -39,5 +39,6 @@ p { margin: 0; font-size: 0.8125rem }
 .strands { display: flex; align-items: baseline; gap: 0.35rem; color: var(--warning) }
 
 footer { display: flex; gap: 0.4rem; margin-top: auto; padding-top: 0.15rem }
-.use { border-color: var(--side); color: var(--side-ink) }
-.use[aria-pressed="true"] { background: var(--side-ink); color: var(--card) }
+.use { background: var(--side-tint); box-shadow: inset 0 0 0 1px var(--side); color: var(--side-ink); font-weight: 600 }
+.use:hover { box-shadow: inset 0 0 0 2px var(--side) }
+.use[aria-pressed="true"] { background: var(--side-ink); box-shadow: none; color: var(--card) }

@@ -11,15 +11,13 @@ import ./section_form { EditButton }
 // One instructor's section, with what choosing it would do.
 pub view Card(entry: Entry, row: Pair) {
   live is_chosen = workshop.current.is_chosen(entry.id)
-  live choice = workshop.current.choice_in(row)
-  live is_only_choice = @is_chosen and (row.is_shared() or @choice != :both)
-  live owner = if row.is_shared() { "the shared" } else { "{workshop.current.name(entry.side)}’s" }
+  live is_only_choice = @is_chosen and (row.is_shared() or workshop.current.choice_in(row) != :both)
 
   <article
     class="take side-{entry.side.name}"
     class.side-shared={row.is_shared()}
     class.chosen={@is_chosen}
-    class.passed-over={not @is_chosen and @choice is not none}
+    class.passed-over={not @is_chosen and not row.is_open()}
     class.called-for={spotlight.companions.has(entry.id)}
     on.pointerenter={spotlight.point_at(entry.id)}
     on.pointerleave={spotlight.point_at(none)}
@@ -29,7 +27,10 @@ pub view Card(entry: Entry, row: Pair) {
     <header>
       <h3>{entry.section.title}</h3>
       if entry.section.is_exercise {
-        <span class="kind"><Icon name={icons.pencil_line}/>"Exercise"</span>
+        <span class="kind"><Icon name={icons.keyboard}/>"Exercise"</span>
+      }
+      if row.is_shared() {
+        <span class="kind"><Icon name={icons.equal}/>"Same in both"</span>
       }
       <span class="minutes">"{entry.section.minutes} min"</span>
     </header>
@@ -40,34 +41,44 @@ pub view Card(entry: Entry, row: Pair) {
     }
     if @is_chosen { <Dependents entry={entry}/> }
     <footer>
-      <button
-        class="small use"
-        aria-label="Use {@owner} {entry.section.title}"
-        aria-pressed={@is_chosen}
-        on.click={workshop.choose(entry.id, :only(entry.side))}
-      >
-        if @is_only_choice {
-          <Icon name={icons.check}/>
-          "In the lesson"
-        } else if @is_chosen {
-          "Use only this"
-        } else {
-          "Use {@owner}"
-        }
-      </button>
-      if row.is_shared() {
-        <button
-          class="small ghost"
-          aria-label="Leave out {entry.section.title}"
-          aria-pressed={not @is_chosen}
-          on.click={workshop.choose(entry.id, :neither)}
-        >
-          if @is_chosen { "Leave out" } else { "Left out" }
-        </button>
-      }
+      <UseButton entry={entry} is_chosen={@is_chosen} is_only_choice={@is_only_choice}/>
+      if row.is_shared() { <LeaveOutButton entry={entry} is_chosen={@is_chosen}/> }
       <EditButton entry={entry}/>
     </footer>
   </article>
+}
+
+view UseButton(entry: Entry, is_chosen: Bool, is_only_choice: Bool) {
+  live whose = workshop.current.whose(entry)
+
+  <button
+    class="small use"
+    aria-label="Use {@whose} {entry.section.title}"
+    aria-pressed={is_chosen}
+    on.click={workshop.choose(entry.id, :only(entry.side))}
+  >
+    if is_only_choice {
+      <Icon name={icons.check}/>
+      "In the lesson"
+    } else if is_chosen {
+      "Use only this"
+    } else if workshop.current.is_shared(entry.id) {
+      "Put it back"
+    } else {
+      "Use {@whose}"
+    }
+  </button>
+}
+
+view LeaveOutButton(entry: Entry, is_chosen: Bool) {
+  <button
+    class="small ghost"
+    aria-label="Leave out {entry.section.title}"
+    aria-pressed={not is_chosen}
+    on.click={workshop.choose(entry.id, :neither)}
+  >
+    if is_chosen { "Leave out" } else { "Left out" }
+  </button>
 }
 
 view Consequences(effects: Effects) {

@@ -2,10 +2,10 @@
 .sides { margin-bottom: 0.5rem }
 .side-heading { display: flex; flex-wrap: wrap; align-items: center; justify-content: space-between; gap: 0 0.5rem }
 .side-heading.side-right { grid-column: 3 }
-h2 { margin: 0; color: var(--side-ink); font-size: 1.3rem }
+h2 { margin: 0; color: var(--side-ink); font: 600 1.3rem var(--font-heading) }
 
 .pairs { display: grid; gap: 0.9rem; margin: 0; padding: 0; list-style: none; outline: none }
-.pair { margin: 0; border-radius: var(--radius); outline-offset: 4px; scroll-margin: 6rem }
+.pair { margin: 0; border-radius: var(--radius); outline-offset: 4px; scroll-margin: 1rem }
 .pair.shared { grid-template-columns: minmax(0, 34rem); justify-content: center }
 
 .between { display: flex; flex-direction: column; justify-content: center; gap: 0.3rem; padding: 0 0.55rem }

@@ -70,7 +70,7 @@ view Lines(item: Item, is_spare: Bool) {
         }
       </h3>
       if not @shown.notes.is_empty() { <p>{@shown.notes}</p> }
-      <Names class="in-line" shown={@shown}/>
+      <Names shown={@shown}/>
       if not item.unmet.is_empty() {
         <p class="unmet">"Not yet provided: {and_list(item.unmet)}."</p>
       }

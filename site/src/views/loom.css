@@ -3,7 +3,7 @@
   grid-template-columns: 5.5rem minmax(0, 1fr);
   gap: 0.5rem;
   margin: 0;
-  padding: 2rem 1.5rem 1rem 1rem;
+  padding: 2rem 1.5rem 0.6rem 1rem;
   overflow: hidden;
   border: 1px solid var(--border);
   border-radius: var(--radius);
@@ -49,9 +49,11 @@
 }
 .tile span { display: -webkit-box; padding-inline: 3px; overflow: hidden; -webkit-box-orient: vertical; -webkit-line-clamp: 3 }
 @container (width < 60px) { .tile span { padding-inline: 2px; font-size: 0.59rem; letter-spacing: -0.02em } }
-@container (width < 44px) { .tile span { display: none } }
+@container (width < 44px) { .tile span { display: block; max-height: 40px; margin: auto; padding: 0; text-overflow: ellipsis; white-space: nowrap; writing-mode: vertical-rl } }
+@container (width < 20px) { .tile span { display: none } }
 .tile.passed-over { background: var(--card); box-shadow: inset 0 0 0 1px var(--card), inset 0 0 0 2px var(--border); color: var(--muted-foreground); text-decoration: line-through }
 .merged .tile { background: var(--side-ink); box-shadow: inset 0 0 0 1px var(--card); color: var(--card) }
+.merged .tile.stranded { box-shadow: inset 0 0 0 1px var(--card), inset 0 -5px var(--destructive), inset 0 -6px var(--card) }
 .tile.pointed { z-index: 1; outline: 2px solid var(--foreground) }
 .tile.called-for { z-index: 1; outline: 2px dashed var(--foreground) }
 
@@ -63,6 +65,13 @@
 .thread { fill: none; stroke: var(--input); stroke-dasharray: 3 4; stroke-width: 1.5; vector-effect: non-scaling-stroke }
 .thread.pointed { stroke: var(--foreground); stroke-dasharray: none }
 
+figcaption { display: flex; flex-wrap: wrap; grid-column: 2; gap: 0 1rem; margin: 0; color: var(--muted-foreground); font-size: 0.7rem }
+.key::before { content: ""; display: inline-block; width: 0.9rem; margin-right: 0.3rem; vertical-align: middle }
+.ribbon-key::before { height: 0.55rem; background: linear-gradient(90deg, #2a9d9266 50%, #e07a3c66 0) }
+.thread-key::before { border-top: 2px dotted var(--input) }
+.shared-key::before { height: 0.55rem; border-radius: 2px; background: var(--side) }
+.stranded-key::before { height: 4px; background: var(--destructive) }
+
 @media (prefers-reduced-motion: no-preference) {
   .tile, .pause, .overtime { transition: left 0.35s, width 0.35s }
   .ribbon { transition: d 0.35s, opacity 0.35s }
@@ -73,4 +82,5 @@
   .loom { grid-template-columns: 3.9rem minmax(0, 1fr); padding-inline: 0.6rem 1.1rem }
   .labels strong { font-size: 0.9rem }
   .labels small, .hour { font-size: 0.625rem }
+  .tile span { display: none }
 }

@@ -41,6 +41,12 @@ pub view Loom() {
       <Strip class="lane merged" lane={@woven.merged} span={@woven.span}/>
       <Strip class="lane right" lane={@woven.right} span={@woven.span}/>
     </div>
+    <figcaption>
+      <span class="key ribbon-key">"chosen"</span>
+      <span class="key thread-key">"related, still to settle"</span>
+      <span class="key shared-key side-shared">"same in both"</span>
+      <span class="key stranded-key">"needs something first"</span>
+    </figcaption>
   </figure>
 }
 
@@ -68,9 +74,13 @@ view Strip(lane: Lane, span: Int, ...div) {
 // The tiles are left out of the Tab order, since the lists below reach the same sections.
 view Tile(block: Block, span: Int) {
   live entry = block.entry
-  live row = workshop.current.pair_with(@entry.id)
-  live is_shared = @row?.is_shared() else false
-  live id = if @is_shared and @row is some(row) { row.first().id } else { @entry.id }
+  live is_shared = workshop.current.is_shared(@entry.id)
+  live id = if @is_shared and workshop.current.pair_with(@entry.id) is some(row) {
+    row.first().id
+  } else {
+    @entry.id
+  }
+
   live is_chosen = workshop.current.is_chosen(@id)
   live description = "{@entry.section.title}, {@entry.section.minutes} min"
 
@@ -78,7 +88,8 @@ view Tile(block: Block, span: Int) {
     class="plain tile side-{@entry.side.name}"
     class.side-shared={@is_shared}
     class.chosen={@is_chosen}
-    class.passed-over={not @is_chosen and not (@row?.is_open() else false)}
+    class.passed-over={not @is_chosen and not workshop.current.is_open(@id)}
+    class.stranded={workshop.items.any(item => item.id == @id and not item.unmet.is_empty())}
     class.pointed={spotlight.pointed == @id}
     class.called-for={spotlight.companions.has(@id)}
     style.left="{share(block.from, span)}%"

@@ -8,7 +8,9 @@ test "each lane shows its length, and the merged one follows the choices" {
   expect tab.texts(css(".hour")) == ["09:00", "10:00", "11:00", "12:00", "13:00", "14:00", "15:00"]
   expect (tab.count(css(".thread")), tab.count(css(".ribbon"))) == (5, 6)
 
+  expect tab.texts(css(".merged .stranded")) == ["Making and moving files"]
   tab.click("Use Tomás’s Navigating the file system")
+  expect tab.count(css(".stranded")) == 0
   expect tab.texts(css(".labels small"))[1] == "1 h 10 min"
   expect (tab.count(css(".thread")), tab.count(css(".ribbon"))) == (4, 7)
   expect tab.attribute(css(".tile.passed-over"), "aria-label") == "Finding your way around, 25 min"

@@ -2,11 +2,11 @@ import icons { Icon }
 import ../rules/section { Section, is_file }
 
 // What a section needs and provides. Names that its `rival` doesn't share stand out.
-pub view Names(shown: Section, rival: Section? = none, ...dl) {
+pub view Names(shown: Section, rival: Section? = none) {
   live (ideas, files) =
     (shown.provides.filter(name => not is_file(name)), shown.provides.filter(name => is_file(name)))
 
-  <dl class="names" ...>
+  <dl class="names">
     <NameGroup label="Needs" names={shown.needs} common={rival?.needs else shown.needs}/>
     <NameGroup label="Teaches" names={@ideas} common={rival?.provides else shown.provides}/>
     <NameGroup label="Makes" names={@files} common={rival?.provides else shown.provides}/>

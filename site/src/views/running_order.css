@@ -25,3 +25,10 @@ header h2 { flex: 1 1 10rem }
 .so-far { font-size: 0.8125rem }
 .so-far .line { margin-block: 0.2rem; gap: 0.3rem }
 @media (width < 64rem) { .so-far { display: none } }
+
+@media (width < 44rem) {
+  header h2 { flex-basis: 100% }
+  .running-order > :global(li) { padding-inline: 0 }
+  .slot .line { gap: 0.25rem; font-size: 0.875rem }
+  .what strong { display: block; margin: 0 }
+}

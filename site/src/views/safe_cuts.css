@@ -1,4 +1,4 @@
-.sheet { outline: none; scroll-margin: 5rem }
+.sheet { outline: none }
 p { margin: 0; font-size: 0.8125rem }
 .hint, small { color: var(--muted-foreground) }
 ul { display: grid; gap: 0.5rem; margin: 0; padding: 0; list-style: none }

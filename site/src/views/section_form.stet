@@ -14,7 +14,7 @@ pub fn open(id: Int) { @editing = workshop.current.entry(id) }
 pub view EditButton(entry: Entry) {
   <button
     class="small ghost icon edit-section"
-    aria-label="Edit {workshop.current.name(entry.side)}’s {entry.section.title}"
+    aria-label="Edit {workshop.current.whose(entry)} {entry.section.title}"
     data-tip="Edit"
     on.click={open(entry.id)}
   >
@@ -30,7 +30,7 @@ view SectionForm(entry: Entry) {
   var draft = copy entry.section
   var minutes: Int? = entry.section.minutes
   var mistake = ""
-  live is_shared = workshop.current.pair_with(entry.id)?.is_shared() else false
+  live is_shared = workshop.current.is_shared(entry.id)
   live heading = if @is_shared {
     "Edit both versions"
   } else {

@@ -29,7 +29,7 @@ test "a need that's typed and not entered still counts, and takes away ready" {
 }
 
 test "a shared section changes in both versions" {
-  tab = open_editing("Edit Maya’s Wrap-up")
+  tab = open_editing("Edit the shared Wrap-up")
   tab.type("Minutes", "5")
   tab.click("Save")
   tab.click("Versions")
