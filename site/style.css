@@ -25,6 +25,9 @@ button { overflow-wrap: normal }
 .intro p { margin: 0; color: var(--muted-foreground); font-size: 0.875rem }
 h1 { margin: 0; font-size: clamp(1.4rem, 4vw, 2rem) }
 
+/* The usual corner would cover the lesson so far. */
+.toasts { --toasts-inset: auto auto 1rem 1rem }
+
 .sheet { display: grid; gap: 0.7rem; padding: 1rem; border: 1px solid var(--border); border-radius: var(--radius); background: var(--card) }
 .sheet h2 { margin: 0; font: 600 1.1rem var(--font-heading) }
 

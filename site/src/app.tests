@@ -64,3 +64,10 @@ test "every stage fits a phone" {
     expect not tab.overflows_horizontally(css("html"))
   }
 }
+
+test "clicking and typing at random never breaks the page" {
+  set_time_limit(180s)
+  tab = open_tab("/")
+  tab.click(each(Stage.compare, Stage.timetable, Stage.versions).label)
+  tab.run_random_steps(40)
+}

@@ -79,6 +79,7 @@ fn loses(lesson: [Section], cuts: [Int], name: Text, end: Size) -> Bool {
 
 // The lesson as it's taught once the cuts have been made.
 pub fn without(lesson: [Section], cuts: [Int]) -> List<Section> {
+  claim result == range_list(0, lesson.size).filter(at => not cuts.has(at)).map(at => lesson[at])
   claim if is_in_teaching_order(lesson) and strands_nothing(lesson, cuts) {
     is_in_teaching_order(result)
   }
@@ -106,6 +107,10 @@ pub proof fn any_suggestions_can_be_taken(lesson: [Section], taken: [Int]) {
 
 // Picks safe cuts that bring the lesson within the day. It's none if all of them aren't enough.
 pub fn cuts_to_fit(lesson: [Section], day: Day) -> List<Int>? {
+  claim if result is some(cuts) {
+    every cut in cuts { safe_cuts(lesson).has(cut) }
+  }
+
   claim if result is some(cuts) {
     strands_nothing(lesson, cuts) and fits_without(lesson, cuts, day)
   }

@@ -1,4 +1,5 @@
 import ../example/example { maya, tomas }
+import ./agenda
 import ./helpers { Sketch, example_merge, id_of, lesson_of, titles_of }
 
 const shared: List<Text> = ["Welcome and setup", "Making and moving files", "Wrap-up"]
@@ -181,4 +182,23 @@ test "a section that's just been chosen has all that it needs" (steps: List<Step
   merge.choose(id, :only(entry.side))
   at = sections_of(merge.lesson()).find(entry.section) else panic("it wasn't added")
   expect not merge.review().gaps.any(gap => gap.position == at)
+}
+
+test "whichever of the listed cuts are made, no section loses what it had" (
+  steps: List<Step>,
+  picks: List<Bool>,
+) {
+  var merge = example_merge()
+  merge.settle_rest(:right)
+  for step in steps.first_items(8) { take_step(edit merge, step) }
+
+  var taken = List<Int>()
+  for at, cut in agenda.safe_cuts(merge) {
+    if picks.get(at) else true { taken.push(cut.entries[0].id) }
+  }
+
+  (before, size) = (merge.unmet_needs(), merge.lesson().size)
+  merge.leave_out(taken)
+  expect merge.lesson().size == size - taken.size
+  expect merge.unmet_needs().all(need => before.has(need))
 }

@@ -27,7 +27,7 @@ pub fn Merge.rewrite(edit self, id: Int, rewritten: Section) {
   edit row = @pairs.first_where(listed => listed.has(id)) else return
   is_shared = row.is_shared()
   for entry in row.entries() {
-    if is_shared or entry.id == id { row.put(Entry { ..entry, section: rewritten }) }
+    if is_shared or entry.id == id { row.put(Entry { ..entry, section: copy rewritten }) }
   }
 
   @reconcile()

@@ -57,7 +57,7 @@ view Order() {
   }
 
   <Check is_met={@found.is_empty()} title={@title}>
-    for snag in @found key (snag.entry.id, snag.name) { <SnagNote snag={snag}/> }
+    for at, snag in @found key at { <SnagNote snag={snag}/> }
   </Check>
 }
 

@@ -11,6 +11,7 @@ h2 { margin: 0; font: 600 1.7rem/1.15 var(--font-heading) }
 p { margin: 0; color: var(--muted-foreground); font-size: 0.875rem }
 .stamp {
   flex: none;
+  margin: 0.3rem;
   padding: 0.15rem 0.7rem;
   border: 4px double;
   border-radius: 0.3rem;
