@@ -87,6 +87,8 @@ pub fn without(lesson: [Section], cuts: [Int]) -> List<Section> {
   var kept = List<Section>()
   for position, section in lesson {
     invariant every earlier in 0..position { cuts.has(earlier) or kept.has(lesson[earlier]) }
+
+    // Each kept section still finds its providers, since those that weren't cut are ahead of it.
     invariant if is_in_teaching_order(lesson) and strands_nothing(lesson, cuts) {
       is_in_teaching_order(kept)
     }

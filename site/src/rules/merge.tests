@@ -83,6 +83,15 @@ test "nothing comes along that the other instructor's section already covers" {
   expect merge.effects_of(id_of(merge, "Treasure hunt"), :only(:left)).brings.is_empty()
 }
 
+test "a section that was turned down isn't brought back while another would do" {
+  var merge = example_merge()
+  hers = id_of(merge, "Finding your way around")
+  merge.split(hers)
+  merge.choose(hers, :neither)
+  brought = merge.effects_of(id_of(merge, "Treasure hunt"), :only(:left)).brings
+  expect titles_of(brought) == ["Navigating the file system"]
+}
+
 test "switching sides says what it would strand, and supplying that keeps both" {
   var merge = example_merge()
   (owls, paths) = (id_of(merge, "Spot the owls"), id_of(merge, "Finding your way around"))

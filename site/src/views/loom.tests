@@ -27,6 +27,14 @@ test "a ribbon runs from a section's time in its version to its time in the less
     == "M35 194 C35 170 50 170 50 146 H75 C75 170 60 170 60 194 Z"
 }
 
+test "a thread joins the middles of a pair's two tiles" {
+  tab = open_tab("/")
+  tab.hover("Loops, 30 min")
+
+  // Maya's loops take minutes 155 to 185, and Tomás's take 240 to 265.
+  expect tab.attribute(css(".thread.pointed"), "d") == "M170 46 C170 120 252.5 120 252.5 194"
+}
+
 test "tiles are drawn to scale, and overtime begins where the day ends" {
   tab = open_tab("/")
   expect tab.count(css(".overtime")) == 0
@@ -37,6 +45,9 @@ test "tiles are drawn to scale, and overtime begins where the day ends" {
   // The picture now covers 375 minutes, of which the day is 360 and the welcome is 15.
   expect (tab.attribute(css(".overtime"), "style") else "").contains("left: 96%")
   expect (tab.attribute(css(".merged .tile:first-child"), "style") else "").contains("width: 4%")
+
+  // Tomás's first break is at minute 75.
+  expect (tab.attribute(css(".right .pause:first-of-type"), "style") else "").contains("left: 20%")
 }
 
 test "pointing at a section lights up what would come along" {

@@ -55,3 +55,12 @@ test "a form doesn't save over another tab's edit" {
   first.click("Save")
   expect first.has_text(css("dialog .alert"), "another tab")
 }
+
+test "a section that's made essential is no longer offered as a cut" {
+  tab = open_editing("Edit Maya’s Treasure hunt")
+  tab.click("Essential, so never suggested as a cut")
+  tab.click("Save")
+  tab.click("Timetable")
+  expect tab.texts(css("#safe-cuts strong"))
+    == ["The busiest site", "Rename 200 recordings", "Tally the whole survey"]
+}
