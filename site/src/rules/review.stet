@@ -14,6 +14,7 @@ pub type Review {
   claim @gaps.is_empty() == is_in_teaching_order(@lesson)
   claim @timetable.start == @day.start and @timetable.slots.size == @lesson.size
   claim every at in 0..@lesson.size { @timetable.slots[at].minutes == @lesson[at].minutes }
+  claim @timetable.is_for(@lesson, @day)
 
 pub fn Review.new(take lesson: List<Section>, day: Day, open_differences: Int) -> Review {
   claim result.lesson == lesson and result.day == day
@@ -24,7 +25,12 @@ pub fn Review.new(take lesson: List<Section>, day: Day, open_differences: Int) -
 }
 
 // It's negative if the lesson runs over.
-pub fn Review.spare_minutes(self) -> Int { @day.end - @timetable.end() }
+pub fn Review.spare_minutes(self) -> Int {
+  claim result
+    == @day.end - @day.start - @lesson.sum(section => section.minutes) - @timetable.breaks
+
+  @day.end - @timetable.end()
+}
 
 pub fn Review.is_ready(self) -> Bool {
   claim result

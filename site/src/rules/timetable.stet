@@ -43,14 +43,77 @@ pub fn Timetable.sum_text(self) -> Text {
   "{@teaching} min of sections + {@breaks} min of breaks = {@length} min"
 }
 
+// The minutes of teaching at the end of these slots, since the last pause.
+spec fn stretch_after(slots: [Slot]) -> Int {
+  claim result >= 0 and (result == 0) == slots.is_empty()
+
+  last = slots.last() else return 0
+  last.minutes + if last.pause is none { stretch_after(slots[..slots.size - 1]) } else { 0 }
+}
+
+spec fn Slot.has_lunch(self) -> Bool { @pause is some(pause) and pause.kind == :lunch }
+
+// Whether the slot has just the pause that the instructors asked for, when it follows `earlier`.
+spec fn Slot.keeps_to(self, day: Day, earlier: [Slot]) -> Bool {
+  previous = earlier.last() else return @pause is none
+  needs_rest = stretch_after(earlier) + @minutes > day.longest_stretch
+  next_gap = previous.end() + @minutes + if needs_rest { day.break_minutes } else { 0 }
+  if day.lunch is some(lunch)
+      and day.start < lunch.around < day.end
+      and not earlier.any(slot => slot.has_lunch())
+      and (previous.end() - lunch.around).abs() <= (next_gap - lunch.around).abs() {
+    return @has_lunch() and @pause_minutes() == lunch.minutes
+  }
+
+  not @has_lunch() and @pause_minutes() == if needs_rest { day.break_minutes } else { 0 }
+}
+
+// Whether this is the timetable of that lesson, on that day.
+pub spec fn Timetable.is_for(self, lesson: [Section], day: Day) -> Bool {
+  @start == day.start
+    and @slots.size == lesson.size
+    and @teaching == lesson.sum(section => section.minutes)
+    and every at in 0..lesson.size {
+      @slots[at].minutes == lesson[at].minutes and @slots[at].keeps_to(day, @slots[..at])
+    }
+}
+
 // Gives each section a slot, in order, with breaks between sections and never inside one.
 pub fn plan(lesson: [Section], day: Day) -> Timetable {
   claim result.start == day.start and result.slots.size == lesson.size
   claim every at in 0..lesson.size { result.slots[at].minutes == lesson[at].minutes }
+  claim result.is_for(lesson, day)
+
+  // The harms: a pause that's cut short or drags on, a second lunch, a section that's begun past
+  // lunchtime with no lunch, or too long without a rest.
+  claim every slot in result.slots {
+    if slot.pause is some(pause) {
+      match pause.kind {
+        :short_break => pause.minutes == day.break_minutes
+        :lunch => pause.minutes == day.lunch?.minutes
+      }
+    }
+  }
+
+  claim result.slots.count(slot => slot.has_lunch()) <= 1
+  claim if day.lunch is some(lunch) and day.start < lunch.around < day.end {
+    every at in 1..lesson.size {
+      result.slots[at - 1].end() < lunch.around
+        or result.slots[..at + 1].any(slot => slot.has_lunch())
+    }
+  }
+
+  claim every at in 0..lesson.size {
+    stretch_after(result.slots[..at + 1]) <= max(day.longest_stretch, lesson[at].minutes)
+  }
 
   var slots = List<Slot>(), teaching = 0, breaks = 0
   var pace = Pace { has_eaten: false, stretch: 0 }
   for section in lesson {
+    invariant pace.stretch == stretch_after(slots)
+    invariant pace.has_eaten == slots.any(slot => slot.has_lunch())
+    invariant every at in 0..slots.size { slots[at].keeps_to(day, slots[..at]) }
+
     now = day.start + teaching + breaks
     pause = pace.pause_before(section.minutes, now, day)
     pause_minutes = pause?.minutes else 0
