@@ -29,13 +29,52 @@ pub spec fn strands_nothing(lesson: [Section], cuts: [Int]) -> Bool {
   }
 }
 
+// Nor does a need lose its last provider, even one that comes too late and has yet to be moved.
+spec fn keeps_a_provider(lesson: [Section], cuts: [Int]) -> Bool {
+  every section in lesson {
+    every name in section.needs {
+      if is_provided_before(lesson, lesson.size, name) {
+        is_still_provided_before(lesson, cuts, lesson.size, name)
+      }
+    }
+  }
+}
+
+pub spec fn are_safe(lesson: [Section], cuts: [Int]) -> Bool {
+  strands_nothing(lesson, cuts) and keeps_a_provider(lesson, cuts)
+}
+
+pub spec fn is_needed(lesson: [Section], position: Int) -> Bool {
+  require 0 <= position < lesson.size
+
+  any section in lesson {
+    any name in section.needs { lesson[position].provides.has(name) }
+  }
+}
+
 pub fn safe_cuts(lesson: [Section]) -> List<Int> {
-  claim strands_nothing(lesson, result)
+  claim are_safe(lesson, result)
   claim every cut in result { 0 <= cut < lesson.size and not lesson[cut].is_essential }
+  claim result.size <= lesson.size and result.all_distinct(cut => cut)
+
+  // The list is as long as it can be: one more section would be essential or unsafe.
+  claim every position in 0..lesson.size {
+    result.has(position)
+      or lesson[position].is_essential
+      or not are_safe(lesson, [position] + result)
+  }
+
+  claim every position in 0..lesson.size {
+    result.has(position) or lesson[position].is_essential or is_needed(lesson, position)
+  }
 
   // Of two sections that provide the same thing only one can go, and it's the later one.
   var cuts = List<Int>()
   for position in reverse 0..lesson.size {
+    invariant cuts.size <= lesson.size - position
+    invariant every cut in cuts { position <= cut }
+    invariant cuts.all_distinct(cut => cut)
+
     if lesson[position].is_essential { continue }
     more = [position] + cuts
     if can_spare(lesson, more) { cuts = more }
@@ -45,7 +84,7 @@ pub fn safe_cuts(lesson: [Section]) -> List<Int> {
 }
 
 fn can_spare(lesson: [Section], cuts: [Int]) -> Bool {
-  claim if result { strands_nothing(lesson, cuts) }
+  claim result == are_safe(lesson, cuts)
 
   for position, section in lesson {
     for name in section.needs {
@@ -107,26 +146,64 @@ pub proof fn any_suggestions_can_be_taken(lesson: [Section], taken: [Int]) {
   claim is_in_teaching_order(without(lesson, taken))
 }
 
-// Picks safe cuts that bring the lesson within the day. It's none if all of them aren't enough.
+// Picks safe cuts that bring the lesson within the day, and leave something to teach.
 pub fn cuts_to_fit(lesson: [Section], day: Day) -> List<Int>? {
+  spec offered = safe_cuts(lesson)
   claim if result is some(cuts) {
-    every cut in cuts { safe_cuts(lesson).has(cut) }
+    every cut in cuts { offered.has(cut) }
   }
 
   claim if result is some(cuts) {
-    strands_nothing(lesson, cuts) and fits_without(lesson, cuts, day)
+    strands_nothing(lesson, cuts) and fits_without(lesson, cuts, day) and cuts.size < lesson.size
   }
 
-  var cuts = safe_cuts(lesson)
-  if not fits_without(lesson, cuts, day) { return none }
+  claim if result is some(cuts) {
+    cuts.all_distinct(cut => cut) and not can_put_one_back(lesson, cuts, day)
+  }
+
+  // It gives up only if making all of the cuts won't do, and nor will making all but one.
+  claim (result is not none)
+    == ((fits_without(lesson, offered, day) and offered.size < lesson.size)
+      or can_put_one_back(lesson, offered, day))
 
   // Sections are put back while there's room: teaching before exercises, and long before short.
-  for spared in cuts.sorted_by(cut => (lesson[cut].is_exercise, -lesson[cut].minutes)) {
-    fewer = cuts.filter(cut => cut != spared)
-    if fits_without(lesson, fewer, day) { cuts = fewer }
+  // One that's put back can move lunch and so save a break. That may fit a day that all the cuts
+  // didn't, or make room for a section that has been tried already.
+  var cuts = safe_cuts(lesson)
+  loop {
+    invariant cuts == offered
+      or (cuts.size < offered.size
+        and fits_without(lesson, cuts, day)
+        and can_put_one_back(lesson, offered, day))
+    invariant cuts.all_distinct(cut => cut)
+
+    spec before = cuts
+    count = cuts.size
+    turns = cuts.sorted_by(cut => (lesson[cut].is_exercise, -lesson[cut].minutes))
+    for turn, spared in turns {
+      invariant cuts.all_distinct(cut => cut)
+      invariant cuts == before
+        or (cuts.size < count
+          and fits_without(lesson, cuts, day)
+          and can_put_one_back(lesson, before, day))
+      invariant if cuts.size == count {
+        every tried in turns[..turn] {
+          not fits_without(lesson, before.filter(cut => cut != tried), day)
+        }
+      }
+
+      fewer = cuts.filter(cut => cut != spared)
+      if fits_without(lesson, fewer, day) { cuts = fewer }
+    }
+
+    if cuts.size == count { break }
   }
 
-  if cuts.size < lesson.size { cuts } else { none }
+  if cuts.size < lesson.size and fits_without(lesson, cuts, day) { cuts } else { none }
+}
+
+spec fn can_put_one_back(lesson: [Section], cuts: [Int], day: Day) -> Bool {
+  any spared in cuts { fits_without(lesson, cuts.filter(cut => cut != spared), day) }
 }
 
 fn fits_without(lesson: [Section], cuts: [Int], day: Day) -> Bool {

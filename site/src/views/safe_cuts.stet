@@ -47,7 +47,7 @@ view FitTheDay() {
       <button class="primary small" on.click={make_cut(cut)}>"Cut to fit the day"</button>
     } else {
       <p>
-        "The safe cuts aren’t enough to fit the day. Making one may free others, or you can shorten sections or lengthen the day."
+        "All the safe cuts together aren’t enough to fit the day. Making one may free others, or you can shorten sections or lengthen the day."
       </p>
     }
   </div>
