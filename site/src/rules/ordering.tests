@@ -59,10 +59,10 @@ test "the earlier of two offers is preferred" {
 }
 
 // The slow, plain way: try every selection of the sections, in every order.
-fn can_teach(wanted: Section, done: [Section], rest: [Section]) -> Bool {
+fn can_reach(wanted: Section, done: [Section], rest: [Section]) -> Bool {
   if not needs.gaps(done).is_empty() { return false }
   for at, section in rest {
-    if can_teach(wanted, done + [section], rest[..at] + rest[at + 1..]) { return true }
+    if can_reach(wanted, done + [section], rest[..at] + rest[at + 1..]) { return true }
   }
 
   needs.gaps(done + [wanted]).is_empty()
@@ -75,11 +75,11 @@ test "companions are enough, and each is necessary" (
 ) {
   wanted = lesson_of([one])[0]
   (lesson, offers) = (lesson_of(had.first_items(2)), lesson_of(more.first_items(4)))
-  if not can_teach(wanted, [], lesson + offers) { return }
+  if not can_reach(wanted, [], lesson + offers) { return }
 
   brought = companions(wanted, lesson, offers).map(position => offers[position])
-  expect can_teach(wanted, [], lesson + brought)
+  expect can_reach(wanted, [], lesson + brought)
   for spared in brought {
-    expect not can_teach(wanted, [], lesson + brought.filter(other => other != spared))
+    expect not can_reach(wanted, [], lesson + brought.filter(other => other != spared))
   }
 }

@@ -1,0 +1,140 @@
+part of ordering
+
+proof fn has_a_provider(sections: [Section], name: Text) {
+  require can_teach(sections, name)
+  claim any section in sections { section.provides.has(name) }
+
+  prove is_complete(SpecSet.of(sections.flat_map(section => section.provides)), sections)
+}
+
+proof fn more_offers_teach_more(
+  assumed: Set<Text>,
+  lesson: [Section],
+  offers: [Section],
+  fewer: [Int],
+  more: [Int],
+  goals: [Text],
+) {
+  require every position in more { 0 <= position < offers.size }
+  require every position in fewer { more.has(position) }
+  require can_teach_all(assumed, with_offers(lesson, offers, fewer), goals)
+  claim can_teach_all(assumed, with_offers(lesson, offers, more), goals)
+
+  prove every section in with_offers(lesson, offers, fewer) {
+    with_offers(lesson, offers, more).has(section)
+  }
+}
+
+// Sections that provide nothing that's sought make no difference to the goals.
+proof fn groundwork_is_enough(
+  assumed: Set<Text>,
+  everything: [Section],
+  some_of_it: [Section],
+  taught: Set<Text>,
+  sought: Set<Text>,
+  goals: [Text],
+) {
+  require can_teach_all(assumed, everything, goals) and is_traced(sought, taught, everything)
+  require every name in goals { sought.has(name) or taught.has(name) }
+  require every name in taught { can_teach_from(assumed, some_of_it, name) }
+  require every section in everything {
+    if any name in section.provides { sought.has(name) } { some_of_it.has(section) }
+  }
+
+  claim can_teach_all(assumed, some_of_it, goals)
+
+  prove every known: SpecSet<Text> {
+    if is_complete(known, some_of_it) and (every given in assumed { known.has(given) }) {
+      every name in goals { known.has(name) }
+    }
+  } by {
+    unsought = SpecSet.of(everything.flat_map(section => section.provides))
+      .filter(name => not sought.has(name))
+    prove every name in taught { known.has(name) }
+    prove is_complete(known.union(unsought), everything)
+  }
+}
+
+// A section that can't be taught gives nothing, so it wouldn't be missed.
+proof fn what_is_missed_can_be_taught(
+  rest: [Section],
+  missed: Section,
+  all: [Section],
+  wanted: Section,
+) {
+  require every section in all { section == missed or rest.has(section) }
+  require every section in rest { all.has(section) }
+  require can_prepare_for(all, wanted) and not can_prepare_for(rest, wanted)
+  claim can_prepare_for(all, missed)
+
+  prove every known: SpecSet<Text> {
+    every other: SpecSet<Text> {
+      if is_complete(known, all)
+          and is_complete(other, rest)
+          and (any need in missed.needs { not known.has(need) }) {
+        is_complete(known.intersection(other), all)
+      }
+    }
+  }
+}
+
+proof fn is_assumed_or_provided(assumed: Set<Text>, sections: [Section], name: Text) {
+  require can_teach_from(assumed, sections, name)
+  claim assumed.has(name) or any section in sections { section.provides.has(name) }
+
+  prove is_complete(
+    SpecSet.of(assumed.keys() + sections.flat_map(section => section.provides)),
+    sections,
+  )
+}
+
+proof fn what_is_reachable_comes(
+  lesson: [Section],
+  missing: Set<Text>,
+  reachable: Set<Text>,
+  awaited: [List<Text>],
+) {
+  require awaited.size == lesson.size
+  require every name in reachable {
+    can_teach_from(missing, lesson, name) and not missing.has(name)
+  }
+
+  require every at in 0..lesson.size {
+    every name in awaited[at] { reachable.has(name) and lesson[at].needs.has(name) }
+  }
+
+  claim never_deadlocks(lesson, awaited)
+
+  prove every known: SpecSet<Text> {
+    if every at in 0..lesson.size {
+      if every need in awaited[at] { known.has(need) } {
+        every name in lesson[at].provides { known.has(name) }
+      }
+    } {
+      every name in reachable { known.has(name) }
+    }
+  } by {
+    prove is_complete(known.union(SpecSet.of(missing.keys())), lesson)
+  }
+}
+
+proof fn some_section_is_free(
+  lesson: [Section],
+  awaited: [List<Text>],
+  waiting: [Int],
+  taught: Set<Text>,
+) {
+  require awaited.size == lesson.size and never_deadlocks(lesson, awaited)
+  require waiting.size > 0 and every at in waiting { 0 <= at < lesson.size }
+  require every at in 0..lesson.size {
+    waiting.has(at) or every name in lesson[at].provides { taught.has(name) }
+  }
+
+  claim any at in waiting {
+    every name in awaited[at] { taught.has(name) }
+  }
+
+  known = SpecSet.of(taught.keys())
+  prove every name: Text { known.has(name) == taught.has(name) }
+  prove waiting.has(waiting[0])
+}
