@@ -3,7 +3,7 @@ import json { Json }
 import ./day { Day }
 import ./needs
 import ./ordering
-import ./pair { Choice, Entry, Pair, Side, outline }
+import ./pair { Choice, Entry, Pair, Side, are_well_formed, outline }
 import ./pairing
 import ./review { Review }
 import ./section { Section }
@@ -24,6 +24,27 @@ pub type Merge {
   pub readonly lead: Side,
   pub day: Day,
   next_id: Int,
+}
+  // These hold whatever the page does, and a saved merge that breaks one isn't read. Nothing is
+  // taught twice, and nothing while its pair is still to be settled.
+  // allow(slow-guard): a day has some dozens of sections, and drawing them costs far more.
+  claim are_well_formed(@pairs, @next_id)
+    and has_no_repeats(@order)
+    and every id in @order { may_be_chosen(@pairs, id) }
+
+spec fn has_no_repeats(ids: [Int]) -> Bool {
+  every later in 0..ids.size {
+    every earlier in 0..later { ids[earlier] != ids[later] }
+  }
+}
+
+spec fn may_be_chosen(pairs: [Pair], id: Int) -> Bool {
+  any row in pairs { row.offers(id) and not row.is_open() }
+}
+
+// Whether one of the two versions has this very entry.
+pub spec fn Merge.holds(self, entry: Entry) -> Bool {
+  any row in @pairs { row.holds(entry) }
 }
 
 pub Merge is Json
@@ -78,14 +99,34 @@ pub fn Merge.version(self, side: Side) -> Version {
 pub fn Merge.pair_with(self, id: Int) -> read Pair? { @pairs.first_where(row => row.has(id)) }
 
 pub fn Merge.entry(self, id: Int) -> Entry? {
+  claim if result is some(found) { found.id == id and @holds(found) }
+  claim every entry: Entry {
+    if entry.id == id and @holds(entry) { result == entry }
+  }
+
+  claim (result is none) == not @pairs.any(row => row.has(id))
+
   (try @pair_with(id)).entries().first_where(entry => entry.id == id)
 }
 
 pub fn Merge.is_chosen(self, id: Int) -> Bool { @order.has(id) }
 
-pub fn Merge.lesson(self) -> List<Entry> { @order.filter_map(id => @entry(id)) }
+pub fn Merge.lesson(self) -> List<Entry> {
+  claim result.size == @order.size
+  claim every at in 0..result.size { result[at].id == @order[at] and @holds(result[at]) }
+
+  @order.map(id => @entry(id) else panic("only an entry can be chosen"))
+}
 
 pub fn Merge.review(self) -> Review {
+  claim result.lesson == sections_of(@lesson()) and result.day == @day
+  claim result.open_differences == @pairs.count(row => {
+    not row.is_settled
+      and not (row.left is some(left)
+        and row.right is some(right)
+        and left.section.is_same_as(right.section))
+  })
+
   Review(sections_of(@lesson()), @day, @pairs.count(row => row.is_open()))
 }
 
@@ -95,24 +136,40 @@ pub fn Merge.names(self) -> List<Text> {
   Set.of(sections.flat_map(listed => listed.provides + listed.needs)).into_list()
 }
 
-pub fn sections_of(entries: [Entry]) -> List<Section> { entries.map(entry => entry.section) }
+pub fn sections_of(entries: [Entry]) -> List<Section> {
+  claim result.size == entries.size
+  claim every at in 0..entries.size { result[at] == entries[at].section }
+
+  entries.map(entry => entry.section)
+}
 
 // Adds an entry to the lesson, after its partner or else after the nearest chosen pair above it.
 fn Merge.place(edit self, id: Int) {
-  if @is_chosen(id) { return }
-  row = @pairs.find_where(listed => listed.has(id)) else return
-
-  for above in reverse @pairs[..row + 1] {
-    if @order.find_last_where(chosen => above.has(chosen)) is some(at) {
-      return @order.insert(at + 1, id)
-    }
+  proved require may_be_chosen(@pairs, id)
+  claim identical(self, Merge { ..old self, order: @order })
+  claim every other: Int {
+    @order.has(other) == (other == id or (old @order).has(other))
   }
 
-  @order.insert(0, id)
+  if not @is_chosen(id) { @order.insert(@place_for(id), id) }
+}
+
+fn Merge.place_for(self, id: Int) -> Int {
+  claim 0 <= result <= @order.size
+
+  row = @pairs.find_where(listed => listed.has(id)) else panic("only an entry can be placed")
+  for above in reverse @pairs[..row + 1] {
+    if @order.find_last_where(chosen => above.has(chosen)) is some(at) { return at + 1 }
+  }
+
+  0
 }
 
 // Moves each section after those that it needs.
 fn Merge.arrange(edit self) {
+  claim identical(self, Merge { ..old self, order: @order })
+  claim every id: Int { @order.has(id) == (old @order).has(id) }
+
   @order = ordering.teaching_order(sections_of(@lesson())).map(position => @order[position])
 }
 

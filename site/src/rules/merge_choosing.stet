@@ -11,9 +11,9 @@ pub fn Merge.choose(edit self, id: Int, choice: Choice) {
   kept = row.kept_by(choice).map(entry => entry.id)
 
   // The new section goes in before the old one comes out, so that it takes the old one's place.
+  @mark_settled(id)
   for keeper in kept { @place(keeper) }
   @leave_out(row.entries().map(entry => entry.id).filter(other => not kept.has(other)))
-  @mark_settled(id)
   for keeper in kept { @supply(keeper) }
 }
 
@@ -25,25 +25,44 @@ pub fn Merge.supply(edit self, id: Int) {
   others = @lesson().filter(entry => entry.id != id)
   offers = @offers_for(wanted)
   for at in ordering.companions(wanted.section, sections_of(others), sections_of(offers)) {
-    @place(offers[at].id)
     @mark_settled(offers[at].id)
+    @place(offers[at].id)
   }
 
   @arrange()
 }
 
+spec fn Merge.offers(self, entry: Entry) -> Bool {
+  any row in @pairs { row.has_option(entry) }
+}
+
 // The sections that aren't in the lesson, best first. Those that the instructors have turned down
 // come last, and otherwise a section goes best with the ones that it was written to follow.
 fn Merge.offers_for(self, wanted: Entry) -> List<Entry> {
-  @pairs
-    .flat_map(row => row.options())
-    .filter(entry => not @is_chosen(entry.id))
-    .sorted_by(entry => {
-      (@pair_with(entry.id)?.is_settled else false, entry.side != wanted.side, entry.position)
-    })
+  claim every entry: Entry {
+    result.has(entry) == (@offers(entry) and not @order.has(entry.id))
+  }
+
+  options_in(@pairs).filter(entry => not @is_chosen(entry.id)).sorted_by(entry => {
+    (@pair_with(entry.id)?.is_settled else false, entry.side != wanted.side, entry.position)
+  })
+}
+
+fn options_in(pairs: [Pair]) -> List<Entry> {
+  claim every entry: Entry {
+    result.has(entry) == any row in pairs { row.has_option(entry) }
+  }
+
+  pairs.flat_map(row => row.options())
 }
 
 fn Merge.mark_settled(edit self, id: Int) {
+  claim identical(self, Merge { ..old self, pairs: @pairs }) and @pairs.size == old @pairs.size
+  claim every at in 0..@pairs.size {
+    row = (old @pairs)[at]
+    @pairs[at] == Pair { ..row, is_settled: row.is_settled or row.has(id) }
+  }
+
   if edit @pairs.first_where(row => row.has(id)) is some(row) { row.is_settled = true }
 }
 
@@ -65,14 +84,35 @@ pub fn Merge.settle_rest(edit self, side: Side) {
 
 // Puts the lesson in one version's order, as far as its needs allow.
 pub fn Merge.follow(edit self, side: Side) {
+  claim every id: Int { @is_chosen(id) == (old self).is_chosen(id) }
+
   @lead = side
   @pairs = outline(@pairs, side)
-  @order = @pairs.flat_map(row => row.entries()).map(entry => entry.id).filter(id => @is_chosen(id))
+  @order = chosen_in(@pairs, @order)
   @arrange()
+}
+
+fn chosen_in(pairs: [Pair], order: [Int]) -> List<Int> {
+  claim has_no_repeats(result)
+  claim every id: Int {
+    result.has(id) == (order.has(id) and pairs.any(row => row.has(id)))
+  }
+
+  var chosen = List<Int>()
+  for row in pairs {
+    for entry in row.entries() {
+      if order.has(entry.id) { chosen.push_unique(entry.id) }
+    }
+  }
+
+  chosen
 }
 
 // Moves a section by hand, to the end if there's no `before`. The review reports any harm done.
 pub fn Merge.move(edit self, id: Int, before: Int?) {
+  claim identical(self, Merge { ..old self, order: @order })
+  claim is_permutation(@order, old @order)
+
   @order.remove(@order.find(id) else return)
   @order.insert(@order.find_where(other => other == before) else @order.size, id)
 }

@@ -1,4 +1,5 @@
-// Changes to the versions themselves, and to how they're paired.
+// Changes to the versions themselves, and to how they're paired. Each is made on a copy of the
+// pairs, which `adopt` then takes in, so that the lesson is never out of step with them.
 part of merge
 
 // Replaces one side's version. A section that keeps its title keeps its partner, and if nothing
@@ -7,75 +8,131 @@ pub fn Merge.revise(edit self, side: Side, revised: Version) {
   heading = Heading { title: revised.title, instructor: revised.instructor }
   if side == :left { @left = heading } else { @right = heading }
 
-  var unmatched = @entries(side), added = List<Entry>()
+  var pairs = copy @pairs, unmatched = @entries(side), added = List<Entry>()
   for position, listed in revised.sections {
+    invariant are_well_formed(pairs, @next_id) and are_new(added, side, @next_id)
+
     if unmatched.find_where(entry => entry.section.title == listed.title) is some(at) {
-      @replace_entry(Entry { ..unmatched.remove(at), position, section: listed })
+      replace_section(edit pairs, unmatched.remove(at).id, position, listed)
     } else {
-      added.push(Entry { id: @next_id, side, position, section: listed })
-      @next_id += 1
+      added.push(Entry { id: @next_id + added.size, side, position, section: listed })
     }
   }
 
-  for gone in unmatched { @detach(gone.id) }
-  @pair_up(added, side.other())
-  @reconcile()
+  for gone in unmatched {
+    invariant are_well_formed(pairs, @next_id)
+
+    detach(edit pairs, gone.id)
+  }
+
+  pair_up(edit pairs, added, side.other())
+  @next_id += added.size
+  @adopt(pairs)
 }
 
 // Changes one section, and leaves what was chosen alone. A shared one changes in both versions.
 pub fn Merge.rewrite(edit self, id: Int, rewritten: Section) {
-  edit row = @pairs.first_where(listed => listed.has(id)) else return
+  var pairs = copy @pairs
+  edit row = pairs.first_where(listed => listed.has(id)) else return
   is_shared = row.is_shared()
-  for entry in row.entries() {
-    if is_shared or entry.id == id { row.put(Entry { ..entry, section: copy rewritten }) }
+  if edit row.left is some(entry) and (is_shared or entry.id == id) {
+    entry.section = copy rewritten
   }
 
-  @reconcile()
+  if edit row.right is some(entry) and (is_shared or entry.id == id) {
+    entry.section = copy rewritten
+  }
+
+  @adopt(pairs)
 }
 
-fn Merge.replace_entry(edit self, entry: Entry) {
-  before = @entry(entry.id) else return
-  edit row = @pairs.first_where(listed => listed.has(entry.id)) else return
-  row.put(entry)
-  if not before.section.is_same_as(entry.section) { row.is_settled = false }
+fn replace_section(edit pairs: List<Pair>, id: Int, position: Int, revised: Section) {
+  claim every next_id: Int {
+    if are_well_formed(old pairs, next_id) { are_well_formed(pairs, next_id) }
+  }
+
+  edit row = pairs.first_where(listed => listed.has(id)) else return
+  before = row.entries().first_where(entry => entry.id == id) else return
+  if not before.section.is_same_as(revised) { row.is_settled = false }
+  row.put(Entry { ..before, position, section: revised })
 }
 
 // Takes an entry out of its pair, and leaves any partner by itself, to be settled again.
-fn Merge.detach(edit self, id: Int) {
-  at = @pairs.find_where(row => row.has(id)) else return
-  for entry in @pairs.remove(at).entries() {
-    if entry.id != id { @pairs.push(Pair.of(entry)) }
+fn detach(edit pairs: List<Pair>, id: Int) {
+  claim every next_id: Int {
+    if are_well_formed(old pairs, next_id) {
+      are_well_formed(pairs, next_id) and not pairs.any(row => row.has(id))
+    }
   }
+
+  claim every row in pairs {
+    every other: Int {
+      if row.has(other) { (old pairs).any(before => before.has(other)) }
+    }
+  }
+
+  at = pairs.find_where(row => row.has(id)) else return
+  row = pairs.remove(at)
+  if row.entries().first_where(entry => entry.id != id) is some(partner) {
+    pairs.push(Pair.of(partner))
+  }
+}
+
+spec fn are_new(entries: [Entry], side: Side, next_id: Int) -> Bool {
+  every at, entry in entries { entry.side == side and entry.id == next_id + at }
 }
 
 // Gives each new entry a pair, with a related single from the other side if there is one.
-fn Merge.pair_up(edit self, added: [Entry], other_side: Side) {
-  singles = @singles(other_side)
+fn pair_up(edit pairs: List<Pair>, added: [Entry], other_side: Side) {
+  claim every next_id: Int {
+    if are_well_formed(old pairs, next_id) and are_new(added, other_side.other(), next_id) {
+      are_well_formed(pairs, next_id + added.size)
+    }
+  }
+
+  singles = singles_in(pairs, other_side)
   matches = pairing.related(sections_of(added), sections_of(singles))
   for at, entry in added {
+    invariant every next_id: Int {
+      if are_well_formed(old pairs, next_id) and are_new(added, other_side.other(), next_id) {
+        are_well_formed(pairs, next_id + at)
+      }
+    }
+
     partner = matches.first_where(found => found.0 == at).map(found => singles[found.1])
-    if partner is some(taken) { @detach(taken.id) }
-    @pairs.push(Pair.of(entry, partner: partner))
+    if partner is some(taken) { detach(edit pairs, taken.id) }
+    pairs.push(Pair.of(entry, partner: partner))
   }
 }
 
-pub fn Merge.singles(self, side: Side) -> List<Entry> {
-  @pairs.filter(row => row.is_single()).filter_map(row => row.on(side))
+pub fn Merge.singles(self, side: Side) -> List<Entry> { singles_in(@pairs, side) }
+
+fn singles_in(pairs: [Pair], side: Side) -> List<Entry> {
+  claim every entry: Entry {
+    result.has(entry) == any row in pairs { row.is_single() and row.on(side) == entry }
+  }
+
+  pairs.filter(row => row.is_single()).filter_map(row => row.on(side))
 }
 
-// After the pairs have changed, this takes open ones out of the lesson and puts shared ones in.
-fn Merge.reconcile(edit self) {
-  @pairs = outline(@pairs, @lead)
+// Takes in changed pairs. Open ones go out of the lesson, and shared ones come in.
+fn Merge.adopt(edit self, changed: [Pair]) {
+  proved require are_well_formed(changed, @next_id)
+
+  pairs = outline(changed, @lead)
 
   // A chosen section that has become a shared one keeps its place, under the id that stands for it.
   var order = List<Int>()
   for id in @order {
-    row = @pair_with(id) else continue
+    invariant has_no_repeats(order) and every kept in order { may_be_chosen(pairs, kept) }
+
+    row = pairs.first_where(listed => listed.has(id)) else continue
     if not row.is_open() {
       order.push_unique(if row.is_shared() { row.first().id } else { id })
     }
   }
 
+  @pairs = pairs
   @order = order
   unasked = @pairs.filter(row => row.is_shared() and not row.is_settled)
   for row in unasked { @place(row.first().id) }
@@ -87,16 +144,18 @@ pub fn Merge.join(edit self, id: Int, other_id: Int) {
   partner = @singles(entry.side.other()).first_where(single => single.id == other_id) else return
   if not @singles(entry.side).has(entry) { return }
 
-  @detach(id)
-  @detach(other_id)
-  @pairs.push(Pair.of(entry, partner: partner))
-  @reconcile()
+  var pairs = copy @pairs
+  detach(edit pairs, id)
+  detach(edit pairs, other_id)
+  pairs.push(Pair.of(entry, partner: partner))
+  @adopt(pairs)
 }
 
 // Says that the two sections of a pair aren't related after all.
 pub fn Merge.split(edit self, id: Int) {
   entry = @entry(id) else return
-  @detach(id)
-  @pairs.push(Pair.of(entry))
-  @reconcile()
+  var pairs = copy @pairs
+  detach(edit pairs, id)
+  pairs.push(Pair.of(entry))
+  @adopt(pairs)
 }

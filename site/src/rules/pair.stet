@@ -19,6 +19,34 @@ pub Pair is Json
 
 pub type Choice = only(Side) | both | neither
 
+pub spec fn Pair.holds(self, entry: Entry) -> Bool { @left == entry or @right == entry }
+
+// Whether this is an entry that could be taught. The left one stands for both halves of a shared
+// pair.
+pub spec fn Pair.offers(self, id: Int) -> Bool {
+  @left?.id == id or (@right?.id == id and not @is_shared())
+}
+
+pub spec fn Pair.has_option(self, entry: Entry) -> Bool {
+  @left == entry or (@right == entry and not @is_shared())
+}
+
+spec fn Pair.overlaps(self, other: Pair) -> Bool {
+  (@left is some(left) and other.has(left.id)) or (@right is some(right) and other.has(right.id))
+}
+
+// Each entry is on its own side and has an id of its own, which is below `next_id`.
+pub spec fn are_well_formed(pairs: [Pair], next_id: Int) -> Bool {
+  (every row in pairs {
+    (if row.left is some(left) { left.side == :left and left.id < next_id })
+      and (if row.right is some(right) { right.side == :right and right.id < next_id })
+      and row.left?.id != row.right?.id
+  })
+    and every i in 0..pairs.size {
+      every j in 0..pairs.size { i == j or not pairs[i].overlaps(pairs[j]) }
+    }
+}
+
 pub fn Pair.of(entry: Entry, partner: Entry? = none) -> Pair {
   match entry.side {
     :left => Pair { left: entry, right: partner }
@@ -34,7 +62,14 @@ pub fn Pair.put(edit self, entry: Entry) {
   if entry.side == :left { @left = entry } else { @right = entry }
 }
 
-pub fn Pair.entries(self) -> List<Entry> { Side.all.filter_map(side => @on(side)) }
+pub fn Pair.entries(self) -> List<Entry> {
+  claim result == match (@left, @right) {
+    (some(left), some(right)) => [left, right]
+    else => [@first()]
+  }
+
+  Side.all.filter_map(side => @on(side))
+}
 
 pub fn Pair.first(self) -> Entry { @left else @right else panic("a pair is never empty") }
 
@@ -51,6 +86,8 @@ pub fn Pair.is_open(self) -> Bool { not @is_settled and not @is_shared() }
 
 // The entries that could be taught. The left one stands for both halves of a shared pair.
 pub fn Pair.options(self) -> List<Entry> {
+  claim every entry: Entry { result.has(entry) == @has_option(entry) }
+
   if @is_shared() { [@first()] } else { @entries() }
 }
 
@@ -65,8 +102,27 @@ pub fn Pair.kept_by(self, choice: Choice) -> List<Entry> {
 // Puts pairs in the order of the leading version. A section that only the other version has goes
 // after whatever it follows there, and after any extras that the leader has at that point.
 pub fn outline(pairs: [Pair], lead: Side) -> List<Pair> {
+  claim every row in result { pairs.has(row) }
+  claim every next_id: Int {
+    if are_well_formed(pairs, next_id) {
+      are_well_formed(result, next_id) and every row in pairs { result.has(row) }
+    }
+  }
+
   var rows = in_order_of(pairs, lead), at = 0
-  for pair in in_order_of(pairs, lead.other()) {
+  others = in_order_of(pairs, lead.other())
+  for done, pair in others {
+    invariant every row in rows { pairs.has(row) }
+    invariant every row in pairs {
+      if row.on(lead) is not none { rows.has(row) }
+    }
+
+    invariant every next_id: Int {
+      if are_well_formed(pairs, next_id) {
+        are_well_formed(rows, next_id) and every row in others[..done] { rows.has(row) }
+      }
+    }
+
     if rows.find_where(row => row.has(pair.first().id)) is some(found) {
       at = found + 1
       continue
@@ -81,5 +137,11 @@ pub fn outline(pairs: [Pair], lead: Side) -> List<Pair> {
 }
 
 fn in_order_of(pairs: [Pair], side: Side) -> List<Pair> {
+  claim every row in result { pairs.has(row) }
+  claim every row in pairs { result.has(row) == (row.on(side) is not none) }
+  claim every next_id: Int {
+    if are_well_formed(pairs, next_id) { are_well_formed(result, next_id) }
+  }
+
   pairs.filter(pair => pair.on(side) is not none).sorted_by(pair => pair.on(side)?.position else 0)
 }

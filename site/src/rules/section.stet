@@ -28,6 +28,19 @@ pub fn Section.is_same_as(self, other: Section) -> Bool {
     == Section { ..other, provides: other.provides.sorted(), needs: other.needs.sorted() }
 }
 
+// Two sections that are taken for the same need no settling, so no other difference may be missed.
+pub proof fn only_the_order_of_names_is_ignored(one: Section, other: Section) {
+  claim one.is_same_as(other)
+    == (Section { ..one, provides: other.provides, needs: other.needs } == other
+      and is_permutation(one.provides, other.provides)
+      and is_permutation(one.needs, other.needs))
+
+  prove if is_permutation(one.needs, other.needs) { one.needs.sorted() == other.needs.sorted() }
+  prove if is_permutation(one.provides, other.provides) {
+    one.provides.sorted() == other.provides.sorted()
+  }
+}
+
 // A name such as counts.txt or survey/ is a file's, and any other is an idea's.
 pub fn is_file(name: Str) -> Bool { not name.has(' ') and (name.has('.') or name.has('/')) }
 
