@@ -1,10 +1,13 @@
 // The merged lesson as it's listed, with all that a row shows gathered in one place.
 import ./cuts
 import ./day { Day }
-import ./merge { Merge, sections_of }
+import ./merge { Merge, lacks, sections_of }
+import ./needs { is_gap }
 import ./pair { Entry }
 import ./review { Review }
 import ./timetable { Slot }
+
+part proofs/agenda
 
 pub data Item {
   key id: Int,
@@ -18,11 +21,39 @@ pub data Item {
 }
 
 pub fn items(merge: Merge) -> List<Item> {
+  // The rows are the lesson that's judged, at the times that it's judged by.
+  claim result.map(row => row.entry) == merge.lesson()
+  claim result.map(row => row.slot) == merge.review().timetable.slots
+  claim every at, row in result {
+    row.id == row.entry.id
+      and row.slot.minutes == row.entry.section.minutes
+      and row.runs_over == (row.slot.start + row.slot.minutes > merge.day.end)
+      and every name: Text {
+        row.unmet.has(name) == is_gap(sections_of(merge.lesson()), at, name)
+      }
+  }
+
+  // The brief's first and third rules, of the very rows that the page lists.
+  claim if merge.review().is_ready() {
+    every at, row in result {
+      not row.runs_over and every name in row.entry.section.needs {
+        any earlier in 0..at { result[earlier].entry.section.provides.has(name) }
+      }
+    }
+  }
+
+  claim merge.review().timetable.length
+    == result.sum(row => row.slot.minutes) + result.sum(row => row.slot.pause_minutes())
+
   (lesson, checked) = (merge.lesson(), merge.review())
   List.filled_by(lesson.size, position => item(merge, checked, lesson[position], position))
 }
 
-fn item(merge: Merge, checked: Review, entry: Entry, position: Int) -> Item {
+fn item(merge: Merge, checked: Review, entry: Entry, position: Size) -> Item {
+  claim every name: Text {
+    result.unmet.has(name) == is_gap(checked.lesson, position, name)
+  }
+
   slot = checked.timetable.slots[position]
   is_shared = merge.is_shared(entry.id)
   Item {
@@ -39,20 +70,87 @@ fn item(merge: Merge, checked: Review, entry: Entry, position: Int) -> Item {
 // Sections to cut, and when the lesson would then end, with its breaks laid out afresh.
 pub data Cut { entries: List<Entry>, ends_at: Int }
 
+pub fn Cut.ids(self) -> List<Int> { @entries.map(entry => entry.id) }
+
+// Whether making the cut takes just its sections out of the lesson, which then ends when it says.
+spec fn Cut.does_what_it_says(self, merge: Merge) -> Bool {
+  after = merge.without(@ids())
+  (every entry in @entries { merge.lesson().has(entry) })
+    and after.lesson() == merge.lesson().filter(entry => not @entries.has(entry))
+    and after.review().timetable.end() == @ends_at
+}
+
 // Each of these has one section.
 pub fn safe_cuts(merge: Merge) -> List<Cut> {
+  spec positions = cuts.safe_cuts(sections_of(merge.lesson()))
+  claim result.size == positions.size
+  claim every at, cut in result {
+    cut.entries == [merge.lesson()[positions[at]]] and cut.does_what_it_says(merge)
+  }
+
   lesson = merge.lesson()
-  cuts.safe_cuts(sections_of(lesson)).map(position => cut_of(lesson, [position], merge.day))
+  cuts.safe_cuts(sections_of(lesson)).map(position => cut_of(merge, lesson, [position]))
 }
 
 pub fn cut_to_fit(merge: Merge) -> Cut? {
+  claim (result is none) == (cuts.cuts_to_fit(sections_of(merge.lesson()), merge.day) is none)
+  claim if result is some(cut) {
+    cut.does_what_it_says(merge)
+      and cut.ends_at <= merge.day.end
+      and every id in cut.ids() { is_suggested(merge, id) }
+  }
+
   lesson = merge.lesson()
-  cut_of(lesson, try cuts.cuts_to_fit(sections_of(lesson), merge.day), merge.day)
+  cut_of(merge, lesson, try cuts.cuts_to_fit(sections_of(lesson), merge.day))
 }
 
-fn cut_of(lesson: [Entry], positions: [Int], day: Day) -> Cut {
-  Cut {
-    entries: positions.map(position => lesson[position]),
-    ends_at: timetable.plan(cuts.without(sections_of(lesson), positions), day).end(),
+spec fn is_suggested(merge: Merge, id: Int) -> Bool {
+  any position in cuts.safe_cuts(sections_of(merge.lesson())) { merge.lesson()[position].id == id }
+}
+
+// The brief's second rule, of the merge itself: whichever of the suggestions are taken, no section
+// is left lacking anything that it had.
+pub proof fn suggested_cuts_strand_nothing(merge: Merge, ids: [Int]) {
+  require every id in ids { is_suggested(merge, id) }
+  claim every need in merge.without(ids).unmet_needs() { merge.unmet_needs().has(need) }
+
+  prove every need in merge.without(ids).unmet_needs() {
+    lacks(merge.lesson(), need.0, need.1)
+  } by {
+    nothing_new_is_lacked(
+      merge.lesson(),
+      cuts.safe_cuts(sections_of(merge.lesson())),
+      ids,
+      need.0,
+      need.1,
+    )
   }
+}
+
+fn cut_of(merge: Merge, lesson: [Entry], positions: [Int]) -> Cut {
+  proved require lesson == merge.lesson()
+    and every position in positions { 0 <= position < lesson.size }
+  claim result.entries == positions.map(position => lesson[position])
+    and result.does_what_it_says(merge)
+  claim result.ends_at
+    == timetable.plan(cuts.without(sections_of(lesson), positions), merge.day).end()
+
+  cut = Cut {
+    entries: positions.map(position => lesson[position]),
+    ends_at: timetable.plan(cuts.without(sections_of(lesson), positions), merge.day).end(),
+  }
+
+  prove every at, entry in lesson {
+    positions.has(at) == cut.ids().has(entry.id) and positions.has(at) == cut.entries.has(entry)
+  }
+
+  proof filter_same(
+    lesson,
+    entry => not cut.ids().has(entry.id),
+    entry => not cut.entries.has(entry),
+  )
+  proof cutting_by_id(lesson, positions, cut.ids())
+  prove sections_of(merge.without(cut.ids()).lesson())
+    == cuts.without(sections_of(lesson), positions)
+  cut
 }

@@ -8,9 +8,11 @@ import ./pairing
 import ./review { Review }
 import ./section { Section }
 import ./version { Version }
+import ./timetable
 
 part merge_choosing
 part merge_revising
+part proofs/merge
 
 data Heading { title: Text, instructor: Text }
 
@@ -40,6 +42,30 @@ spec fn has_no_repeats(ids: [Int]) -> Bool {
 
 spec fn may_be_chosen(pairs: [Pair], id: Int) -> Bool {
   any row in pairs { row.offers(id) and not row.is_open() }
+}
+
+// Whether the lesson has the entry with this id, and nothing ahead of it provides what it needs.
+pub spec fn lacks(lesson: [Entry], id: Int, name: Text) -> Bool {
+  any at in 0..lesson.size {
+    lesson[at].id == id
+      and lesson[at].section.needs.has(name)
+      and every earlier in 0..at { not lesson[earlier].section.provides.has(name) }
+  }
+}
+
+// Whether nothing but the lesson has changed, and that some more pairs may be settled.
+spec fn Merge.has_versions_of(self, before: Merge) -> Bool {
+  @left == before.left
+    and @right == before.right
+    and @lead == before.lead
+    and @day == before.day
+    and @next_id == before.next_id
+    and @pairs.size == before.pairs.size
+    and every at, row in before.pairs {
+      @pairs[at].left == row.left
+        and @pairs[at].right == row.right
+        and if row.is_settled { @pairs[at].is_settled }
+    }
 }
 
 // Whether one of the two versions has this very entry.
@@ -114,12 +140,14 @@ pub fn Merge.is_chosen(self, id: Int) -> Bool { @order.has(id) }
 pub fn Merge.lesson(self) -> List<Entry> {
   claim result.size == @order.size
   claim every at in 0..result.size { result[at].id == @order[at] and @holds(result[at]) }
+  claim result.all_distinct(entry => entry.id)
 
   @order.map(id => @entry(id) else panic("only an entry can be chosen"))
 }
 
 pub fn Merge.review(self) -> Review {
   claim result.lesson == sections_of(@lesson()) and result.day == @day
+  claim result.timetable == timetable.plan(sections_of(@lesson()), @day)
   claim result.open_differences == @pairs.count(row => {
     not row.is_settled
       and not (row.left is some(left)

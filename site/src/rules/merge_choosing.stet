@@ -68,11 +68,36 @@ fn Merge.mark_settled(edit self, id: Int) {
 
 // Takes sections out of the lesson, and neither adds nor moves any other.
 pub fn Merge.leave_out(edit self, ids: [Int]) {
+  claim @lesson() == (old self).lesson().filter(entry => not ids.has(entry.id))
+  claim every id: Int { @order.has(id) == ((old @order).has(id) and not ids.has(id)) }
+  claim @has_versions_of(old self)
+  claim every at, row in @pairs { row.is_open() == (old @pairs)[at].is_open() }
+
+  spec before = self
   for id in ids {
+    invariant @has_versions_of(before) and @order == before.order
+    invariant every at, row in @pairs { row.is_open() == before.pairs[at].is_open() }
+
     if @is_chosen(id) { @mark_settled(id) }
   }
 
   @order.retain(id => not ids.has(id))
+  proof filtering_by_id(before.lesson(), before.order, ids)
+  proof same_ids_same_entries(
+    self,
+    before,
+    @lesson(),
+    before.lesson().filter(entry => not ids.has(entry.id)),
+  )
+}
+
+pub fn Merge.without(self, ids: [Int]) -> Merge {
+  claim result.lesson() == @lesson().filter(entry => not ids.has(entry.id)) and result.day == @day
+  claim result.review().open_differences == @review().open_differences
+
+  var after = copy self
+  after.leave_out(ids)
+  after
 }
 
 // Settles every open pair as one instructor has it.
@@ -145,14 +170,12 @@ pub fn Merge.effects_in(self, after: Merge, asked_for: [Entry]) -> Effects {
 }
 
 // The sections that would be stranded if this one were left out.
-pub fn Merge.dependents(self, id: Int) -> List<Entry> {
-  var after = copy self
-  after.leave_out([id])
-  @effects_in(after, []).strands
-}
+pub fn Merge.dependents(self, id: Int) -> List<Entry> { @effects_in(@without([id]), []).strands }
 
 // Each is an entry's id, and the name that it lacks.
 pub fn Merge.unmet_needs(self) -> List<(Int, Text)> {
+  claim every need: (Int, Text) { result.has(need) == lacks(@lesson(), need.0, need.1) }
+
   lesson = @lesson()
   needs.gaps(sections_of(lesson)).map(gap => (lesson[gap.position].id, gap.name))
 }

@@ -15,6 +15,12 @@ pub spec fn is_in_teaching_order(lesson: [Section]) -> Bool {
   }
 }
 
+pub spec fn is_gap(lesson: [Section], position: Int, name: Text) -> Bool {
+  0 <= position < lesson.size
+    and lesson[position].needs.has(name)
+    and not is_provided_before(lesson, position, name)
+}
+
 pub fn gaps(lesson: [Section]) -> List<Gap> {
   claim result.is_empty() == is_in_teaching_order(lesson)
   claim every gap in result {

@@ -1,6 +1,6 @@
 // The verdict on a merged lesson. The page takes the word "ready" from here and nowhere else.
 import ./day { Day }
-import ./needs { Gap, is_in_teaching_order }
+import ./needs { Gap, is_gap, is_in_teaching_order }
 import ./section { Section }
 import ./timetable { Timetable }
 
@@ -12,6 +12,7 @@ pub type Review {
   pub readonly gaps: List<Gap>,
 }
   claim @gaps.is_empty() == is_in_teaching_order(@lesson)
+  claim every gap: Gap { @gaps.has(gap) == is_gap(@lesson, gap.position, gap.name) }
   claim @timetable.start == @day.start and @timetable.slots.size == @lesson.size
   claim every at in 0..@lesson.size { @timetable.slots[at].minutes == @lesson[at].minutes }
   claim @timetable.is_for(@lesson, @day)
@@ -19,6 +20,7 @@ pub type Review {
 pub fn Review.new(take lesson: List<Section>, day: Day, open_differences: Int) -> Review {
   claim result.lesson == lesson and result.day == day
   claim result.open_differences == open_differences
+  claim result.timetable == timetable.plan(lesson, day)
 
   (planned, gaps) = (timetable.plan(lesson, day), needs.gaps(lesson))
   Review { lesson, day, open_differences, timetable: planned, gaps }

@@ -36,6 +36,7 @@ pub type Timetable {
     @slots[at].follows(if at == 0 { @start } else { @slots[at - 1].end() })
   }
   claim if @slots.last() is some(last) { last.end() == @start + @length }
+  claim every slot in @slots { slot.end() <= @start + @length }
 
 pub fn Timetable.end(self) -> Int { @start + @length }
 

@@ -54,6 +54,6 @@ view FitTheDay() {
 }
 
 fn make_cut(cut: Cut) {
-  workshop.change(it => it.leave_out(cut.entries.map(entry => entry.id)))
+  workshop.change(it => it.leave_out(cut.ids()))
   spotlight.point_at(none)
 }

@@ -1,0 +1,41 @@
+part of agenda
+
+proof fn cutting_by_id(lesson: [Entry], positions: [Int], ids: [Int]) {
+  require every at, entry in lesson { positions.has(at) == ids.has(entry.id) }
+  claim lesson.filter(entry => not ids.has(entry.id)).map(entry => entry.section)
+    == range_list(0, lesson.size).filter(at => not positions.has(at)).map(at => lesson[at].section)
+
+  prove every size in 0..lesson.size + 1 {
+    lesson[..size].filter(entry => not ids.has(entry.id)).map(entry => entry.section)
+      == range_list(0, size).filter(at => not positions.has(at)).map(at => lesson[at].section)
+  }
+}
+
+// If a section lacks something once others are left out, any provider ahead of it was among them.
+proof fn providers_stay_ahead(lesson: [Entry], ids: [Int], id: Int, name: Text) {
+  require lacks(lesson.filter(entry => not ids.has(entry.id)), id, name)
+  claim any at in 0..lesson.size {
+    lesson[at].id == id and lesson[at].section.needs.has(name) and every earlier in 0..at {
+      ids.has(lesson[earlier].id) or not lesson[earlier].section.provides.has(name)
+    }
+  }
+
+  shorter = lesson[..lesson.size - 1]
+  if lacks(shorter.filter(entry => not ids.has(entry.id)), id, name) {
+    providers_stay_ahead(shorter, ids, id, name)
+  }
+}
+
+proof fn nothing_new_is_lacked(lesson: [Entry], positions: [Int], ids: [Int], id: Int, name: Text) {
+  require cuts.strands_nothing(lesson.map(entry => entry.section), positions)
+  require every at, entry in lesson {
+    if ids.has(entry.id) { positions.has(at) }
+  }
+
+  require lacks(lesson.filter(entry => not ids.has(entry.id)), id, name)
+  claim lacks(lesson, id, name)
+
+  providers_stay_ahead(lesson, ids, id, name)
+  sections = lesson.map(entry => entry.section)
+  prove every at in 0..lesson.size { sections[at] == lesson[at].section }
+}
