@@ -1,8 +1,8 @@
 // The work in progress: both versions, the pairs, and the lesson that's been chosen so far.
 import json { Json }
 import ./day { Day }
-import ./needs
-import ./ordering
+import ./needs { is_in_teaching_order }
+import ./ordering { can_prepare_for, can_teach, with_offers }
 import ./pair { Choice, Entry, Pair, Side, are_well_formed, outline }
 import ./pairing
 import ./review { Review }
@@ -141,6 +141,9 @@ pub fn Merge.lesson(self) -> List<Entry> {
   claim result.size == @order.size
   claim every at in 0..result.size { result[at].id == @order[at] and @holds(result[at]) }
   claim result.all_distinct(entry => entry.id)
+  claim every entry: Entry {
+    result.has(entry) == (@holds(entry) and @order.has(entry.id))
+  }
 
   @order.map(id => @entry(id) else panic("only an entry can be chosen"))
 }
@@ -193,12 +196,27 @@ fn Merge.place_for(self, id: Int) -> Int {
   0
 }
 
+// Whether each need that some order of the lesson could meet is met by this one.
+spec fn is_arranged(lesson: [Entry]) -> Bool {
+  every entry in lesson {
+    every name in entry.section.needs {
+      if can_teach(lesson.map(other => other.section), name) { not lacks(lesson, entry.id, name) }
+    }
+  }
+}
+
 // Moves each section after those that it needs.
 fn Merge.arrange(edit self) {
   claim identical(self, Merge { ..old self, order: @order })
   claim every id: Int { @order.has(id) == (old @order).has(id) }
+  claim is_arranged(@lesson())
+  claim if is_in_teaching_order(sections_of((old self).lesson())) { @order == old @order }
 
-  @order = ordering.teaching_order(sections_of(@lesson())).map(position => @order[position])
+  lesson = @lesson()
+  positions = ordering.teaching_order(sections_of(lesson))
+  @order = positions.map(position => @order[position])
+  prove every at, position in positions { @lesson()[at] == lesson[position] }
+  proof teaching_order_arranges(lesson, positions, @lesson())
 }
 
 // Whether the parts agree with each other, which a file that was edited by hand may not.

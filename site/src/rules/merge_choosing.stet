@@ -7,33 +7,210 @@ pub data Effects { brings: List<Entry>, strands: List<Entry> }
 
 // Settles the pair that has this entry. Whatever the kept sections need comes along.
 pub fn Merge.choose(edit self, id: Int, choice: Choice) {
+  claim @has_versions_of(old self)
+  claim if (old self).pair_with(id) is some(row) {
+    @has_settled(row, row.kept_by(choice), old self)
+      and @has_supplied(row, row.kept_by(choice), old self)
+  } else {
+    identical(self, old self)
+  }
+
   row = copy (@pair_with(id) else return)
-  kept = row.kept_by(choice).map(entry => entry.id)
+  kept = row.kept_by(choice)
+  spec before = self
+  @settle(row, kept)
+  spec settled = self
+  @supply_all(kept)
+  proof settling_then_growing(self, settled, before, row, kept)
+}
+
+// Whether the choice was made, and no other was undone or made for the instructors.
+spec fn Merge.has_settled(self, row: Pair, kept: [Entry], before: Merge) -> Bool {
+  (every entry in kept { @lesson().has(entry) })
+    and (every chosen in before.order { row.has(chosen) or @order.has(chosen) })
+    and (if kept.is_empty() {
+      @lesson() == before.lesson().filter(entry => not row.has(entry.id))
+    })
+    and every at, was in before.pairs {
+      if was == row {
+        @pairs[at].is_settled
+      } else {
+        @pairs[at].is_open() == was.is_open() or @order.any(chosen => was.has(chosen))
+      }
+    }
+}
+
+// Whether what's kept, and what came with it, has all that it needs ahead of it, if the two
+// versions can provide that. Where one section is kept, all else that's new or is its rival is
+// there for its sake.
+spec fn Merge.has_supplied(self, row: Pair, kept: [Entry], before: Merge) -> Bool {
+  if every wanted in kept { can_follow(wanted, before.on_offer()) } {
+    every entry in @lesson() {
+      if row.has(entry.id) or not before.order.has(entry.id) {
+        lacks_nothing(@lesson(), entry)
+          and if kept is [wanted] and entry != wanted {
+            not can_follow(wanted, @lesson().filter(other => other != entry))
+          }
+      }
+    }
+  }
+}
+
+// Leaves just the `kept` entries of this pair in the lesson.
+fn Merge.settle(edit self, row: Pair, kept: [Entry]) {
+  proved require @pairs.has(row) and every entry in kept { row.has_option(entry) }
+  claim @has_versions_of(old self)
+  claim every id: Int {
+    @order.has(id)
+      == if row.has(id) { kept.any(entry => entry.id == id) } else { (old @order).has(id) }
+  }
+
+  claim every at, was in old @pairs {
+    if was == row { @pairs[at].is_settled } else { @pairs[at].is_open() == was.is_open() }
+  }
+
+  claim if kept.is_empty() {
+    @lesson() == (old self).lesson().filter(entry => not row.has(entry.id))
+  }
 
   // The new section goes in before the old one comes out, so that it takes the old one's place.
-  @mark_settled(id)
-  for keeper in kept { @place(keeper) }
-  @leave_out(row.entries().map(entry => entry.id).filter(other => not kept.has(other)))
-  for keeper in kept { @supply(keeper) }
+  @mark_settled(row.first().id)
+  @bring(kept)
+  dropped = row.entries().filter(entry => not kept.has(entry)).map(entry => entry.id)
+  spec before = self
+  @leave_out(dropped)
+  prove if kept.is_empty() {
+    @lesson() == (old self).lesson().filter(entry => not row.has(entry.id))
+  } by {
+    same_ids_same_entries(before, old self, before.lesson(), (old self).lesson())
+    prove every id: Int { dropped.has(id) == row.has(id) }
+    filter_same(before.lesson(), entry => not dropped.has(entry.id), entry => not row.has(entry.id))
+  }
+}
+
+fn Merge.supply_all(edit self, kept: [Entry]) {
+  proved require every entry in kept { @holds(entry) and @order.has(entry.id) }
+  claim @has_grown_for(kept, old self)
+
+  for done, entry in kept {
+    invariant @has_grown_for(kept[..done], old self)
+
+    spec before = self
+    @supply(entry.id)
+    proof growing_again(self, before, old self, kept[..done], entry)
+    prove kept[..done] + [entry] == kept[..done + 1]
+  }
+}
+
+spec fn Merge.has_grown_for(self, kept: [Entry], before: Merge) -> Bool {
+  @has_versions_of(before)
+    and (every chosen in before.order { @order.has(chosen) })
+    and (every at, row in @pairs {
+      row == before.pairs[at] or @order.any(chosen => row.has(chosen))
+    })
+    and (if kept.is_empty() { identical(self, before) } else { is_arranged(@lesson()) })
+    and if every wanted in kept { can_follow(wanted, before.on_offer()) } {
+      (every wanted in kept { can_follow(wanted, @lesson()) }) and every entry in @lesson() {
+        if not before.order.has(entry.id) {
+          can_follow(entry, @lesson())
+            and if kept is [wanted] {
+              not can_follow(wanted, @lesson().filter(other => other != entry))
+            }
+        }
+      }
+    }
+}
+
+// Whether some of these entries, in some order, would give `wanted` all that it needs.
+spec fn can_follow(wanted: Entry, entries: [Entry]) -> Bool {
+  opaque
+
+  can_prepare_for(entries.map(entry => entry.section), wanted.section)
+}
+
+spec fn lacks_nothing(lesson: [Entry], entry: Entry) -> Bool {
+  lesson.has(entry) and every name in entry.section.needs { not lacks(lesson, entry.id, name) }
 }
 
 // Gives a chosen section what it needs, by bringing in other sections or by moving it after them.
 pub fn Merge.supply(edit self, id: Int) {
+  claim if (old self).is_chosen(id) and (old self).entry(id) is some(wanted) {
+    @has_grown_for([wanted], old self)
+  } else {
+    identical(self, old self)
+  }
+
   if not @is_chosen(id) { return }
   wanted = @entry(id) else return
 
-  others = @lesson().filter(entry => entry.id != id)
+  spec before = self
+  brought = @companions_of(wanted)
+  @bring(brought)
+  @arrange()
+  proof same_versions_same_entries(self, before)
+  proof companions_carry_over(brought, wanted, before.lesson() + brought, @lesson())
+}
+
+fn Merge.companions_of(self, wanted: Entry) -> List<Entry> {
+  proved require @holds(wanted) and @order.has(wanted.id)
+  claim every entry in result { @offers(entry) and not @order.has(entry.id) }
+  claim if can_follow(wanted, @on_offer()) { are_companions(result, wanted, @lesson() + result) }
+
+  others = @lesson().filter(entry => entry.id != wanted.id)
   offers = @offers_for(wanted)
-  for at in ordering.companions(wanted.section, sections_of(others), sections_of(offers)) {
-    @mark_settled(offers[at].id)
-    @place(offers[at].id)
+  taken = ordering.companions(wanted.section, sections_of(others), sections_of(offers))
+  brought = taken.map(at => offers[at])
+  prove if can_follow(wanted, @on_offer()) {
+    are_companions(brought, wanted, @lesson() + brought)
+  } by {
+    more_entries_prepare_more(@on_offer(), others + offers, wanted)
+    prove sections_of(others) + sections_of(offers) == (others + offers).map(entry => entry.section)
+    companions_by_position(wanted, others, offers, taken, brought)
+    companions_carry_over(brought, wanted, others + brought, @lesson() + brought)
   }
 
-  @arrange()
+  brought
+}
+
+// Adds entries to the lesson, which settles their pairs.
+fn Merge.bring(edit self, entries: [Entry]) {
+  proved require every entry in entries { @offers(entry) }
+  claim @has_versions_of(old self) and if entries.is_empty() { identical(self, old self) }
+  claim every id: Int {
+    @order.has(id) == ((old @order).has(id) or entries.any(entry => entry.id == id))
+  }
+
+  claim every at, row in @pairs {
+    row == (old @pairs)[at] or entries.any(entry => row.has(entry.id))
+  }
+
+  for done, entry in entries {
+    invariant @has_versions_of(old self)
+    invariant every id: Int {
+      @order.has(id) == ((old @order).has(id) or entries[..done].any(other => other.id == id))
+    }
+
+    invariant every at, row in @pairs {
+      row == (old @pairs)[at] or entries.any(other => row.has(other.id))
+    }
+
+    @mark_settled(entry.id)
+    @place(entry.id)
+  }
 }
 
 spec fn Merge.offers(self, entry: Entry) -> Bool {
   any row in @pairs { row.has_option(entry) }
+}
+
+// Every entry of both versions, with a shared section just once.
+spec fn Merge.on_offer(self) -> [Entry] {
+  opaque
+
+  claim every entry: Entry { result.has(entry) == @offers(entry) }
+
+  @pairs.filter_map(row => row.left)
+    + @pairs.filter_map(row => if row.is_shared() { none } else { row.right })
 }
 
 // The sections that aren't in the lesson, best first. Those that the instructors have turned down

@@ -92,6 +92,15 @@ pub fn Pair.options(self) -> List<Entry> {
 }
 
 pub fn Pair.kept_by(self, choice: Choice) -> List<Entry> {
+  claim every entry: Entry {
+    result.has(entry)
+      == (@has_option(entry) and match choice {
+        :only(side) => entry.side == side or @is_shared()
+        :both => true
+        :neither => false
+      })
+  }
+
   match choice {
     :only(side) if not @is_shared() => @entries().filter(entry => entry.side == side)
     :only(_) | :both => @options()

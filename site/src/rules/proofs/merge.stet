@@ -17,3 +17,182 @@ proof fn filtering_by_id(entries: [Entry], order: [Int], ids: [Int]) {
     filtering_by_id(entries[..entries.size - 1], order[..order.size - 1], ids)
   }
 }
+
+proof fn teaching_order_arranges(before: [Entry], positions: [Int], after: [Entry]) {
+  spec sections = before.map(entry => entry.section)
+
+  require after.size == positions.size and after.all_distinct(entry => entry.id)
+  require every at, position in positions {
+    0 <= position < before.size and after[at] == before[position]
+  }
+
+  require every at in 0..positions.size {
+    every name in sections[positions[at]].needs {
+      if can_teach(sections, name) {
+        any earlier in 0..at { sections[positions[earlier]].provides.has(name) }
+      }
+    }
+  }
+
+  claim is_arranged(after)
+
+  prove every section in after.map(entry => entry.section) { sections.has(section) }
+  prove every name: Text {
+    if can_teach(after.map(entry => entry.section), name) { can_teach(sections, name) }
+  }
+}
+
+proof fn more_entries_prepare_more(fewer: [Entry], more: [Entry], wanted: Entry) {
+  require every entry in fewer { entry == wanted or more.has(entry) }
+  claim if can_follow(wanted, fewer) { can_follow(wanted, more) }
+
+  if can_follow(wanted, fewer) {
+    ordering.more_sections_prepare_more(
+      fewer.map(entry => entry.section),
+      more.map(entry => entry.section),
+      wanted.section,
+    )
+  }
+}
+
+// What's brought is enough for the entry and for itself, and none of it is needless.
+spec fn are_companions(brought: [Entry], wanted: Entry, lesson: [Entry]) -> Bool {
+  can_follow(wanted, lesson) and every entry in brought {
+    can_follow(entry, lesson) and not can_follow(wanted, lesson.filter(other => other != entry))
+  }
+}
+
+// Neither the order of the lesson matters to that, nor whether the entry itself is in it.
+proof fn companions_carry_over(brought: [Entry], wanted: Entry, before: [Entry], after: [Entry]) {
+  require every entry in before { after.has(entry) }
+  require every entry in after { entry == wanted or before.has(entry) }
+  claim if are_companions(brought, wanted, before) { are_companions(brought, wanted, after) }
+
+  more_entries_prepare_more(before, after, wanted)
+  prove every entry in brought {
+    (if can_follow(entry, before) { can_follow(entry, after) })
+      and if can_follow(wanted, after.filter(other => other != entry)) {
+        can_follow(wanted, before.filter(other => other != entry))
+      }
+  } by {
+    more_entries_prepare_more(before, after, entry)
+    more_entries_prepare_more(
+      after.filter(other => other != entry),
+      before.filter(other => other != entry),
+      wanted,
+    )
+  }
+}
+
+proof fn companions_by_position(
+  wanted: Entry,
+  others: [Entry],
+  offers: [Entry],
+  taken: [Int],
+  brought: [Entry],
+) {
+  spec lesson = others.map(entry => entry.section)
+  spec offered = offers.map(entry => entry.section)
+
+  require every position in taken { 0 <= position < offers.size }
+  require brought == taken.map(position => offers[position])
+  require can_prepare_for(with_offers(lesson, offered, taken), wanted.section)
+  require every position in taken {
+    can_prepare_for(with_offers(lesson, offered, taken), offered[position])
+      and not can_prepare_for(
+        with_offers(lesson, offered, taken.filter(other => other != position)),
+        wanted.section,
+      )
+  }
+
+  claim are_companions(brought, wanted, others + brought)
+
+  prove with_offers(lesson, offered, taken) == (others + brought).map(entry => entry.section)
+  prove every position in taken {
+    not can_follow(wanted, (others + brought).filter(other => other != offers[position]))
+  } by {
+    rest = (others + brought).filter(other => other != offers[position])
+    fewer = taken.filter(other => other != position)
+    prove every entry in rest { with_offers(lesson, offered, fewer).has(entry.section) }
+    if can_follow(wanted, rest) {
+      ordering.more_sections_prepare_more(
+        rest.map(entry => entry.section),
+        with_offers(lesson, offered, fewer),
+        wanted.section,
+      )
+    }
+  }
+}
+
+proof fn same_versions_same_entries(after: Merge, before: Merge) {
+  require after.has_versions_of(before)
+  claim every entry: Entry {
+    after.holds(entry) == before.holds(entry) and after.offers(entry) == before.offers(entry)
+  }
+}
+
+proof fn same_versions_same_options(after: Merge, before: Merge) {
+  require after.has_versions_of(before)
+  claim every wanted: Entry {
+    if can_follow(wanted, before.on_offer()) { can_follow(wanted, after.on_offer()) }
+  }
+
+  same_versions_same_entries(after, before)
+  prove every wanted: Entry {
+    if can_follow(wanted, before.on_offer()) { can_follow(wanted, after.on_offer()) }
+  } by {
+    more_entries_prepare_more(before.on_offer(), after.on_offer(), wanted)
+  }
+}
+
+proof fn growing_again(last: Merge, middle: Merge, first: Merge, done: [Entry], wanted: Entry) {
+  require middle.has_grown_for(done, first) and last.has_grown_for([wanted], middle)
+  claim last.has_grown_for(done + [wanted], first)
+
+  same_versions_same_options(middle, first)
+  same_versions_same_entries(last, middle)
+  prove every entry in middle.lesson() { last.lesson().has(entry) }
+  prove every entry in last.lesson() { middle.lesson().has(entry) == middle.order.has(entry.id) }
+  prove every entry: Entry {
+    if can_follow(entry, middle.lesson()) { can_follow(entry, last.lesson()) }
+  } by {
+    more_entries_prepare_more(middle.lesson(), last.lesson(), entry)
+  }
+}
+
+proof fn what_can_follow_does(lesson: [Entry], entry: Entry) {
+  require is_arranged(lesson) and lesson.has(entry)
+  claim if can_follow(entry, lesson) { lacks_nothing(lesson, entry) }
+}
+
+proof fn settling_then_growing(
+  last: Merge,
+  settled: Merge,
+  first: Merge,
+  row: Pair,
+  kept: [Entry],
+) {
+  require first.pairs.has(row) and every entry in kept { row.has_option(entry) }
+  require settled.has_versions_of(first) and last.has_grown_for(kept, settled)
+  require every id: Int {
+    settled.order.has(id)
+      == if row.has(id) { kept.any(entry => entry.id == id) } else { first.order.has(id) }
+  }
+
+  claim last.has_supplied(row, kept, first)
+
+  same_versions_same_options(settled, first)
+  same_versions_same_entries(settled, first)
+  same_versions_same_entries(last, settled)
+  prove every entry in last.lesson() {
+    if row.has(entry.id) and settled.order.has(entry.id) { kept.has(entry) }
+  }
+
+  prove every entry in last.lesson() {
+    if not kept.is_empty() and can_follow(entry, last.lesson()) {
+      lacks_nothing(last.lesson(), entry)
+    }
+  } by {
+    what_can_follow_does(last.lesson(), entry)
+  }
+}

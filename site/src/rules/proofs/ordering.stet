@@ -138,3 +138,16 @@ proof fn some_section_is_free(
   prove every name: Text { known.has(name) == taught.has(name) }
   prove waiting.has(waiting[0])
 }
+
+// More sections never teach less, and a section is no help in preparing for itself.
+pub proof fn more_sections_prepare_more(fewer: [Section], more: [Section], wanted: Section) {
+  require every section in fewer { section == wanted or more.has(section) }
+  require can_prepare_for(fewer, wanted)
+  claim can_prepare_for(more, wanted)
+
+  prove every known: SpecSet<Text> {
+    if is_complete(known, more) and (any need in wanted.needs { not known.has(need) }) {
+      is_complete(known, fewer)
+    }
+  }
+}
