@@ -114,6 +114,8 @@ fn Merge.heading(self, side: Side) -> Heading {
 }
 
 pub fn Merge.entries(self, side: Side) -> List<Entry> {
+  claim every entry: Entry { result.has(entry) == (@holds(entry) and entry.side == side) }
+
   @pairs.filter_map(row => row.on(side)).sorted_by(entry => entry.position)
 }
 

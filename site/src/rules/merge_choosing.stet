@@ -279,7 +279,19 @@ pub fn Merge.without(self, ids: [Int]) -> Merge {
 
 // Settles every open pair as one instructor has it.
 pub fn Merge.settle_rest(edit self, side: Side) {
-  for entry in @entries(side) + @singles(side.other()) {
+  claim every row in @pairs { not row.is_open() }
+  claim @has_versions_of(old self) and every chosen in old @order { @order.has(chosen) }
+
+  entries = @entries(side) + @singles(side.other())
+  prove every row in @pairs { entries.has(row.on(side) else row.first()) }
+  for done, entry in entries {
+    invariant @has_versions_of(old self) and every chosen in old @order { @order.has(chosen) }
+    invariant every row in @pairs {
+      every earlier in entries[..done] {
+        if row.has(earlier.id) { not row.is_open() }
+      }
+    }
+
     if @is_open(entry.id) { @choose(entry.id, :only(side)) }
   }
 }
@@ -332,12 +344,39 @@ pub fn Merge.choice_in(self, row: Pair) -> Choice? {
 
 // The effects are found by taking the step on a copy, so they can't differ from what it does.
 pub fn Merge.effects_of(self, id: Int, choice: Choice) -> Effects {
+  claim if @pair_with(id) is some(row) {
+    result.describes(self, @with_choice(id, choice), row.kept_by(choice))
+  }
+
+  @effects_in(@with_choice(id, choice), @pair_with(id)?.kept_by(choice) else [])
+}
+
+fn Merge.with_choice(self, id: Int, choice: Choice) -> Merge {
   var after = copy self
   after.choose(id, choice)
-  @effects_in(after, @pair_with(id)?.kept_by(choice) else [])
+  after
+}
+
+// Whether these are just the sections that a step adds unasked, and just those that it leaves
+// without something that they had.
+spec fn Effects.describes(self, before: Merge, after: Merge, asked_for: [Entry]) -> Bool {
+  every entry: Entry {
+    @brings.has(entry)
+        == (after.lesson().has(entry)
+          and not before.order.has(entry.id)
+          and not asked_for.has(entry))
+      and @strands.has(entry)
+        == (after.lesson().has(entry)
+          and before.order.has(entry.id)
+          and any name in entry.section.needs {
+            lacks(after.lesson(), entry.id, name) and not lacks(before.lesson(), entry.id, name)
+          })
+  }
 }
 
 pub fn Merge.effects_in(self, after: Merge, asked_for: [Entry]) -> Effects {
+  claim result.describes(self, after, asked_for)
+
   (had, lesson) = (@unmet_needs(), after.lesson())
   lost = after.unmet_needs().filter(need => @is_chosen(need.0) and not had.has(need))
   Effects {

@@ -15,8 +15,11 @@ pub type Remedy =
 pub data Snag { entry: Entry, name: Text, remedy: Remedy }
 
 pub fn snags(merge: Merge) -> List<Snag> {
-  merge.unmet_needs().filter_map(((id, name)) => {
-    Snag { entry: try merge.entry(id), name, remedy: remedy_for(merge, id, name) }
+  claim result.map(snag => (snag.entry.id, snag.name)) == merge.unmet_needs()
+
+  merge.unmet_needs().map(((id, name)) => {
+    entry = merge.entry(id) else panic("only an entry can lack something")
+    Snag { entry, name, remedy: remedy_for(merge, id, name) }
   })
 }
 
