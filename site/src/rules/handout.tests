@@ -25,3 +25,13 @@ test "the file can be opened as a version" {
   expect markdown(merge).contains("> Ready to teach.")
   expect version.read(markdown(merge)).sections == sections_of(merge.lesson())
 }
+
+test "the file gives lunch its own minutes, and lists every safe cut" {
+  var merge = example_merge()
+  merge.settle_rest(:left)
+  lines = markdown(merge).lines()
+  expect lines.has("> - 10:20 Break (15 min)") and lines.has("> - 12:05 Lunch (45 min)")
+  expect lines.has(
+    "> Safe to cut, in any combination: Treasure hunt; The busiest site; Rename 200 recordings; Tally the whole survey."
+  )
+}

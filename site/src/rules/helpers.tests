@@ -1,7 +1,8 @@
-import ../example/example
+import ../example/example { maya }
 import ./merge { Merge }
-import ./pair { Entry }
+import ./pair { Choice, Entry, Side }
 import ./section { Section, Minutes, names_in }
+import ./version { Version }
 
 pub fn section_of(title: Str, minutes: Minutes, gives: Str = "", needs: Str = "") -> Section {
   Section { title, minutes, provides: names_in(gives), needs: names_in(needs) }
@@ -39,3 +40,34 @@ pub fn id_of(merge: Merge, title: Str) -> Int {
 }
 
 pub fn titles_of(entries: [Entry]) -> List<Text> { entries.map(entry => entry.section.title) }
+
+// Small numbers, so that most of them are the ids of entries.
+pub type Id = Int where 0 <= it < 26
+
+pub type Step =
+  | choose(Id, Choice)
+  | supply(Id)
+  | leave_out(Id)
+  | move(Id, Id?)
+  | split(Id)
+  | copy_over(Id, Id)
+  | join(Id, Id)
+  | follow(Side)
+  | settle_rest(Side)
+  | revise(Side, List<Sketch>)
+
+pub fn take_step(edit merge: Merge, step: Step) {
+  match step {
+    :choose(id, choice) => merge.choose(id, choice)
+    :supply(id) => merge.supply(id)
+    :leave_out(id) => merge.leave_out([id])
+    :move(id, before) => merge.move(id, before.map(other => Int(other)))
+    :split(id) => merge.split(id)
+    :copy_over(id, other) => merge.rewrite(id, merge.entry(other)?.section else return)
+    :join(id, other) => merge.join(id, other)
+    :follow(side) => merge.follow(side)
+    :settle_rest(side) => merge.settle_rest(side)
+    :revise(side, sketches) =>
+      merge.revise(side, Version { ..maya, sections: lesson_of(sketches.first_items(6)) })
+  }
+}

@@ -1,6 +1,6 @@
 import ../example/example { maya, tomas }
 import ./agenda
-import ./helpers { Sketch, example_merge, id_of, lesson_of, titles_of }
+import ./helpers { Id, Step, example_merge, id_of, take_step, titles_of }
 
 const shared: List<Text> = ["Welcome and setup", "Making and moving files", "Wrap-up"]
 
@@ -138,37 +138,6 @@ test "two takes that are rewritten to be the same are taught once" {
   merge.choose(hers, :both)
   merge.rewrite(his, maya.sections[1])
   expect titles_of(merge.lesson()).count(title => title == "Finding your way around") == 1
-}
-
-// Small numbers, so that most of them are the ids of entries.
-type Id = Int where 0 <= it < 26
-
-type Step =
-  | choose(Id, Choice)
-  | supply(Id)
-  | leave_out(Id)
-  | move(Id, Id?)
-  | split(Id)
-  | copy_over(Id, Id)
-  | join(Id, Id)
-  | follow(Side)
-  | settle_rest(Side)
-  | revise(Side, List<Sketch>)
-
-fn take_step(edit merge: Merge, step: Step) {
-  match step {
-    :choose(id, choice) => merge.choose(id, choice)
-    :supply(id) => merge.supply(id)
-    :leave_out(id) => merge.leave_out([id])
-    :move(id, before) => merge.move(id, before.map(other => Int(other)))
-    :split(id) => merge.split(id)
-    :copy_over(id, other) => merge.rewrite(id, merge.entry(other)?.section else return)
-    :join(id, other) => merge.join(id, other)
-    :follow(side) => merge.follow(side)
-    :settle_rest(side) => merge.settle_rest(side)
-    :revise(side, sketches) =>
-      merge.revise(side, Version { ..maya, sections: lesson_of(sketches.first_items(6)) })
-  }
 }
 
 test "no steps leave a merge in pieces, and it's saved whole" (steps: List<Step>) {

@@ -1,4 +1,6 @@
-import test_tabs { css, open_tab }
+import test_tabs { BrowserTab, css, open_tab }
+import ../rules/helpers { example_merge, id_of }
+import ./saved_tab { open_on }
 
 with test_tabs
 
@@ -44,4 +46,39 @@ test "the next difference is the first that's open" {
   tab.click("Use Maya’s Finding your way around")
   tab.click("Go to the next one")
   expect tab.is_focused(css("#pair-2"))
+}
+
+type Flaw = nothing | unsettled | gap | overrun | empty
+
+// Each lesson has just the one flaw, so that no other can hide a verdict that overlooks it.
+fn open_lesson_with(flaw: Flaw) -> BrowserTab {
+  var merge = example_merge()
+  merge.settle_rest(:left)
+  match flaw {
+    :nothing => {}
+    :unsettled => merge.split(id_of(merge, "Finding files"))
+    :gap => merge.leave_out([id_of(merge, "Wildcards")])
+    :overrun => merge.day.end = 14 * 60 + 14
+    :empty => merge.leave_out(merge.lesson().map(entry => entry.id))
+  }
+
+  open_on(merge)
+}
+
+test "any one flaw takes away ready, wherever the page says it" {
+  flaw = each(Flaw.nothing, Flaw.unsettled, Flaw.gap, Flaw.overrun, Flaw.empty)
+  is_ready = flaw == :nothing
+  tab = open_lesson_with(flaw)
+  expect tab.count(css(".check.met")) == if is_ready { 3 } else { 2 }
+  expect tab.texts(css(".verdict")) == [if is_ready { "Ready to teach" } else { "Not ready yet" }]
+  expect tab.count(css(".verdict.ready")) == Int(is_ready)
+
+  tab.click("Handout")
+  expect tab.texts(css(".stamp")) == [if is_ready { "Ready" } else { "Draft" }]
+  expect tab.count(css(".stamp.ready")) == Int(is_ready)
+  if flaw == :empty { return }
+
+  tab.click("Download Markdown")
+  expect tab.downloads()[0].text().lines()[3]
+    == if is_ready { "> Ready to teach." } else { "> DRAFT: not ready to teach." }
 }

@@ -51,3 +51,22 @@ test "a day that makes no sense is refused, and Cancel keeps the old one" {
   tab.click("Cancel")
   expect tab.texts(css(".totals strong")) == ["5 h 15 min, 09:00 to 14:15"]
 }
+
+test "the form opens on the day as it was set, so saving it again changes nothing" {
+  tab = open_day_form()
+  tab.type("Starts at", "09:30")
+  tab.type("Ends by", "16:00")
+  tab.type("Longest stretch (min)", "75")
+  tab.type("Each break (min)", "10")
+  tab.type("Lunch around", "12:30")
+  tab.type("Lunch (min)", "50")
+  has_lunch = each(true, false)
+  if not has_lunch { tab.click("Stop for lunch") }
+  tab.click("Save")
+
+  tab.click("Change the day")
+  tab.click("Save")
+  summary = "09:30 to 16:00. A break of 10 min comes before a stretch would pass 75 min."
+  expect tab.texts(css(".summary"))
+    == [if has_lunch { "{summary} Lunch takes 50 min, around 12:30." } else { summary }]
+}

@@ -48,6 +48,11 @@ test "tiles are drawn to scale, and overtime begins where the day ends" {
 
   // Tomás's first break is at minute 75.
   expect (tab.attribute(css(".right .pause:first-of-type"), "style") else "").contains("left: 20%")
+
+  // Lunch is his second pause, and takes 45 minutes.
+  expect (tab.attribute(css(".right .pause:nth-of-type(2)"), "style") else "").contains(
+    "width: 12%"
+  )
 }
 
 test "pointing at a section lights up what would come along" {

@@ -60,3 +60,16 @@ test "an empty lesson says so, and isn't ready" {
   tab.click("Timetable")
   expect tab.is_visible("The lesson is empty") and tab.count(css(".slot")) == 0
 }
+
+test "each row says whose it is, and either instructor's order can be followed" {
+  tab = open_tab("/")
+  tab.click("Use Tomás’s Building pipelines")
+  tab.click("Use Maya’s Wildcards")
+  tab.click("Timetable")
+  tab.click("Follow Tomás’s order")
+  expect tab.texts(css(".slot small"))
+    == ["Both", "Tomás", "Tomás", "Tomás", "Both", "Maya", "Both"]
+  tab.click("Follow Maya’s order")
+  expect tab.texts(css(".slot small"))
+    == ["Both", "Tomás", "Tomás", "Both", "Maya", "Tomás", "Both"]
+}

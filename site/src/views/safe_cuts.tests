@@ -62,3 +62,16 @@ test "it says so when the safe cuts aren't enough" {
   tab.click("Save")
   expect tab.has_text(css(".fit"), "aren’t enough") and tab.count(css(".fit button")) == 0
 }
+
+test "cutting to fit makes every cut that it names" {
+  tab = open_long_lesson()
+  tab.click("Change the day")
+  tab.type("Ends by", "14:40")
+  tab.click("Save")
+  expect tab.is_visible(
+    "Without “Treasure hunt” and “Rename 200 recordings”, the lesson ends at 14:40."
+  )
+  tab.click("Cut to fit the day")
+  expect tab.is_visible("It ends at 14:40, with nothing to spare.")
+  expect tab.texts(css(".verdict")) == ["Ready to teach"]
+}

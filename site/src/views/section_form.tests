@@ -64,3 +64,15 @@ test "a section that's made essential is no longer offered as a cut" {
   expect tab.texts(css("#safe-cuts strong"))
     == ["The busiest site", "Rename 200 recordings", "Tally the whole survey"]
 }
+
+test "each field of the form goes to its own part of the section" {
+  tab = open_editing("Edit Maya’s Wildcards")
+  tab.type("Teaches or makes", "globs")
+  tab.type("Notes", "Go slowly.")
+  tab.click("An exercise")
+  tab.click("Save")
+  tab.click("Versions")
+  expect tab.value("Maya’s version").contains(
+    "## Wildcards (15 min, exercise)\n- needs: ls\n- teaches: wildcards, globs\n> Go slowly.\n"
+  )
+}

@@ -1,0 +1,118 @@
+// No claim says what a view draws, so these check the brief's rules on what's read off the page.
+import test_tabs { BrowserTab, css }
+import ../rules/day { Day, Lunch }
+import ../rules/helpers { Step, example_merge, take_step }
+import ../rules/merge { Merge }
+import ./saved_tab { open_on }
+
+with test_tabs
+
+const day_end = 14 * 60 + 30
+
+// Maya's sections have the ids 0 to 11, in her order, and Tomás's have 12 to 23.
+const sessions: List<List<Step>> = [
+  // These two can be taught.
+  [:settle_rest(:left)],
+  [:settle_rest(:right), :follow(:right)],
+  // This mixes the versions, teaches paths twice, and runs over.
+  [:choose(1, :both), :choose(17, :only(:right)), :settle_rest(:left)],
+  // One has a section that comes too late, and the other has lost one.
+  [:settle_rest(:left), :move(4, none)],
+  [:settle_rest(:right), :leave_out(14)],
+]
+
+// No two of the day's figures are alike, or the same as the ones that the page starts with.
+fn merge_after(steps: [Step]) -> Merge {
+  var merge = example_merge()
+  for step in steps { take_step(edit merge, step) }
+  lunch = Lunch { around: 11 * 60, minutes: 37 }
+  merge.day = Day { start: 8 * 60 + 30, end: day_end, longest_stretch: 60, break_minutes: 7, lunch }
+  merge
+}
+
+fn number_in(text: Str) -> Int {
+  text.cut(' ').0.to_int() else panic("“{text}” isn’t a number")
+}
+
+// Reads the time that a text ends with, which may be on a later day.
+fn time_in(text: Str) -> Int {
+  (today, later) = text.cut_text(" +")
+  (hour, minute) = (today[today.size - 5..today.size - 3], today[today.size - 2..])
+  number_in(later?.strip_suffix("d") else "0") * 24 * 60 + number_in(hour) * 60 + number_in(minute)
+}
+
+// Checks a list's times and totals against its own minutes, and returns the time that it ends.
+fn check_sums(tab: BrowserTab, list: Str, totals: Str) -> Int {
+  minutes = tab.texts(css("{list} .minutes")).map(text => number_in(text))
+  for at, clock in tab.texts(css("{list} .clock")) {
+    expect time_in(clock) == 8 * 60 + 30 + minutes[..at].sum()
+  }
+
+  pauses = tab.texts(css("{list} .pause > :not(.clock)")).chunks(2).map(parts => parts.join(" "))
+  expect pauses.all(pause => pause is "Break 7 min" | "Lunch 37 min")
+
+  (length, breaks) =
+    (minutes.sum(), tab.texts(css("{list} .pause .minutes")).sum(text => number_in(text)))
+  [sum, span] = tab.texts(css("{totals} .totals > *")) else panic("expected one line of totals")
+  expect sum == "{length - breaks} min of sections + {breaks} min of breaks = {length} min"
+  expect time_in(span) == 8 * 60 + 30 + length
+  time_in(span)
+}
+
+// The needs on the handout that nothing above them teaches or makes, each after its section's
+// title.
+fn unmet_on_handout(tab: BrowserTab) -> List<Text> {
+  var known = List<Text>(), unmet = List<Text>(), given = List<Text>(), title = "", label = ""
+  titles = tab.texts(css(".handout li h3 > span"))
+  for text in tab.texts(css(".handout li h3 > span, .handout dt, .handout dd")) {
+    if titles.has(text) {
+      title = text
+      known.extend(given)
+    } else if text is "Needs" | "Teaches" | "Makes" {
+      label = text
+    } else if label != "Needs" {
+      given.push(text)
+    } else if not known.has(text) {
+      unmet.push("{title}: {text}")
+    }
+  }
+
+  unmet
+}
+
+test "each list adds up, and the handout is stamped ready just when it could be taught" {
+  set_time_limit(120s)
+  session = each(0..sessions.size)
+  merge = merge_after(sessions[session])
+  tab = open_on(merge)
+  tab.resize(1400, 900)
+  ends_at = check_sums(tab, ".so-far", ".so-far")
+  tab.click("Timetable")
+  expect check_sums(tab, ".slot", ".sheet") == ends_at
+  titles = tab.texts(css(".slot strong"))
+  expect titles == merge.lesson().map(entry => entry.section.title)
+
+  tab.click("Handout")
+  expect check_sums(tab, ".handout", ".handout") == ends_at
+  expect tab.texts(css(".handout li h3 > span")) == titles
+  is_ready = unmet_on_handout(tab).is_empty() and ends_at <= day_end
+  expect is_ready == (session < 2)
+  expect tab.texts(css(".stamp")) == [if is_ready { "Ready" } else { "Draft" }]
+}
+
+test "a Cut button takes out its own section, strands none, and gives the end that it promised" {
+  set_time_limit(120s)
+  tab = open_on(merge_after(sessions[each(0..sessions.size)]))
+  tab.click("Handout")
+  unmet = unmet_on_handout(tab)
+  tab.click("Timetable")
+  (before, offered) = (tab.texts(css(".slot strong")), tab.texts(css("#safe-cuts strong")))
+  at = offered.size / 2
+  promised = time_in(tab.texts(css("#safe-cuts small"))[at])
+  tab.click(css("#safe-cuts li:nth-child({at + 1}) button"))
+  expect tab.texts(css(".slot strong")) == before.filter(title => title != offered[at])
+  expect check_sums(tab, ".slot", ".sheet") == promised
+
+  tab.click("Handout")
+  expect unmet_on_handout(tab).all(need => unmet.has(need))
+}
