@@ -180,3 +180,95 @@ test "whichever of the listed cuts are made, no section loses what it had" (
   expect merge.lesson().size == size - taken.size
   expect merge.unmet_needs().all(need => before.has(need))
 }
+
+test "a revision is taken in whole, and nothing that it changes stays settled" (
+  steps: List<Step>,
+  side: Side,
+  edits: List<Edit>,
+) {
+  var merge = example_merge()
+  for step in steps.first_items(4) { take_step(edit merge, step) }
+  merge.settle_rest(side)
+  (before, revised) = (copy merge, edited(merge.version(side), edits))
+  merge.revise(side, revised)
+  expect merge.version(side) == revised
+    and merge.version(side.other()) == before.version(side.other())
+
+  for row in merge.pairs {
+    was = before.pair_with(row.first().id)
+    if was is some(same) and contents(same) == contents(row) {
+      expect merge.choice_in(row) == before.choice_in(same)
+    } else {
+      expect row.is_open() or row.is_shared()
+    }
+  }
+}
+
+type Edit = drop(u8) | lengthen(u8) | rename(u8) | need_more(u8) | swap(u8, u8) | repeat(u8)
+
+fn edited(original: Version, edits: [Edit]) -> Version {
+  var sections = copy original.sections
+  for change in edits.first_items(4) {
+    size = sections.size
+    if size == 0 { break }
+
+    match change {
+      :drop(at) => _ = sections.remove(at % size)
+      :lengthen(at) => sections[at % size].minutes += 5
+      :rename(at) => sections[at % size].title += " again"
+      :need_more(at) => sections[at % size].needs.push_unique("ssh")
+      :swap(at, other) => sections.swap(at % size, other % size)
+      :repeat(at) => sections.push(copy sections[at % size])
+    }
+  }
+
+  Version { ..original, sections }
+}
+
+fn contents(row: Pair) -> List<(Int, Section)> {
+  row.entries().map(entry => (entry.id, entry.section))
+}
+
+test "only a revision or an edit changes what either instructor wrote" (steps: List<Step>) {
+  var merge = example_merge()
+  for step in steps.first_items(12) {
+    if step is not (:revise(_, _) | :copy_over(_, _)) { take_step(edit merge, step) }
+  }
+
+  expect merge.version(:left) == maya and merge.version(:right) == tomas
+}
+
+test "the pencil changes one take on a section, and leaves its rival and the lesson's order alone" {
+  var merge = example_merge(), (hers, his) = (maya, tomas)
+  merge.choose(id_of(merge, "Loops"), :both)
+  order = titles_of(merge.lesson())
+  side = each(Side.left, Side.right)
+  edit changed = if side == :left { hers.sections[7] } else { his.sections[8] }
+  changed.minutes = 7
+  merge.rewrite(id_of(merge, changed.title), changed)
+  expect merge.version(:left) == hers and merge.version(:right) == his
+  expect titles_of(merge.lesson()) == order
+}
+
+test "a section that's moved goes just ahead of the one named, or else to the end" {
+  var merge = example_merge()
+  (welcome, wrap_up) = (id_of(merge, shared[0]), id_of(merge, shared[2]))
+  merge.move(welcome, wrap_up)
+  expect titles_of(merge.lesson()) == [shared[1], shared[0], shared[2]]
+  merge.move(welcome, none)
+  expect titles_of(merge.lesson()) == [shared[1], shared[2], shared[0]]
+}
+
+test "a section takes its rival's place, even one that was moved by hand" {
+  var merge = example_merge()
+  hers = id_of(merge, "Finding your way around")
+  merge.choose(hers, :only(:left))
+  merge.leave_out([id_of(merge, shared[1])])
+  merge.move(hers, none)
+  merge.choose(hers, :only(:right))
+  expect titles_of(merge.lesson()) == [shared[0], shared[2], "Navigating the file system"]
+}
+
+test "the lesson has the title of the version on the left" {
+  expect Merge(maya, Version { ..tomas, title: "Bash" }).title() == maya.title
+}

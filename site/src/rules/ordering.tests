@@ -83,3 +83,29 @@ test "companions are enough, and each is necessary" (
     expect not can_reach(wanted, [], lesson + brought.filter(other => other != spared))
   }
 }
+
+// No claim covers a section that can't be taught, which here is one that also needs a misspelled
+// idea.
+test "with a need that nobody provides, companions are still enough for the rest" (
+  one: Sketch,
+  had: List<Sketch>,
+  more: List<Sketch>,
+) {
+  wanted = lesson_of([one])[0]
+  (lesson, offers) = (lesson_of(had.first_items(2)), lesson_of(more.first_items(4)))
+  misspelled = Section { ..wanted, needs: wanted.needs + ["the promtp"] }
+
+  // What none of them provides is taken as given, so that it hides nothing that's built on it.
+  lacking = (lesson + offers).flat_map(section => section.needs).filter(name => {
+    not (lesson + offers).any(section => section.provides.has(name))
+  })
+
+  given = Section { title: "Given", minutes: 1, provides: lacking }
+  if not can_reach(wanted, [given], lesson + offers) { return }
+
+  brought = companions(misspelled, lesson, offers).map(position => offers[position])
+  expect can_reach(wanted, [given], lesson + brought)
+  for spared in brought {
+    expect not can_reach(wanted, [given], lesson + brought.filter(other => other != spared))
+  }
+}

@@ -65,4 +65,5 @@ pub fn names_in(list: Str) -> List<Text> {
 pub fn single_spaced(text: Str) -> Text { unicode.words(text).map(word => Text(word)).join(" ") }
 
 expect names_in(" For  Loops, `Data.csv`,, for loops ") == ["for loops", "Data.csv"]
+expect tidy_name("Cafe\u{301}") == "caf\u{e9}"
 expect is_file("survey/") and is_file("a.txt") and not is_file("input / output")

@@ -1,4 +1,4 @@
-import ./helpers { example_merge, id_of, titles_of }
+import ./helpers { example_merge, id_of, section_of, titles_of }
 
 test "a gap waits on an open pair, until that's turned down" {
   var merge = example_merge()
@@ -22,4 +22,16 @@ test "a need that neither version provides calls for a rewrite" {
   merge.revise(:left, changed)
   merge.settle_rest(:left)
   expect snags(merge).map(snag => (snag.name, snag.remedy)) == [(Text("ssh"), Remedy.rewrite)]
+}
+
+test "a gap isn't just waiting if one of the sections that would close it was turned down" {
+  var merge = example_merge()
+  owls = id_of(merge, "Spot the owls")
+  merge.choose(id_of(merge, "Finding your way around"), :neither)
+  merge.rewrite(id_of(merge, "Wrap-up"), section_of("Wrap-up", 10, needs: "owls.txt"))
+  some(Snag { remedy: :bring_back(brought), .. }) =
+    snags(merge).last() else panic("expected a section to bring back")
+  expect titles_of(brought)
+    == ["Navigating the file system", "Searching with grep", "Spot the owls"]
+  expect merge.is_open(owls)
 }

@@ -64,3 +64,19 @@ test "no text makes the reader panic" (text: Text) {
   _ = bad_lines("{head}## {text}")
   _ = bad_lines(text)
 }
+
+test "each word for a field puts its names on the right side" {
+  (field, is_need) =
+    each(("needs", true), ("teaches", false), ("introduces", false), ("makes", false))
+  [listed] = read("{head}## A (5 min)\n- {field}: a, b\n- {field}: c").sections
+    else panic("expected one section")
+  names: List<Text> = ["a", "b", "c"]
+  expect (if is_need { listed.needs } else { listed.provides }) == names
+  expect listed.needs.size + listed.provides.size == 3
+}
+
+test "a need is refused if it has no section, or if it's written in some other way" {
+  expect bad_lines("{head}needs: loops\n## A (5 min)") == [3]
+  line = each("needs loops", "- requires: loops", "### needs: loops", "##B (5 min)", "# Part two")
+  expect bad_lines("{head}## A (5 min)\n{line}") == [4]
+}
