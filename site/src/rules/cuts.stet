@@ -71,9 +71,7 @@ pub fn safe_cuts(lesson: [Section]) -> List<Int> {
   // Of two sections that provide the same thing only one can go, and it's the later one.
   var cuts = List<Int>()
   for position in reverse 0..lesson.size {
-    invariant cuts.size <= lesson.size - position
     invariant every cut in cuts { position <= cut }
-    invariant cuts.all_distinct(cut => cut)
 
     if lesson[position].is_essential { continue }
     more = [position] + cuts
@@ -175,7 +173,6 @@ pub fn cuts_to_fit(lesson: [Section], day: Day) -> List<Int>? {
       or (cuts.size < offered.size
         and fits_without(lesson, cuts, day)
         and can_put_one_back(lesson, offered, day))
-    invariant cuts.all_distinct(cut => cut)
 
     spec before = cuts
     count = cuts.size

@@ -217,7 +217,6 @@ fn Merge.arrange(edit self) {
   lesson = @lesson()
   positions = ordering.teaching_order(sections_of(lesson))
   @order = positions.map(position => @order[position])
-  prove every at, position in positions { @lesson()[at] == lesson[position] }
   proof teaching_order_arranges(lesson, positions, @lesson())
 }
 

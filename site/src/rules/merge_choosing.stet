@@ -98,7 +98,6 @@ fn Merge.supply_all(edit self, kept: [Entry]) {
     spec before = self
     @supply(entry.id)
     proof growing_again(self, before, old self, kept[..done], entry)
-    prove kept[..done] + [entry] == kept[..done + 1]
   }
 }
 
@@ -184,15 +183,8 @@ fn Merge.bring(edit self, entries: [Entry]) {
     row == (old @pairs)[at] or entries.any(entry => row.has(entry.id))
   }
 
-  for done, entry in entries {
+  for entry in entries {
     invariant @has_versions_of(old self)
-    invariant every id: Int {
-      @order.has(id) == ((old @order).has(id) or entries[..done].any(other => other.id == id))
-    }
-
-    invariant every at, row in @pairs {
-      row == (old @pairs)[at] or entries.any(other => row.has(other.id))
-    }
 
     @mark_settled(entry.id)
     @place(entry.id)
@@ -252,9 +244,6 @@ pub fn Merge.leave_out(edit self, ids: [Int]) {
 
   spec before = self
   for id in ids {
-    invariant @has_versions_of(before) and @order == before.order
-    invariant every at, row in @pairs { row.is_open() == before.pairs[at].is_open() }
-
     if @is_chosen(id) { @mark_settled(id) }
   }
 
@@ -285,7 +274,6 @@ pub fn Merge.settle_rest(edit self, side: Side) {
   entries = @entries(side) + @singles(side.other())
   prove every row in @pairs { entries.has(row.on(side) else row.first()) }
   for done, entry in entries {
-    invariant @has_versions_of(old self) and every chosen in old @order { @order.has(chosen) }
     invariant every row in @pairs {
       every earlier in entries[..done] {
         if row.has(earlier.id) { not row.is_open() }

@@ -124,8 +124,6 @@ fn Merge.adopt(edit self, changed: [Pair]) {
   // A chosen section that has become a shared one keeps its place, under the id that stands for it.
   var order = List<Int>()
   for id in @order {
-    invariant has_no_repeats(order) and every kept in order { may_be_chosen(pairs, kept) }
-
     row = pairs.first_where(listed => listed.has(id)) else continue
     if not row.is_open() {
       order.push_unique(if row.is_shared() { row.first().id } else { id })

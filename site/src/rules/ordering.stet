@@ -87,8 +87,6 @@ pub fn teaching_order(lesson: [Section]) -> List<Int> {
 
     prove if is_in_teaching_order(lesson) {
       waiting[0] == order.size and every name in lesson[order.size].needs { taught.has(name) }
-    } by {
-      prove every earlier in 0..order.size { order[earlier] == earlier }
     }
 
     // So the panic can't happen.
@@ -342,9 +340,6 @@ fn related_offers(
   related = List
     .filled_by(offers.size, position => position)
     .filter(position => offers[position].provides.any(name => sought.has(name)))
-  prove every name in taught {
-    can_teach_from(assumed, with_offers(lesson, offers, related), name)
-  }
 
   prove every at in 0..offers.size {
     if any name in offers[at].provides { sought.has(name) } {

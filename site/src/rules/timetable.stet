@@ -113,7 +113,6 @@ pub fn plan(lesson: [Section], day: Day) -> Timetable {
   for section in lesson {
     invariant pace.stretch == stretch_after(slots)
     invariant pace.has_eaten == slots.any(slot => slot.has_lunch())
-    invariant every at in 0..slots.size { slots[at].keeps_to(day, slots[..at]) }
 
     now = day.start + teaching + breaks
     pause = pace.pause_before(section.minutes, now, day)

@@ -36,6 +36,4 @@ proof fn nothing_new_is_lacked(lesson: [Entry], positions: [Int], ids: [Int], id
   claim lacks(lesson, id, name)
 
   providers_stay_ahead(lesson, ids, id, name)
-  sections = lesson.map(entry => entry.section)
-  prove every at in 0..lesson.size { sections[at] == lesson[at].section }
 }

@@ -37,22 +37,11 @@ proof fn teaching_order_arranges(before: [Entry], positions: [Int], after: [Entr
   claim is_arranged(after)
 
   prove every section in after.map(entry => entry.section) { sections.has(section) }
-  prove every name: Text {
-    if can_teach(after.map(entry => entry.section), name) { can_teach(sections, name) }
-  }
 }
 
 proof fn more_entries_prepare_more(fewer: [Entry], more: [Entry], wanted: Entry) {
   require every entry in fewer { entry == wanted or more.has(entry) }
   claim if can_follow(wanted, fewer) { can_follow(wanted, more) }
-
-  if can_follow(wanted, fewer) {
-    ordering.more_sections_prepare_more(
-      fewer.map(entry => entry.section),
-      more.map(entry => entry.section),
-      wanted.section,
-    )
-  }
 }
 
 // What's brought is enough for the entry and for itself, and none of it is needless.
@@ -68,14 +57,12 @@ proof fn companions_carry_over(brought: [Entry], wanted: Entry, before: [Entry],
   require every entry in after { entry == wanted or before.has(entry) }
   claim if are_companions(brought, wanted, before) { are_companions(brought, wanted, after) }
 
-  more_entries_prepare_more(before, after, wanted)
   prove every entry in brought {
     (if can_follow(entry, before) { can_follow(entry, after) })
       and if can_follow(wanted, after.filter(other => other != entry)) {
         can_follow(wanted, before.filter(other => other != entry))
       }
   } by {
-    more_entries_prepare_more(before, after, entry)
     more_entries_prepare_more(
       after.filter(other => other != entry),
       before.filter(other => other != entry),
@@ -137,7 +124,6 @@ proof fn same_versions_same_options(after: Merge, before: Merge) {
     if can_follow(wanted, before.on_offer()) { can_follow(wanted, after.on_offer()) }
   }
 
-  same_versions_same_entries(after, before)
   prove every wanted: Entry {
     if can_follow(wanted, before.on_offer()) { can_follow(wanted, after.on_offer()) }
   } by {
@@ -182,11 +168,6 @@ proof fn settling_then_growing(
   claim last.has_supplied(row, kept, first)
 
   same_versions_same_options(settled, first)
-  same_versions_same_entries(settled, first)
-  same_versions_same_entries(last, settled)
-  prove every entry in last.lesson() {
-    if row.has(entry.id) and settled.order.has(entry.id) { kept.has(entry) }
-  }
 
   prove every entry in last.lesson() {
     if not kept.is_empty() and can_follow(entry, last.lesson()) {

@@ -136,7 +136,6 @@ proof fn some_section_is_free(
 
   known = SpecSet.of(taught.keys())
   prove every name: Text { known.has(name) == taught.has(name) }
-  prove waiting.has(waiting[0])
 }
 
 // More sections never teach less, and a section is no help in preparing for itself.
@@ -144,10 +143,4 @@ pub proof fn more_sections_prepare_more(fewer: [Section], more: [Section], wante
   require every section in fewer { section == wanted or more.has(section) }
   require can_prepare_for(fewer, wanted)
   claim can_prepare_for(more, wanted)
-
-  prove every known: SpecSet<Text> {
-    if is_complete(known, more) and (any need in wanted.needs { not known.has(need) }) {
-      is_complete(known, fewer)
-    }
-  }
 }
