@@ -1,6 +1,5 @@
 // The merged lesson as it's listed, with all that a row shows gathered in one place.
 import ./cuts
-import ./day { Day }
 import ./merge { Merge, lacks, sections_of }
 import ./needs { is_gap }
 import ./pair { Entry }
@@ -140,17 +139,6 @@ fn cut_of(merge: Merge, lesson: [Entry], positions: [Int]) -> Cut {
     ends_at: timetable.plan(cuts.without(sections_of(lesson), positions), merge.day).end(),
   }
 
-  prove every at, entry in lesson {
-    positions.has(at) == cut.ids().has(entry.id) and positions.has(at) == cut.entries.has(entry)
-  }
-
-  proof filter_same(
-    lesson,
-    entry => not cut.ids().has(entry.id),
-    entry => not cut.entries.has(entry),
-  )
-  proof cutting_by_id(lesson, positions, cut.ids())
-  prove sections_of(merge.without(cut.ids()).lesson())
-    == cuts.without(sections_of(lesson), positions)
+  proof cutting_does_what_it_says(merge, lesson, positions, cut)
   cut
 }

@@ -204,5 +204,7 @@ spec fn can_put_one_back(lesson: [Section], cuts: [Int], day: Day) -> Bool {
 }
 
 fn fits_without(lesson: [Section], cuts: [Int], day: Day) -> Bool {
+  claim result == (timetable.plan(without(lesson, cuts), day).length <= day.end - day.start)
+
   timetable.plan(without(lesson, cuts), day).end() <= day.end
 }

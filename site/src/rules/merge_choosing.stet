@@ -101,6 +101,7 @@ fn Merge.supply_all(edit self, kept: [Entry]) {
   }
 }
 
+// Whether the lesson has only gained companions for the `kept` entries, and is arranged for them.
 spec fn Merge.has_grown_for(self, kept: [Entry], before: Merge) -> Bool {
   @has_versions_of(before)
     and (every chosen in before.order { @order.has(chosen) })
@@ -287,6 +288,7 @@ pub fn Merge.settle_rest(edit self, side: Side) {
 // Puts the lesson in one version's order, as far as its needs allow.
 pub fn Merge.follow(edit self, side: Side) {
   claim every id: Int { @is_chosen(id) == (old self).is_chosen(id) }
+  claim is_arranged(@lesson())
 
   @lead = side
   @pairs = outline(@pairs, side)

@@ -1,5 +1,5 @@
 // Puts sections in an order that can be taught, and works out what must come along with one.
-import ./needs { is_in_teaching_order, is_provided_before }
+import ./needs { is_in_teaching_order }
 import ./section { Section }
 
 part proofs/ordering
@@ -63,7 +63,6 @@ pub fn teaching_order(lesson: [Section]) -> List<Int> {
 
   var waiting = List.filled_by(lesson.size, position => position)
   var order = List<Int>(), taught = Set<Text>()
-
   awaited = awaited_needs(lesson)
   while not waiting.is_empty() {
     invariant is_permutation(order + waiting, range_list(0, lesson.size))
@@ -228,32 +227,8 @@ pub fn companions(wanted: Section, lesson: [Section], offers: [Section]) -> List
   on_offer = within_reach(everything, assumed)
   goals = wanted.needs.filter(name => on_offer.has(name))
   taken = fewest_offers(goals, assumed, lesson, offers)
-  prove every name in wanted.needs {
-    if can_teach(everything, name) {
-      any section in with_offers(lesson, offers, taken) { section.provides.has(name) }
-    }
-  } by {
-    has_a_provider(everything, name)
-    is_assumed_or_provided(assumed, with_offers(lesson, offers, taken), name)
-  }
-
-  prove if is_sound {
-    every position in taken {
-      can_prepare_for(with_offers(lesson, offers, taken), offers[position])
-    }
-  } by {
-    prove every position in taken {
-      can_prepare_for(with_offers(lesson, offers, taken), offers[position])
-    } by {
-      what_is_missed_can_be_taught(
-        with_offers(lesson, offers, taken.filter(other => other != position)),
-        offers[position],
-        with_offers(lesson, offers, taken),
-        wanted,
-      )
-    }
-  }
-
+  proof each_goal_has_a_provider(assumed, everything, with_offers(lesson, offers, taken), goals)
+  proof each_companion_can_be_taught(wanted, lesson, offers, taken)
   taken
 }
 
@@ -261,6 +236,22 @@ spec fn can_teach_all(assumed: Set<Text>, sections: [Section], goals: [Text]) ->
   every name in goals { can_teach_from(assumed, sections, name) }
 }
 
+// Whether the goals would be out of reach without the offer at `spared`.
+spec fn would_be_missed(
+  spared: Int,
+  taken: [Int],
+  goals: [Text],
+  assumed: Set<Text>,
+  lesson: [Section],
+  offers: [Section],
+) -> Bool {
+  require every position in taken { 0 <= position < offers.size }
+
+  fewer = taken.filter(position => position != spared)
+  not can_teach_all(assumed, with_offers(lesson, offers, fewer), goals)
+}
+
+// Begins with every offer that might help, and drops each that it can, from the last to the first.
 fn fewest_offers(
   goals: [Text],
   assumed: Set<Text>,
@@ -271,11 +262,7 @@ fn fewest_offers(
   claim every position in result { 0 <= position < offers.size }
   claim can_teach_all(assumed, with_offers(lesson, offers, result), goals)
   claim every spared in result {
-    not can_teach_all(
-      assumed,
-      with_offers(lesson, offers, result.filter(position => position != spared)),
-      goals,
-    )
+    would_be_missed(spared, result, goals, assumed, lesson, offers)
   }
 
   var taken = related_offers(goals, assumed, lesson, offers)
@@ -285,38 +272,12 @@ fn fewest_offers(
     invariant can_teach_all(assumed, with_offers(lesson, offers, taken), goals)
     invariant every spared in doubts[..turn] {
       if taken.has(spared) {
-        not can_teach_all(
-          assumed,
-          with_offers(lesson, offers, taken.filter(position => position != spared)),
-          goals,
-        )
+        would_be_missed(spared, taken, goals, assumed, lesson, offers)
       }
     }
 
     fewer = taken.filter(position => position != doubtful)
-    prove every spared in fewer {
-      if can_teach_all(
-        assumed,
-        with_offers(lesson, offers, fewer.filter(position => position != spared)),
-        goals,
-      ) {
-        can_teach_all(
-          assumed,
-          with_offers(lesson, offers, taken.filter(position => position != spared)),
-          goals,
-        )
-      }
-    } by {
-      more_offers_teach_more(
-        assumed,
-        lesson,
-        offers,
-        fewer.filter(position => position != spared),
-        taken.filter(position => position != spared),
-        goals,
-      )
-    }
-
+    proof what_was_missed_still_is(taken, fewer, goals, assumed, lesson, offers)
     taught = within_reach(lesson + fewer.map(position => offers[position]), assumed)
     if goals.all(name => taught.has(name)) { taken = fewer }
   }

@@ -1,4 +1,20 @@
+// The lemmas behind the claims in agenda.stet, which carry those about positions over to ids.
 part of agenda
+
+proof fn cutting_does_what_it_says(merge: Merge, lesson: [Entry], positions: [Int], cut: Cut) {
+  require lesson == merge.lesson() and every position in positions { 0 <= position < lesson.size }
+  require cut.entries == positions.map(position => lesson[position])
+  claim merge.without(cut.ids()).lesson() == lesson.filter(entry => not cut.entries.has(entry))
+  claim sections_of(merge.without(cut.ids()).lesson())
+    == cuts.without(sections_of(lesson), positions)
+
+  prove every at, entry in lesson {
+    positions.has(at) == cut.ids().has(entry.id) and positions.has(at) == cut.entries.has(entry)
+  }
+
+  filter_same(lesson, entry => not cut.ids().has(entry.id), entry => not cut.entries.has(entry))
+  cutting_by_id(lesson, positions, cut.ids())
+}
 
 proof fn cutting_by_id(lesson: [Entry], positions: [Int], ids: [Int]) {
   require every at, entry in lesson { positions.has(at) == ids.has(entry.id) }

@@ -1,3 +1,4 @@
+// The lemmas behind the claims about a merge.
 part of merge
 
 proof fn same_ids_same_entries(after: Merge, before: Merge, ones: [Entry], others: [Entry]) {

@@ -1,3 +1,4 @@
+// The lemmas behind the claims in ordering.stet.
 part of ordering
 
 proof fn has_a_provider(sections: [Section], name: Text) {
@@ -143,4 +144,74 @@ pub proof fn more_sections_prepare_more(fewer: [Section], more: [Section], wante
   require every section in fewer { section == wanted or more.has(section) }
   require can_prepare_for(fewer, wanted)
   claim can_prepare_for(more, wanted)
+
+  // Someone who lacks one of its needs can't follow the section, and so learns nothing from it.
+  prove every known: SpecSet<Text> {
+    if is_complete(known, more) and (any need in wanted.needs { not known.has(need) }) {
+      is_complete(known, fewer)
+    }
+  }
+}
+
+proof fn what_was_missed_still_is(
+  taken: [Int],
+  fewer: [Int],
+  goals: [Text],
+  assumed: Set<Text>,
+  lesson: [Section],
+  offers: [Section],
+) {
+  require every position in taken { 0 <= position < offers.size }
+  require every position in fewer { taken.has(position) }
+  claim every spared in fewer {
+    if would_be_missed(spared, taken, goals, assumed, lesson, offers) {
+      would_be_missed(spared, fewer, goals, assumed, lesson, offers)
+    }
+  } by {
+    (ones, others) = (fewer.filter(at => at != spared), taken.filter(at => at != spared))
+    if can_teach_all(assumed, with_offers(lesson, offers, ones), goals) {
+      more_offers_teach_more(assumed, lesson, offers, ones, others, goals)
+    }
+  }
+}
+
+proof fn each_goal_has_a_provider(
+  assumed: Set<Text>,
+  everything: [Section],
+  lesson: [Section],
+  goals: [Text],
+) {
+  require can_teach_all(assumed, lesson, goals)
+  require every name in assumed { not everything.any(section => section.provides.has(name)) }
+  claim every name in goals {
+    if can_teach(everything, name) {
+      any section in lesson { section.provides.has(name) }
+    }
+  } by {
+    has_a_provider(everything, name)
+    is_assumed_or_provided(assumed, lesson, name)
+  }
+}
+
+proof fn each_companion_can_be_taught(
+  wanted: Section,
+  lesson: [Section],
+  offers: [Section],
+  taken: [Int],
+) {
+  require every position in taken { 0 <= position < offers.size }
+
+  spec all = with_offers(lesson, offers, taken)
+  claim every spared in taken {
+    if can_prepare_for(all, wanted)
+        and not can_prepare_for(
+          with_offers(lesson, offers, taken.filter(at => at != spared)),
+          wanted,
+        ) {
+      can_prepare_for(all, offers[spared])
+    }
+  } by {
+    rest = with_offers(lesson, offers, taken.filter(at => at != spared))
+    what_is_missed_can_be_taught(rest, offers[spared], all, wanted)
+  }
 }
