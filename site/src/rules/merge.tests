@@ -272,3 +272,18 @@ test "a section takes its rival's place, even one that was moved by hand" {
 test "the lesson has the title of the version on the left" {
   expect Merge(maya, Version { ..tomas, title: "Bash" }).title() == maya.title
 }
+
+test "the pairs stay in the order that was followed, through later changes to them" {
+  var merge = example_merge()
+  merge.follow(:right)
+  merge.split(id_of(merge, "Loops"))
+  expect sections_of(merge.pairs.filter_map(row => row.right)) == tomas.sections
+}
+
+test "a pair reports the choice that was made in it" {
+  var merge = example_merge()
+  id = id_of(merge, "Finding your way around")
+  choice = each(Choice.only(:left), Choice.only(:right), Choice.both, Choice.neither)
+  merge.choose(id, choice)
+  expect merge.choice_in(merge.pair_with(id) else panic("it's there")) == choice
+}

@@ -29,3 +29,11 @@ test "an unfinished lesson is stamped as a draft, on the sheet and in the file" 
   [saved] = tab.downloads() else panic("expected one download")
   expect saved.name == "the-unix-shell-for-field-biologists.md" and saved.text().contains("DRAFT")
 }
+
+test "an exercise that a later one needs isn't marked safe to cut, and a spare talk is" {
+  tab = open_tab("/")
+  tab.click("Settle the rest Tomás’s way")
+  tab.click("Handout")
+  expect tab.texts(css("h3:has(.spare) > span"))
+    == ["The busiest site for owls", "Finding files", "A report for each species"]
+}

@@ -73,3 +73,11 @@ test "each row says whose it is, and either instructor's order can be followed" 
   expect tab.texts(css(".slot small"))
     == ["Both", "Tomás", "Tomás", "Both", "Maya", "Tomás", "Both"]
 }
+
+test "the short list marks the sections that run past the end of the day" {
+  tab = open_tab("/")
+  tab.resize(1400, 900)
+  tab.click("Use Tomás’s The busiest site for owls")
+  tab.click("Settle the rest Maya’s way")
+  expect tab.texts(css(".so-far .late .what")) == ["Tally the whole survey", "Wrap-up"]
+}

@@ -34,7 +34,7 @@ test "cutting to fit makes the cut that it names, and the lesson is then ready" 
   tab.click("Cut to fit the day")
   expect not tab.texts(css(".slot strong")).has("Treasure hunt")
   expect tab.is_visible("It ends at 15:00, with nothing to spare.")
-  expect tab.count(css(".late")) == 0
+  expect tab.count(css(".late")) == 0 and tab.count(css(".fit")) == 0
   expect tab.texts(css(".verdict")) == ["Ready to teach"]
 }
 
