@@ -36,17 +36,49 @@ instructor: Maya
 
 ## The rules that it keeps
 
-**A lesson is never marked ready while a section needs something that no earlier section provides.** It's proved that a lesson is ready exactly when that holds, no difference is open, it isn't empty and it ends within the day. It's also proved that the unmet needs that are found are all of them, and no others. Reading the Markdown, spelling names alike, and gathering the chosen sections and the count of open differences are only tested.
+The proofs are about the merge, from its sections to the rows, cuts and verdict that the page is given to draw. They cover calls that return, and it isn't proved that nothing panics or runs forever.
 
-**A suggested cut never strands a later exercise,** or any other section. It's proved that the suggestions are safe in any combination: a need that was met is still met, and a lesson that could be taught still can be. It's proved that an essential section is never suggested, and that "Cut to fit the day" picks only from the suggestions. That its cuts do fit is checked on every call. That a section which nothing needs is always suggested, and that the Cut button removes the section that it names, are only tested.
+**A lesson is never marked ready while a section needs something that no earlier section provides.** It's proved that:
 
-**Section and break minutes add up exactly to the length shown.** It's proved that each section gets its own minutes, that the length is the sum of the sections and the breaks, and that the clock times run from start to end with no overlap or idle minute. Where the breaks fall, and how the figures are written, are only tested.
+- A lesson is ready exactly when that holds, no difference is open, it isn't empty and it ends within the day.
+- The lesson that's judged is the chosen sections in their order, and the rows that are listed are those same sections. The unmet needs on each row are all of them, and no others.
+- The open differences are just the pairs that nobody has settled and that aren't the same in both versions. Two sections are the same only if nothing differs but the order of their names.
 
-It's also proved that putting sections in teaching order never drops or repeats one, and that automatic pairing never uses a section twice. These are only tested:
+**A suggested cut never strands a later exercise,** or any other section. It's proved that:
 
-- What comes along with a section is enough, and none of it could be left behind. A teachable order is found whenever there is one. Both are compared with a search of every order, on small lessons.
-- No run of choices, moves and revisions leaves a merge inconsistent.
-- All that the page draws. Its tests read back the times, totals, lists and picture. Printing has only been looked at.
+- Whichever of the suggestions are taken, no section lacks anything that it had. An essential section is never suggested.
+- No more could be suggested: one more section would be essential or unsafe. One that provides nothing that's needed is always suggested, unless it's essential.
+- Making a cut takes out the sections that it names and no others, moves nothing, and gives the end time that it showed.
+- "Cut to fit the day" picks only from the suggestions, leaves something to teach, and has no cut that could be put back by itself. That its cuts fit is checked on every call.
+- It gives up only if making all of the suggested cuts won't do, and nor will making all but one. It doesn't try every combination. A cut can move lunch and so cost a break, so very rarely a smaller set would fit where those don't.
+
+**Section and break minutes add up exactly to the length shown.** It's proved that:
+
+- Each row has its section's minutes, the length is the sum of the rows and their breaks, and the clock times run from start to end with no overlap or idle minute.
+- Each break and lunch has the minutes that the instructors set. A break comes between two sections just when the second would make the stretch too long, unless lunch comes there.
+- Lunch comes at most once, at the first gap between sections that's at least as near its time as the next would be. There's none if it's off or outside the day.
+
+**A choice brings along what it needs.** It's proved that:
+
+- The pair is settled, what's kept is in the lesson, and no section of another pair is taken out. Another pair is settled only if one of its sections comes along. Keeping neither adds and moves nothing.
+- If the two versions can teach what the kept sections need, in any order, then they and all that comes along have every need met by an earlier section.
+- In that case, where one section is kept, nothing comes along that it could do without, and its rival stays only if it's needed too. With "Both" that's worked out for each in turn, so the second's companions may cover one of the first's.
+- What a card says it would bring along and strand is exactly what the choice does.
+- Putting sections in teaching order meets every need that some order could, never drops or repeats a section, and leaves a good order alone.
+
+It's also proved that:
+
+- After any run of choices, moves and revisions, every section has an id of its own, none is in the lesson twice, and none is there while its pair is open. A saved merge is checked for that as it's read.
+- "Settle the rest" leaves no difference open, and takes nothing out of the lesson.
+- Automatic pairing never uses a section twice, and leaves two sections that are alike enough apart only if one has a partner that's at least as alike. Sections that are the same, or have the same title, are alike enough, unless that title is all filler such as "Exercise". Two others that share no word or name never are.
+
+These are only tested:
+
+- Reading and writing the Markdown, and spelling names alike.
+- What comes along with a section that the two versions can't fully prepare for, as when one of its needs is misspelled. That's compared with a search of every order, on small lessons.
+- Which companions and cuts are preferred, where a new or dragged section goes, whose sections "Settle the rest" keeps, and whether the likeness of two sections is what a person would say.
+- That a revision or the pencil changes the right sections and reopens the right pairs, and which remedy is offered for a gap.
+- All that the page draws, how its figures are written, and that each button makes the right change. Its tests read the three rules back off the page, and try each reason for not being ready by itself. Printing has only been looked at.
 
 ## What the brief left open
 
@@ -63,7 +95,7 @@ It's also proved that putting sections in teaching order never drops or repeats 
 
 ## The code
 
-site/src/rules has the rules, with no vars or views: needs, cuts, timetable and review hold the three above. site/src/views draws them, and site/src/workshop.stet holds the state.
+site/src/rules has the rules, with no vars or views: needs, cuts, timetable and review hold the three above, merge and agenda carry them over to what's shown, and ordering finds what comes along. Lemmas are in its proofs folder. site/src/views draws them, and site/src/workshop.stet holds the state.
 
 The page uses Stet's look, sortable, data_table, code_view, undo, uploads, icons, dialog, toasts, tabs, menus, tooltips, shortcuts and combobox. It leaves three parts that might have fitted:
 
