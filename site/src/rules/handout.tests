@@ -1,4 +1,4 @@
-import ./helpers { example_merge }
+import ./helpers { example_merge, id_of, merge_of, section_of }
 
 test "the file gives the verdict, the times and the cuts" {
   var merge = example_merge()
@@ -34,4 +34,16 @@ test "the file gives lunch its own minutes, and lists every safe cut" {
   expect lines.has(
     "> Safe to cut, in any combination: Treasure hunt; The busiest site; Rename 200 recordings; Tally the whole survey."
   )
+}
+
+test "of two takes with one title, the file says which is safe to cut" {
+  drill = section_of("Drill", 10, needs: "for")
+  var merge = merge_of(
+    [section_of("Loops", 30, gives: "for"), drill],
+    [section_of("Loops", 30, gives: "while"), drill],
+  )
+  merge.choose(id_of(merge, "Loops"), :both)
+  expect markdown(merge)
+    .lines()
+    .has("> Safe to cut, in any combination: “Loops” at 09:30; “Drill” at 10:00.")
 }

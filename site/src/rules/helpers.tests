@@ -33,6 +33,13 @@ pub fn lesson_of(sketches: [Sketch]) -> List<Section> {
 
 pub fn example_merge() -> Merge { example.start() }
 
+pub fn merge_of(hers: [Section], his: [Section]) -> Merge {
+  Merge(
+    Version { title: "Shell", instructor: "Ada", sections: copy hers },
+    Version { title: "Shell", instructor: "Ben", sections: copy his },
+  )
+}
+
 // Finds a section by its title. For one that both have, that's the left one.
 pub fn id_of(merge: Merge, title: Str) -> Int {
   entries = merge.entries(:left) + merge.entries(:right)
