@@ -1,4 +1,5 @@
-import ./helpers { example_merge, id_of, merge_of, section_of }
+import ./cuts
+import ./helpers { Sketch, example_merge, id_of, lesson_of, merge_of, section_of }
 
 test "the file gives the verdict, the times and the cuts" {
   var merge = example_merge()
@@ -46,4 +47,32 @@ test "of two takes with one title, the file says which is safe to cut" {
   expect markdown(merge)
     .lines()
     .has("> Safe to cut, in any combination: “Loops” at 09:30; “Drill” at 10:00.")
+}
+
+// It reads the file as someone who's teaching from it would, by the titles and any times.
+test "each cut in the file can mean just one row, and that row is safe" (sketches: List<Sketch>) {
+  var lesson = lesson_of(sketches.first_items(8))
+  for at, edit listed in lesson {
+    listed.title = if at % 3 == 0 { "Talk" } else { "Drill" }
+  }
+
+  var merge = merge_of(lesson, [])
+  merge.settle_rest(:left)
+
+  lines = markdown(merge).lines()
+  rows = lines
+    .filter_map(line => line.strip_prefix("> - "))
+    .filter(row => { not row.contains("Break") and not row.contains("Lunch") })
+
+  mentions = lines.filter_map(line => line.strip_prefix("> Safe to cut, in any combination: "))
+  var meant = List<Int>()
+  for mention in mentions.flat_map(list => list.split_text("; ").list()) {
+    for at, row in rows {
+      (time, title) = row.cut_last('(').0.trim().cut_last(' ')
+      is_at_time = not mention.has(':') or mention.ends_with(time) or mention.ends_with("{time}.")
+      if mention.contains(title else "") and is_at_time { meant.push(at) }
+    }
+  }
+
+  expect meant == cuts.safe_cuts(sections_of(merge.lesson()))
 }
