@@ -1,5 +1,6 @@
 // The merged lesson as it's listed, with all that a row shows gathered in one place.
 import ./cuts
+import ./day { clock_text }
 import ./merge { Merge, lacks, sections_of }
 import ./needs { is_gap }
 import ./pair { Entry }
@@ -66,8 +67,14 @@ fn item(merge: Merge, checked: Review, entry: Entry, position: Size) -> Item {
   }
 }
 
-// Sections to cut, and when the lesson would then end, with its breaks laid out afresh.
-pub data Cut { entries: List<Entry>, ends_at: Int }
+// Sections to cut, when each now starts, and when the lesson would then end, with its breaks laid
+// out afresh.
+pub data Cut { entries: List<Entry>, starts: List<Int>, ends_at: Int }
+
+// Two sections can have one title, and only one of them be safe to cut, so each is given its time.
+pub fn Cut.labels(self) -> List<Text> {
+  List.filled_by(@entries.size, at => "“{@entries[at].section.title}” at {clock_text(@starts[at])}")
+}
 
 pub fn Cut.ids(self) -> List<Int> { @entries.map(entry => entry.id) }
 
@@ -134,8 +141,10 @@ fn cut_of(merge: Merge, lesson: [Entry], positions: [Int]) -> Cut {
   claim result.ends_at
     == timetable.plan(cuts.without(sections_of(lesson), positions), merge.day).end()
 
+  slots = timetable.plan(sections_of(lesson), merge.day).slots
   cut = Cut {
     entries: positions.map(position => lesson[position]),
+    starts: positions.map(position => slots[position].start),
     ends_at: timetable.plan(cuts.without(sections_of(lesson), positions), merge.day).end(),
   }
 

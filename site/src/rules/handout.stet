@@ -38,10 +38,10 @@ fn schedule(merge: Merge) -> List<Text> {
 }
 
 fn cut_list(merge: Merge) -> List<Text> {
-  titles = agenda.safe_cuts(merge).map(cut => cut.entries[0].section.title)
-  if titles.is_empty() {
+  labels = agenda.safe_cuts(merge).flat_map(cut => cut.labels())
+  if labels.is_empty() {
     []
   } else {
-    ["", "Safe to cut, in any combination: {titles.join("; ")}."]
+    ["", "Safe to cut, in any combination: {labels.join("; ")}."]
   }
 }

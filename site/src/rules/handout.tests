@@ -16,7 +16,7 @@ test "the file gives the verdict, the times and the cuts" {
     "> - 09:55 Break (15 min)",
     "> - 10:10 Wrap-up (10 min)",
     "> ",
-    "> Safe to cut, in any combination: Making and moving files.",
+    "> Safe to cut, in any combination: “Making and moving files” at 09:30.",
   ]
 }
 
@@ -33,7 +33,8 @@ test "the file gives lunch its own minutes, and lists every safe cut" {
   lines = markdown(merge).lines()
   expect lines.has("> - 10:20 Break (15 min)") and lines.has("> - 12:05 Lunch (45 min)")
   expect lines.has(
-    "> Safe to cut, in any combination: Treasure hunt; The busiest site; Rename 200 recordings; Tally the whole survey."
+    "> Safe to cut, in any combination: “Treasure hunt” at 09:40; “The busiest site” at 11:20; "
+      + "“Rename 200 recordings” at 12:50; “Tally the whole survey” at 13:40."
   )
 }
 

@@ -11,7 +11,8 @@ import ./running_order { Totals }
 
 pub view HandoutSheet() {
   live is_ready = workshop.review.is_ready()
-  live spares = agenda.safe_cuts(workshop.current).map(cut => cut.entries[0])
+  live cuts = agenda.safe_cuts(workshop.current)
+  live spares = @cuts.flat_map(cut => cut.entries)
 
   <div class="actions">
     <button class="primary" on.click={Window.print()}><Icon name={icons.printer}/>"Print"</button>
@@ -40,7 +41,7 @@ pub view HandoutSheet() {
       } else {
         <p>
           "Skip any of these, in any combination: "
-          "{and_list(@spares.map(entry => "{entry.section.title} ({entry.section.minutes} min)"))}."
+          "{and_list(@cuts.map(cut => "{cut.labels()[0]} ({cut.entries[0].section.minutes} min)"))}."
         </p>
       }
     </section>

@@ -14,8 +14,9 @@ test "the handout has the times, the safe cuts and the stamp" {
   expect tab.texts(css("h3:has(.spare) > span"))
     == ["Treasure hunt", "The busiest site", "Rename 200 recordings", "Tally the whole survey"]
   expect tab.texts(css(".if-late p")) == [
-    "Skip any of these, in any combination: Treasure hunt (15 min), The busiest site (15 min), "
-      + "Rename 200 recordings (20 min) and Tally the whole survey (25 min).",
+    "Skip any of these, in any combination: “Treasure hunt” at 09:40 (15 min), "
+      + "“The busiest site” at 11:20 (15 min), “Rename 200 recordings” at 12:50 (20 min) and "
+      + "“Tally the whole survey” at 13:40 (25 min).",
   ]
 }
 

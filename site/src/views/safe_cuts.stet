@@ -3,7 +3,7 @@ import icons { Icon }
 import ../rules/agenda { Cut }
 import ../rules/day { clock_text }
 import ../spotlight
-import ../words { title_list }
+import ../words { and_list }
 import ../workshop
 
 pub view SafeCuts() {
@@ -31,7 +31,9 @@ view CutLine(cut: Cut) {
   <li on.pointerenter={spotlight.point_at(@entry.id)} on.pointerleave={spotlight.point_at(none)}>
     <div>
       <strong>{@entry.section.title}</strong>
-      <small>"{@entry.section.minutes} min, to end at {clock_text(cut.ends_at)}"</small>
+      <small>
+        "{@entry.section.minutes} min from {clock_text(cut.starts[0])}, to end at {clock_text(cut.ends_at)}"
+      </small>
     </div>
     <button class="small" aria-label="Cut {@entry.section.title}" on.click={make_cut(cut)}>
       <Icon name={icons.scissors}/>
@@ -43,7 +45,7 @@ view CutLine(cut: Cut) {
 view FitTheDay() {
   <div class="fit">
     if agenda.cut_to_fit(workshop.current) is some(cut) {
-      <p>"Without {title_list(cut.entries)}, the lesson ends at {clock_text(cut.ends_at)}."</p>
+      <p>"Without {and_list(cut.labels())}, the lesson ends at {clock_text(cut.ends_at)}."</p>
       <button class="primary small" on.click={make_cut(cut)}>"Cut to fit the day"</button>
     } else {
       <p>

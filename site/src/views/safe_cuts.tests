@@ -21,16 +21,16 @@ test "only sections that nothing depends on are offered, each with the end that 
     "Tally the whole survey",
   ]
   expect tab.texts(css("#safe-cuts small")) == [
-    "15 min, to end at 15:00",
-    "20 min, to end at 14:55",
-    "20 min, to end at 14:55",
-    "25 min, to end at 14:50",
+    "15 min from 09:35, to end at 15:00",
+    "20 min from 12:45, to end at 14:55",
+    "20 min from 13:35, to end at 14:55",
+    "25 min from 14:40, to end at 14:50",
   ]
 }
 
 test "cutting to fit makes the cut that it names, and the lesson is then ready" {
   tab = open_long_lesson()
-  expect tab.is_visible("Without “Treasure hunt”, the lesson ends at 15:00.")
+  expect tab.is_visible("Without “Treasure hunt” at 09:35, the lesson ends at 15:00.")
   tab.click("Cut to fit the day")
   expect not tab.texts(css(".slot strong")).has("Treasure hunt")
   expect tab.is_visible("It ends at 15:00, with nothing to spare.")
@@ -69,7 +69,7 @@ test "cutting to fit makes every cut that it names" {
   tab.type("Ends by", "14:40")
   tab.click("Save")
   expect tab.is_visible(
-    "Without “Treasure hunt” and “Rename 200 recordings”, the lesson ends at 14:40."
+    "Without “Treasure hunt” at 09:35 and “Rename 200 recordings” at 13:35, the lesson ends at 14:40."
   )
   tab.click("Cut to fit the day")
   expect tab.is_visible("It ends at 14:40, with nothing to spare.")
