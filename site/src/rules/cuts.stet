@@ -4,6 +4,7 @@
 // again, so the list is safe in any combination, and not only one at a time.
 import ./day { Day }
 import ./needs { is_in_teaching_order, is_provided_before }
+import ./ordering { can_teach }
 import ./section { Section }
 import ./timetable
 
@@ -142,6 +143,17 @@ pub proof fn any_suggestions_can_be_taken(lesson: [Section], taken: [Int]) {
   require is_in_teaching_order(lesson)
   require every cut in taken { safe_cuts(lesson).has(cut) }
   claim is_in_teaching_order(without(lesson, taken))
+}
+
+// Nor is a lesson that's out of order made worse: each need that some order could meet, some order
+// still can. A section that nobody could follow is no stand-in for one that's cut.
+pub proof fn no_suggestion_puts_a_need_out_of_reach(lesson: [Section], taken: [Int]) {
+  require every cut in taken { safe_cuts(lesson).has(cut) }
+  claim every section in lesson {
+    every name in section.needs {
+      if can_teach(lesson, name) { can_teach(without(lesson, taken), name) }
+    }
+  }
 }
 
 // Picks safe cuts that bring the lesson within the day, and leave something to teach.
