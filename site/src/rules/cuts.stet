@@ -8,6 +8,8 @@ import ./ordering { can_teach }
 import ./section { Section }
 import ./timetable
 
+part proofs/cuts
+
 spec fn is_still_provided_before(
   lesson: [Section],
   cuts: [Int],
@@ -41,8 +43,23 @@ spec fn keeps_a_provider(lesson: [Section], cuts: [Int]) -> Bool {
   }
 }
 
+spec fn uncut(lesson: [Section], cuts: [Int]) -> [Section] {
+  range_list(0, lesson.size).filter(at => not cuts.has(at)).map(at => lesson[at])
+}
+
+// Nor is a need left to a provider that no order would let anyone follow.
+spec fn keeps_in_reach(lesson: [Section], cuts: [Int]) -> Bool {
+  opaque
+
+  every section in lesson {
+    every name in section.needs {
+      if can_teach(lesson, name) { can_teach(uncut(lesson, cuts), name) }
+    }
+  }
+}
+
 pub spec fn are_safe(lesson: [Section], cuts: [Int]) -> Bool {
-  strands_nothing(lesson, cuts) and keeps_a_provider(lesson, cuts)
+  strands_nothing(lesson, cuts) and keeps_a_provider(lesson, cuts) and keeps_in_reach(lesson, cuts)
 }
 
 pub spec fn is_needed(lesson: [Section], position: Int) -> Bool {
@@ -71,11 +88,13 @@ pub fn safe_cuts(lesson: [Section]) -> List<Int> {
 
   // Of two sections that provide the same thing only one can go, and it's the later one.
   var cuts = List<Int>()
+  proof no_cuts_keep_all_in_reach(lesson, cuts)
   for position in reverse 0..lesson.size {
     invariant every cut in cuts { position <= cut }
 
     if lesson[position].is_essential { continue }
     more = [position] + cuts
+    proof one_more_cut(lesson, cuts, position)
     if can_spare(lesson, more) { cuts = more }
   }
 
@@ -94,7 +113,14 @@ fn can_spare(lesson: [Section], cuts: [Int]) -> Bool {
     }
   }
 
-  true
+  leaves_in_reach(lesson, cuts)
+}
+
+fn leaves_in_reach(lesson: [Section], cuts: [Int]) -> Bool {
+  claim result == keeps_in_reach(lesson, cuts)
+
+  (before, after) = (ordering.teachable(lesson), ordering.teachable(without(lesson, cuts)))
+  lesson.all(section => section.needs.all(name => after.has(name) or not before.has(name)))
 }
 
 // Whether the cuts take away every section before `end` that provides `name`.
@@ -117,7 +143,7 @@ fn loses(lesson: [Section], cuts: [Int], name: Text, end: Size) -> Bool {
 
 // The lesson as it's taught once the cuts have been made.
 pub fn without(lesson: [Section], cuts: [Int]) -> List<Section> {
-  claim result == range_list(0, lesson.size).filter(at => not cuts.has(at)).map(at => lesson[at])
+  claim result == uncut(lesson, cuts)
   claim if is_in_teaching_order(lesson) and strands_nothing(lesson, cuts) {
     is_in_teaching_order(result)
   }
@@ -154,6 +180,8 @@ pub proof fn no_suggestion_puts_a_need_out_of_reach(lesson: [Section], taken: [I
       if can_teach(lesson, name) { can_teach(without(lesson, taken), name) }
     }
   }
+
+  fewer_cuts_keep_more_in_reach(lesson, taken, safe_cuts(lesson))
 }
 
 // Picks safe cuts that bring the lesson within the day, and leave something to teach.

@@ -33,8 +33,8 @@ test "a section isn't offered if its stand-in can't be followed without it" {
   more = section_of("More loops", 10, gives: "loops", needs: "loops")
   loops = section_of("Loops", 30, gives: "loops")
   drill = section_of("Drill", 10, needs: "loops")
-  expect safe_cuts([more, loops, drill]) == [2]
-  expect safe_cuts([drill, more, loops]) == [0]
+  expect safe_cuts([more, loops, drill]) == [0, 2]
+  expect safe_cuts([drill, more, loops]) == [0, 1]
 }
 
 test "a section that provides nothing that's needed is always offered" (sketches: List<Sketch>) {

@@ -177,6 +177,13 @@ fn within_reach(sections: [Section], assumed: Set<Text>) -> Set<Text> {
   }
 }
 
+// Everything that some order of these sections could teach.
+pub fn teachable(sections: [Section]) -> Set<Text> {
+  claim every name: Text { result.has(name) == can_teach(sections, name) }
+
+  within_reach(sections, Set())
+}
+
 // The lesson, with the offers that are at these positions.
 pub spec fn with_offers(lesson: [Section], offers: [Section], taken: [Int]) -> [Section] {
   require every position in taken { 0 <= position < offers.size }

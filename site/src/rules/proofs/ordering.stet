@@ -215,3 +215,27 @@ proof fn each_companion_can_be_taught(
     what_is_missed_can_be_taught(rest, offers[spared], all, wanted)
   }
 }
+
+// Sections that provide nothing that's needed make no difference to any need.
+pub proof fn only_what_is_needed_counts(all: [Section], rest: [Section], needed: [Text]) {
+  require every section in all {
+    (every name in section.needs { needed.has(name) })
+      and (rest.has(section) or every name in section.provides { not needed.has(name) })
+  }
+
+  claim every name in needed {
+    if can_teach(all, name) { can_teach(rest, name) }
+  }
+
+  prove every known: SpecSet<Text> {
+    if is_complete(known, rest) {
+      every name in needed {
+        if can_teach(all, name) { known.has(name) }
+      }
+    }
+  } by {
+    unneeded = SpecSet.of(all.flat_map(section => section.provides))
+      .filter(name => not needed.has(name))
+    prove is_complete(known.union(unneeded), all)
+  }
+}
