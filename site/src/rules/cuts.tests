@@ -86,3 +86,9 @@ test "a cut is taken back if putting back another has made room for it" {
   day = Day { end: 13 * 60 + 30 }
   expect cuts_to_fit(lesson, day) == some([3])
 }
+
+test "the day is fitted even where two of the cuts have to be left unmade" {
+  // Together, the two short sections let lunch be the second rest, and neither does alone.
+  lesson = lesson_with([60, 5, 60, 5, 60, 20, 10], [1, 3, 6])
+  expect cuts_to_fit(lesson, Day { end: 13 * 60 + 30 }) == some([6])
+}
