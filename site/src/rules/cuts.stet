@@ -239,6 +239,13 @@ pub fn cuts_to_fit(lesson: [Section], day: Day) -> List<Int>? {
   if cuts.size < lesson.size and fits_without(lesson, cuts, day) { cuts } else { none }
 }
 
+// It never gives up on a day that some of the suggestions would fit.
+pub proof fn a_fit_is_never_missed(lesson: [Section], day: Day, taken: [Int]) {
+  require every cut in taken { safe_cuts(lesson).has(cut) }
+  require not without(lesson, taken).is_empty() and fits_without(lesson, taken, day)
+  claim cuts_to_fit(lesson, day) is not none
+}
+
 spec fn can_put_one_back(lesson: [Section], cuts: [Int], day: Day) -> Bool {
   any spared in cuts { fits_without(lesson, cuts.filter(cut => cut != spared), day) }
 }
