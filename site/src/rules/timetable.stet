@@ -1,6 +1,6 @@
 // The third rule: section and break minutes add up exactly to the length that's shown.
 import ./day { Day }
-import ./section { Minutes, Section }
+import ./section { Minutes, Section, minutes_in_a_day }
 
 pub table Pause | label: Str {
   short_break   | "Break"
@@ -83,7 +83,7 @@ pub spec fn Timetable.is_for(self, lesson: [Section], day: Day) -> Bool {
 pub fn plan(lesson: [Section], day: Day) -> Timetable {
   claim result.start == day.start and result.slots.size == lesson.size
   claim every at in 0..lesson.size { result.slots[at].minutes == lesson[at].minutes }
-  claim result.is_for(lesson, day)
+  claim result.is_for(lesson, day) and result.end() == pace_after(lesson, day).now
 
   // The harms: a pause that's cut short or drags on, a second lunch, a section that's begun past
   // lunchtime with no lunch, or too long without a rest.
@@ -108,51 +108,68 @@ pub fn plan(lesson: [Section], day: Day) -> Timetable {
     stretch_after(result.slots[..at + 1]) <= max(day.longest_stretch, lesson[at].minutes)
   }
 
-  var slots = List<Slot>(), teaching = 0, breaks = 0
-  var pace = Pace { has_eaten: false, stretch: 0 }
-  for section in lesson {
+  var slots = List<Slot>(), teaching = 0, breaks = 0, pace = Pace(day)
+  for at, section in lesson {
     invariant pace.stretch == stretch_after(slots)
     invariant pace.has_eaten == slots.any(slot => slot.has_lunch())
+    invariant pace.now == day.start + teaching + breaks and pace == pace_after(lesson[..at], day)
 
-    now = day.start + teaching + breaks
-    pause = pace.pause_before(section.minutes, now, day)
+    pause = pace.pause_due(section.minutes, day)
     pause_minutes = pause?.minutes else 0
-    slots.push(Slot { pause, start: now + pause_minutes, minutes: section.minutes })
+    slots.push(Slot { pause, start: pace.now + pause_minutes, minutes: section.minutes })
     teaching += section.minutes
     breaks += pause_minutes
+    pace = pace.after(section.minutes, day)
   }
 
   Timetable { slots, start: day.start, teaching, breaks, length: teaching + breaks }
 }
 
-// How the learners are doing. `stretch` is the minutes of teaching since their last pause.
-type Pace { has_eaten: Bool, stretch: Int }
+// How the learners are doing, which is all that the rest of the timetable depends on. `stretch` is
+// the minutes of teaching since their last pause, and is 0 only until the first section.
+pub type Pace { pub readonly now: Int, has_eaten: Bool, pub readonly stretch: Int }
+  claim @stretch >= 0
 
-fn Pace.pause_before(edit self, minutes: Minutes, now: Int, day: Day) -> Break? {
-  pause = @pause_due(minutes, now, day)
-  if pause is some(taken) {
-    @stretch = 0
-    @has_eaten = @has_eaten or taken.kind == :lunch
+pub fn Pace.new(day: Day) -> Pace { Pace { now: day.start, has_eaten: false, stretch: 0 } }
+
+// The pace at the end of one more section, and of any pause that comes before it.
+pub fn Pace.after(self, minutes: Minutes, day: Day) -> Pace {
+  pause = @pause_due(minutes, day)
+    else return Pace { ..self, now: @now + minutes, stretch: @stretch + minutes }
+  Pace {
+    now: @now + pause.minutes + minutes,
+    has_eaten: @has_eaten or pause.kind == :lunch,
+    stretch: minutes,
   }
-
-  @stretch += minutes
-  pause
 }
 
-fn Pace.pause_due(self, minutes: Minutes, now: Int, day: Day) -> Break? {
+// No section, with its pause, takes more than two days, so the pace never overflows.
+pub spec fn Pace.is_within(self, sections: Int) -> Bool {
+  0 <= @stretch <= @now <= 2 * minutes_in_a_day * (sections + 1)
+}
+
+pub spec fn pace_after(lesson: [Section], day: Day) -> Pace {
+  require lesson.size <= Size.max_items()
+  claim (result.stretch == 0) == lesson.is_empty() and result.is_within(lesson.size)
+
+  last = lesson.last() else return Pace(day)
+  pace_after(lesson[..lesson.size - 1], day).after(last.minutes, day)
+}
+
+fn Pace.pause_due(self, minutes: Minutes, day: Day) -> Break? {
   if @stretch == 0 { return none }
 
   is_tired = @stretch + minutes > day.longest_stretch
   if day.lunch is some(lunch) and not @has_eaten and day.start < lunch.around < day.end {
-    // Lunch goes now if waiting for the end of the next section would miss its time by more.
-    next_chance = now + minutes + (if is_tired { day.break_minutes } else { 0 })
-    if lunch.around - now <= next_chance - lunch.around {
-      return Break { kind: :lunch, start: now, minutes: lunch.minutes }
+    // Lunch goes @now if waiting for the end of the next section would miss its time by more.
+    next_chance = @now + minutes + (if is_tired { day.break_minutes } else { 0 })
+    if lunch.around - @now <= next_chance - lunch.around {
+      return Break { kind: :lunch, start: @now, minutes: lunch.minutes }
     }
   }
 
   if is_tired {
-    Break { kind: :short_break, start: now, minutes: day.break_minutes }
+    Break { kind: :short_break, start: @now, minutes: day.break_minutes }
   } else {
     none
   }

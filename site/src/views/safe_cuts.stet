@@ -49,7 +49,7 @@ view FitTheDay() {
       <button class="primary small" on.click={make_cut(cut)}>"Cut to fit the day"</button>
     } else {
       <p>
-        "All the safe cuts together aren’t enough to fit the day. Making one may free others, or you can shorten sections or lengthen the day."
+        "The safe cuts aren’t enough to fit the day, in any combination. Making one may free others, or you can shorten sections or lengthen the day."
       </p>
     }
   </div>

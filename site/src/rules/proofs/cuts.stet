@@ -50,3 +50,32 @@ proof fn one_more_cut(lesson: [Section], cuts: [Int], position: Int) {
     )
   }
 }
+
+proof fn same_pace(lesson: [Section], cuts: [Int], end: Int, day: Day) {
+  require 0 <= end <= lesson.size
+  claim pace_without(lesson, cuts, end, day)
+    == pace_after(range_list(0, end).filter(at => not cuts.has(at)).map(at => lesson[at]), day)
+
+  if end > 0 { same_pace(lesson, cuts, end - 1, day) }
+}
+
+proof fn later_cuts_change_nothing(lesson: [Section], cuts: [Int], later: Int, end: Int, day: Day) {
+  require 0 <= end <= later and end <= lesson.size
+  claim pace_without(lesson, cuts + [later], end, day) == pace_without(lesson, cuts, end, day)
+
+  if end > 0 { later_cuts_change_nothing(lesson, cuts, later, end - 1, day) }
+}
+
+proof fn fixed_minutes_are_still_to_come(lesson: [Section], offered: [Int], start: Int, day: Day) {
+  require 0 <= start <= lesson.size
+  claim every taken: List<Int> {
+    if every cut in taken { offered.has(cut) } {
+      pace_without(lesson, taken, start, day).now + fixed_minutes(lesson, offered, start)
+        <= pace_without(lesson, taken, lesson.size, day).now
+    }
+  }
+
+  if start < lesson.size {
+    fixed_minutes_are_still_to_come(lesson, offered, start + 1, day)
+  }
+}
