@@ -8,6 +8,7 @@ import ./ordering { can_teach }
 import ./section { Section }
 import ./timetable { Pace, pace_after }
 
+part cuts_fitting
 part proofs/cuts
 
 spec fn is_still_provided_before(
@@ -182,212 +183,4 @@ pub proof fn no_suggestion_puts_a_need_out_of_reach(lesson: [Section], taken: [I
   }
 
   fewer_cuts_keep_more_in_reach(lesson, taken, safe_cuts(lesson))
-}
-
-// Picks safe cuts that bring the lesson within the day, and leave something to teach.
-pub fn cuts_to_fit(lesson: [Section], day: Day) -> List<Int>? {
-  spec offered = safe_cuts(lesson)
-  claim if result is some(cuts) {
-    every cut in cuts { offered.has(cut) }
-  }
-
-  claim if result is some(cuts) {
-    strands_nothing(lesson, cuts) and fits_without(lesson, cuts, day) and cuts.size < lesson.size
-  }
-
-  claim if result is some(cuts) {
-    cuts.all_distinct(cut => cut) and not can_put_one_back(lesson, cuts, day)
-  }
-
-  // It gives up only if no combination of the suggestions would do.
-  claim if result is none { cannot_fit(lesson, offered, day) }
-
-  suggested = safe_cuts(lesson)
-  cuts = put_back(lesson, suggested, day)
-  if cuts.size < lesson.size and fits_without(lesson, cuts, day) { return cuts }
-
-  // A cut can move lunch and so cost a break, so fewer cuts may fit where all of them don't.
-  put_back(lesson, try search(lesson, suggested, day), day)
-}
-
-// Puts sections back while there's room: teaching before exercises, and long before short. One
-// that's put back can save a break, and so make room for a section that has been tried already.
-fn put_back(lesson: [Section], made: [Int], day: Day) -> List<Int> {
-  proved require made.all_distinct(cut => cut) and every cut in made { 0 <= cut < lesson.size }
-  claim result.size <= made.size and every cut in result { made.has(cut) }
-  claim result.all_distinct(cut => cut) and not can_put_one_back(lesson, result, day)
-  claim result == made or fits_without(lesson, result, day)
-
-  var cuts: List<Int> = copy made
-  loop {
-    invariant cuts == made or fits_without(lesson, cuts, day)
-
-    spec before = cuts
-    count = cuts.size
-    turns = cuts.sorted_by(cut => (lesson[cut].is_exercise, -lesson[cut].minutes))
-    for turn, spared in turns {
-      invariant cuts.all_distinct(cut => cut)
-      invariant cuts == before or (cuts.size < count and fits_without(lesson, cuts, day))
-      invariant if cuts.size == count {
-        every tried in turns[..turn] {
-          not fits_without(lesson, before.filter(cut => cut != tried), day)
-        }
-      }
-
-      fewer = cuts.filter(cut => cut != spared)
-      if fits_without(lesson, fewer, day) { cuts = fewer }
-    }
-
-    if cuts.size == count { return cuts }
-  }
-}
-
-// Whether making just the `taken` cuts leaves something to teach, and that ends within the day.
-spec fn would_fit(lesson: [Section], taken: [Int], day: Day) -> Bool {
-  pace = pace_without(lesson, taken, lesson.size, day)
-  pace.stretch > 0 and pace.now <= day.end
-}
-
-spec fn cannot_fit(lesson: [Section], offered: [Int], day: Day) -> Bool {
-  every taken: List<Int> {
-    if every cut in taken { offered.has(cut) } { not would_fit(lesson, taken, day) }
-  }
-}
-
-// The pace after the sections before `end`, apart from those that are cut.
-spec fn pace_without(lesson: [Section], cuts: [Int], end: Int, day: Day) -> Pace {
-  require 0 <= end <= lesson.size <= Size.max_items()
-  claim result.is_within(end)
-
-  if end == 0 { return Pace(day) }
-  pace = pace_without(lesson, cuts, end - 1, day)
-  if cuts.has(end - 1) { pace } else { pace.after(lesson[end - 1].minutes, day) }
-}
-
-// Tries every combination of the offered cuts. Two that leave the learners at the same pace have
-// the same future, so only one is kept, and their number is bounded by the minutes in the day.
-fn search(lesson: [Section], offered: [Int], day: Day) -> List<Int>? {
-  claim if result is some(cuts) {
-    fits_without(lesson, cuts, day)
-      and cuts.size < lesson.size
-      and cuts.all_distinct(cut => cut)
-      and every cut in cuts { offered.has(cut) }
-  } else {
-    cannot_fit(lesson, offered, day)
-  }
-
-  var ways = Map<Pace, List<Int>>()
-  ways[Pace(day)] = []
-  for at in 0..lesson.size {
-    invariant every pace, cuts in ways { leads_to(pace, cuts, lesson, offered, at, day) }
-    invariant every taken: List<Int> {
-      if (every cut in taken { offered.has(cut) }) and would_fit(lesson, taken, day) {
-        ways.has(pace_without(lesson, taken, at, day))
-      }
-    }
-
-    proof fixed_minutes_are_still_to_come(lesson, offered, at + 1, day)
-    ways = ways_past(ways, lesson, offered, at, day)
-  }
-
-  for pace, cuts in ways {
-    proof same_pace(lesson, cuts, lesson.size, day)
-    if pace.stretch > 0 and pace.now <= day.end { return cuts }
-  }
-
-  none
-}
-
-spec fn leads_to(
-  pace: Pace,
-  cuts: [Int],
-  lesson: [Section],
-  offered: [Int],
-  end: Int,
-  day: Day,
-) -> Bool {
-  require 0 <= end <= lesson.size
-
-  pace == pace_without(lesson, cuts, end, day)
-    and cuts.size + min(pace.stretch, 1) <= end
-    and cuts.all_distinct(cut => cut)
-    and every cut in cuts { offered.has(cut) and cut < end }
-}
-
-spec fn is_carried(
-  pace: Pace,
-  ways: Map<Pace, List<Int>>,
-  lesson: [Section],
-  offered: [Int],
-  at: Int,
-  day: Day,
-) -> Bool {
-  require 0 <= at < lesson.size
-
-  taught = pace.after(lesson[at].minutes, day)
-  (ways.has(pace) or not offered.has(at))
-    and (ways.has(taught) or taught.now > day.end - fixed_minutes(lesson, offered, at + 1))
-}
-
-// Carries each way past the section at `at`, with it and without it. It drops those that have left
-// no time for the sections that can't be cut.
-fn ways_past(
-  ways: Map<Pace, List<Int>>,
-  lesson: [Section],
-  offered: [Int],
-  at: Int,
-  day: Day,
-) -> Map<Pace, List<Int>> {
-  proved require 0 <= at < lesson.size
-  proved require every pace, cuts in ways { leads_to(pace, cuts, lesson, offered, at, day) }
-  claim every pace, cuts in result { leads_to(pace, cuts, lesson, offered, at + 1, day) }
-  claim every pace, _ in ways { is_carried(pace, result, lesson, offered, at, day) }
-
-  latest = day.end - fixed_minutes(lesson, offered, at + 1)
-  var next = Map<Pace, List<Int>>()
-  for pace, cuts in ways {
-    invariant every done, _ in ways {
-      if not _rest.has(done) { is_carried(done, next, lesson, offered, at, day) }
-    }
-
-    proof later_cuts_change_nothing(lesson, cuts, at, at, day)
-    if offered.has(at) { next[pace] = cuts + [at] }
-    taught = pace.after(lesson[at].minutes, day)
-    if taught.now <= latest { next[taught] = copy cuts }
-  }
-
-  next
-}
-
-// The minutes of the sections that can't be cut, from `start` on.
-fn fixed_minutes(lesson: [Section], offered: [Int], start: Int) -> Int {
-  proved require 0 <= start <= lesson.size
-  claim result == range_list(start, lesson.size)
-    .sum(at => if offered.has(at) { 0 } else { Int(lesson[at].minutes) })
-
-  var minutes = 0
-  for at in start..lesson.size {
-    if not offered.has(at) { minutes += lesson[at].minutes }
-  }
-
-  minutes
-}
-
-// It never gives up on a day that some of the suggestions would fit.
-pub proof fn a_fit_is_never_missed(lesson: [Section], day: Day, taken: [Int]) {
-  require every cut in taken { safe_cuts(lesson).has(cut) }
-  require not without(lesson, taken).is_empty() and fits_without(lesson, taken, day)
-  claim cuts_to_fit(lesson, day) is not none
-
-  same_pace(lesson, taken, lesson.size, day)
-}
-
-spec fn can_put_one_back(lesson: [Section], cuts: [Int], day: Day) -> Bool {
-  any spared in cuts { fits_without(lesson, cuts.filter(cut => cut != spared), day) }
-}
-
-fn fits_without(lesson: [Section], cuts: [Int], day: Day) -> Bool {
-  claim result == (timetable.plan(without(lesson, cuts), day).length <= day.end - day.start)
-
-  timetable.plan(without(lesson, cuts), day).end() <= day.end
 }
