@@ -77,6 +77,25 @@ test "a section brings its own instructor's groundwork, in an order that can be 
   expect merge.review().open_differences == 9
 }
 
+test "with both takes kept, one's groundwork isn't brought if the other's covers it" {
+  var merge = example_merge()
+  merge.choose(id_of(merge, "The busiest site"), :both)
+
+  // Only Tomás's way in teaches tab completion, and it teaches all that Maya's does.
+  expect titles_of(merge.lesson()) == [
+    "Welcome and setup",
+    "Navigating the file system",
+    "Searching with grep",
+    "Spot the owls",
+    "Making and moving files",
+    "Wildcards",
+    "Pipes and filters",
+    "The busiest site",
+    "The busiest site for owls",
+    "Wrap-up",
+  ]
+}
+
 test "nothing comes along that the other instructor's section already covers" {
   var merge = example_merge()
   merge.choose(id_of(merge, "Navigating the file system"), :only(:right))
