@@ -41,16 +41,16 @@ spec fn Merge.has_settled(self, row: Pair, kept: [Entry], before: Merge) -> Bool
 }
 
 // Whether what's kept, and what came with it, has all that it needs ahead of it, if the two
-// versions can provide that. Where one section is kept, all else that's new or is its rival is
-// there for its sake.
+// versions can provide that. All else that's new, or is a rival of what's kept, is there for its
+// sake.
 spec fn Merge.has_supplied(self, row: Pair, kept: [Entry], before: Merge) -> Bool {
   if every wanted in kept { can_follow(wanted, before.on_offer()) } {
     every entry in @lesson() {
       if row.has(entry.id) or not before.order.has(entry.id) {
         lacks_nothing(@lesson(), entry)
-          and if kept is [wanted] and entry != wanted {
+          and (kept.has(entry) or any wanted in kept {
             not can_follow(wanted, @lesson().filter(other => other != entry))
-          }
+          })
       }
     }
   }

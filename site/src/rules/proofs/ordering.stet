@@ -234,8 +234,8 @@ pub proof fn only_what_is_needed_counts(all: [Section], rest: [Section], needed:
       }
     }
   } by {
-    unneeded = SpecSet.of(all.flat_map(section => section.provides))
-      .filter(name => not needed.has(name))
+    unneeded =
+      SpecSet.of(all.flat_map(section => section.provides)).filter(name => not needed.has(name))
     prove is_complete(known.union(unneeded), all)
   }
 }
