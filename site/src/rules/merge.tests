@@ -1,6 +1,6 @@
 import ../example/example { maya, tomas }
 import ./agenda
-import ./helpers { Id, Step, example_merge, id_of, take_step, titles_of }
+import ./helpers { Id, Step, example_merge, id_of, merge_of, section_of, take_step, titles_of }
 
 const shared: List<Text> = ["Welcome and setup", "Making and moving files", "Wrap-up"]
 
@@ -94,6 +94,23 @@ test "with both takes kept, one's groundwork isn't brought if the other's covers
     "The busiest site for owls",
     "Wrap-up",
   ]
+}
+
+test "with both takes kept, each still brings its own instructor's groundwork" {
+  var merge = merge_of(
+    [
+      section_of("Paths", 5, gives: "ls"),
+      section_of("Editors", 5, gives: "nano"),
+      section_of("Drill", 5, needs: "ls"),
+    ],
+    [
+      section_of("Listing", 5, gives: "ls"),
+      section_of("Nano", 5, gives: "nano"),
+      section_of("Drill", 5, needs: "nano"),
+    ],
+  )
+  merge.choose(id_of(merge, "Drill"), :both)
+  expect titles_of(merge.lesson()) == ["Paths", "Nano", "Drill", "Drill"]
 }
 
 test "nothing comes along that the other instructor's section already covers" {

@@ -92,13 +92,27 @@ fn Merge.supply_all(edit self, kept: [Entry]) {
   proved require every entry in kept { @holds(entry) and @order.has(entry.id) }
   claim @has_grown_for(kept, old self)
 
-  for done, entry in kept {
-    invariant @has_grown_for(kept[..done], old self)
+  if kept.is_empty() { return }
 
-    spec before = self
-    @supply(entry.id)
-    proof growing_again(self, before, old self, kept[..done], entry)
-  }
+  // Their needs are met together, since what comes for one may do for the other too.
+  spec before = self
+  wanted = jointly(kept)
+  brought = @companions_of(wanted, @offers_for_all(kept))
+  @bring(brought)
+  @arrange()
+  proof same_versions_same_entries(self, before)
+  proof companions_carry_over(brought, wanted, before.lesson() + brought, @lesson())
+  proof following_jointly(kept, wanted, before.on_offer())
+  proof companions_serve_each(kept, wanted, brought, @lesson())
+}
+
+// One entry that needs all that these do.
+fn jointly(entries: [Entry]) -> Entry {
+  proved require not entries.is_empty()
+  claim result.section.needs == entries.flat_map(entry => entry.section.needs)
+
+  needed = entries.flat_map(entry => entry.section.needs)
+  Entry { ..entries[0], section: Section { ..entries[0].section, needs: needed } }
 }
 
 // Whether the lesson has only gained companions for the `kept` entries, and is arranged for them.
@@ -112,10 +126,9 @@ spec fn Merge.has_grown_for(self, kept: [Entry], before: Merge) -> Bool {
     and if every wanted in kept { can_follow(wanted, before.on_offer()) } {
       (every wanted in kept { can_follow(wanted, @lesson()) }) and every entry in @lesson() {
         if not before.order.has(entry.id) {
-          can_follow(entry, @lesson())
-            and if kept is [wanted] {
-              not can_follow(wanted, @lesson().filter(other => other != entry))
-            }
+          can_follow(entry, @lesson()) and any wanted in kept {
+            not can_follow(wanted, @lesson().filter(other => other != entry))
+          }
         }
       }
     }
@@ -141,23 +154,16 @@ pub fn Merge.supply(edit self, id: Int) {
   }
 
   if not @is_chosen(id) { return }
-  wanted = @entry(id) else return
-
-  spec before = self
-  brought = @companions_of(wanted)
-  @bring(brought)
-  @arrange()
-  proof same_versions_same_entries(self, before)
-  proof companions_carry_over(brought, wanted, before.lesson() + brought, @lesson())
+  @supply_all([@entry(id) else return])
 }
 
-fn Merge.companions_of(self, wanted: Entry) -> List<Entry> {
-  proved require @holds(wanted) and @order.has(wanted.id)
+// Picks from the offers, and prefers the earlier ones.
+fn Merge.companions_of(self, wanted: Entry, offers: [Entry]) -> List<Entry> {
+  proved require @are_offers(offers)
   claim every entry in result { @offers(entry) and not @order.has(entry.id) }
   claim if can_follow(wanted, @on_offer()) { are_companions(result, wanted, @lesson() + result) }
 
-  others = @lesson().filter(entry => entry.id != wanted.id)
-  offers = @offers_for(wanted)
+  others = @lesson().filter(entry => entry != wanted)
   taken = ordering.companions(wanted.section, sections_of(others), sections_of(offers))
   brought = taken.map(at => offers[at])
   prove if can_follow(wanted, @on_offer()) {
@@ -209,13 +215,28 @@ spec fn Merge.on_offer(self) -> [Entry] {
 // The sections that aren't in the lesson, best first. Those that the instructors have turned down
 // come last, and otherwise a section goes best with the ones that it was written to follow.
 fn Merge.offers_for(self, wanted: Entry) -> List<Entry> {
-  claim every entry: Entry {
-    result.has(entry) == (@offers(entry) and not @order.has(entry.id))
-  }
+  claim @are_offers(result)
 
   options_in(@pairs).filter(entry => not @is_chosen(entry.id)).sorted_by(entry => {
     (@pair_with(entry.id)?.is_settled else false, entry.side != wanted.side, entry.position)
   })
+}
+
+// For several sections, the best are those that each would bring by itself.
+fn Merge.offers_for_all(self, kept: [Entry]) -> List<Entry> {
+  proved require not kept.is_empty()
+  claim @are_offers(result)
+
+  offers = @offers_for(kept[0])
+  if kept.size == 1 { return offers }
+  favorites = kept.flat_map(wanted => @companions_of(wanted, @offers_for(wanted)))
+  offers.sorted_by(entry => not favorites.has(entry))
+}
+
+spec fn Merge.are_offers(self, entries: [Entry]) -> Bool {
+  every entry: Entry {
+    entries.has(entry) == (@offers(entry) and not @order.has(entry.id))
+  }
 }
 
 fn options_in(pairs: [Pair]) -> List<Entry> {

@@ -132,18 +132,28 @@ proof fn same_versions_same_options(after: Merge, before: Merge) {
   }
 }
 
-proof fn growing_again(last: Merge, middle: Merge, first: Merge, done: [Entry], wanted: Entry) {
-  require middle.has_grown_for(done, first) and last.has_grown_for([wanted], middle)
-  claim last.has_grown_for(done + [wanted], first)
+proof fn following_jointly(kept: [Entry], joint: Entry, entries: [Entry]) {
+  require joint.section.needs == kept.flat_map(entry => entry.section.needs)
+  claim can_follow(joint, entries) == every wanted in kept { can_follow(wanted, entries) }
+}
 
-  same_versions_same_options(middle, first)
-  same_versions_same_entries(last, middle)
-  prove every entry in middle.lesson() { last.lesson().has(entry) }
-  prove every entry in last.lesson() { middle.lesson().has(entry) == middle.order.has(entry.id) }
-  prove every entry: Entry {
-    if can_follow(entry, middle.lesson()) { can_follow(entry, last.lesson()) }
+proof fn companions_serve_each(kept: [Entry], joint: Entry, brought: [Entry], lesson: [Entry]) {
+  require joint.section.needs == kept.flat_map(entry => entry.section.needs)
+  claim if are_companions(brought, joint, lesson) {
+    (every wanted in kept { can_follow(wanted, lesson) }) and every entry in brought {
+      any wanted in kept {
+        not can_follow(wanted, lesson.filter(other => other != entry))
+      }
+    }
+  }
+
+  following_jointly(kept, joint, lesson)
+  prove every entry in brought {
+    can_follow(joint, lesson.filter(other => other != entry)) or any wanted in kept {
+      not can_follow(wanted, lesson.filter(other => other != entry))
+    }
   } by {
-    more_entries_prepare_more(middle.lesson(), last.lesson(), entry)
+    following_jointly(kept, joint, lesson.filter(other => other != entry))
   }
 }
 
