@@ -157,6 +157,20 @@ test "settling everything one instructor's way gives back their lesson" {
   expect merge.review().is_ready()
 }
 
+test "settling the rest one way keeps that instructor's take, even if its rival has to come too" {
+  var merge = merge_of(
+    [
+      section_of("Paths", 5, gives: "cd"),
+      section_of("Drill", 5, needs: "cd"),
+      section_of("Loops", 5, gives: "for"),
+    ],
+    [section_of("Loops", 5, gives: "while, cd")],
+  )
+  merge.choose(id_of(merge, "Paths"), :neither)
+  merge.settle_rest(:left)
+  expect merge.is_chosen(id_of(merge, "Loops"))
+}
+
 test "a revision reopens only the sections that it changes" {
   var merge = example_merge(), longer = maya
   merge.settle_rest(:left)
