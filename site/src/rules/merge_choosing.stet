@@ -292,6 +292,9 @@ pub fn Merge.without(self, ids: [Int]) -> Merge {
 pub fn Merge.settle_rest(edit self, side: Side) {
   claim every row in @pairs { not row.is_open() }
   claim @has_versions_of(old self) and every chosen in old @order { @order.has(chosen) }
+  claim every row in old @pairs {
+    if row.is_open() and row.on(side) is some(entry) { @order.has(entry.id) }
+  }
 
   entries = @entries(side) + @singles(side.other())
   prove every row in @pairs { entries.has(row.on(side) else row.first()) }
