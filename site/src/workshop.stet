@@ -6,7 +6,7 @@ import widgets/toasts
 import ./example/example
 import ./rules/agenda
 import ./rules/merge { Effects, Merge }
-import ./rules/pair { Choice }
+import ./rules/pair { Choice, Side }
 import ./words { title_list }
 
 live saved =
@@ -51,6 +51,12 @@ pub fn choose(id: Int, choice: Choice) {
   effects = @current.effects_of(id, choice)
   change(it => it.choose(id, choice))
   announce(effects)
+}
+
+pub fn settle_rest(side: Side) {
+  before = copy @current
+  change(it => it.settle_rest(side))
+  announce(before.effects_in(@current, before.open_entries(side)))
 }
 
 // The sections that a choice affects may be far off the screen, so it says which they are.

@@ -296,17 +296,28 @@ pub fn Merge.settle_rest(edit self, side: Side) {
     if row.is_open() and row.on(side) is some(entry) { @order.has(entry.id) }
   }
 
-  entries = @entries(side) + @singles(side.other())
-  prove every row in @pairs { entries.has(row.on(side) else row.first()) }
+  // A rival that comes along settles its pair, so these are listed before anything is brought.
+  entries = @open_entries(side)
   for done, entry in entries {
-    invariant every row in @pairs {
-      every earlier in entries[..done] {
-        if row.has(earlier.id) { not row.is_open() }
-      }
-    }
+    invariant @has_versions_of(old self) and every chosen in old @order { @order.has(chosen) }
+    invariant every earlier in entries[..done] { @order.has(earlier.id) }
 
-    if @is_open(entry.id) { @choose(entry.id, :only(side)) }
+    @bring([entry])
+    @supply(entry.id)
   }
+
+  // All that's still open is in the other version alone, and is left out.
+  for edit row in @pairs {
+    if row.is_open() { row.is_settled = true }
+  }
+}
+
+pub fn Merge.open_entries(self, side: Side) -> List<Entry> {
+  claim every entry: Entry {
+    result.has(entry) == any row in @pairs { row.is_open() and row.on(side) == entry }
+  }
+
+  @entries(side).filter(entry => @is_open(entry.id))
 }
 
 // Puts the lesson in one version's order, as far as its needs allow.

@@ -22,7 +22,7 @@ view SideHeading(side: Side) {
     <button
       class="small ghost"
       disabled={workshop.review.open_differences == 0}
-      on.click={workshop.change(it => it.settle_rest(side))}
+      on.click={workshop.settle_rest(side)}
     >
       "Settle the rest {@name}’s way"
     </button>

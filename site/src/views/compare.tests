@@ -70,3 +70,10 @@ test "settling the rest leaves earlier choices alone" {
   expect tab.texts(css(".take.side-right.chosen h3")) == ["Navigating the file system"]
   expect tab.count(css(".pair.open")) == 0 and tab.is_disabled("Settle the rest Tomás’s way")
 }
+
+test "settling the rest says so if it brings back a section that was left out" {
+  tab = open_tab("/")
+  tab.click("Leave out Wildcards")
+  tab.click("Settle the rest Maya’s way")
+  expect tab.is_visible("“Wildcards” came along.")
+}
