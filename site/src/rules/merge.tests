@@ -181,6 +181,14 @@ test "a revision reopens only the sections that it changes" {
   expect merge.lesson().size == 11
 }
 
+test "deleting one of several sections with the same title leaves the others as they were" {
+  drills = [section_of("Exercise", 10), section_of("Exercise", 20), section_of("Exercise", 30)]
+  var merge = merge_of(drills, drills)
+  merge.revise(:left, Version { ..merge.version(:left), sections: copy drills[1..] })
+  expect sections_of(merge.lesson()) == drills[1..]
+  expect merge.review().open_differences == 1
+}
+
 test "two takes that are rewritten to be the same are taught once" {
   var merge = example_merge()
   (hers, his) =
