@@ -262,6 +262,30 @@ test "a revision is taken in whole, and nothing that it changes stays settled" (
   }
 }
 
+// This knows a section by what it says, as its instructor does, and not by its id.
+test "a section that a revision leaves alone keeps its partner and its choice" (
+  side: Side,
+  edits: List<Edit>,
+) {
+  var merge = example_merge()
+  for entry in merge.entries(side) {
+    merge.rewrite(entry.id, Section { ..entry.section, title: "Part {entry.position % 3}" })
+  }
+
+  merge.settle_rest(side)
+  (before, revised) = (copy merge, edited(merge.version(side), edits))
+  merge.revise(side, revised)
+  expect merge.version(side) == revised
+  for entry in before.entries(side) {
+    if not revised.sections.has(entry.section) { continue }
+    was = before.pair_with(entry.id) else panic("it was there")
+    expect merge.pairs.any(row => {
+      sections_of(row.entries()) == sections_of(was.entries())
+        and merge.choice_in(row) == before.choice_in(was)
+    })
+  }
+}
+
 type Edit = drop(u8) | lengthen(u8) | rename(u8) | need_more(u8) | swap(u8, u8) | repeat(u8)
 
 fn edited(original: Version, edits: [Edit]) -> Version {
