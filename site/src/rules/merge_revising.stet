@@ -12,7 +12,7 @@ pub fn Merge.revise(edit self, side: Side, revised: Version) {
   for position, listed in revised.sections {
     invariant are_well_formed(pairs, @next_id) and are_new(added, side, @next_id)
 
-    if unmatched.find_where(entry => entry.section.title == listed.title) is some(at) {
+    if find_original(unmatched, listed, revised.sections[position + 1..]) is some(at) {
       replace_section(edit pairs, unmatched.remove(at).id, position, listed)
     } else {
       added.push(Entry { id: @next_id + added.size, side, position, section: listed })
@@ -28,6 +28,16 @@ pub fn Merge.revise(edit self, side: Side, revised: Version) {
   pair_up(edit pairs, added, side.other())
   @next_id += added.size
   @adopt(pairs)
+}
+
+// Finds the entry that `revised` is a revision of. Titles can repeat, so an entry that's still
+// there unchanged, among the `later` sections, isn't taken for another of the same title.
+fn find_original(entries: [Entry], revised: Section, later: [Section]) -> Int? {
+  entries.find_where(entry => entry.section.is_same_as(revised)) else entries.find_where(entry => {
+    entry.section.title == revised.title
+      and entries.count(other => other.section.is_same_as(entry.section))
+        > later.count(other => other.is_same_as(entry.section))
+  })
 }
 
 // Changes one section, and leaves what was chosen alone. A shared one changes in both versions.
