@@ -80,3 +80,13 @@ test "a need is refused if it has no section, or if it's written in some other w
   line = each("needs loops", "- requires: loops", "### needs: loops", "##B (5 min)", "# Part two")
   expect bad_lines("{head}## A (5 min)\n{line}") == [4]
 }
+
+test "a need isn't taken into a note because its line ends in an unusual way" {
+  ending = each("\r", "\u{2028}")
+  expect read("{head}## A (5 min)\n> In pairs.{ending}needs: loops").sections[0].needs == ["loops"]
+}
+
+test "a line above the first section is refused if it wouldn't be kept" {
+  line = each("> Bring a laptop.", "# Day one", "instructor: Tomás")
+  expect bad_lines("{head}{line}\n## A (5 min)") == [3]
+}
