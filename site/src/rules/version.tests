@@ -90,3 +90,52 @@ test "a line above the first section is refused if it wouldn't be kept" {
   line = each("> Bring a laptop.", "# Day one", "instructor: Tomás")
   expect bad_lines("{head}{line}\n## A (5 min)") == [3]
 }
+
+type Kind = title | instructor | heading | needs | teaches | note
+
+table Ending          | characters: Str {
+  line_feed           | "\n"
+  windows             | "\r\n"
+  carriage_return     | "\r"
+  vertical_tab        | "\u{b}"
+  form_feed           | "\u{c}"
+  next_line           | "\u{85}"
+  line_separator      | "\u{2028}"
+  paragraph_separator | "\u{2029}"
+}
+
+test "text is either refused, or has each of its lines kept as what it is" (
+  lines: List<(Kind, Ending)>,
+) {
+  typed = lines.first_items(4)
+  var text = Text(head)
+  for at, (kind, ending) in typed {
+    text.add(match kind {
+      :title => "# w{at}"
+      :instructor => "instructor: w{at}"
+      :heading => "## w{at} (5 min)"
+      :needs => "needs: w{at}"
+      :teaches => "teaches: w{at}"
+      :note => "> w{at}"
+    })
+
+    text.add(ending.characters)
+  }
+
+  kept = read("{text}## Last (5 min)") catch _ {
+    // Only a line that's out of place is a reason to refuse it.
+    expect typed[0].0 != :heading or typed.any(line => line.0 is :title | :instructor)
+    return
+  }
+
+  expect kept.title == "Shell" and kept.instructor == "Maya"
+  for at, (kind, _) in typed {
+    expect kept.sections.any(listed => match kind {
+      :title | :instructor => false
+      :heading => listed.title == "w{at}"
+      :needs => listed.needs.has("w{at}")
+      :teaches => listed.provides.has("w{at}")
+      :note => listed.notes.contains("w{at}")
+    })
+  }
+}
