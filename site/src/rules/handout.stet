@@ -17,7 +17,7 @@ pub fn markdown(merge: Merge) -> Text {
 fn summary(merge: Merge) -> List<Text> {
   checked = merge.review()
   [
-    if checked.is_ready() { "Ready to teach." } else { "DRAFT: not ready to teach." },
+    version.verdict(checked.is_ready()),
     "{checked.timetable.sum_text()}, ending at {clock_text(checked.timetable.end())}.",
   ]
 }

@@ -9,7 +9,8 @@
 //     > Work in pairs.
 //
 // A line that isn't understood is refused. If a misspelled "needs" were taken for a note, the
-// lesson could be called ready when it isn't.
+// lesson could be called ready when it isn't. So is one that wouldn't be kept, since Apply writes
+// over what was typed.
 import unicode
 import ./section { Minutes, Section, is_file, names_in, single_spaced }
 
@@ -23,9 +24,13 @@ type BadLine { message: Text }
 
 pub fn read(text: Str) -> Version {
   var version = Version { title: "", instructor: "", sections: [] }
-  var problems = List<Problem>()
+  var problems = List<Problem>(), is_handout = false
   for index, line in (text.strip_prefix("\u{feff}") else text).lines() {
-    version.read_line(unicode.trim(line)) catch bad {
+    {
+      for piece in unicode.split_where(line, is_line_break) {
+        version.read_line(unicode.trim(piece), edit is_handout)
+      }
+    } catch bad {
       problems.push(Problem { line: index + 1, message: bad.message })
     }
   }
@@ -36,6 +41,11 @@ pub fn read(text: Str) -> Version {
 
   if not problems.is_empty() { fail Unreadable { problems } }
   version
+}
+
+// Word processors end lines with these, as well as with a line feed.
+fn is_line_break(c: Char) -> Bool {
+  c is '\r' | '\u{b}' | '\u{c}' | '\u{85}' | '\u{2028}' | '\u{2029}'
 }
 
 fn Version.lack(self) -> Text? {
@@ -51,7 +61,7 @@ fn Version.lack(self) -> Text? {
   none
 }
 
-fn Version.read_line(edit self, line: Str) {
+fn Version.read_line(edit self, line: Str, edit is_handout: Bool) {
   if line.is_empty() { return }
 
   if line.strip_prefix("## ") is some(heading) {
@@ -59,12 +69,20 @@ fn Version.read_line(edit self, line: Str) {
     @sections.push(Section { title: "", minutes: 1 })
     @sections[@sections.size - 1] = read_heading(heading)
   } else if line.strip_prefix("# ") is some(title) and @sections.is_empty() {
+    if not @title.is_empty() { fail BadLine { message: "The lesson already has a title." } }
     @title = single_spaced(title)
   } else if edit @sections.last() is some(last) {
     read_detail(edit last, line)
   } else if field_in(line) is some(("instructor", name)) {
+    if not @instructor.is_empty() { fail BadLine { message: "Put the instructors on one line." } }
     @instructor = single_spaced(name)
-  } else if not line.starts_with(">") {
+  } else if line.strip_prefix(">") is some(note) {
+    // A handout's times and cuts are worked out afresh, so they're passed over.
+    if note.trim() == verdict(true) or note.trim() == verdict(false) { is_handout = true }
+    if not is_handout {
+      fail BadLine { message: "Move this note below a section’s heading." }
+    }
+  } else {
     fail BadLine { message: "Expected “# Title”, “instructor: Name” or “## Section (20 min)”." }
   }
 }
@@ -123,7 +141,12 @@ fn field_in(line: Str) -> (Text, Text)? {
   (unicode.lower(name.trim()), Text(try rest))
 }
 
-// `preface` is written as notes above the first section, which `read` passes over.
+// The first line of a handout's preface, by which `read` knows one.
+pub fn verdict(is_ready: Bool) -> Text {
+  if is_ready { "Ready to teach." } else { "DRAFT: not ready to teach." }
+}
+
+// `preface` is written as notes above the first section.
 pub fn Version.text(self, preface: [Text] = []) -> Text {
   var text = "# {@title}\ninstructor: {@instructor}\n"
   if not preface.is_empty() { text.add("\n") }

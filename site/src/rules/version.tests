@@ -57,7 +57,7 @@ test "what's written reads back the same" (
   sections[0].is_exercise = is_marked
   sections[0].is_essential = not is_marked
   version = Version { title: "Shell", instructor: "Maya", sections }
-  expect read(version.text(preface: ["## Not a section"])) == version
+  expect read(version.text(preface: [verdict(is_marked), "## Not a section"])) == version
 }
 
 test "no text makes the reader panic" (text: Text) {
