@@ -66,3 +66,24 @@ test "a file doesn't replace typing without asking, and a bad one is only shown"
   tab.click("Replace")
   expect tab.value("Maya’s version") == "Buy milk" and tab.is_disabled("Undo")
 }
+
+test "text that was begun before a pencil edit doesn't erase it unasked" {
+  tab = open_versions()
+  tab.type("Maya’s version", ada)
+  tab.click("Apply Maya’s changes")
+  tab.type("Ada’s version", ada.replace("20 min", "25 min"))
+  tab.click("Compare")
+  tab.click("Edit Ada’s Branches")
+  tab.type("Notes", "Draw it.")
+  tab.click("Save")
+
+  tab.click(css("[role=tab]:has(.badge)"))
+  tab.click("Apply Ada’s changes")
+  expect tab.is_visible("Apply over newer changes?")
+  tab.click("Cancel")
+  expect tab.value("Ada’s version").contains("25 min")
+
+  tab.click("Apply Ada’s changes")
+  tab.click("Apply anyway")
+  expect tab.count(css("[role=tab] .badge")) == 0 and tab.value("Ada’s version").contains("25 min")
+}
