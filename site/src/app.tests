@@ -1,4 +1,6 @@
-import test_tabs { css, open_tab }
+import test_tabs { BrowserTab, css, open_tab }
+import ./rules/helpers { merge_of, section_of }
+import ./views/saved_tab { open_on }
 
 with test_tabs
 
@@ -26,6 +28,55 @@ test "a second tab's work shows in the first, whose Undo can't then erase it" {
   first.click("Use Maya’s Finding your way around")
   second.click("Use Maya’s Wildcards")
   expect first.count(css(".take.chosen")) == 5 and first.is_disabled("Undo")
+}
+
+// Each of these works on a copy, which can go stale while it's open.
+type Form = markdown | pencil | day
+
+fn fill_in(tab: BrowserTab, form: Form, minutes: Int) {
+  match form {
+    :markdown => {
+      tab.click("Versions")
+      tab.type("Ada’s version", "# Shell\ninstructor: Ada\n## Loops ({minutes} min)")
+    }
+    :pencil => {
+      tab.click("Edit Ada’s Loops")
+      tab.type("Minutes", "{minutes}")
+    }
+    :day => {
+      tab.click("Timetable")
+      tab.click("Change the day")
+      tab.type("Each break (min)", "{minutes}")
+    }
+  }
+}
+
+fn submit(tab: BrowserTab, form: Form) {
+  tab.click(if form == :markdown { "Apply Ada’s changes" } else { "Save" })
+}
+
+test "a form is saved straight away, unless that would erase what's been saved since it opened" {
+  // The two tabs share their unapplied text, so that can't clash with itself.
+  (slow, quick) = each(
+    (Form.markdown, Form.pencil),
+    (Form.markdown, Form.day),
+    (Form.pencil, Form.markdown),
+    (Form.pencil, Form.pencil),
+    (Form.pencil, Form.day),
+    (Form.day, Form.markdown),
+    (Form.day, Form.pencil),
+    (Form.day, Form.day),
+  )
+  first = open_on(merge_of([section_of("Loops", 30)], [section_of("Paths", 20)]))
+  second = open_tab("/")
+  fill_in(first, slow, 41)
+  fill_in(second, quick, 42)
+  submit(second, quick)
+  submit(first, slow)
+
+  saved = first.stored(:local, "merge") else panic("nothing was saved")
+  expect saved.contains(`minutes":42`)
+  expect saved.contains(`minutes":41`) == ((slow == :day) != (quick == :day))
 }
 
 test "work goes on when the browser's storage is full" {
