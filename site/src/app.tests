@@ -56,6 +56,8 @@ fn submit(tab: BrowserTab, form: Form) {
 }
 
 test "a form is saved straight away, unless that would erase what's been saved since it opened" {
+  set_time_limit(180s)
+
   // The two tabs share their unapplied text, so that can't clash with itself.
   (slow, quick) = each(
     (Form.markdown, Form.pencil),

@@ -27,6 +27,7 @@ pub view DaySettings() {
 type Mistake { message: Text }
 
 view DayForm(before: Day, on.close) {
+  var opened_on = before
   var start = clock_text(before.start)
   var end = clock_text(before.end)
   var stretch: Int? = before.longest_stretch
@@ -37,6 +38,10 @@ view DayForm(before: Day, on.close) {
   var mistake = ""
 
   fn entered_day() -> Day {
+    if workshop.current.day != @opened_on {
+      fail Mistake { message: "The day has changed in another tab. Cancel, and look at it again." }
+    }
+
     (from, to) = (time_in(@start, "start"), time_in(@end, "end"))
     if to <= from {
       fail Mistake { message: "The day has to end after it starts." }

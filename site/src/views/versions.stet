@@ -41,14 +41,25 @@ view Editor(side: Side, applied: Text) {
     @text = @latest
   }
 
-  fn keep_draft() {
-    drafts.set(side, if @text == applied { none } else { @text })
-  }
+  fn keep_draft() { drafts.keep(side, @text, applied) }
 
-  fn apply() {
+  action apply() {
+    skip if running
+
+    if drafts.is_stale(side, applied) {
+      detail = "This version has changed since you began typing, and those changes will be lost."
+      if not await dialog.confirm(
+        "Apply over newer changes?",
+        detail: detail,
+        accept: "Apply anyway",
+      ) {
+        return
+      }
+    }
+
     revised = version.read(@text) catch _ { return }
     @text = revised.text()
-    drafts.set(side, none)
+    drafts.discard(side)
     workshop.change(it => it.revise(side, revised))
     toasts.show("{revised.instructor}’s version is in.", kind: :success)
   }
@@ -62,6 +73,7 @@ view Editor(side: Side, applied: Text) {
       return
     }
 
+    drafts.discard(side)
     @text = contents
     keep_draft()
     apply()
@@ -110,7 +122,7 @@ view Editor(side: Side, applied: Text) {
       <button
         aria-label="Discard {@name}’s changes"
         disabled={not @is_changed}
-        on.click={drafts.set(side, none)}
+        on.click={drafts.discard(side)}
       >
         "Discard"
       </button>
