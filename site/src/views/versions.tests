@@ -1,4 +1,6 @@
 import test_tabs { BrowserTab, css, open_tab }
+import ../rules/helpers { merge_of, section_of }
+import ./saved_tab { open_on }
 
 with test_tabs
 
@@ -86,4 +88,23 @@ test "text that was begun before a pencil edit doesn't erase it unasked" {
   tab.click("Apply Ada’s changes")
   tab.click("Apply anyway")
   expect tab.count(css("[role=tab] .badge")) == 0 and tab.value("Ada’s version").contains("25 min")
+}
+
+fn loops_for(minutes: Int) -> Text { "# Shell\ninstructor: Ada\n\n## Loops ({minutes} min)\n" }
+
+// Ada's section had 30 minutes, and she has applied 40.
+fn open_revised() -> BrowserTab {
+  tab = open_on(merge_of([section_of("Loops", 30)], [section_of("Paths", 20)]))
+  tab.click("Versions")
+  tab.type("Ada’s version", loops_for(40))
+  tab.click("Apply Ada’s changes")
+  tab
+}
+
+test "text isn't marked as unapplied once Undo has made the version match it" {
+  tab = open_revised()
+  tab.type("Ada’s version", loops_for(30))
+  expect tab.count(css("[role=tab] .badge")) == 1
+  tab.click("Undo")
+  expect tab.count(css("[role=tab] .badge")) == 0
 }
