@@ -108,3 +108,16 @@ test "text isn't marked as unapplied once Undo has made the version match it" {
   tab.click("Undo")
   expect tab.count(css("[role=tab] .badge")) == 0
 }
+
+test "the tab says “not applied” just when there's something to apply or discard" {
+  set_time_limit(120s)
+  tab = open_revised()
+  typed = each(30, 40, 50)
+  tab.type("Ada’s version", loops_for(typed))
+  for button in ["Undo", "Redo"] {
+    tab.click(button)
+    is_marked = tab.count(css("[role=tab] .badge")) == 1
+    expect tab.is_disabled("Apply Ada’s changes") != is_marked
+    expect tab.is_disabled("Discard Ada’s changes") != is_marked
+  }
+}
