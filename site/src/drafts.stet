@@ -2,6 +2,7 @@
 import json { Json }
 import storage
 import ./rules/pair { Side }
+import ./workshop
 
 // Each base is the version's text as it stood when the typing began.
 data Drafts {
@@ -15,19 +16,24 @@ Drafts is Json
 
 live saved = storage.slot("drafts", Drafts {})
 
+pub fn applied(side: Side) -> Text { workshop.current.version(side).text() }
+
+// Text that the version has come to match, as by Undo, is no longer a draft.
 pub fn get(side: Side) -> Text? {
-  if side == :left { @saved.value.left } else { @saved.value.right }
+  text = try (if side == :left { @saved.value.left } else { @saved.value.right })
+  if text == applied(side) { none } else { text }
 }
 
-fn base(side: Side) -> Text? {
-  if side == :left { @saved.value.left_base } else { @saved.value.right_base }
+fn base(side: Side) -> Text {
+  if get(side) is none { return applied(side) }
+  (if side == :left { @saved.value.left_base } else { @saved.value.right_base }) else applied(side)
 }
 
 // Whether the version has changed since the typing began, so that applying it would undo that.
-pub fn is_stale(side: Side, applied: Str) -> Bool { (base(side) else applied) != applied }
+pub fn is_stale(side: Side) -> Bool { base(side) != applied(side) }
 
-pub fn keep(side: Side, text: Text, applied: Text) {
-  if text == applied { discard(side) } else { set(side, text, base(side) else applied) }
+pub fn keep(side: Side, text: Text) {
+  if text == applied(side) { discard(side) } else { set(side, text, base(side)) }
 }
 
 pub fn discard(side: Side) { set(side, none, none) }
@@ -39,6 +45,6 @@ fn set(side: Side, text: Text?, began_at: Text?) {
   })
 }
 
-pub fn exist() -> Bool { @saved.value != Drafts {} }
+pub fn exist() -> Bool { Side.all.any(side => get(side) is not none) }
 
 pub fn clear() { @saved.set(Drafts {}) }

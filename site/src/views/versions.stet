@@ -22,7 +22,7 @@ pub view Versions() {
   </p>
   <div class="editors">
     for side in Side.all {
-      <Editor side={side} applied={workshop.current.version(side).text()}/>
+      <Editor side={side} applied={drafts.applied(side)}/>
     }
   </div>
 }
@@ -41,12 +41,12 @@ view Editor(side: Side, applied: Text) {
     @text = @latest
   }
 
-  fn keep_draft() { drafts.keep(side, @text, applied) }
+  fn keep_draft() { drafts.keep(side, @text) }
 
   action apply() {
     skip if running
 
-    if drafts.is_stale(side, applied) {
+    if drafts.is_stale(side) {
       detail = "This version has changed since you began typing, and those changes will be lost."
       if not await dialog.confirm(
         "Apply over newer changes?",
