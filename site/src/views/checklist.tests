@@ -31,6 +31,17 @@ test "a gap's remedy closes it" {
     == ["12 differences to settle", "Nothing is used before it’s taught", "It fits the day"]
 }
 
+test "each of a section's unmet needs is given its own reason" {
+  var merge = example_merge()
+  merge.settle_rest(:left)
+  merge.leave_out([id_of(merge, "Making and moving files")])
+  merge.move(id_of(merge, "Rename 200 recordings"), id_of(merge, "Loops"))
+  expect open_on(merge).texts(css(".snag p"))[..2] == [
+    "“Rename 200 recordings” needs loops, which comes too late.",
+    "“Rename 200 recordings” needs mv, which was left out.",
+  ]
+}
+
 test "a lesson that runs over isn't ready" {
   tab = open_tab("/")
   tab.click("Settle the rest Maya’s way")
