@@ -12,14 +12,29 @@ pub type Remedy =
   // Nothing in either version can provide it in time.
   | rewrite
 
-pub data Snag { entry: Entry, name: Text, remedy: Remedy }
+pub table Cause | phrase: Str {
+  too_late      | "comes too late"
+  still_open    | "is still to be chosen"
+  left_out      | "was left out"
+  missing       | "neither version provides in time"
+}
+
+pub data Snag { entry: Entry, name: Text, cause: Cause, remedy: Remedy }
 
 pub fn snags(merge: Merge) -> List<Snag> {
   claim result.map(snag => (snag.entry.id, snag.name)) == merge.unmet_needs()
 
   merge.unmet_needs().map(((id, name)) => {
     entry = merge.entry(id) else panic("only an entry can lack something")
-    Snag { entry, name, remedy: remedy_for(merge, id, name) }
+    remedy = remedy_for(merge, id, name)
+    cause = match remedy {
+      :reorder => Cause.too_late
+      :settle(_) => Cause.still_open
+      :bring_back(_) => Cause.left_out
+      :rewrite => Cause.missing
+    }
+
+    Snag { entry, name, cause, remedy }
   })
 }
 

@@ -1,4 +1,4 @@
-import ./helpers { example_merge, id_of, section_of, titles_of }
+import ./helpers { Step, example_merge, id_of, section_of, take_step, titles_of }
 
 test "a gap waits on an open pair, until that's turned down" {
   var merge = example_merge()
@@ -34,4 +34,29 @@ test "a gap isn't just waiting if one of the sections that would close it was tu
   expect titles_of(brought)
     == ["Navigating the file system", "Searching with grep", "Spot the owls"]
   expect merge.is_open(owls)
+}
+
+test "the reason that's given for a gap is true of the very thing that's needed" (
+  steps: List<Step>,
+) {
+  var merge = example_merge()
+  for step in steps.first_items(12) { take_step(edit merge, step) }
+
+  for snag in snags(merge) {
+    providers = merge.pairs.flat_map(row => row.options()).filter(entry => {
+      entry != snag.entry and entry.section.provides.has(snag.name)
+    })
+
+    is_in_lesson = providers.any(entry => merge.is_chosen(entry.id))
+    is_open = providers.any(entry => merge.is_open(entry.id))
+    var supplied = copy merge
+    supplied.supply(snag.entry.id)
+    expect (snag.cause == :missing) == supplied.unmet_needs().has((snag.entry.id, snag.name))
+    expect match snag.cause {
+      :too_late => is_in_lesson
+      :still_open => is_open and not is_in_lesson
+      :left_out => not providers.is_empty() and not is_open and not is_in_lesson
+      :missing => true
+    }
+  }
 }

@@ -67,12 +67,7 @@ view SnagNote(snag: Snag) {
   <div class="snag" class.pending={snag.remedy is :settle(_)}>
     <p>
       "“{snag.entry.section.title}” needs " <b>{snag.name}</b>
-      match snag.remedy {
-        :reorder => ", which comes too late."
-        :settle(_) => ", which is still to be chosen."
-        :bring_back(_) => ", which was left out."
-        :rewrite => ", which neither version provides in time."
-      }
+      ", which {snag.cause.phrase}."
     </p>
     match snag.remedy {
       :reorder => <button class="link" on.click={workshop.supply(@id)}>"Fix the order"</button>
