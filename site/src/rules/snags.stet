@@ -27,15 +27,18 @@ pub fn snags(merge: Merge) -> List<Snag> {
   merge.unmet_needs().map(((id, name)) => {
     entry = merge.entry(id) else panic("only an entry can lack something")
     remedy = remedy_for(merge, id, name)
-    cause = match remedy {
-      :reorder => Cause.too_late
-      :settle(_) => Cause.still_open
-      :bring_back(_) => Cause.left_out
-      :rewrite => Cause.missing
-    }
-
+    cause = if remedy == :rewrite { Cause.missing } else { cause_of(merge, entry, name) }
     Snag { entry, name, cause, remedy }
   })
+}
+
+// A remedy meets all of a section's needs at once, so it doesn't say what's wrong with this one.
+fn cause_of(merge: Merge, entry: Entry, name: Text) -> Cause {
+  providers = merge.pairs
+    .flat_map(row => row.options())
+    .filter(other => other != entry and other.section.provides.has(name))
+  if providers.any(other => merge.is_chosen(other.id)) { return :too_late }
+  if providers.any(other => merge.is_open(other.id)) { :still_open } else { :left_out }
 }
 
 fn remedy_for(merge: Merge, id: Int, name: Text) -> Remedy {
