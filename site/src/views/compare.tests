@@ -77,3 +77,9 @@ test "settling the rest says so if it brings back a section that was left out" {
   tab.click("Settle the rest Maya’s way")
   expect tab.is_visible("“Wildcards” came along.")
 }
+
+test "pressing “In the lesson” on a section that lacks something adds nothing" {
+  tab = open_tab("/")
+  tab.click("Use the shared Making and moving files")
+  expect tab.count(css(".take.chosen")) == 3 and tab.is_disabled("Undo")
+}
