@@ -1,4 +1,6 @@
 import test_tabs { css, open_tab }
+import ../rules/helpers { Step, example_merge, take_step }
+import ./saved_tab { open_on }
 
 with test_tabs
 
@@ -82,4 +84,23 @@ test "pressing “In the lesson” on a section that lacks something adds nothin
   tab = open_tab("/")
   tab.click("Use the shared Making and moving files")
   expect tab.count(css(".take.chosen")) == 3 and tab.is_disabled("Undo")
+}
+
+test "each card's button brings along just what the card lists, whatever its state" {
+  set_time_limit(120s)
+
+  // This has cards that are open, passed over, one of both, and chosen with and without a gap.
+  var merge = example_merge()
+  steps: List<Step> = [:choose(6, :both), :leave_out(4), :leave_out(14)]
+  for step in steps { take_step(edit merge, step) }
+
+  entry = merge.entry(each(0, 1, 3, 4, 5, 6, 7, 15, 16, 17)) else panic("it's in the example")
+  row = merge.pair_with(entry.id) else panic("it has a pair")
+  card = "#pair-{row.first().id} .take.side-{entry.side.name}"
+  tab = open_on(merge)
+  (before, listed) = (tab.texts(css(".take.chosen h3")), tab.texts(css("{card} .brings li")))
+  tab.click(css("{card} .use"))
+  added = tab.texts(css(".take.chosen h3"))
+    .filter(title => not before.has(title) and title != entry.section.title)
+  expect added.sorted() == listed.sorted()
 }
