@@ -55,7 +55,7 @@ view UseButton(entry: Entry, is_chosen: Bool, is_only_choice: Bool) {
     class="small use"
     aria-label="Use {@whose} {entry.section.title}"
     aria-pressed={is_chosen}
-    on.click={workshop.choose(entry.id, :only(entry.side))}
+    on.click={if not is_only_choice { workshop.choose(entry.id, :only(entry.side)) }}
   >
     if is_only_choice {
       <Icon name={icons.check}/>
