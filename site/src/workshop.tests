@@ -28,6 +28,8 @@ test "a saved merge whose parts disagree is refused" {
     (`"id":2`, `"id":1`),
     (`"id":3`, `"id":0`),
     (`"next_id":5`, `"next_id":4`),
+    // There are no ids left for new sections.
+    (`"next_id":5`, `"next_id":9223372036854775807`),
     // A section is on the wrong side, or in another's place.
     (`"id":2,"side":"left"`, `"id":2,"side":"right"`),
     (`"position":2`, `"position":1`),
