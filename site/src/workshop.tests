@@ -1,3 +1,6 @@
+import ./rules/handout
+import ./rules/weave { Weave }
+
 // A merge as the first release saved it: a shared section, a settled pair and an open single.
 const saved_text = """
   \{"left":\{"title":"Git","instructor":"Ada"},"right":\{"title":"Git","instructor":"Ben"},"pairs":[
@@ -36,4 +39,14 @@ test "a saved merge whose parts disagree is refused" {
   )
   expect saved_text.contains(sound)
   expect read_merge(saved_text.replace(sound, damaged)) is none
+}
+
+test "whatever a number in a saved merge is changed to, it's refused or can be worked on" {
+  field = each(`"id":2`, `"position":2`, `"minutes":20`, `"start":540`, `"end":600`, `"next_id":5`)
+  number = each(Int.min_value(), -1, 0, 1439, 1 << 53, Int.max_value() - 1, Int.max_value())
+  var merge = read_merge(saved_text.replace(field, "{field.cut(':').0}:{number}")) else return
+  merge.revise(:right, example.tomas)
+  merge.settle_rest(:right)
+  expect merge.version(:right) == example.tomas and Weave(merge).span > 0
+  expect handout.markdown(merge).contains("## Finding files")
 }
