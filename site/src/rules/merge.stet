@@ -220,12 +220,16 @@ fn Merge.arrange(edit self) {
   proof teaching_order_arranges(lesson, positions, @lesson())
 }
 
+// Real work never comes near this, and it leaves room for more ids than anyone could add.
+const most_ids = 1 << 53
+
 // Whether the parts agree with each other, which a file that was edited by hand may not.
 pub fn Merge.is_intact(self) -> Bool {
   ids = @pairs.flat_map(row => row.entries()).map(entry => entry.id)
   settled = @pairs.filter(row => not row.is_open()).flat_map(row => row.options())
   Set.of(ids).size == ids.size
     and ids.all(id => id < @next_id)
+    and @next_id <= most_ids
     and Set.of(@order).size == @order.size
     and @order.all(id => settled.any(entry => entry.id == id))
     and Side.all.all(side => @is_numbered(side))
