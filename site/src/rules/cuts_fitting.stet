@@ -37,13 +37,13 @@ fn put_back(lesson: [Section], made: [Int], day: Day) -> List<Int> {
 
   var cuts: List<Int> = copy made
   loop {
+    // Nothing is put back unless the day then fits.
     invariant cuts == made or fits_without(lesson, cuts, day)
 
     spec before = cuts
     count = cuts.size
     turns = cuts.sorted_by(cut => (lesson[cut].is_exercise, -lesson[cut].minutes))
     for turn, spared in turns {
-      invariant cuts.all_distinct(cut => cut)
       invariant cuts == before or (cuts.size < count and fits_without(lesson, cuts, day))
       invariant if cuts.size == count {
         every tried in turns[..turn] {

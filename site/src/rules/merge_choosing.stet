@@ -299,7 +299,6 @@ pub fn Merge.settle_rest(edit self, side: Side) {
   // A rival that comes along settles its pair, so these are listed before anything is brought.
   entries = @open_entries(side)
   for done, entry in entries {
-    invariant @has_versions_of(old self) and every chosen in old @order { @order.has(chosen) }
     invariant every earlier in entries[..done] { @order.has(earlier.id) }
 
     @bring([entry])

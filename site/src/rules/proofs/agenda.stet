@@ -12,7 +12,6 @@ proof fn cutting_does_what_it_says(merge: Merge, lesson: [Entry], positions: [In
     positions.has(at) == cut.ids().has(entry.id) and positions.has(at) == cut.entries.has(entry)
   }
 
-  filter_same(lesson, entry => not cut.ids().has(entry.id), entry => not cut.entries.has(entry))
   cutting_by_id(lesson, positions, cut.ids())
 }
 

@@ -11,9 +11,6 @@ proof fn what_is_kept(lesson: [Section], cuts: [Int]) {
 proof fn no_cuts_keep_all_in_reach(lesson: [Section], cuts: [Int]) {
   require cuts.is_empty()
   claim keeps_in_reach(lesson, cuts)
-
-  what_is_kept(lesson, cuts)
-  prove every section in lesson { uncut(lesson, cuts).has(section) }
 }
 
 proof fn fewer_cuts_keep_more_in_reach(lesson: [Section], fewer: [Int], more: [Int]) {

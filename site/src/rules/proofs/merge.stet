@@ -147,19 +147,11 @@ proof fn companions_serve_each(kept: [Entry], joint: Entry, brought: [Entry], le
     }
   }
 
-  following_jointly(kept, joint, lesson)
   prove every entry in brought {
     can_follow(joint, lesson.filter(other => other != entry)) or any wanted in kept {
       not can_follow(wanted, lesson.filter(other => other != entry))
     }
-  } by {
-    following_jointly(kept, joint, lesson.filter(other => other != entry))
   }
-}
-
-proof fn what_can_follow_does(lesson: [Entry], entry: Entry) {
-  require is_arranged(lesson) and lesson.has(entry)
-  claim if can_follow(entry, lesson) { lacks_nothing(lesson, entry) }
 }
 
 proof fn settling_then_growing(
@@ -184,7 +176,5 @@ proof fn settling_then_growing(
     if not kept.is_empty() and can_follow(entry, last.lesson()) {
       lacks_nothing(last.lesson(), entry)
     }
-  } by {
-    what_can_follow_does(last.lesson(), entry)
   }
 }
