@@ -47,10 +47,11 @@ The proofs are about the merge, from its sections to the rows, cuts and verdict 
 **A suggested cut never strands a later exercise,** or any other section. It's proved that:
 
 - Whichever of the suggestions are taken, no section lacks anything that it had. An essential section is never suggested.
+- If the lesson is out of order, each need that some order of it could meet can still be met by some order afterward.
 - No more could be suggested: one more section would be essential or unsafe. One that provides nothing that's needed is always suggested, unless it's essential.
 - Making a cut takes out the sections that it names and no others, moves nothing, and gives the end time that it showed.
-- "Cut to fit the day" picks only from the suggestions, leaves something to teach, and has no cut that could be put back by itself. That its cuts fit is checked on every call.
-- It gives up only if making all of the suggested cuts won't do, and nor will making all but one. It doesn't try every combination. A cut can move lunch and so cost a break, so very rarely a smaller set would fit where those don't.
+- "Cut to fit the day" picks only from the suggestions, leaves something to teach, and has no cut that could be put back by itself. Its cuts fit the day.
+- It gives up only if no combination of the suggestions would fit and leave something to teach.
 
 **Section and break minutes add up exactly to the length shown.** It's proved that:
 
@@ -62,33 +63,37 @@ The proofs are about the merge, from its sections to the rows, cuts and verdict 
 
 - The pair is settled, what's kept is in the lesson, and no section of another pair is taken out. Another pair is settled only if one of its sections comes along. Keeping neither adds and moves nothing.
 - If the two versions can teach what the kept sections need, in any order, then they and all that comes along have every need met by an earlier section.
-- In that case, where one section is kept, nothing comes along that it could do without, and its rival stays only if it's needed too. With "Both" that's worked out for each in turn, so the second's companions may cover one of the first's.
+- In that case, nothing comes along that the kept sections could do without, and a rival stays only if it's needed too.
 - What a card says it would bring along and strand is exactly what the choice does.
 - Putting sections in teaching order meets every need that some order could, never drops or repeats a section, and leaves a good order alone.
 
 It's also proved that:
 
 - After any run of choices, moves and revisions, every section has an id of its own, none is in the lesson twice, and none is there while its pair is open. A saved merge is checked for that as it's read.
-- "Settle the rest" leaves no difference open, and takes nothing out of the lesson.
+- "Settle the rest" leaves no difference open, keeps that instructor's section in each pair that was open, and takes nothing out of the lesson.
 - Automatic pairing never uses a section twice, and leaves two sections that are alike enough apart only if one has a partner that's at least as alike. Sections that are the same, or have the same title, are alike enough, unless that title is all filler such as "Exercise". Two others that share no word or name never are.
 
 These are only tested:
 
 - Reading and writing the Markdown, and spelling names alike.
 - What comes along with a section that the two versions can't fully prepare for, as when one of its needs is misspelled. That's compared with a search of every order, on small lessons.
-- Which companions and cuts are preferred, where a new or dragged section goes, whose sections "Settle the rest" keeps, and whether the likeness of two sections is what a person would say.
-- That a revision or the pencil changes the right sections and reopens the right pairs, and which remedy is offered for a gap.
+- Which companions and cuts are preferred, where a new or dragged section goes, what else "Settle the rest" brings along, and whether the likeness of two sections is what a person would say.
+- That a revision or the pencil changes the right sections and reopens the right pairs, and which reason and remedy are given for a gap.
+- That each cut is named so that it can mean just one row, and that no form saves over a newer change unasked.
 - All that the page draws, how its figures are written, and that each button makes the right change. Its tests read the three rules back off the page, and try each reason for not being ready by itself. Printing has only been looked at.
 
 ## What the brief left open
 
 - Ideas match by name, whatever their capitals, so both instructors have to use the same words. A name with a dot or a slash and no space is a file's, and there capitals count.
 - Nothing counts as known beforehand. List what learners bring under a first section, such as a welcome.
-- A line of Markdown that isn't understood is refused, so that a misspelled `needs` can't pass for a note.
+- A line of Markdown that isn't understood is refused, so that a misspelled `needs` can't pass for a note. So is one that wouldn't be kept: a second title or instructor, or a note above the first section. The exception is the block of notes that a downloaded handout begins with, which is passed over.
 - A section that's the same in both versions starts in the lesson. Every other pair has to be settled.
-- What comes along is taken from the same instructor where it can be, and sections that were turned down are the last resort. It's added to the lesson, and never replaces an earlier choice.
+- What comes along is taken from the same instructor where it can be, and sections that were turned down are the last resort. It's added to the lesson, and never replaces an earlier choice. "Both" and "Settle the rest" say what came along afterward, and not before.
+- For a section with a need that nobody provides, a companion that has such a need too counts as well as a sound one. Each gap is listed.
 - Choosing a section also moves any section that's ahead of what it needs. Dragging doesn't, and the page reports the gap.
-- Applying new Markdown reopens the pairs whose sections have changed, and knows a section by its title. The pencil edits a section and keeps the choice.
+- Applying new Markdown reopens the pairs whose sections have changed, and knows a changed section by its title. It asks first if the version has changed since the typing began. The pencil edits a section and keeps the choice.
+- "Cut to fit the day" uses only the cuts that are listed now. It doesn't go on to a section that one of them would free, or try the earlier of two sections that teach the same thing.
+- A cut is named by its title and its start time, since titles can repeat.
 - A break never splits a section, so one that's longer than the longest stretch runs whole. Lunch takes the gap that's nearest its time.
 - The merged lesson has the title of the version on the left.
 - A choice takes about a tenth of a second with 30 sections in each version, and about half a second with 60.

@@ -161,7 +161,7 @@ fn Pace.pause_due(self, minutes: Minutes, day: Day) -> Break? {
 
   is_tired = @stretch + minutes > day.longest_stretch
   if day.lunch is some(lunch) and not @has_eaten and day.start < lunch.around < day.end {
-    // Lunch goes @now if waiting for the end of the next section would miss its time by more.
+    // Lunch goes now if waiting for the end of the next section would miss its time by more.
     next_chance = @now + minutes + (if is_tired { day.break_minutes } else { 0 })
     if lunch.around - @now <= next_chance - lunch.around {
       return Break { kind: :lunch, start: @now, minutes: lunch.minutes }

@@ -9,8 +9,8 @@
 //     > Work in pairs.
 //
 // A line that isn't understood is refused. If a misspelled "needs" were taken for a note, the
-// lesson could be called ready when it isn't. So is one that wouldn't be kept, since Apply writes
-// over what was typed.
+// lesson could be called ready when it isn't. A line that wouldn't be kept is refused too, since
+// Apply writes over what was typed.
 import unicode
 import ./section { Minutes, Section, is_file, names_in, single_spaced }
 
