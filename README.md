@@ -15,11 +15,11 @@ The picture at the top shows each instructor's day, with the merged one between 
 
 1. **Versions.** Paste, type or open each instructor's version, in the Markdown below.
 2. **Compare.** Related sections are side by side. Use one, both or neither. Each card says what it would bring along, and what it would strand. If the page has paired them wrongly, unpair them or pair them yourself.
-3. **Timetable.** Drag sections into order, set the day's hours and breaks, and make safe cuts.
+3. **Timetable.** Drag sections into order, set the day's hours and breaks, and make safe cuts or cut whole topics. If the lesson runs over, take one of two plans that fit the day.
 4. **Ideas.** See where each idea and file is taught, and which the merge has lost.
 5. **Handout.** Print the lesson with its times and safe cuts, or download it as Markdown.
 
-Work is saved in the browser, and Undo goes back 200 steps until the page is reloaded. Under File, you can save the whole merge to send to the other instructor.
+Work is saved in the browser, and Undo goes back 200 steps until the page is reloaded. A browser that's killed may lose the last minute of work. Under File, you can save the whole merge to send to the other instructor.
 
 ```markdown
 # The Unix Shell
@@ -33,6 +33,19 @@ instructor: Maya
 ## The busiest site (15 min, exercise)
 - needs: pipes, counts.txt
 ```
+
+## Topic cuts and plans
+
+A **topic cut** takes one section, then each section that this leaves without something it needs, and so on. There's one for each section, unless it would take only that section, an essential one, or the whole lesson.
+
+A **plan** may take any sections that aren't essential. It strands nothing, leaves something to teach, and ends within the day once the breaks and lunch are laid out afresh.
+
+- "Keep the topics" is the best of all plans. "Keep the practice" is the best of those that drop an exercise only where something it needs is no longer provided before it.
+- Best means the fewest ideas lost, then the fewest minutes of exercises cut, then the fewest minutes of sections cut. Of two that still tie, it's the one that keeps the earliest section on which they differ. An idea is lost when no remaining section teaches it, and files aren't ideas.
+- With more than 18 sections that aren't essential, a plan may fall short of the best or be missed, and the page says that it hasn't tried everything. Even so, "Keep the topics" is found whenever some of the safe cuts would fit, and no plan has a section that could be put back by itself.
+- Plans appear within two seconds, even with 60 sections.
+
+Each shows its sections, their minutes, the ideas lost and the new end. Pointing at one, or reaching it by keyboard, marks its sections in the running order and the picture. One press makes it, and one Undo takes it back. None is offered while a section has an unmet need.
 
 ## The rules that it keeps
 
@@ -92,7 +105,7 @@ These are only tested:
 - For a section with a need that nobody provides, a companion that has such a need too counts as well as a sound one. Each gap is listed.
 - Choosing a section also moves any section that's ahead of what it needs. Dragging doesn't, and the page reports the gap.
 - Applying new Markdown reopens the pairs whose sections have changed, and knows a changed section by its title. It asks first if the version has changed since the typing began. The pencil edits a section and keeps the choice.
-- "Cut to fit the day" uses only the cuts that are listed now. It doesn't go on to a section that one of them would free, or try the earlier of two sections that teach the same thing.
+- A section "could be put back" if what's left would still be a plan of the same kind. So "Keep the practice" may cut a section that there's time for, if there's no time for the exercise that it would make possible.
 - A cut is named by its title and its start time, since titles can repeat.
 - A break never splits a section, so one that's longer than the longest stretch runs whole. Lunch takes the gap that's nearest its time.
 - The merged lesson has the title of the version on the left.
