@@ -15,9 +15,13 @@ header h2 { flex: 1 1 10rem }
 .pause :global(svg) { display: inline; width: 0.9em; height: 0.9em; margin-right: 0.35rem }
 
 .running-order { gap: 0 }
-.running-order > :global(li) { align-items: end; padding-block: 0.3rem; border-color: transparent }
-.slot { display: grid; flex: 1; gap: 0.6rem }
-.slot .pause { margin-inline: -0.4rem; padding: 0.3rem 0.4rem; width: auto; border-radius: 0.4rem; background: var(--paper) }
+.running-order > :global(li) { display: grid; grid-template: auto auto / auto minmax(0, 1fr); row-gap: 0; padding-block: 0.65rem; border-color: transparent }
+
+/* A pause has the upper row, so that the handle can be level with its section's first line. */
+.running-order > :global(li) > :global(button) { grid-area: 2 / 1; align-self: start; margin-block: -0.35rem }
+.slot { display: grid; grid-area: 1 / 2 / 3; grid-template-rows: subgrid }
+.slot .editable { grid-row: 2 }
+.slot .pause { margin: -0.6rem -0.4rem 0.7rem; padding: 0.3rem 0.4rem; width: auto; border-radius: 0.4rem; background: var(--paper) }
 
 .totals { display: flex; flex-wrap: wrap; align-items: baseline; justify-content: space-between; gap: 0 1rem; margin: 0; padding-top: 0.6rem; border-top: 1px solid var(--border) }
 .totals span { color: var(--muted-foreground); font-size: 0.875em }
@@ -28,7 +32,8 @@ header h2 { flex: 1 1 10rem }
 
 @media (width < 44rem) {
   header h2 { flex-basis: 100% }
-  .running-order > :global(li) { padding-inline: 0 }
+  .running-order > :global(li) { padding: 0.4rem 0 }
+  .slot .pause { margin-top: 0 }
   .slot .line { gap: 0.25rem; font-size: 0.875rem }
   .what strong { display: block; margin: 0 }
 }

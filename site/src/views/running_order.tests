@@ -81,3 +81,20 @@ test "the short list marks the sections that run past the end of the day" {
   tab.click("Settle the rest Maya’s way")
   expect tab.texts(css(".so-far .late .what")) == ["Tally the whole survey", "Wrap-up"]
 }
+
+test "each handle is level with its row's first line, under a break or above a long note too" {
+  set_time_limit(120s)
+  tab = open_tab("/")
+  tab.resize(each(1400, 360), 900)
+  tab.click("Settle the rest Maya’s way")
+  tab.click("Leave out Making and moving files")
+  tab.click("Timetable")
+  expect tab.count(css(".slot .pause")) == 3 and tab.count(css(".slot .unmet")) == 2
+
+  handles = tab.bounding_boxes(css(".running-order > li > button"))
+  clocks = tab.bounding_boxes(css(".editable .clock"))
+  expect handles.size == 11
+  for at, handle in handles {
+    expect (handle.y + handle.height / 2.0 - clocks[at].y - clocks[at].height / 2.0).abs() <= 2.0
+  }
+}
