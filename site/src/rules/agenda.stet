@@ -2,11 +2,14 @@
 import ./cuts
 import ./day { clock_text }
 import ./merge { Merge, lacks, sections_of }
-import ./needs { is_gap }
+import ./needs { is_gap, is_in_teaching_order }
 import ./pair { Entry }
 import ./review { Review }
+import ./section { is_file }
 import ./timetable { Slot }
+import ./topics
 
+part agenda_offers
 part proofs/agenda
 
 pub data Item {

@@ -11,7 +11,7 @@ import ./timetable { Pace, pace_after }
 part cuts_fitting
 part proofs/cuts
 
-spec fn is_still_provided_before(
+pub spec fn is_still_provided_before(
   lesson: [Section],
   cuts: [Int],
   position: Int,
@@ -125,7 +125,7 @@ fn leaves_in_reach(lesson: [Section], cuts: [Int]) -> Bool {
 }
 
 // Whether the cuts take away every section before `end` that provides `name`.
-fn loses(lesson: [Section], cuts: [Int], name: Text, end: Size) -> Bool {
+pub fn loses(lesson: [Section], cuts: [Int], name: Text, end: Size) -> Bool {
   require end <= lesson.size
   claim result
     == (is_provided_before(lesson, end, name)
