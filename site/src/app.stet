@@ -12,6 +12,7 @@ import ./views/day_settings { DaySettings }
 import ./views/handout_sheet { HandoutSheet }
 import ./views/ideas { Ideas }
 import ./views/loom { Loom }
+import ./views/offers { TopicCuts }
 import ./views/running_order { LessonSoFar, RunningOrder }
 import ./views/safe_cuts { SafeCuts }
 import ./views/section_form { SectionDialog }
@@ -92,7 +93,7 @@ view CurrentStage() {
     </div>
     :timetable => <div class="with-aside">
       <RunningOrder/>
-      <aside><Checklist/><SafeCuts/><DaySettings/></aside>
+      <aside><Checklist/><DaySettings/><SafeCuts/><TopicCuts/></aside>
     </div>
     :ideas => <Ideas/>
     :handout => <HandoutSheet/>

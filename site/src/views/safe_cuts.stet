@@ -55,7 +55,7 @@ view FitTheDay() {
   </div>
 }
 
-fn make_cut(cut: Cut) {
+pub fn make_cut(cut: Cut) {
   workshop.change(it => it.leave_out(cut.ids()))
   spotlight.point_at(none)
 }

@@ -1,0 +1,52 @@
+// A topic cut, with all that it would take.
+import icons { Icon }
+import ../rules/agenda { Offer }
+import ../rules/day { clock_text }
+import ../words { and_list }
+import ./safe_cuts { make_cut }
+
+// Longer lists than these are folded, so that one card can't fill the screen.
+const most_sections = 5
+const most_ideas = 12
+
+pub view OfferCard(offer: Offer, title: Str, button_label: Str) {
+  var is_unfolded = false
+  live (entries, ideas) = (offer.cut.entries, offer.lost_ideas)
+  live listed = if @is_unfolded { @entries.size } else { min(@entries.size, most_sections) }
+
+  <li class="offer">
+    <header>
+      <h3>{title}</h3>
+      <p class="figures">
+        "{@entries.size.with_noun("section", "sections")}, {offer.minutes} min, to end at {clock_text(offer.cut.ends_at)}"
+      </p>
+      <button class="small" aria-label={button_label} on.click={make_cut(offer.cut)}>
+        <Icon name={icons.scissors}/>
+        "Cut"
+      </button>
+    </header>
+    <p class="losses">{loss_text(@ideas, @is_unfolded)}</p>
+    <ol>
+      for at, entry in @entries[..@listed] {
+        <li><time>{clock_text(offer.cut.starts[at])}</time>" "<span>{entry.section.title}</span></li>
+      }
+    </ol>
+    if @entries.size > most_sections {
+      <FoldButton is_unfolded={edit @is_unfolded} all="{@entries.size} sections"/>
+    } else if @ideas.size > most_ideas {
+      <FoldButton is_unfolded={edit @is_unfolded} all="{@ideas.size} ideas"/>
+    }
+  </li>
+}
+
+fn loss_text(ideas: [Text], is_unfolded: Bool) -> Text {
+  if ideas.is_empty() { return "Loses no idea." }
+  if is_unfolded or ideas.size <= most_ideas { return "Loses {and_list(ideas)}." }
+  "Loses {ideas[..most_ideas].join(", ")} and {ideas.size - most_ideas} more."
+}
+
+pub view FoldButton(edit is_unfolded: Bool, all: Str) {
+  <button class="link fold" aria-expanded={@is_unfolded} on.click={@is_unfolded = not @is_unfolded}>
+    if @is_unfolded { "Show fewer" } else { "Show all {all}" }
+  </button>
+}

@@ -1,0 +1,4 @@
+.sheet { outline: none }
+p { margin: 0; font-size: 0.8125rem }
+.hint { color: var(--muted-foreground) }
+ul { display: grid; gap: 0.5rem; margin: 0 -0.4rem; padding: 0; list-style: none }

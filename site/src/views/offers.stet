@@ -1,0 +1,39 @@
+// The cuts that take several sections at once.
+import ../rules/agenda
+import ../rules/day { clock_text }
+import ../workshop
+import ./offer_card { FoldButton, OfferCard }
+
+const most_topics = 6
+
+pub view TopicCuts() {
+  var is_unfolded = false
+  live offers = agenda.topic_cuts(workshop.current)
+  live listed = if @is_unfolded { @offers.size } else { min(@offers.size, most_topics) }
+
+  <section id="topic-cuts" class="sheet" tabindex="-1">
+    <h2>"Topic cuts"</h2>
+    if not workshop.review.gaps.is_empty() {
+      <p class="hint">"Mend the unmet needs first. Until then, no topic cut is offered."</p>
+    } else if @offers.is_empty() {
+      <p class="hint">
+        "There are none. Each would take just one section, an essential one, or the whole lesson."
+      </p>
+    } else {
+      <p class="hint">"Each takes a section with all that rests on it."</p>
+      <ul>
+        for offer in @offers[..@listed] key offer.cut.entries[0].id {
+          title = offer.cut.entries[0].section.title
+          <OfferCard
+            offer={offer}
+            title={title}
+            button_label="Cut the topic {title} at {clock_text(offer.cut.starts[0])}"
+          />
+        }
+      </ul>
+      if @offers.size > most_topics {
+        <FoldButton is_unfolded={edit @is_unfolded} all="{@offers.size} topic cuts"/>
+      }
+    }
+  </section>
+}
