@@ -41,6 +41,11 @@ h1 { margin: 0; font-size: clamp(1.4rem, 4vw, 2rem) }
 @media (width < 64rem) {
   .with-aside { grid-template-columns: minmax(0, 1fr) }
   .with-aside > aside { order: -1 }
+
+  /* In one column the topic cuts come last, or they'd bury the running order. */
+  .with-aside:has(#topic-cuts) { gap: 0.9rem }
+  .with-aside > aside:has(#topic-cuts) { display: contents }
+  .with-aside > aside > :not(#topic-cuts) { order: -1 }
 }
 
 @media print {

@@ -93,7 +93,7 @@ view CurrentStage() {
     </div>
     :timetable => <div class="with-aside">
       <RunningOrder/>
-      <aside><Checklist/><DaySettings/><SafeCuts/><TopicCuts/></aside>
+      <aside class="follows"><Checklist/><DaySettings/><SafeCuts/><TopicCuts/></aside>
     </div>
     :ideas => <Ideas/>
     :handout => <HandoutSheet/>

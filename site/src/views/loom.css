@@ -54,6 +54,7 @@
 .tile.passed-over { background: var(--card); box-shadow: inset 0 0 0 1px var(--card), inset 0 0 0 2px var(--border); color: var(--muted-foreground); text-decoration: line-through }
 .merged .tile { background: var(--side-ink); box-shadow: inset 0 0 0 1px var(--card); color: var(--card) }
 .merged .tile.stranded { box-shadow: inset 0 0 0 1px var(--card), inset 0 -5px var(--destructive), inset 0 -6px var(--card) }
+.merged .tile.marked { background: color-mix(in srgb, var(--destructive) 14%, var(--card)); box-shadow: inset 0 0 0 1px var(--card), inset 0 0 0 3px var(--destructive); color: var(--foreground); text-decoration: line-through }
 .tile.pointed { z-index: 1; outline: 2px solid var(--foreground) }
 .tile.called-for { z-index: 1; outline: 2px dashed var(--foreground) }
 

@@ -91,6 +91,7 @@ view Tile(block: Block, span: Int) {
     class.passed-over={not @is_chosen and not workshop.current.is_open(@id)}
     class.stranded={workshop.items.any(item => item.id == @id and not item.unmet.is_empty())}
     class.pointed={spotlight.pointed == @id}
+    class.marked={spotlight.marked.has(@id)}
     class.called-for={spotlight.companions.has(@id)}
     style.left="{share(block.from, span)}%"
     style.width="{share(block.to - block.from, span)}%"

@@ -2,6 +2,7 @@
 import icons { Icon }
 import ../rules/agenda { Offer }
 import ../rules/day { clock_text }
+import ../spotlight
 import ../words { and_list }
 import ./safe_cuts { make_cut }
 
@@ -11,10 +12,36 @@ const most_ideas = 12
 
 pub view OfferCard(offer: Offer, title: Str, button_label: Str) {
   var is_unfolded = false
+  var has_pointer = false
+  var has_focus = false
+  live ids = offer.cut.ids()
   live (entries, ideas) = (offer.cut.entries, offer.lost_ideas)
   live listed = if @is_unfolded { @entries.size } else { min(@entries.size, most_sections) }
 
-  <li class="offer">
+  // As tasks, the marks follow a cut that changes, and go when its card does.
+  task mark_for_pointer {
+    run while @has_pointer
+    restart on @ids
+
+    await spotlight.keep_marked(@ids)
+  }
+
+  task mark_for_focus {
+    run while @has_focus
+    restart on @ids
+
+    await spotlight.keep_marked(@ids)
+  }
+
+  // A finger can't hover, so a tap gives the card the focus.
+  <li
+    class="offer"
+    tabindex="-1"
+    on.pointerenter={@has_pointer = true}
+    on.pointerleave={@has_pointer = false}
+    on.focusin={@has_focus = true}
+    on.focusout={@has_focus = false}
+  >
     <header>
       <h3>{title}</h3>
       <p class="figures">

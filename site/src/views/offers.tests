@@ -82,3 +82,41 @@ test "long lists are folded, can be opened in full, and fit a phone" {
   expect tab.has_text(css("{first} .losses"), "i13, i14 and i15.")
   expect not tab.overflows_horizontally(css("html"))
 }
+
+// The running order and the picture always have to agree.
+fn marked(tab: BrowserTab) -> List<Text> {
+  titles = tab.texts(css(".slot .marked strong"))
+  expect tab.texts(css(".merged .marked")) == titles
+  titles
+}
+
+test "the pointer or the keyboard marks a topic cut's sections, whichever got there last" {
+  set_time_limit(120s)
+  tab = open_mayas_way()
+  tab.resize(1400, 2400)
+  scripts: List<Text> = ["Shell scripts", "Tally the whole survey"]
+  tab.focus("Cut the topic Loops at 11:35")
+  tab.press("tab")
+  expect marked(tab) == scripts
+  tab.hover(css(".offer h3", text: "Loops"))
+  expect marked(tab) == ["Loops", "Rename 200 recordings"] + scripts
+  tab.hover(css("h1"))
+  expect marked(tab) == scripts
+  tab.focus("Undo")
+  expect marked(tab).is_empty()
+}
+
+test "the marks follow a cut that changes, and don't outlast one that's made" {
+  set_time_limit(120s)
+  tab = open_mayas_way()
+  tab.resize(1400, 2400)
+  tab.click("Cut Tally the whole survey")
+  tab.hover(css("h1"))
+  tab.focus("Cut the topic Loops at 11:35")
+  expect marked(tab).size == 3
+  tab.press("ctrl+z")
+  expect marked(tab).size == 4
+  tab.press("enter")
+  tab.press("ctrl+z")
+  expect tab.count(css(".slot")) == 12 and marked(tab).is_empty()
+}

@@ -10,6 +10,8 @@ header h2 { flex: 1 1 10rem }
 .what { padding-left: 0.6rem; border-left: 3px solid var(--side, transparent) }
 .what strong { margin-right: 0.5rem; font-weight: 600 }
 .what small { color: var(--side-ink); white-space: nowrap }
+.marked { border-radius: 0.2rem; background: var(--mark); box-shadow: 0 0 0 0.25rem var(--mark); --mark: color-mix(in srgb, var(--destructive) 11%, var(--card)) }
+.marked strong { text-decoration: line-through }
 .unmet { margin: 0; color: var(--destructive); font-size: 0.8125rem }
 .pause .what { color: var(--muted-foreground); font-style: italic }
 .pause :global(svg) { display: inline; width: 0.9em; height: 0.9em; margin-right: 0.35rem }

@@ -52,6 +52,7 @@ view SectionLine(item: Item) {
     class="line editable side-{item.entry.side.name}"
     class.side-shared={item.is_shared}
     class.late={item.runs_over}
+    class.marked={spotlight.marked.has(item.id)}
     on.pointerenter={spotlight.point_at(item.id)}
     on.pointerleave={spotlight.point_at(none)}
   >
