@@ -60,7 +60,7 @@ fn put_back(lesson: [Section], made: [Int], day: Day) -> List<Int> {
 }
 
 // Whether making just the `taken` cuts leaves something to teach, and that ends within the day.
-spec fn would_fit(lesson: [Section], taken: [Int], day: Day) -> Bool {
+pub spec fn would_fit(lesson: [Section], taken: [Int], day: Day) -> Bool {
   pace = pace_without(lesson, taken, lesson.size, day)
   pace.stretch > 0 and pace.now <= day.end
 }
@@ -72,7 +72,7 @@ spec fn cannot_fit(lesson: [Section], offered: [Int], day: Day) -> Bool {
 }
 
 // The pace after the sections before `end`, apart from those that are cut.
-spec fn pace_without(lesson: [Section], cuts: [Int], end: Int, day: Day) -> Pace {
+pub spec fn pace_without(lesson: [Section], cuts: [Int], end: Int, day: Day) -> Pace {
   require 0 <= end <= lesson.size <= Size.max_items()
   claim result.is_within(end)
 
@@ -177,7 +177,7 @@ fn ways_past(
 }
 
 // The minutes of the sections that can't be cut, from `start` on.
-fn fixed_minutes(lesson: [Section], offered: [Int], start: Int) -> Int {
+pub fn fixed_minutes(lesson: [Section], offered: [Int], start: Int) -> Int {
   proved require 0 <= start <= lesson.size
   claim result == range_list(start, lesson.size)
     .sum(at => if offered.has(at) { 0 } else { Int(lesson[at].minutes) })
