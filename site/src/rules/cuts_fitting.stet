@@ -65,7 +65,7 @@ pub spec fn would_fit(lesson: [Section], taken: [Int], day: Day) -> Bool {
   pace.stretch > 0 and pace.now <= day.end
 }
 
-spec fn cannot_fit(lesson: [Section], offered: [Int], day: Day) -> Bool {
+pub spec fn cannot_fit(lesson: [Section], offered: [Int], day: Day) -> Bool {
   every taken: List<Int> {
     if every cut in taken { offered.has(cut) } { not would_fit(lesson, taken, day) }
   }
@@ -203,7 +203,7 @@ spec fn can_put_one_back(lesson: [Section], cuts: [Int], day: Day) -> Bool {
   any spared in cuts { fits_without(lesson, cuts.filter(cut => cut != spared), day) }
 }
 
-fn fits_without(lesson: [Section], cuts: [Int], day: Day) -> Bool {
+pub fn fits_without(lesson: [Section], cuts: [Int], day: Day) -> Bool {
   claim result == (timetable.plan(without(lesson, cuts), day).length <= day.end - day.start)
 
   timetable.plan(without(lesson, cuts), day).end() <= day.end

@@ -6,7 +6,11 @@ import ./section { Section }
 import ./timetable { Pace }
 import ./topics { ideas_in, is_left_short, may_go }
 
+part plans_piling
 part plans_search
+
+// Everything is tried if no more than this many sections aren't essential.
+pub const most_to_try = 18
 
 pub table Aim | label: Str {
   topics      | "Keep the topics"
@@ -60,6 +64,42 @@ pub spec fn is_unbeaten(lesson: [Section], found: List<Int>?, day: Day, aim: Aim
       found is some(taken) and not is_better(lesson, other, taken)
     }
   }
+}
+
+// Whether it's a plan, and no longer would be with any one of its sections put back.
+pub spec fn is_lean_plan(lesson: [Section], taken: [Int], day: Day, aim: Aim) -> Bool {
+  is_plan(lesson, taken, day, aim) and every spared in taken {
+    not is_plan(lesson, taken.filter(at => at != spared), day, aim)
+  }
+}
+
+pub fn tries_everything(lesson: [Section]) -> Bool {
+  claim result == (lesson.count(section => not section.is_essential) <= 18)
+
+  lesson.count(section => not section.is_essential) <= most_to_try
+}
+
+// The positions that each plan takes.
+pub data Plans { topics: List<Int>?, practice: List<Int>? }
+
+pub fn Plans.keeping(self, aim: Aim) -> List<Int>? {
+  if aim == :topics { @topics } else { @practice }
+}
+
+pub fn find(lesson: [Section], day: Day) -> Plans {
+  require needs.gaps(lesson).is_empty()
+  claim every aim: Aim {
+    if result.keeping(aim) is some(taken) { is_lean_plan(lesson, taken, day, aim) }
+  }
+
+  claim if tries_everything(lesson) {
+    every aim: Aim { is_unbeaten(lesson, result.keeping(aim), day, aim) }
+  }
+
+  claim if result.topics is none { cuts.cannot_fit(lesson, cuts.safe_cuts(lesson), day) }
+
+  if not tries_everything(lesson) { return good_plans(lesson, day) }
+  Plans { topics: best_plan(lesson, day, :topics), practice: best_plan(lesson, day, :practice) }
 }
 
 fn optional_sections(lesson: [Section]) -> List<Int> {

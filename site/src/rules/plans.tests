@@ -1,5 +1,5 @@
 import ./helpers { section_of }
-import ./plans_model { best_of_all, made_up }
+import ./plans_model { best_of_all, is_allowed, made_up, rank }
 
 const welcome = Section { title: "Welcome", minutes: 10, is_essential: true }
 
@@ -12,20 +12,51 @@ test "a plan may take the earlier of two sections that teach the same thing" (ai
     section_of("Paths, briskly", 15, gives: "paths"),
     Section { title: "Hunt", minutes: 15, needs: ["paths"], is_exercise: true },
   ]
-  expect best_plan(lesson, day_of(45), aim) == some([1])
-  expect best_plan(lesson, day_of(5), aim) is none
+  expect find(lesson, day_of(45)).keeping(aim) == some([1])
+  expect find(lesson, day_of(5)).keeping(aim) is none
 }
 
 test "of two plans that tie, the one that keeps the earlier section wins" (aim: Aim) {
   lesson = [welcome, section_of("Grep", 20, gives: "grep"), section_of("Find", 20, gives: "find")]
-  expect best_plan(lesson, day_of(30), aim) == some([2])
+  expect find(lesson, day_of(30)).keeping(aim) == some([2])
 }
 
 test "cutting the whole lesson isn't a plan" (aim: Aim) {
-  expect best_plan([section_of("Loops", 30)], day_of(20), aim) is none
+  expect find([section_of("Loops", 30)], day_of(20)).keeping(aim) is none
 }
 
 test "each plan is the one that trying every set of sections gives" (seed: u64, aim: Aim) {
   (lesson, hours) = made_up(seed, each(3, 6, 9))
-  expect best_plan(lesson, hours, aim) == best_of_all(lesson, hours, aim)
+  expect find(lesson, hours).keeping(aim) == best_of_all(lesson, hours, aim)
+}
+
+test "in a long lesson, each plan is sound and has no section to put back" (seed: u64) {
+  (lesson, hours) = made_up(seed, 30)
+  found = find(lesson, hours)
+  for aim in Aim.all {
+    taken = found.keeping(aim) else continue
+    expect is_allowed(lesson, taken, hours, aim) and taken == taken.sorted()
+    for spared in taken {
+      expect not is_allowed(lesson, taken.filter(at => at != spared), hours, aim)
+    }
+  }
+
+  if found.practice is some(practice) {
+    expect found.topics is some(best) and rank(lesson, best) <= rank(lesson, practice)
+  }
+}
+
+test "everything is tried up to 18 sections that aren't essential, however many others there are" {
+  lesson = List.filled(42, welcome) + List.filled(18, section_of("Aside", 5))
+  expect tries_everything(lesson) and not tries_everything(lesson + [section_of("Aside", 5)])
+}
+
+test "the quicker search seldom falls short of the best" {
+  var misses = 0
+  for seed in 0..100 {
+    (lesson, hours) = made_up(u64(seed), 12)
+    if good_plans(lesson, hours) != find(lesson, hours) { misses += 1 }
+  }
+
+  expect misses <= 5
 }

@@ -46,7 +46,7 @@ fn providers_of(lesson: [Section], name: Text, end: Size) -> List<Int> {
 
 fn is_gone(group: [Int], is_cut: [Bool]) -> Bool { group.all(at => is_cut[at]) }
 
-type Search { lesson: [Section], day: Day, aim: Aim, ties: List<Ties> }
+type Search { lesson: [Section], day: Day, aim: Aim, ties: [Ties] }
 
 fn Search.is_short(self, draft: Draft, at: Int) -> Bool {
   @ties[at].providers.any(group => is_gone(group, draft.is_cut))

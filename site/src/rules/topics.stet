@@ -1,5 +1,5 @@
 // Cutting a section with all that rests on it, and what learners lose by that.
-import ./cuts { is_still_provided_before, loses, strands_nothing, without }
+import ./cuts { is_still_provided_before, loses, without }
 import ./needs { is_provided_before }
 import ./section { Section, is_file }
 
@@ -17,7 +17,7 @@ pub spec fn is_left_short(lesson: [Section], taken: [Int], position: Int) -> Boo
 pub spec fn may_go(lesson: [Section], taken: [Int]) -> Bool {
   (every at in taken { 0 <= at < lesson.size and not lesson[at].is_essential })
     and taken.all_distinct(at => at)
-    and strands_nothing(lesson, taken)
+    and every at in 0..lesson.size { taken.has(at) or not is_left_short(lesson, taken, at) }
 }
 
 // The section at `start`, then each that this leaves short, and so on.

@@ -1,0 +1,138 @@
+// Finding a good plan, where there are too many sections to try everything.
+part of plans
+
+// More piles find slightly better plans, and take longer in proportion.
+const most_piles = 400
+
+fn good_plans(lesson: [Section], day: Day) -> Plans {
+  claim every aim: Aim {
+    if result.keeping(aim) is some(taken) { is_lean_plan(lesson, taken, day, aim) }
+  }
+
+  claim if result.topics is none { cuts.cannot_fit(lesson, cuts.safe_cuts(lesson), day) }
+
+  ties = ties_in(lesson)
+  starts = optional_sections(lesson)
+  var proposals = List<List<Int>>()
+  for aim in Aim.all {
+    search = Search { lesson, day, aim, ties }
+    if search.pile_up(starts) is some(taken) { proposals.push(taken) }
+    if search.pile_up(starts.reversed()) is some(taken) { proposals.push(taken) }
+  }
+
+  if best_among(lesson, proposals, day, :topics) is none
+      and cuts.cuts_to_fit(lesson, day) is some(safe) {
+    proposals.push(safe)
+  }
+
+  // A plan that keeps the practice is a plan too, so the other one mustn't be worse.
+  practice = best_among(lesson, proposals, day, :practice)
+  if practice is some(taken) { proposals.push(taken) }
+  best = best_among(lesson, proposals, day, :topics)
+  is_both = best is some(taken) and allows(lesson, taken, day, :practice)
+  Plans { topics: best, practice: if is_both { best } else { practice } }
+}
+
+// Piles topic cuts on each other, in the order of `starts`, until the day fits. Of the piles that
+// save about the same time it goes on with only the cheapest. It's just a proposal, to be checked.
+fn Search.pile_up(self, starts: [Int]) -> List<Int>? {
+  band = 1 + @lesson.sum(section => section.minutes) / most_piles
+  var cheapest = Map<Int, Draft>(), best: Draft? = none
+
+  // In a very short day, only the pile that takes all that it can may fit.
+  var deepest = Draft(@lesson.size)
+  for start in starts {
+    if @aim == :practice and @lesson[start].is_exercise { continue }
+    for pile in cheapest.values() + [copy deepest, Draft(@lesson.size)] {
+      more = @cut_topic(pile, start) else continue
+      if more.minutes() > deepest.minutes() { deepest = copy more }
+      if not more.beats(best) { continue }
+
+      if @fits(more) {
+        best = more
+      } else if more.beats(cheapest.get(more.minutes() / band)) {
+        cheapest[more.minutes() / band] = more
+      }
+    }
+  }
+
+  best?.taken()
+}
+
+fn Draft.minutes(self) -> Int { @cost.2 }
+
+fn Draft.beats(self, rival: read Draft?) -> Bool {
+  other = rival else return true
+  if @cost == other.cost { @is_cut < other.is_cut } else { @cost < other.cost }
+}
+
+// Returns none if that would take an essential section.
+fn Search.cut_topic(self, take pile: Draft, start: Int) -> Draft? {
+  for at in start..@lesson.size {
+    if not pile.is_cut[at] and (at == start or @is_short(pile, at)) {
+      if @lesson[at].is_essential { return none }
+      pile = @cut(pile, at)
+    }
+  }
+
+  pile
+}
+
+fn Search.fits(self, draft: Draft) -> Bool {
+  var pace = Pace(@day)
+  for at, section in @lesson {
+    if not draft.is_cut[at] { pace = pace.after(section.minutes, @day) }
+  }
+
+  pace.stretch > 0 and pace.now <= @day.end
+}
+
+// The best of the proposals that are plans, once all that can be has been put back.
+fn best_among(lesson: [Section], proposals: [List<Int>], day: Day, aim: Aim) -> List<Int>? {
+  claim (result is none) == every taken in proposals { not is_plan(lesson, taken, day, aim) }
+  claim if result is some(taken) { is_lean_plan(lesson, taken, day, aim) }
+
+  var found = List<List<Int>>()
+  for taken in proposals {
+    if allows(lesson, taken, day, aim) { found.push(put_back(lesson, taken, day, aim)) }
+  }
+
+  found.min_by(
+    taken => (
+      topics.lost_ideas(lesson, taken).size,
+      taken.sum(at => practice_minutes(lesson[at])),
+      taken.sum(at => lesson[at].minutes),
+      taken.map(at => -at),
+    )
+  )
+}
+
+// One section that's put back can save a break, or provide for another that has been tried already.
+fn put_back(lesson: [Section], proposed: [Int], day: Day, aim: Aim) -> List<Int> {
+  proved require is_plan(lesson, proposed, day, aim)
+  claim is_lean_plan(lesson, result, day, aim)
+
+  var taken: List<Int> = copy proposed
+  loop {
+    spared = taken.first_where(at => allows(lesson, all_but(taken, at), day, aim)) else return taken
+    taken = all_but(taken, spared)
+  }
+}
+
+fn all_but(taken: [Int], spared: Int) -> List<Int> { taken.filter(at => at != spared) }
+
+fn allows(lesson: [Section], taken: [Int], day: Day, aim: Aim) -> Bool {
+  claim result == is_plan(lesson, taken, day, aim)
+
+  if not taken.all(at => 0 <= at < lesson.size and not lesson[at].is_essential) { return false }
+  if Set.of(taken).size < taken.size or cuts.without(lesson, taken).is_empty() { return false }
+  if not cuts.fits_without(lesson, taken, day) { return false }
+
+  for at, section in lesson {
+    is_short = section.needs.any(name => cuts.loses(lesson, taken, name, at))
+    if is_short and not taken.has(at) { return false }
+    if aim == :practice and section.is_exercise and taken.has(at) and not is_short { return false }
+  }
+
+  true
+}
