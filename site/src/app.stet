@@ -12,7 +12,7 @@ import ./views/day_settings { DaySettings }
 import ./views/handout_sheet { HandoutSheet }
 import ./views/ideas { Ideas }
 import ./views/loom { Loom }
-import ./views/offers { TopicCuts }
+import ./views/offers { FitTheDay, TopicCuts }
 import ./views/running_order { LessonSoFar, RunningOrder }
 import ./views/safe_cuts { SafeCuts }
 import ./views/section_form { SectionDialog }
@@ -93,7 +93,13 @@ view CurrentStage() {
     </div>
     :timetable => <div class="with-aside">
       <RunningOrder/>
-      <aside class="follows"><Checklist/><DaySettings/><SafeCuts/><TopicCuts/></aside>
+      <aside class="follows">
+        <Checklist/>
+        if workshop.review.spare_minutes() < 0 { <FitTheDay/> }
+        <DaySettings/>
+        <SafeCuts/>
+        <TopicCuts/>
+      </aside>
     </div>
     :ideas => <Ideas/>
     :handout => <HandoutSheet/>

@@ -30,3 +30,8 @@ pub fn show_cuts() {
   go_to(:timetable)
   Window.focus("safe-cuts")
 }
+
+pub fn show_plans() {
+  go_to(:timetable)
+  Window.focus("plans")
+}

@@ -4,6 +4,7 @@ import ./day { clock_text }
 import ./merge { Merge, lacks, sections_of }
 import ./needs { is_gap, is_in_teaching_order }
 import ./pair { Entry }
+import ./plans { Aim }
 import ./review { Review }
 import ./section { is_file }
 import ./timetable { Slot }
@@ -99,18 +100,6 @@ pub fn safe_cuts(merge: Merge) -> List<Cut> {
 
   lesson = merge.lesson()
   cuts.safe_cuts(sections_of(lesson)).map(position => cut_of(merge, lesson, [position]))
-}
-
-pub fn cut_to_fit(merge: Merge) -> Cut? {
-  claim (result is none) == (cuts.cuts_to_fit(sections_of(merge.lesson()), merge.day) is none)
-  claim if result is some(cut) {
-    cut.does_what_it_says(merge)
-      and cut.ends_at <= merge.day.end
-      and every id in cut.ids() { is_suggested(merge, id) }
-  }
-
-  lesson = merge.lesson()
-  cut_of(merge, lesson, try cuts.cuts_to_fit(sections_of(lesson), merge.day))
 }
 
 spec fn is_suggested(merge: Merge, id: Int) -> Bool {

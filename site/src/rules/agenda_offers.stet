@@ -1,4 +1,4 @@
-// The topic cuts as they're listed.
+// The topic cuts and the plans as they're listed.
 part of agenda
 
 // A cut of several sections at once, with what it would cost the learners.
@@ -39,6 +39,81 @@ pub fn topic_cuts(merge: Merge) -> List<Offer> {
   if not merge.review().gaps.is_empty() { return [] }
   lesson = merge.lesson()
   topics.topic_cuts(sections_of(lesson)).map(positions => offer_of(merge, lesson, positions))
+}
+
+// A plan has both aims if they come out the same.
+pub data Plan { aims: List<Aim>, offer: Offer, exercises_left: Int }
+
+pub fn plans_to_fit(merge: Merge) -> List<Plan> {
+  spec is_due = merge.review().gaps.is_empty() and merge.review().timetable.end() > merge.day.end
+  claim if not is_due { result.is_empty() }
+  claim if is_due {
+    lists(result, plans.find(sections_of(merge.lesson()), merge.day), merge.lesson())
+  }
+
+  claim every plan in result { plan.keeps_its_word(merge) }
+
+  checked = merge.review()
+  if not checked.gaps.is_empty() or checked.spare_minutes() >= 0 { return [] }
+
+  lesson = merge.lesson()
+  found = plans.find(sections_of(lesson), merge.day)
+  if found.topics is some(taken) and found.practice == found.topics {
+    return [plan_of(merge, lesson, taken, [:topics, :practice])]
+  }
+
+  var listed = List<Plan>()
+  if found.topics is some(taken) { listed.push(plan_of(merge, lesson, taken, [:topics])) }
+  if found.practice is some(taken) { listed.push(plan_of(merge, lesson, taken, [:practice])) }
+  listed
+}
+
+// Whether each plan that was found is listed once, under its own name.
+spec fn lists(listed: [Plan], found: plans.Plans, lesson: [Entry]) -> Bool {
+  every aim: Aim {
+    listed.count(plan => plan.aims.has(aim)) == (if found.keeping(aim) is none { 0 } else { 1 })
+      and every plan in listed {
+        if plan.aims.has(aim) and found.keeping(aim) is some(taken) {
+          every at, entry in lesson { plan.offer.cut.entries.has(entry) == taken.has(at) }
+        }
+      }
+  }
+}
+
+spec fn Plan.keeps_its_word(self, merge: Merge) -> Bool {
+  left = merge.without(@offer.cut.ids()).lesson()
+  @offer.is_true_of(merge)
+    and @offer.is_harmless_to(merge)
+    and @offer.cut.ends_at <= merge.day.end
+    and not left.is_empty()
+    and @exercises_left == left.count(entry => entry.section.is_exercise)
+    and if @aims.has(:practice) { not wastes_an_exercise(merge.lesson(), @offer.cut.entries) }
+}
+
+// The harm: an exercise goes, though the sections that stay would have prepared learners for it.
+spec fn wastes_an_exercise(lesson: [Entry], gone: [Entry]) -> Bool {
+  any at, entry in lesson {
+    gone.has(entry) and entry.section.is_exercise and every name in entry.section.needs {
+      any earlier in 0..at {
+        not gone.has(lesson[earlier]) and lesson[earlier].section.provides.has(name)
+      }
+    }
+  }
+}
+
+fn plan_of(merge: Merge, lesson: [Entry], positions: [Int], take aims: List<Aim>) -> Plan {
+  proved require lesson == merge.lesson() and is_in_teaching_order(sections_of(lesson))
+  proved require plans.is_plan(sections_of(lesson), positions, merge.day, :topics)
+  proved require if aims.has(:practice) {
+    plans.is_plan(sections_of(lesson), positions, merge.day, :practice)
+  }
+
+  claim result.aims == aims and result.keeps_its_word(merge)
+  claim every at, entry in lesson { result.offer.cut.entries.has(entry) == positions.has(at) }
+
+  left = cuts.without(sections_of(lesson), positions)
+  offer = offer_of(merge, lesson, positions)
+  Plan { aims, offer, exercises_left: left.count(kept => kept.is_exercise) }
 }
 
 fn offer_of(merge: Merge, lesson: [Entry], positions: [Int]) -> Offer {

@@ -92,6 +92,8 @@ view Length() {
   } else if @spare < 0 {
     <Check is_met={false} title="It runs {length_text(-@spare)} over">
       <p>"It ends at {@ends}, and the day ends at {@limit}."</p>
+      <button class="link" on.click={navigation.show_plans()}>"See the plans"</button>
+      " · "
       <button class="link" on.click={navigation.show_cuts()}>"See the safe cuts"</button>
     </Check>
   } else {

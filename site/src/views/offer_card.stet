@@ -1,4 +1,4 @@
-// A topic cut, with all that it would take.
+// A topic cut or a plan, with all that it would take.
 import icons { Icon }
 import ../rules/agenda { Offer }
 import ../rules/day { clock_text }
@@ -10,7 +10,7 @@ import ./safe_cuts { make_cut }
 const most_sections = 5
 const most_ideas = 12
 
-pub view OfferCard(offer: Offer, title: Str, button_label: Str) {
+pub view OfferCard(offer: Offer, title: Str, button_label: Str, exercises_left: Int? = none) {
   var is_unfolded = false
   var has_pointer = false
   var has_focus = false
@@ -52,7 +52,10 @@ pub view OfferCard(offer: Offer, title: Str, button_label: Str) {
         "Cut"
       </button>
     </header>
-    <p class="losses">{loss_text(@ideas, @is_unfolded)}</p>
+    <p class="losses">
+      {loss_text(@ideas, @is_unfolded)}
+      if exercises_left is some(count) { " {count.with_noun("exercise stays", "exercises stay")}." }
+    </p>
     <ol>
       for at, entry in @entries[..@listed] {
         <li><time>{clock_text(offer.cut.starts[at])}</time>" "<span>{entry.section.title}</span></li>

@@ -1,6 +1,7 @@
 // The cuts that take several sections at once.
 import ../rules/agenda
 import ../rules/day { clock_text }
+import ../rules/plans
 import ../workshop
 import ./offer_card { FoldButton, OfferCard }
 
@@ -36,4 +37,45 @@ pub view TopicCuts() {
       }
     }
   </section>
+}
+
+pub view FitTheDay() {
+  <section id="plans" class="sheet" tabindex="-1">
+    <h2>"Fit the day"</h2>
+    if workshop.review.gaps.is_empty() {
+      <PlanList/>
+    } else {
+      <p>"Mend the unmet needs first. Until then, no plan is offered."</p>
+    }
+  </section>
+}
+
+view PlanList() {
+  live found = agenda.plans_to_fit(workshop.current)
+  live is_sure = plans.tries_everything(workshop.review.lesson)
+  live no_plan = if @is_sure { "There’s no plan" } else { "No plan was found" }
+
+  if @found.is_empty() {
+    <p>"{@no_plan} that fits the day. You can shorten sections or lengthen the day."</p>
+  } else {
+    <ul>
+      for plan in @found key plan.aims[0] {
+        names = plan.aims.map(aim => aim.label).join(" · ")
+        <OfferCard
+          offer={plan.offer}
+          title={names}
+          button_label="Cut to fit: {names}"
+          exercises_left={plan.exercises_left}
+        />
+      }
+    </ul>
+    if not @found.any(plan => plan.aims.has(:practice)) {
+      <p>"{@no_plan} that keeps the practice."</p>
+    }
+  }
+  if not @is_sure {
+    <p>
+      "More than {plans.most_to_try} sections aren’t essential, so the page hasn’t tried everything."
+    </p>
+  }
 }

@@ -1,5 +1,7 @@
 import test_tabs { BrowserTab, css, open_tab }
+import ../rules/day { Day }
 import ../rules/helpers { merge_of, section_of }
+import ../rules/section { Section }
 import ./saved_tab { open_on }
 
 with test_tabs
@@ -119,4 +121,155 @@ test "the marks follow a cut that changes, and don't outlast one that's made" {
   tab.press("enter")
   tab.press("ctrl+z")
   expect tab.count(css(".slot")) == 12 and marked(tab).is_empty()
+}
+
+fn end_day(tab: BrowserTab, time: Str, skips_lunch: Bool = false) {
+  tab.click("Change the day")
+  tab.type("Ends by", time)
+  if skips_lunch { tab.click("Stop for lunch") }
+  tab.click("Save")
+}
+
+const plans_for_half_past_one: List<Text> = [
+  "Keep the topics",
+  "2 sections, 45 min, to end at 13:30",
+  "Loses no idea. 2 exercises stay.",
+  "12:50 Rename 200 recordings",
+  "13:40 Tally the whole survey",
+  "Keep the practice",
+  "2 sections, 55 min, to end at 13:20",
+  "Loses scripts. 3 exercises stay.",
+  "13:10 Shell scripts",
+  "13:40 Tally the whole survey",
+]
+
+test "two plans come when the day is too short, and each marks and takes just what it shows" {
+  set_time_limit(120s)
+  tab = open_mayas_way()
+  expect tab.count(css("#plans")) == 0
+  end_day(tab, "13:30")
+  expect lines_of(tab, "#plans .offer") == plans_for_half_past_one
+  expect tab.count(css("#plans > p")) == 0 and tab.count(css("#topic-cuts .offer")) == 6
+
+  (name, first, end) = each(
+    ("Keep the topics", "Rename 200 recordings", "13:30"),
+    ("Keep the practice", "Shell scripts", "13:20"),
+  )
+  taken: List<Text> = [first, "Tally the whole survey"]
+  before = tab.texts(css(".slot strong"))
+  tab.hover("Cut to fit: {name}")
+  expect marked(tab) == taken
+  tab.click("Cut to fit: {name}")
+  expect tab.texts(css(".slot strong")) == before.filter(title => not taken.has(title))
+  expect tab.has_text(css(".totals"), "09:00 to {end}") and tab.count(css("#plans, .late")) == 0
+  expect tab.texts(css(".verdict")) == ["Ready to teach"]
+
+  tab.click("Undo")
+  expect tab.texts(css(".slot strong")) == before
+}
+
+test "the checklist leads to the plans" {
+  tab = open_mayas_way()
+  end_day(tab, "13:30")
+  tab.click("Compare")
+  tab.click("See the plans")
+  expect tab.is_focused(css("#plans"))
+}
+
+test "the plans follow the day, down to a morning" {
+  tab = open_mayas_way()
+  end_day(tab, "13:30")
+  end_day(tab, "12:00", skips_lunch: true)
+  expect lines_of(tab, "#plans .offer") == [
+    "Keep the topics",
+    "4 sections, 90 min, to end at 12:00",
+    "Loses scripts. 1 exercise stays.",
+    "11:20 The busiest site",
+    "12:20 Rename 200 recordings",
+    "12:40 Shell scripts",
+    "13:10 Tally the whole survey",
+    "Keep the practice",
+    "4 sections, 100 min, to end at 11:50",
+    "Loses pipes, sort and scripts. 2 exercises stay.",
+    "10:50 Pipes and filters",
+    "11:20 The busiest site",
+    "12:40 Shell scripts",
+    "13:10 Tally the whole survey",
+  ]
+}
+
+test "an essential exercise keeps all that it rests on, so no plan keeps the practice" {
+  tab = open_mayas_way()
+  end_day(tab, "13:30")
+  tab.click("Edit Maya’s Tally the whole survey")
+  tab.click("Essential, so never suggested as a cut")
+  tab.click("Save")
+  expect tab.has_text(css("#topic-cuts"), "There are none.")
+  expect lines_of(tab, ".offer") == [
+    "Keep the topics",
+    "3 sections, 50 min, to end at 13:25",
+    "Loses no idea. 1 exercise stays.",
+    "09:40 Treasure hunt",
+    "11:20 The busiest site",
+    "12:50 Rename 200 recordings",
+  ]
+  expect tab.texts(css("#plans > p")) == ["There’s no plan that keeps the practice."]
+}
+
+test "nothing is offered while a move leaves a need unmet, and Undo brings the plans back" {
+  set_time_limit(120s)
+  tab = open_mayas_way()
+  end_day(tab, "13:30")
+  tab.press_in("Move Treasure hunt", "space")
+  tab.press("up")
+  tab.press("space")
+  expect tab.count(css(".offer")) == 0
+  expect tab.has_text(css("#plans"), "Mend the unmet needs first.")
+  expect tab.has_text(css("#topic-cuts"), "Mend the unmet needs first.")
+  tab.click("Undo")
+  expect lines_of(tab, "#plans .offer") == plans_for_half_past_one
+}
+
+// Both versions have a welcome of 10 minutes, and then these sections.
+fn open_with(rest: [Section], minutes: Int) -> BrowserTab {
+  lesson = [Section { title: "Welcome", minutes: 10, is_essential: true }] + rest
+  var merge = merge_of(lesson, lesson)
+  merge.day = Day { end: 9 * 60 + minutes, lunch: none }
+  tab = open_on(merge)
+  tab.click("Timetable")
+  tab
+}
+
+test "plans that come out the same are shown once, and the page says when there's none" {
+  tab = open_with(
+    [
+      section_of("Paths, slowly", 30, gives: "paths"),
+      section_of("Paths, briskly", 15, gives: "paths"),
+      Section { title: "Hunt", minutes: 15, needs: ["paths"], is_exercise: true },
+    ],
+    45,
+  )
+  expect lines_of(tab, ".offer") == [
+    "Keep the topics · Keep the practice",
+    "1 section, 30 min, to end at 09:40",
+    "Loses no idea. 1 exercise stays.",
+    "09:10 Paths, slowly",
+  ]
+  expect tab.count(css("#plans > p")) == 0
+  end_day(tab, "09:05")
+  expect tab.count(css(".offer")) == 0
+  expect tab.has_text(css("#plans"), "There’s no plan that fits the day.")
+}
+
+test "past 18 sections the page says that it hasn't tried everything, and not that there's no plan" {
+  set_time_limit(120s)
+  size = each(18, 19)
+  tab = open_with(List.filled_by(size, at => section_of("Step {at}", 4, gives: "i{at}")), 50)
+  expect tab.texts(css("#plans .offer li"))[0] == "09:50 Step 10"
+  expect tab.has_text(css("#plans"), "hasn’t tried everything") == (size == 19)
+  end_day(tab, "09:05")
+  expect tab.has_text(
+    css("#plans"),
+    if size == 19 { "No plan was found" } else { "There’s no plan" },
+  )
 }

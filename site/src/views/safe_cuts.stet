@@ -1,9 +1,8 @@
-// The sections that can go without stranding anything, and a way to fit the day.
+// The sections that can go without stranding anything.
 import icons { Icon }
 import ../rules/agenda { Cut }
 import ../rules/day { clock_text }
 import ../spotlight
-import ../words { and_list }
 import ../workshop
 
 pub view SafeCuts() {
@@ -11,7 +10,6 @@ pub view SafeCuts() {
 
   <section id="safe-cuts" class="sheet" tabindex="-1">
     <h2>"Safe cuts"</h2>
-    if workshop.review.spare_minutes() < 0 { <FitTheDay/> }
     if @offered.is_empty() {
       <p class="hint">"There are none. Every section is essential, or another depends on it."</p>
     } else {
@@ -40,19 +38,6 @@ view CutLine(cut: Cut) {
       "Cut"
     </button>
   </li>
-}
-
-view FitTheDay() {
-  <div class="fit">
-    if agenda.cut_to_fit(workshop.current) is some(cut) {
-      <p>"Without {and_list(cut.labels())}, the lesson ends at {clock_text(cut.ends_at)}."</p>
-      <button class="primary small" on.click={make_cut(cut)}>"Cut to fit the day"</button>
-    } else {
-      <p>
-        "The safe cuts aren’t enough to fit the day, in any combination. Making one may free others, or you can shorten sections or lengthen the day."
-      </p>
-    }
-  </div>
 }
 
 pub fn make_cut(cut: Cut) {

@@ -28,16 +28,6 @@ test "only sections that nothing depends on are offered, each with the end that 
   ]
 }
 
-test "cutting to fit makes the cut that it names, and the lesson is then ready" {
-  tab = open_long_lesson()
-  expect tab.is_visible("Without “Treasure hunt” at 09:35, the lesson ends at 15:00.")
-  tab.click("Cut to fit the day")
-  expect not tab.texts(css(".slot strong")).has("Treasure hunt")
-  expect tab.is_visible("It ends at 15:00, with nothing to spare.")
-  expect tab.count(css(".late")) == 0 and tab.count(css(".fit")) == 0
-  expect tab.texts(css(".verdict")) == ["Ready to teach"]
-}
-
 test "taking every cut that's offered never strands anything, down to the essentials" {
   tab = open_long_lesson()
   while tab.count(css("#safe-cuts li")) > 0 {
@@ -50,28 +40,7 @@ test "taking every cut that's offered never strands anything, down to the essent
 
 test "a double click cuts one section" {
   tab = open_long_lesson()
-  tab.click("Cut to fit the day")
+  tab.click("Cut to fit: Keep the topics")
   tab.double_click("Cut The busiest site for owls")
   expect tab.count(css(".slot")) == 12
-}
-
-test "it says so when the safe cuts aren't enough" {
-  tab = open_long_lesson()
-  tab.click("Change the day")
-  tab.type("Ends by", "13:00")
-  tab.click("Save")
-  expect tab.has_text(css(".fit"), "aren’t enough") and tab.count(css(".fit button")) == 0
-}
-
-test "cutting to fit makes every cut that it names" {
-  tab = open_long_lesson()
-  tab.click("Change the day")
-  tab.type("Ends by", "14:40")
-  tab.click("Save")
-  expect tab.is_visible(
-    "Without “Treasure hunt” at 09:35 and “Rename 200 recordings” at 13:35, the lesson ends at 14:40."
-  )
-  tab.click("Cut to fit the day")
-  expect tab.is_visible("It ends at 14:40, with nothing to spare.")
-  expect tab.texts(css(".verdict")) == ["Ready to teach"]
 }
