@@ -1,4 +1,5 @@
-// Choosing among the safe cuts, so that the lesson ends within the day.
+// Choosing among the safe cuts, so that the lesson ends within the day. A plan falls back on
+// these if it can't try everything, and finds nothing else.
 part of cuts
 
 // Picks safe cuts that bring the lesson within the day, and leave something to teach.
@@ -12,51 +13,16 @@ pub fn cuts_to_fit(lesson: [Section], day: Day) -> List<Int>? {
     strands_nothing(lesson, cuts) and fits_without(lesson, cuts, day) and cuts.size < lesson.size
   }
 
-  claim if result is some(cuts) {
-    cuts.all_distinct(cut => cut) and not can_put_one_back(lesson, cuts, day)
-  }
+  claim if result is some(cuts) { cuts.all_distinct(cut => cut) }
 
   // It gives up only if no combination of the suggestions would do.
   claim if result is none { cannot_fit(lesson, offered, day) }
 
   suggested = safe_cuts(lesson)
-  cuts = put_back(lesson, suggested, day)
-  if cuts.size < lesson.size and fits_without(lesson, cuts, day) { return cuts }
+  if suggested.size < lesson.size and fits_without(lesson, suggested, day) { return suggested }
 
   // A cut can move lunch and so cost a break, so fewer cuts may fit where all of them don't.
-  put_back(lesson, try search(lesson, suggested, day), day)
-}
-
-// Puts sections back while there's room: teaching before exercises, and long before short. One
-// that's put back can save a break, and so make room for a section that has been tried already.
-fn put_back(lesson: [Section], made: [Int], day: Day) -> List<Int> {
-  proved require made.all_distinct(cut => cut) and every cut in made { 0 <= cut < lesson.size }
-  claim result.size <= made.size and every cut in result { made.has(cut) }
-  claim result.all_distinct(cut => cut) and not can_put_one_back(lesson, result, day)
-  claim result == made or fits_without(lesson, result, day)
-
-  var cuts: List<Int> = copy made
-  loop {
-    // Nothing is put back unless the day then fits.
-    invariant cuts == made or fits_without(lesson, cuts, day)
-
-    spec before = cuts
-    count = cuts.size
-    turns = cuts.sorted_by(cut => (lesson[cut].is_exercise, -lesson[cut].minutes))
-    for turn, spared in turns {
-      invariant cuts == before or (cuts.size < count and fits_without(lesson, cuts, day))
-      invariant if cuts.size == count {
-        every tried in turns[..turn] {
-          not fits_without(lesson, before.filter(cut => cut != tried), day)
-        }
-      }
-
-      fewer = cuts.filter(cut => cut != spared)
-      if fits_without(lesson, fewer, day) { cuts = fewer }
-    }
-
-    if cuts.size == count { return cuts }
-  }
+  search(lesson, suggested, day)
 }
 
 // Whether making just the `taken` cuts leaves something to teach, and that ends within the day.
@@ -197,10 +163,6 @@ pub proof fn a_fit_is_never_missed(lesson: [Section], day: Day, taken: [Int]) {
   claim cuts_to_fit(lesson, day) is not none
 
   same_pace(lesson, taken, lesson.size, day)
-}
-
-spec fn can_put_one_back(lesson: [Section], cuts: [Int], day: Day) -> Bool {
-  any spared in cuts { fits_without(lesson, cuts.filter(cut => cut != spared), day) }
 }
 
 pub fn fits_without(lesson: [Section], cuts: [Int], day: Day) -> Bool {

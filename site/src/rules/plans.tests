@@ -1,5 +1,6 @@
 import ./helpers { section_of }
 import ./plans_model { best_of_all, is_allowed, made_up, rank }
+import ./section { Minutes }
 
 const welcome = Section { title: "Welcome", minutes: 10, is_essential: true }
 
@@ -22,7 +23,7 @@ test "of two plans that tie, the one that keeps the earlier section wins" (aim: 
 }
 
 test "cutting the whole lesson isn't a plan" (aim: Aim) {
-  expect find([section_of("Loops", 30)], day_of(20)).keeping(aim) is none
+  expect find(List.filled(each(1, 19), section_of("Loops", 30)), day_of(20)).keeping(aim) is none
 }
 
 test "each plan is the one that trying every set of sections gives" (seed: u64, aim: Aim) {
@@ -59,4 +60,35 @@ test "the quicker search seldom falls short of the best" {
   }
 
   expect misses <= 5
+}
+
+// Nothing here needs anything, so the safe cuts are just the `optional` positions. It's tried as
+// it is, and with 18 more sections that have to go, which leaves it to the quicker search.
+fn cut_from(lengths: [Minutes], optional: [Int], hours: Day) -> List<Int>? {
+  lesson = List.filled_by(lengths.size, at => {
+    Section { title: "Part {at}", minutes: lengths[at], is_essential: not optional.has(at) }
+  })
+
+  padding = List.filled(each(0, 18), section_of("Far too long", 1000))
+  (try find(lesson + padding, hours).topics).filter(at => at < lesson.size)
+}
+
+test "the day is fitted even where one cut too many would cost a break" {
+  // With the 10 minutes at position 1, lunch is also the only rest that the morning needs.
+  expect cut_from([60, 10, 60, 45, 20, 40, 15, 10], [0, 1, 4], Day { end: 13 * 60 }) == some([0, 4])
+}
+
+test "a cut is taken back if putting back another has made room for it" {
+  hours = Day { end: 13 * 60 + 30 }
+  expect cut_from([40, 40, 45, 40, 10, 60, 15], [0, 3, 4, 5], hours) == some([3])
+}
+
+test "the day is fitted even where two of the cuts have to be left unmade" {
+  // Together, the two short sections let lunch be the second rest, and neither does alone.
+  expect cut_from([60, 5, 60, 5, 60, 20, 10], [1, 3, 6], Day { end: 13 * 60 + 30 }) == some([6])
+}
+
+test "safe cuts that fit are found, even where piling up topic cuts misses them" {
+  hours = Day { end: 13 * 60 + 20 }
+  expect cut_from([5, 60, 50, 10, 20, 40, 5, 20], [0, 3, 6], hours) == some([0, 6])
 }
