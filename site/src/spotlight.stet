@@ -17,7 +17,10 @@ pub live marked: List<Int> = @previews.last() else []
 // Marks the sections until the task that calls this is stopped.
 pub fn keep_marked(take ids: List<Int>) {
   @previews.push(ids)
-  on_exit(() => { _ = @previews.remove(@previews.find(ids) else panic("these were marked")) })
+  on_exit(() => {
+    _ = @previews.remove(@previews.find(ids) else panic("these were marked"))
+  })
+
   await until false
 }
 

@@ -6,7 +6,7 @@ import ./needs { is_gap, is_in_teaching_order }
 import ./pair { Entry }
 import ./plans { Aim }
 import ./review { Review }
-import ./section { is_file }
+import ./section { Section, is_file }
 import ./timetable { Slot }
 import ./topics
 

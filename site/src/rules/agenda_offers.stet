@@ -5,19 +5,28 @@ part of agenda
 pub data Offer { cut: Cut, minutes: Int, lost_ideas: List<Text> }
 
 spec fn teaches(merge: Merge, name: Text) -> Bool {
-  any entry in merge.lesson() { entry.section.provides.has(name) }
+  any taught in sections_of(merge.lesson()) { taught.provides.has(name) }
+}
+
+spec fn end_of(merge: Merge) -> Int {
+  timetable.pace_after(sections_of(merge.lesson()), merge.day).now
+}
+
+pub proof fn that_is_the_end_that_is_shown(merge: Merge) {
+  claim merge.review().timetable.end() == end_of(merge)
 }
 
 // Whether taking the offer does just what it shows.
 spec fn Offer.is_true_of(self, merge: Merge) -> Bool {
-  @cut.does_what_it_says(merge)
+  after = merge.without(@cut.ids())
+  (every entry in @cut.entries { merge.lesson().has(entry) })
+    and after.lesson() == merge.lesson().filter(entry => not @cut.entries.has(entry))
+    and end_of(after) == @cut.ends_at
     and @cut.entries.all_distinct(entry => entry.id)
     and @minutes == @cut.entries.sum(entry => entry.section.minutes)
     and every name: Text {
       @lost_ideas.has(name)
-        == (not is_file(name)
-          and teaches(merge, name)
-          and not teaches(merge.without(@cut.ids()), name))
+        == (not is_file(name) and teaches(merge, name) and not teaches(after, name))
     }
 }
 
@@ -38,7 +47,12 @@ pub fn topic_cuts(merge: Merge) -> List<Offer> {
 
   if not merge.review().gaps.is_empty() { return [] }
   lesson = merge.lesson()
-  topics.topic_cuts(sections_of(lesson)).map(positions => offer_of(merge, lesson, positions))
+  var offers = List<Offer>()
+  for positions in topics.topic_cuts(sections_of(lesson)) {
+    offers.push(offer_of(merge, lesson, positions))
+  }
+
+  offers
 }
 
 // A plan has both aims if they come out the same.
@@ -68,9 +82,9 @@ pub fn plans_to_fit(merge: Merge) -> List<Plan> {
   listed
 }
 
-// Whether each plan that was found is listed once, under its own name.
+// Whether each plan that was found is listed once, under its own name or both.
 spec fn lists(listed: [Plan], found: plans.Plans, lesson: [Entry]) -> Bool {
-  every aim: Aim {
+  (found.topics != found.practice or listed.size <= 1) and every aim: Aim {
     listed.count(plan => plan.aims.has(aim)) == (if found.keeping(aim) is none { 0 } else { 1 })
       and every plan in listed {
         if plan.aims.has(aim) and found.keeping(aim) is some(taken) {
@@ -81,12 +95,12 @@ spec fn lists(listed: [Plan], found: plans.Plans, lesson: [Entry]) -> Bool {
 }
 
 spec fn Plan.keeps_its_word(self, merge: Merge) -> Bool {
-  left = merge.without(@offer.cut.ids()).lesson()
+  left = sections_of(merge.without(@offer.cut.ids()).lesson())
   @offer.is_true_of(merge)
     and @offer.is_harmless_to(merge)
     and @offer.cut.ends_at <= merge.day.end
     and not left.is_empty()
-    and @exercises_left == left.count(entry => entry.section.is_exercise)
+    and @exercises_left == left.count(kept => kept.is_exercise)
     and if @aims.has(:practice) { not wastes_an_exercise(merge.lesson(), @offer.cut.entries) }
 }
 
@@ -113,6 +127,14 @@ fn plan_of(merge: Merge, lesson: [Entry], positions: [Int], take aims: List<Aim>
 
   left = cuts.without(sections_of(lesson), positions)
   offer = offer_of(merge, lesson, positions)
+  proof cutting_does_what_it_says(merge, lesson, positions, offer.cut)
+  proof cuts.same_pace(sections_of(lesson), positions, lesson.size, merge.day)
+  prove not left.is_empty() and offer.cut.ends_at <= merge.day.end
+  prove every at, entry in lesson { offer.cut.entries.has(entry) == positions.has(at) }
+  prove if aims.has(:practice) { not wastes_an_exercise(lesson, offer.cut.entries) } by {
+    no_exercise_is_wasted(lesson, sections_of(lesson), positions, offer.cut.entries)
+  }
+
   Plan { aims, offer, exercises_left: left.count(kept => kept.is_exercise) }
 }
 
@@ -124,5 +146,11 @@ fn offer_of(merge: Merge, lesson: [Entry], positions: [Int]) -> Offer {
 
   cut = cut_of(merge, lesson, positions)
   minutes = cut.entries.sum(entry => entry.section.minutes)
+  proof cutting_does_what_it_says(merge, lesson, positions, cut)
+  proof topics.what_is_still_taught(sections_of(lesson), positions)
+  proof topics.the_rest_can_be_taught(sections_of(lesson), positions, lesson.size)
+  prove cut.entries.all_distinct(entry => entry.id)
+  prove every entry in cut.entries { not entry.section.is_essential }
+  prove is_in_teaching_order(sections_of(merge.without(cut.ids()).lesson()))
   Offer { cut, minutes, lost_ideas: topics.lost_ideas(sections_of(lesson), positions) }
 }

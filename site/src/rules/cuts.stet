@@ -44,7 +44,7 @@ spec fn keeps_a_provider(lesson: [Section], cuts: [Int]) -> Bool {
   }
 }
 
-spec fn uncut(lesson: [Section], cuts: [Int]) -> [Section] {
+pub spec fn uncut(lesson: [Section], cuts: [Int]) -> [Section] {
   range_list(0, lesson.size).filter(at => not cuts.has(at)).map(at => lesson[at])
 }
 

@@ -143,7 +143,7 @@ fn ways_past(
 }
 
 // The minutes of the sections that can't be cut, from `start` on.
-pub fn fixed_minutes(lesson: [Section], offered: [Int], start: Int) -> Int {
+fn fixed_minutes(lesson: [Section], offered: [Int], start: Int) -> Int {
   proved require 0 <= start <= lesson.size
   claim result == range_list(start, lesson.size)
     .sum(at => if offered.has(at) { 0 } else { Int(lesson[at].minutes) })

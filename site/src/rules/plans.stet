@@ -1,5 +1,5 @@
 // Choosing which sections to cut, so that a lesson that runs over ends within the day.
-import ./cuts { fixed_minutes, is_still_provided_before, pace_without, would_fit }
+import ./cuts { is_still_provided_before, pace_without, would_fit }
 import ./day { Day }
 import ./needs { is_in_teaching_order }
 import ./section { Section }
@@ -8,6 +8,7 @@ import ./topics { ideas_in, is_left_short, may_go }
 
 part plans_piling
 part plans_search
+part proofs/plans
 
 // Everything is tried if no more than this many sections aren't essential.
 pub const most_to_try = 18
@@ -31,6 +32,8 @@ pub spec fn is_plan(lesson: [Section], taken: [Int], day: Day, aim: Aim) -> Bool
 type Cost = (Int, Int, Int)
 
 spec fn cost_of(lesson: [Section], taken: [Int]) -> (Int, Int, Int) {
+  opaque
+
   positions = range_list(0, lesson.size)
   (
     ideas_in(lesson).count(name => not is_still_provided_before(lesson, taken, lesson.size, name)),
@@ -97,9 +100,21 @@ pub fn find(lesson: [Section], day: Day) -> Plans {
   }
 
   claim if result.topics is none { cuts.cannot_fit(lesson, cuts.safe_cuts(lesson), day) }
+  claim if result.topics is none { result.practice is none }
 
   if not tries_everything(lesson) { return good_plans(lesson, day) }
-  Plans { topics: best_plan(lesson, day, :topics), practice: best_plan(lesson, day, :practice) }
+  found = Plans {
+    topics: best_plan(lesson, day, :topics),
+    practice: best_plan(lesson, day, :practice),
+  }
+
+  proof the_best_is_lean(lesson, found.topics, day, :topics)
+  proof the_best_is_lean(lesson, found.practice, day, :practice)
+  prove if found.topics is none { cuts.cannot_fit(lesson, cuts.safe_cuts(lesson), day) } by {
+    safe_cuts_were_tried(lesson, cuts.safe_cuts(lesson), day)
+  }
+
+  found
 }
 
 fn optional_sections(lesson: [Section]) -> List<Int> {

@@ -10,6 +10,7 @@ fn good_plans(lesson: [Section], day: Day) -> Plans {
   }
 
   claim if result.topics is none { cuts.cannot_fit(lesson, cuts.safe_cuts(lesson), day) }
+  claim if result.topics is none { result.practice is none }
 
   ties = ties_in(lesson)
   starts = optional_sections(lesson)
@@ -22,6 +23,7 @@ fn good_plans(lesson: [Section], day: Day) -> Plans {
 
   if best_among(lesson, proposals, day, :topics) is none
       and cuts.cuts_to_fit(lesson, day) is some(safe) {
+    proof safe_cuts_make_a_plan(lesson, safe, day)
     proposals.push(safe)
   }
 
@@ -124,12 +126,15 @@ fn all_but(taken: [Int], spared: Int) -> List<Int> { taken.filter(at => at != sp
 fn allows(lesson: [Section], taken: [Int], day: Day, aim: Aim) -> Bool {
   claim result == is_plan(lesson, taken, day, aim)
 
+  proof cuts.same_pace(lesson, taken, lesson.size, day)
   if not taken.all(at => 0 <= at < lesson.size and not lesson[at].is_essential) { return false }
   if Set.of(taken).size < taken.size or cuts.without(lesson, taken).is_empty() { return false }
   if not cuts.fits_without(lesson, taken, day) { return false }
 
   for at, section in lesson {
-    is_short = section.needs.any(name => cuts.loses(lesson, taken, name, at))
+    invariant every earlier in 0..at { is_fair_to(lesson, taken, earlier, aim) }
+
+    is_short = topics.leaves_short(lesson, taken, at)
     if is_short and not taken.has(at) { return false }
     if aim == :practice and section.is_exercise and taken.has(at) and not is_short { return false }
   }

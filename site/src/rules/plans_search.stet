@@ -7,7 +7,9 @@ fn best_plan(lesson: [Section], day: Day, aim: Aim) -> List<Int>? {
   claim is_unbeaten(lesson, result, day, aim)
 
   search = Search { lesson, day, aim, ties: ties_in(lesson) }
-  search.best_from(0, Draft(lesson.size), Pace(day), none)?.taken()
+  uncut = Draft(lesson.size)
+  proof no_cuts_cost_nothing(lesson, uncut.cuts())
+  search.best_from(0, uncut, Pace(day), none)?.taken()
 }
 
 // The sections that have been cut so far, and what that costs.
@@ -15,7 +17,26 @@ data Draft { is_cut: List<Bool>, cost: Cost }
 
 fn Draft.new(size: Size) -> Draft { Draft { is_cut: List.filled(size, false), cost: (0, 0, 0) } }
 
-fn Draft.taken(self) -> List<Int> { positions_before(@is_cut.size).filter(at => @is_cut[at]) }
+spec fn Draft.cuts(self) -> [Int] {
+  opaque
+
+  claim result.all_distinct(at => at) and result.size <= @is_cut.size
+  claim every at: Int { result.has(at) == (0 <= at < @is_cut.size and @is_cut[at]) }
+
+  range_list(0, @is_cut.size).filter(at => @is_cut[at])
+}
+
+spec fn Draft.is_of(self, lesson: [Section]) -> Bool {
+  @is_cut.size == lesson.size
+    and @cost == cost_of(lesson, @cuts())
+    and every at in 0..lesson.size { not (@is_cut[at] and lesson[at].is_essential) }
+}
+
+fn Draft.taken(self) -> List<Int> {
+  claim result == @cuts()
+
+  positions_before(@is_cut.size).filter(at => @is_cut[at])
+}
 
 // How a section is tied to the others. It's all by position, so that a search compares no names.
 data Ties {
@@ -27,32 +48,99 @@ data Ties {
   fixed_minutes: Int,
 }
 
+spec fn providing(lesson: [Section], name: Text, end: Int) -> [Int] {
+  require 0 <= end <= lesson.size
+  claim every at in result { 0 <= at < end }
+
+  range_list(0, end).filter(at => lesson[at].provides.has(name))
+}
+
+spec fn Ties.are_for(self, lesson: [Section], at: Int) -> Bool {
+  require 0 <= at < lesson.size
+
+  @fixed_minutes == essential_minutes(lesson, at)
+    and (every group in @teachers {
+      every teacher in group { 0 <= teacher < lesson.size }
+    })
+    and @providers == lesson[at].needs
+      .filter(name => not is_assured(lesson, name, at))
+      .map(name => providing(lesson, name, at))
+    and @teachers == ideas_in(lesson)
+      .filter(name => lesson[at].provides.has(name))
+      .map(name => providing(lesson, name, lesson.size))
+}
+
 fn ties_in(lesson: [Section]) -> List<Ties> {
-  (ideas, optional) = (ideas_in(lesson), optional_sections(lesson))
-  List.filled_by(lesson.size, at => Ties {
+  claim result.size == lesson.size and every at, ties in result { ties.are_for(lesson, at) }
+
+  ideas = ideas_in(lesson)
+  List.filled_by(lesson.size, at => Ties(lesson, ideas, at))
+}
+
+fn Ties.new(lesson: [Section], ideas: [Text], at: Size) -> Ties {
+  proved require at < lesson.size and ideas == ideas_in(lesson)
+  claim result.are_for(lesson, at)
+
+  Ties {
     providers: lesson[at].needs
-      .map(name => providers_of(lesson, name, at))
-      .filter(group => group.all(earlier => not lesson[earlier].is_essential)),
+      .filter(name => not is_assured(lesson, name, at))
+      .map(name => providers_of(lesson, name, at)),
     teachers: ideas
       .filter(name => lesson[at].provides.has(name))
       .map(name => providers_of(lesson, name, lesson.size)),
-    fixed_minutes: fixed_minutes(lesson, optional, at),
-  })
+    fixed_minutes: lesson[at..].sum(later => if later.is_essential {
+      Int(later.minutes)
+    } else {
+      0
+    }),
+  }
 }
 
 fn providers_of(lesson: [Section], name: Text, end: Size) -> List<Int> {
+  require end <= lesson.size
+  claim result == providing(lesson, name, end)
+
   positions_before(end).filter(at => lesson[at].provides.has(name))
 }
 
-fn is_gone(group: [Int], is_cut: [Bool]) -> Bool { group.all(at => is_cut[at]) }
+fn is_assured(lesson: [Section], name: Text, end: Int) -> Bool {
+  require 0 <= end <= lesson.size
+
+  lesson[..end].any(earlier => earlier.is_essential and earlier.provides.has(name))
+}
+
+fn is_gone(group: [Int], is_cut: [Bool]) -> Bool {
+  proved require every at in group { 0 <= at < is_cut.size }
+  claim never panics
+  claim result == every at in group { is_cut[at] }
+
+  group.all(at => is_cut[at])
+}
 
 type Search { lesson: [Section], day: Day, aim: Aim, ties: [Ties] }
+  claim @ties.size == @lesson.size and every at, tied in @ties { tied.are_for(@lesson, at) }
 
 fn Search.is_short(self, draft: Draft, at: Int) -> Bool {
+  require 0 <= at < @lesson.size and draft.is_cut.size == @lesson.size
+  claim if is_in_teaching_order(@lesson) and draft.is_of(@lesson) {
+    result == is_left_short(@lesson, draft.cuts(), at)
+  } by {
+    providers_are_checked(@lesson, @ties[at], draft, at)
+  }
+
   @ties[at].providers.any(group => is_gone(group, draft.is_cut))
 }
 
 fn Search.cut(self, draft: Draft, at: Int) -> Draft {
+  require 0 <= at < @lesson.size and draft.is_cut.size == @lesson.size
+  claim is_one_more(result.cuts(), draft.cuts(), at)
+  claim if draft.is_of(@lesson) and not draft.is_cut[at] and not @lesson[at].is_essential {
+    result.is_of(@lesson)
+  } by {
+    cost_of_one_more(@lesson, draft.cuts(), result.cuts(), at)
+    teachers_are_counted(@lesson, @ties[at], result, at)
+  }
+
   var is_cut = copy draft.is_cut
   is_cut[at] = true
   (ideas, practice, minutes) = draft.cost
@@ -64,9 +152,45 @@ fn Search.cut(self, draft: Draft, at: Int) -> Draft {
   Draft { is_cut, cost }
 }
 
+// Whether the cuts keep to a plan's rules as far as `end`, and go no further.
+spec fn has_reached(lesson: [Section], taken: [Int], end: Int, aim: Aim) -> Bool {
+  require 0 <= end <= lesson.size
+
+  (every at in taken { 0 <= at < end })
+    and every at in 0..end { is_fair_to(lesson, taken, at, aim) }
+}
+
+spec fn is_fair_to(lesson: [Section], taken: [Int], at: Int, aim: Aim) -> Bool {
+  require 0 <= at < lesson.size
+
+  if not taken.has(at) { return not is_left_short(lesson, taken, at) }
+  not lesson[at].is_essential
+    and if aim == :practice and lesson[at].is_exercise { is_left_short(lesson, taken, at) }
+}
+
 // The best plan that does as `draft` does with the sections before `at`, if it costs less than
 // `to_beat`. Each level adds a minute or cuts a section, so the day's length limits the depth.
 fn Search.best_from(self, at: Int, draft: Draft, pace: Pace, to_beat: Cost?) -> Draft? {
+  proved require is_in_teaching_order(@lesson) and 0 <= at <= @lesson.size
+  proved require draft.is_of(@lesson) and has_reached(@lesson, draft.cuts(), at, @aim)
+  proved require pace == pace_without(@lesson, draft.cuts(), at, @day)
+  claim if result is some(best) {
+    best.is_of(@lesson)
+      and is_plan(@lesson, best.cuts(), @day, @aim)
+      and agree_before(best.cuts(), draft.cuts(), at)
+      and if to_beat is some(limit) { best.cost < limit }
+  }
+
+  claim every other: List<Int> {
+    if is_plan(@lesson, other, @day, @aim) and agree_before(other, draft.cuts(), at) {
+      match result {
+        some(best) => not is_better(@lesson, other, best.cuts())
+        none => to_beat is some(limit) and cost_of(@lesson, other) >= limit
+      }
+    }
+  }
+
+  proof what_follows_from(@lesson, draft.cuts(), at, @day, @aim)
   if to_beat is some(limit) and draft.cost >= limit { return none }
   if at == @lesson.size {
     return if pace.stretch > 0 and pace.now <= @day.end { copy draft } else { none }
@@ -86,5 +210,7 @@ fn Search.best_from(self, at: Int, draft: Draft, pace: Pace, to_beat: Cost?) -> 
   }
 
   // Cutting the section has to cost less than keeping it, so a tie keeps the earliest.
-  @best_from(at + 1, @cut(draft, at), pace, kept?.cost else to_beat) else kept
+  more = @cut(draft, at)
+  proof a_cut_changes_nothing_before_it(@lesson, draft.cuts(), more.cuts(), at, @day, @aim)
+  @best_from(at + 1, more, pace, kept?.cost else to_beat) else kept
 }

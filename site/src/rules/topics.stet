@@ -1,7 +1,9 @@
 // Cutting a section with all that rests on it, and what learners lose by that.
 import ./cuts { is_still_provided_before, loses, without }
-import ./needs { is_provided_before }
+import ./needs { is_in_teaching_order, is_provided_before }
 import ./section { Section, is_file }
+
+part proofs/topics
 
 // Whether the cuts leave the section at `position` without something that it needs.
 pub spec fn is_left_short(lesson: [Section], taken: [Int], position: Int) -> Bool {
@@ -11,6 +13,13 @@ pub spec fn is_left_short(lesson: [Section], taken: [Int], position: Int) -> Boo
     is_provided_before(lesson, position, name)
       and not is_still_provided_before(lesson, taken, position, name)
   }
+}
+
+pub fn leaves_short(lesson: [Section], taken: [Int], position: Size) -> Bool {
+  require position < lesson.size
+  claim result == is_left_short(lesson, taken, position)
+
+  lesson[position].needs.any(name => loses(lesson, taken, name, position))
 }
 
 // What every topic cut and plan has to keep to.
@@ -31,7 +40,7 @@ pub fn topic_at(lesson: [Section], start: Int) -> List<Int> {
 
   var taken: List<Int> = [start]
   for at in start + 1..lesson.size {
-    if lesson[at].needs.any(name => loses(lesson, taken, name, at)) { taken.push(at) }
+    if leaves_short(lesson, taken, at) { taken.push(at) }
   }
 
   taken
@@ -67,7 +76,18 @@ pub fn ideas_in(lesson: [Section]) -> List<Text> {
 pub fn lost_ideas(lesson: [Section], taken: [Int]) -> List<Text> {
   claim result == ideas_in(lesson)
     .filter(name => not is_still_provided_before(lesson, taken, lesson.size, name))
+  claim every name: Text {
+    result.has(name)
+      == (not is_file(name)
+        and is_provided_before(lesson, lesson.size, name)
+        and not is_still_provided_before(lesson, taken, lesson.size, name))
+  }
 
   still_taught = Set.of(without(lesson, taken).flat_map(kept => kept.provides))
+  proof what_is_still_taught(lesson, taken)
+  prove every name: Text {
+    still_taught.has(name) == is_still_provided_before(lesson, taken, lesson.size, name)
+  }
+
   ideas_in(lesson).filter(name => not still_taught.has(name))
 }

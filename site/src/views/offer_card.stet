@@ -58,7 +58,9 @@ pub view OfferCard(offer: Offer, title: Str, button_label: Str, exercises_left: 
     </p>
     <ol>
       for at, entry in @entries[..@listed] {
-        <li><time>{clock_text(offer.cut.starts[at])}</time>" "<span>{entry.section.title}</span></li>
+        <li>
+          <time>{clock_text(offer.cut.starts[at])}</time>" "<span>{entry.section.title}</span>
+        </li>
       }
     </ol>
     if @entries.size > most_sections {

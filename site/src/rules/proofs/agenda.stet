@@ -52,3 +52,23 @@ proof fn nothing_new_is_lacked(lesson: [Entry], positions: [Int], ids: [Int], id
 
   providers_stay_ahead(lesson, ids, id, name)
 }
+
+proof fn no_exercise_is_wasted(
+  lesson: [Entry],
+  sections: [Section],
+  positions: [Int],
+  gone: [Entry],
+) {
+  require sections.size == lesson.size and is_in_teaching_order(sections)
+  require every at, entry in lesson {
+    sections[at] == entry.section and gone.has(entry) == positions.has(at)
+  }
+
+  require every at in 0..lesson.size {
+    if positions.has(at) and sections[at].is_exercise {
+      topics.is_left_short(sections, positions, at)
+    }
+  }
+
+  claim not wastes_an_exercise(lesson, gone)
+}

@@ -1,7 +1,7 @@
 // The lemmas behind the claims in cuts.stet.
 part of cuts
 
-proof fn what_is_kept(lesson: [Section], cuts: [Int]) {
+pub proof fn what_is_kept(lesson: [Section], cuts: [Int]) {
   claim every at in 0..lesson.size { cuts.has(at) or uncut(lesson, cuts).has(lesson[at]) }
   claim every section in uncut(lesson, cuts) {
     any at in 0..lesson.size { not cuts.has(at) and lesson[at] == section }
@@ -48,7 +48,7 @@ proof fn one_more_cut(lesson: [Section], cuts: [Int], position: Int) {
   }
 }
 
-proof fn same_pace(lesson: [Section], cuts: [Int], end: Int, day: Day) {
+pub proof fn same_pace(lesson: [Section], cuts: [Int], end: Int, day: Day) {
   require 0 <= end <= lesson.size
   claim pace_without(lesson, cuts, end, day)
     == pace_after(range_list(0, end).filter(at => not cuts.has(at)).map(at => lesson[at]), day)
