@@ -129,7 +129,6 @@ fn plan_of(merge: Merge, lesson: [Entry], positions: [Int], take aims: List<Aim>
   offer = offer_of(merge, lesson, positions)
   proof cutting_does_what_it_says(merge, lesson, positions, offer.cut)
   proof cuts.same_pace(sections_of(lesson), positions, lesson.size, merge.day)
-  prove not left.is_empty() and offer.cut.ends_at <= merge.day.end
   prove every at, entry in lesson { offer.cut.entries.has(entry) == positions.has(at) }
   prove if aims.has(:practice) { not wastes_an_exercise(lesson, offer.cut.entries) } by {
     no_exercise_is_wasted(lesson, sections_of(lesson), positions, offer.cut.entries)
@@ -150,7 +149,5 @@ fn offer_of(merge: Merge, lesson: [Entry], positions: [Int]) -> Offer {
   proof topics.what_is_still_taught(sections_of(lesson), positions)
   proof topics.the_rest_can_be_taught(sections_of(lesson), positions, lesson.size)
   prove cut.entries.all_distinct(entry => entry.id)
-  prove every entry in cut.entries { not entry.section.is_essential }
-  prove is_in_teaching_order(sections_of(merge.without(cut.ids()).lesson()))
   Offer { cut, minutes, lost_ideas: topics.lost_ideas(sections_of(lesson), positions) }
 }

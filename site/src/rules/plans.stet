@@ -108,8 +108,9 @@ pub fn find(lesson: [Section], day: Day) -> Plans {
     practice: best_plan(lesson, day, :practice),
   }
 
-  proof the_best_is_lean(lesson, found.topics, day, :topics)
+  // Neither has a section to put back, since that would make a better plan.
   proof the_best_is_lean(lesson, found.practice, day, :practice)
+  proof the_best_is_lean(lesson, found.topics, day, :topics)
   prove if found.topics is none { cuts.cannot_fit(lesson, cuts.safe_cuts(lesson), day) } by {
     safe_cuts_were_tried(lesson, cuts.safe_cuts(lesson), day)
   }

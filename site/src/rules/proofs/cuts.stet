@@ -1,7 +1,7 @@
 // The lemmas behind the claims in cuts.stet.
 part of cuts
 
-pub proof fn what_is_kept(lesson: [Section], cuts: [Int]) {
+proof fn what_is_kept(lesson: [Section], cuts: [Int]) {
   claim every at in 0..lesson.size { cuts.has(at) or uncut(lesson, cuts).has(lesson[at]) }
   claim every section in uncut(lesson, cuts) {
     any at in 0..lesson.size { not cuts.has(at) and lesson[at] == section }

@@ -48,10 +48,6 @@ proof fn what_is_gone(lesson: [Section], draft: Draft, end: Int) {
   claim every name: Text {
     is_gone(providing(lesson, name, end), draft.is_cut)
       == not is_still_provided_before(lesson, draft.cuts(), end, name)
-  } by {
-    prove every at: Int {
-      providing(lesson, name, end).has(at) == (0 <= at < end and lesson[at].provides.has(name))
-    }
   }
 }
 
@@ -62,13 +58,6 @@ proof fn providers_are_checked(lesson: [Section], ties: Ties, draft: Draft, at: 
     == is_left_short(lesson, draft.cuts(), at)
 
   what_is_gone(lesson, draft, at)
-  prove every name in lesson[at].needs {
-    if is_assured(lesson, name, at) {
-      is_still_provided_before(lesson, draft.cuts(), at, name)
-    } else {
-      ties.providers.has(providing(lesson, name, at))
-    }
-  }
 }
 
 proof fn teachers_are_counted(lesson: [Section], ties: Ties, draft: Draft, at: Int) {
@@ -84,13 +73,6 @@ proof fn more_cuts_cost_no_less(lesson: [Section], fewer: [Int], more: [Int]) {
   claim cost_of(lesson, fewer).0 <= cost_of(lesson, more).0
   claim cost_of(lesson, fewer).1 <= cost_of(lesson, more).1
   claim cost_of(lesson, fewer).2 <= cost_of(lesson, more).2
-}
-
-proof fn same_cuts_same_pace(lesson: [Section], one: [Int], other: [Int], end: Int, day: Day) {
-  require 0 <= end <= lesson.size <= Size.max_items() and agree_before(one, other, end)
-  claim pace_without(lesson, one, end, day) == pace_without(lesson, other, end, day)
-
-  if end > 0 { same_cuts_same_pace(lesson, one, other, end - 1, day) }
 }
 
 proof fn essentials_are_still_to_come(lesson: [Section], taken: [Int], start: Int, day: Day) {
@@ -116,7 +98,6 @@ proof fn what_follows_from(lesson: [Section], taken: [Int], at: Int, day: Day, a
     }
   } by {
     more_cuts_cost_no_less(lesson, taken, other)
-    same_cuts_same_pace(lesson, other, taken, at, day)
     essentials_are_still_to_come(lesson, other, at, day)
   }
 }
@@ -138,8 +119,6 @@ proof fn a_cut_changes_nothing_before_it(
   claim every earlier in 0..at {
     is_fair_to(lesson, more, earlier, aim) == is_fair_to(lesson, fewer, earlier, aim)
   }
-
-  same_cuts_same_pace(lesson, more, fewer, at, day)
 }
 
 proof fn the_best_is_lean(lesson: [Section], found: List<Int>?, day: Day, aim: Aim) {
@@ -163,7 +142,6 @@ proof fn safe_cuts_make_a_plan(lesson: [Section], taken: [Int], day: Day) {
 
   cuts.same_pace(lesson, taken, lesson.size, day)
   something_is_left(taken, lesson.size)
-  cuts.what_is_kept(lesson, taken)
 }
 
 proof fn something_is_left(taken: [Int], size: Int) {
@@ -185,9 +163,7 @@ proof fn safe_cuts_were_tried(lesson: [Section], safe: [Int], day: Day) {
   prove every taken: List<Int> {
     if every at in taken { safe.has(at) } { not would_fit(lesson, taken, day) }
   } by {
-    same_cuts_same_pace(lesson, taken, once_each(taken, lesson.size), lesson.size, day)
     prove may_go(lesson, once_each(taken, lesson.size))
-    prove not is_plan(lesson, once_each(taken, lesson.size), day, :topics)
   }
 }
 

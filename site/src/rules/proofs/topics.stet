@@ -6,8 +6,6 @@ pub proof fn what_is_still_taught(lesson: [Section], taken: [Int]) {
     is_still_provided_before(lesson, taken, lesson.size, name)
       == any kept in cuts.uncut(lesson, taken) { kept.provides.has(name) }
   }
-
-  cuts.what_is_kept(lesson, taken)
 }
 
 pub proof fn the_rest_can_be_taught(lesson: [Section], taken: [Int], end: Int) {
