@@ -273,3 +273,33 @@ test "past 18 sections the page says that it hasn't tried everything, and not th
     if size == 19 { "No plan was found" } else { "There’s no plan" },
   )
 }
+
+// The hardest case that's known has 18 short sections that can go, and then 41 that need them.
+fn open_sixty(optional: Int, minutes: Int) -> BrowserTab {
+  open_with(
+    List.filled_by(59, at => if at < optional {
+      Section {
+        ..section_of("Step {at}", 1 + at * 7 % 19, gives: "a, b, c, d, own {at}"),
+        is_exercise: at == 3,
+      }
+    } else {
+      Section { ..section_of("Step {at}", 15 + at % 5, needs: "a, b, c, d"), is_essential: true }
+    }),
+    minutes,
+  )
+}
+
+test "with 60 sections, a plan takes the sections that it lists and ends when it said" {
+  set_time_limit(180s)
+  (optional, minutes) = each((18, 850), (59, 240))
+  tab = open_sixty(optional, minutes)
+  first = "#plans .offer:first-child"
+  tab.click(css("{first} .fold"))
+  listed = tab.texts(css("{first} li span"))
+  promised = tab.texts(css("{first} .figures"))[0].cut_text("to end at ").1 else panic("no end")
+  before = tab.texts(css(".slot strong"))
+  tab.click(css("{first} header button"))
+  expect tab.texts(css(".slot strong")) == before.filter(title => not listed.has(title))
+  expect tab.has_text(css(".totals"), "09:00 to {promised}")
+  expect tab.texts(css(".verdict")) == ["Ready to teach"]
+}
