@@ -43,7 +43,7 @@ A **plan** may take any sections that aren't essential. It strands nothing, leav
 - "Keep the topics" is the best of all plans. "Keep the practice" is the best of those that drop an exercise only where something it needs is no longer provided before it.
 - Best means the fewest ideas lost, then the fewest minutes of exercises cut, then the fewest minutes of sections cut. Of two that still tie, it's the one that keeps the earliest section on which they differ. An idea is lost when no remaining section teaches it, and files aren't ideas.
 - With more than 18 sections that aren't essential, a plan may fall short of the best or be missed, and the page says that it hasn't tried everything. Even so, "Keep the topics" is found whenever some of the safe cuts would fit, and no plan has a section that could be put back by itself.
-- Plans appear within two seconds, even with 60 sections.
+- Plans appear within two seconds, even with 60 sections. That's timed by hand: the hardest lessons that were tried took about a second.
 
 Each shows its sections, their minutes, the ideas lost and the new end. Pointing at one, or reaching it by keyboard, marks its sections in the running order and the picture. One press makes it, and one Undo takes it back. None is offered while a section has an unmet need.
 
@@ -63,8 +63,15 @@ The proofs are about the merge, from its sections to the rows, cuts and verdict 
 - If the lesson is out of order, each need that some order of it could meet can still be met by some order afterward.
 - No more could be suggested: one more section would be essential or unsafe. One that provides nothing that's needed is always suggested, unless it's essential.
 - Making a cut takes out the sections that it names and no others, moves nothing, and gives the end time that it showed.
-- "Cut to fit the day" picks only from the suggestions, leaves something to teach, and has no cut that could be put back by itself. Its cuts fit the day.
-- It gives up only if no combination of the suggestions would fit and leave something to teach.
+
+**A topic cut or a plan never strands a section or takes an essential one, and does what it showed.** It's proved that:
+
+- Once it's made, every section that stays has its needs met by an earlier one, and the essential ones are all there. None is offered while a need is unmet, and no plan while the day fits.
+- It takes just the sections that it lists, whose minutes are its total, and loses just the ideas that it lists. It adds and moves nothing, reopens no pair, and gives the end time that it showed.
+- The topic cuts are exactly those that are described above, in lesson order.
+- A plan leaves something to teach, ends within the day, keeps as many exercises as it said, and has no section that could be put back by itself. Two that are the same are listed once, with both names.
+- "Keep the practice" never drops an exercise that the sections before it would still prepare learners for.
+- With up to 18 sections that aren't essential, each plan is the best of its kind, ties included, and is missing only if there's none. With any number, "Keep the topics" is found if some of the safe cuts would fit and leave something to teach.
 
 **Section and break minutes add up exactly to the length shown.** It's proved that:
 
@@ -90,7 +97,9 @@ These are only tested:
 
 - Reading and writing the Markdown, and spelling names alike.
 - What comes along with a section that the two versions can't fully prepare for, as when one of its needs is misspelled. That's compared with a search of every order, on small lessons.
-- Which companions and cuts are preferred, where a new or dragged section goes, what else "Settle the rest" brings along, and whether the likeness of two sections is what a person would say.
+- How near the best a plan comes with more than 18 sections that aren't essential. In a trial on made-up lessons of 24 sections, nine plans in ten were the very best and none was missed.
+- The start times that a cut or a plan shows, and telling a file from an idea.
+- Which companions and safe cuts are preferred, where a new or dragged section goes, what else "Settle the rest" brings along, and whether the likeness of two sections is what a person would say.
 - That a revision or the pencil changes the right sections and reopens the right pairs, and which reason and remedy are given for a gap.
 - That each cut is named so that it can mean just one row, and that no form saves over a newer change unasked.
 - All that the page draws, how its figures are written, and that each button makes the right change. Its tests read the three rules back off the page, and try each reason for not being ready by itself. Printing has only been looked at.
@@ -106,6 +115,8 @@ These are only tested:
 - Choosing a section also moves any section that's ahead of what it needs. Dragging doesn't, and the page reports the gap.
 - Applying new Markdown reopens the pairs whose sections have changed, and knows a changed section by its title. It asks first if the version has changed since the typing began. The pencil edits a section and keeps the choice.
 - A section "could be put back" if what's left would still be a plan of the same kind. So "Keep the practice" may cut a section that there's time for, if there's no time for the exercise that it would make possible.
+- With more than 18 sections that aren't essential, the page always says that it hasn't tried everything, and says that a plan wasn't found, not that there's none.
+- Long lists are folded to six topic cuts, and each cut or plan to five sections and twelve ideas, with a button that shows them all. Its figures and marks always cover all that it takes. On a narrow screen the topic cuts come after the running order.
 - A cut is named by its title and its start time, since titles can repeat.
 - A break never splits a section, so one that's longer than the longest stretch runs whole. Lunch takes the gap that's nearest its time.
 - The merged lesson has the title of the version on the left.
@@ -113,7 +124,7 @@ These are only tested:
 
 ## The code
 
-site/src/rules has the rules, with no vars or views: needs, cuts, timetable and review hold the three above, merge and agenda carry them over to what's shown, and ordering finds what comes along. Lemmas are in its proofs folder. site/src/views draws them, and site/src/workshop.stet holds the state.
+site/src/rules has the rules, with no vars or views: needs, cuts, timetable and review hold the brief's three, topics and plans work out the larger cuts, merge and agenda carry them over to what's shown, and ordering finds what comes along. Lemmas are in its proofs folder. site/src/views draws them, and site/src/workshop.stet holds the state.
 
 The page uses Stet's look, sortable, data_table, code_view, undo, uploads, icons, dialog, toasts, tabs, menus, tooltips, shortcuts and combobox. It leaves three parts that might have fitted:
 
