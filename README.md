@@ -17,7 +17,7 @@ The picture at the top shows each instructor's day, with the merged one between 
 2. **Compare.** Related sections are side by side. Use one, both or neither. Each card says what it would bring along, and what it would strand. If the page has paired them wrongly, unpair them or pair them yourself.
 3. **Timetable.** Drag sections into order, set the day's hours and breaks, and make safe cuts or cut whole topics. If the lesson runs over, take one of two plans that fit the day.
 4. **Ideas.** See where each idea and file is taught, and which the merge has lost.
-5. **Handout.** Print the lesson with its times and safe cuts, or download it as Markdown.
+5. **Handout.** Print the lesson with its times and a list of what to skip if you're running late, or download it as Markdown.
 
 Work is saved in the browser, and Undo goes back 200 steps until the page is reloaded. A browser that's killed may lose the last minute of work. Under File, you can save the whole merge to send to the other instructor.
 
@@ -46,6 +46,15 @@ A **plan** may take any sections that aren't essential. It strands nothing, leav
 - Plans appear within two seconds, even with 60 sections. That's timed by hand: the hardest lessons that were tried took about a second.
 
 Each shows its sections, their minutes, the ideas lost and the new end. Pointing at one, or reaching it by keyboard, marks its sections in the running order and the picture. One press makes it, and one Undo takes it back. None is offered while a section has an unmet need.
+
+## The handout's list for running late
+
+It has the safe cuts, and then the Timetable's topic cuts of up to 120 minutes, in lesson order. No topic is listed while a need is unmet.
+
+- A topic is one item, to be skipped whole. It names all its sections with their start times, as in "A with B, C and D".
+- The sheet gives each item a line, with its minutes. The download has the same items in the same order, with semicolons between them and no minutes.
+- Only the safe cuts' rows are marked "safe to cut".
+- The list says "in any combination", so **a topic is left off if skipping it along with other items would strand a section.** That can only happen where two sections provide the same thing. The safe cuts always stay, and of two topics that clash, the later one does. The Timetable still offers them all, since it works them out afresh after each cut.
 
 ## The rules that it keeps
 
