@@ -24,8 +24,8 @@ p { margin: 0; color: var(--muted-foreground); font-size: 0.875rem }
 .stamp.ready { color: var(--success) }
 
 ol { margin: 0; padding: 0; list-style: none }
-li { display: grid; grid-template-columns: minmax(3rem, auto) minmax(0, 1fr) auto; gap: 0.75rem; align-items: baseline; margin: 0; padding-block: 0.55rem; break-inside: avoid }
-li + li { border-top: 1px solid var(--border) }
+ol > li { display: grid; grid-template-columns: minmax(3rem, auto) minmax(0, 1fr) auto; gap: 0.75rem; align-items: baseline; margin: 0; padding-block: 0.55rem; break-inside: avoid }
+ol > li + li { border-top: 1px solid var(--border) }
 li > div { display: grid; gap: 0.2rem }
 .clock { font-weight: 600 }
 .clock, .minutes { font-variant-numeric: tabular-nums; white-space: nowrap }
@@ -36,9 +36,11 @@ h3 .spare { color: var(--muted-foreground) }
 h3 :global(svg) { display: inline; width: 0.9em; height: 0.9em; margin-right: 0.25em }
 .unmet { color: var(--destructive) }
 .if-late { display: grid; gap: 0.25rem; margin-top: 1.25rem; padding: 0.8rem 1rem; border: 1px dashed var(--input); border-radius: 0.4rem; break-inside: avoid }
+.if-late ul { margin: 0; padding-inline-start: 1.1rem; list-style: disc; font-size: 0.875rem }
+.if-late li { margin: 0; padding-block: 0.15rem; break-inside: avoid }
 
 @media print {
   .actions { display: none }
   .handout { max-width: none; padding: 0; box-shadow: none }
-  li { padding-block: 0.3rem }
+  ol > li { padding-block: 0.3rem }
 }

@@ -39,10 +39,12 @@ pub view HandoutSheet() {
       if @spares.is_empty() {
         <p>"Nothing can be skipped safely."</p>
       } else {
-        <p>
-          "Skip any of these, in any combination: "
-          "{and_list(@cuts.map(cut => "{cut.labels()[0]} ({cut.entries[0].section.minutes} min)"))}."
-        </p>
+        <p>"Skip any of these, in any combination:"</p>
+        <ul>
+          for cut in @cuts key cut.entries[0].id {
+            <li>"{cut.labels()[0]} ({cut.entries[0].section.minutes} min)"</li>
+          }
+        </ul>
       }
     </section>
   </article>

@@ -13,10 +13,12 @@ test "the handout has the times, the safe cuts and the stamp" {
     == "15 25 15 25 15 15 30 15 30 45 20 30 25 10"
   expect tab.texts(css("h3:has(.spare) > span"))
     == ["Treasure hunt", "The busiest site", "Rename 200 recordings", "Tally the whole survey"]
-  expect tab.texts(css(".if-late p")) == [
-    "Skip any of these, in any combination: “Treasure hunt” at 09:40 (15 min), "
-      + "“The busiest site” at 11:20 (15 min), “Rename 200 recordings” at 12:50 (20 min) and "
-      + "“Tally the whole survey” at 13:40 (25 min).",
+  expect tab.texts(css(".if-late p")) == ["Skip any of these, in any combination:"]
+  expect tab.texts(css(".if-late li")) == [
+    "“Treasure hunt” at 09:40 (15 min)",
+    "“The busiest site” at 11:20 (15 min)",
+    "“Rename 200 recordings” at 12:50 (20 min)",
+    "“Tally the whole survey” at 13:40 (25 min)",
   ]
 }
 
