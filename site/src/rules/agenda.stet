@@ -1,4 +1,5 @@
 // The merged lesson as it's listed, with all that a row shows gathered in one place.
+import ../words { and_list }
 import ./cuts
 import ./day { clock_text }
 import ./merge { Merge, lacks, sections_of }
@@ -7,6 +8,7 @@ import ./pair { Entry }
 import ./plans { Aim }
 import ./review { Review }
 import ./section { Section, is_file }
+import ./skips
 import ./timetable { Slot }
 import ./topics
 
@@ -76,9 +78,15 @@ fn item(merge: Merge, checked: Review, entry: Entry, position: Size) -> Item {
 pub data Cut { entries: List<Entry>, starts: List<Int>, ends_at: Int }
 
 // Two sections can have one title, and only one of them be safe to cut, so each is given its time.
-pub fn Cut.labels(self) -> List<Text> {
-  List.filled_by(@entries.size, at => "“{@entries[at].section.title}” at {clock_text(@starts[at])}")
+pub fn Cut.label(self) -> Text {
+  names = List.filled_by(@entries.size, at => {
+    "“{@entries[at].section.title}” at {clock_text(@starts[at])}"
+  })
+
+  if names.size == 1 { names[0] } else { "{names[0]} with {and_list(names[1..])}" }
 }
+
+pub fn Cut.minutes(self) -> Int { @entries.sum(entry => entry.section.minutes) }
 
 pub fn Cut.ids(self) -> List<Int> { @entries.map(entry => entry.id) }
 
@@ -123,6 +131,12 @@ pub proof fn suggested_cuts_strand_nothing(merge: Merge, ids: [Int]) {
       need.1,
     )
   }
+}
+
+// The handout's list for running late. The sheet and the download both take it from here.
+pub fn skips_when_late(merge: Merge) -> List<Cut> {
+  lesson = merge.lesson()
+  skips.when_late(sections_of(lesson)).map(positions => cut_of(merge, lesson, positions))
 }
 
 fn cut_of(merge: Merge, lesson: [Entry], positions: [Int]) -> Cut {

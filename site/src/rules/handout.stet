@@ -38,7 +38,7 @@ fn schedule(merge: Merge) -> List<Text> {
 }
 
 fn cut_list(merge: Merge) -> List<Text> {
-  labels = agenda.safe_cuts(merge).flat_map(cut => cut.labels())
+  labels = agenda.skips_when_late(merge).map(cut => cut.label())
   if labels.is_empty() {
     []
   } else {

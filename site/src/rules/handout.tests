@@ -1,5 +1,6 @@
 import ./cuts
 import ./helpers { Sketch, example_merge, id_of, lesson_of, merge_of, section_of }
+import ./skips
 
 test "the file gives the verdict, the times and the cuts" {
   var merge = example_merge()
@@ -27,14 +28,21 @@ test "the file can be opened as a version" {
   expect version.read(markdown(merge)).sections == sections_of(merge.lesson())
 }
 
-test "the file gives lunch its own minutes, and lists every safe cut" {
+test "the file gives lunch its own minutes, and lists every safe cut and short topic" {
   var merge = example_merge()
   merge.settle_rest(:left)
   lines = markdown(merge).lines()
   expect lines.has("> - 10:20 Break (15 min)") and lines.has("> - 12:05 Lunch (45 min)")
   expect lines.has(
     "> Safe to cut, in any combination: “Treasure hunt” at 09:40; “The busiest site” at 11:20; "
-      + "“Rename 200 recordings” at 12:50; “Tally the whole survey” at 13:40."
+      + "“Rename 200 recordings” at 12:50; “Tally the whole survey” at 13:40; "
+      + "“Making and moving files” at 09:55 with “Rename 200 recordings” at 12:50, "
+      + "“Shell scripts” at 13:10 and “Tally the whole survey” at 13:40; "
+      + "“Pipes and filters” at 10:50 with “The busiest site” at 11:20, "
+      + "“Shell scripts” at 13:10 and “Tally the whole survey” at 13:40; "
+      + "“Loops” at 11:35 with “Rename 200 recordings” at 12:50, "
+      + "“Shell scripts” at 13:10 and “Tally the whole survey” at 13:40; "
+      + "“Shell scripts” at 13:10 with “Tally the whole survey” at 13:40."
   )
 }
 
@@ -47,11 +55,16 @@ test "of two takes with one title, the file says which is safe to cut" {
   merge.choose(id_of(merge, "Loops"), :both)
   expect markdown(merge)
     .lines()
-    .has("> Safe to cut, in any combination: “Loops” at 09:30; “Drill” at 10:00.")
+    .has(
+      "> Safe to cut, in any combination: “Loops” at 09:30; “Drill” at 10:00; "
+        + "“Loops” at 09:00 with “Drill” at 10:00."
+    )
 }
 
 // It reads the file as someone who's teaching from it would, by the titles and any times.
-test "each cut in the file can mean just one row, and that row is safe" (sketches: List<Sketch>) {
+test "each name in the file’s list can mean just one row, which is the right one" (
+  sketches: List<Sketch>,
+) {
   var lesson = lesson_of(sketches.first_items(8))
   for at, edit listed in lesson {
     listed.title = if at % 3 == 0 { "Talk" } else { "Drill" }
@@ -66,14 +79,24 @@ test "each cut in the file can mean just one row, and that row is safe" (sketche
     .filter(row => { not row.contains("Break") and not row.contains("Lunch") })
 
   mentions = lines.filter_map(line => line.strip_prefix("> Safe to cut, in any combination: "))
-  var meant = List<Int>()
+  var meant = List<List<Int>>()
   for mention in mentions.flat_map(list => list.split_text("; ").list()) {
-    for at, row in rows {
-      (time, title) = row.cut_last('(').0.trim().cut_last(' ')
-      is_at_time = not mention.has(':') or mention.ends_with(time) or mention.ends_with("{time}.")
-      if mention.contains(title else "") and is_at_time { meant.push(at) }
-    }
+    meant.push(mention.split_text("“").list()[1..].flat_map(name => rows_called(rows, name)))
   }
 
-  expect meant == cuts.safe_cuts(sections_of(merge.lesson()))
+  sections = sections_of(merge.lesson())
+  spares: List<List<Int>> = cuts.safe_cuts(sections).map(at => [at])
+  expect meant.first_items(spares.size) == spares
+  expect meant == skips.when_late(sections)
+}
+
+fn rows_called(rows: [Str], name: Str) -> List<Int> {
+  var found = List<Int>()
+  for at, row in rows {
+    (time, title) = row.cut_last('(').0.trim().cut_last(' ')
+    is_at_time = not name.has(':') or name.contains(time)
+    if name.contains(title else "") and is_at_time { found.push(at) }
+  }
+
+  found
 }

@@ -11,8 +11,8 @@ import ./running_order { Totals }
 
 pub view HandoutSheet() {
   live is_ready = workshop.review.is_ready()
-  live cuts = agenda.safe_cuts(workshop.current)
-  live spares = @cuts.flat_map(cut => cut.entries)
+  live spares = agenda.safe_cuts(workshop.current).flat_map(cut => cut.entries)
+  live skips = agenda.skips_when_late(workshop.current)
 
   <div class="actions">
     <button class="primary" on.click={Window.print()}><Icon name={icons.printer}/>"Print"</button>
@@ -36,14 +36,12 @@ pub view HandoutSheet() {
     <Totals/>
     <section class="if-late">
       <h3><Icon name={icons.scissors}/>"If you’re running late"</h3>
-      if @spares.is_empty() {
+      if @skips.is_empty() {
         <p>"Nothing can be skipped safely."</p>
       } else {
         <p>"Skip any of these, in any combination:"</p>
         <ul>
-          for cut in @cuts key cut.entries[0].id {
-            <li>"{cut.labels()[0]} ({cut.entries[0].section.minutes} min)"</li>
-          }
+          for at, cut in @skips key at { <li>"{cut.label()} ({cut.minutes()} min)"</li> }
         </ul>
       }
     </section>
