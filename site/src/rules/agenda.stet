@@ -135,8 +135,55 @@ pub proof fn suggested_cuts_strand_nothing(merge: Merge, ids: [Int]) {
 
 // The handout's list for running late. The sheet and the download both take it from here.
 pub fn skips_when_late(merge: Merge) -> List<Cut> {
+  spec found = skips.when_late(sections_of(merge.lesson()))
+  claim result.size == found.size
+  claim every at, cut in result {
+    cut.entries == found[at].map(position => merge.lesson()[position])
+  }
+
+  // Each item has its sections and their times from the very rows that the handout lists.
+  claim if items(merge) returns rows {
+    every at, cut in result {
+      cut.entries == found[at].map(position => rows[position].entry)
+        and cut.starts == found[at].map(position => rows[position].slot.start)
+        and cut.minutes() == cut.entries.sum(entry => entry.section.minutes)
+    }
+  }
+
   lesson = merge.lesson()
   skips.when_late(sections_of(lesson)).map(positions => cut_of(merge, lesson, positions))
+}
+
+// The brief's second rule, of the handout: whichever of its items are skipped, each of them whole,
+// no section is left lacking anything that it had.
+pub proof fn skipping_strands_nothing(merge: Merge, skipped: [Cut], ids: [Int]) {
+  require every cut in skipped { skips_when_late(merge).has(cut) }
+  require every id: Int {
+    ids.has(id) == any cut in skipped { cut.ids().has(id) }
+  }
+
+  claim every need in merge.without(ids).unmet_needs() { merge.unmet_needs().has(need) }
+
+  spec lesson = merge.lesson()
+  spec found = skips.when_late(sections_of(lesson))
+  spec listed = skips_when_late(merge)
+  prove every index, cut in listed {
+    every at, entry in lesson { cut.ids().has(entry.id) == found[index].has(at) }
+  } by {
+    ids_match_positions(lesson, found[index], cut)
+  }
+
+  prove every at, entry in lesson {
+    if ids.has(entry.id) {
+      any index, cut in listed { skipped.has(cut) and found[index].has(at) }
+    }
+  }
+
+  prove every need in merge.without(ids).unmet_needs() {
+    lacks(merge.lesson(), need.0, need.1)
+  } by {
+    whole_items_leave_no_lack(merge.lesson(), found, ids, need.0, need.1)
+  }
 }
 
 fn cut_of(merge: Merge, lesson: [Entry], positions: [Int]) -> Cut {
@@ -144,6 +191,10 @@ fn cut_of(merge: Merge, lesson: [Entry], positions: [Int]) -> Cut {
     and every position in positions { 0 <= position < lesson.size }
   claim result.entries == positions.map(position => lesson[position])
     and result.does_what_it_says(merge)
+  claim if timetable.plan(sections_of(lesson), merge.day) returns planned {
+    result.starts == positions.map(position => planned.slots[position].start)
+  }
+
   claim result.ends_at
     == timetable.plan(cuts.without(sections_of(lesson), positions), merge.day).end()
 

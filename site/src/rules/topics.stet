@@ -52,6 +52,9 @@ pub fn topic_cuts(lesson: [Section]) -> List<List<Int>> {
   })
 
   claim every topic in result { may_go(lesson, topic) }
+  claim every later, topic in result {
+    topic.size > 1 and every earlier in 0..later { result[earlier][0] < topic[0] }
+  }
 
   var listed = List<List<Int>>()
   for start in 0..lesson.size {

@@ -72,3 +72,36 @@ proof fn no_exercise_is_wasted(
 
   claim not wastes_an_exercise(lesson, gone)
 }
+
+proof fn whole_items_leave_no_lack(
+  lesson: [Entry],
+  listed: [List<Int>],
+  ids: [Int],
+  id: Int,
+  name: Text,
+) {
+  require skips.are_safe_together(lesson.map(entry => entry.section), listed)
+  require every at, entry in lesson {
+    if ids.has(entry.id) {
+      any item in listed {
+        item.has(at) and every other, along in lesson {
+          if item.has(other) { ids.has(along.id) }
+        }
+      }
+    }
+  }
+
+  require lacks(lesson.filter(entry => not ids.has(entry.id)), id, name)
+  claim lacks(lesson, id, name)
+
+  prove not ids.has(id)
+
+  providers_stay_ahead(lesson, ids, id, name)
+}
+
+proof fn ids_match_positions(lesson: [Entry], positions: [Int], cut: Cut) {
+  require lesson.all_distinct(entry => entry.id)
+  require every position in positions { 0 <= position < lesson.size }
+  require cut.entries == positions.map(position => lesson[position])
+  claim every at, entry in lesson { cut.ids().has(entry.id) == positions.has(at) }
+}
