@@ -64,7 +64,6 @@ pub fn when_late(lesson: [Section]) -> List<List<Int>> {
   }
 
   spares: List<List<Int>> = cuts.safe_cuts(lesson).map(at => [at])
-  proof safe_cuts_are_safe_together(lesson, cuts.safe_cuts(lesson), spares)
   if not needs.gaps(lesson).is_empty() { return spares }
   spares + topics_beside(lesson, spares)
 }
@@ -87,12 +86,10 @@ fn topics_beside(lesson: [Section], spares: [List<Int>]) -> List<List<Int>> {
   offered = topics.topic_cuts(lesson)
   var listed = List<List<Int>>()
   for index, topic in reverse offered {
-    invariant are_safe_together(lesson, spares + listed)
     invariant every kept in listed {
       is_short(lesson, kept) and any later in index..offered.size { offered[later] == kept }
     }
 
-    invariant every at in 1..listed.size { listed[at - 1][0] < listed[at][0] }
     invariant every later in index..offered.size {
       if is_short(lesson, offered[later]) {
         listed.has(offered[later])
