@@ -66,7 +66,7 @@ The proofs are about the merge, from its sections to the rows, cuts and verdict 
 - The lesson that's judged is the chosen sections in their order, and the rows that are listed are those same sections. The unmet needs on each row are all of them, and no others.
 - The open differences are just the pairs that nobody has settled and that aren't the same in both versions. Two sections are the same only if nothing differs but the order of their names.
 
-**A suggested cut never strands a later exercise,** or any other section. It's proved that:
+**A suggested cut never strands a later exercise,** or any other section. Of the safe cuts, it's proved that:
 
 - Whichever of the suggestions are taken, no section lacks anything that it had. An essential section is never suggested.
 - If the lesson is out of order, each need that some order of it could meet can still be met by some order afterward.
@@ -81,6 +81,13 @@ The proofs are about the merge, from its sections to the rows, cuts and verdict 
 - A plan leaves something to teach, ends within the day, keeps as many exercises as it said, and has no section that could be put back by itself. Two that are the same are listed once, with both names.
 - "Keep the practice" never drops an exercise that the sections before it would still prepare learners for.
 - With up to 18 sections that aren't essential, each plan is the best of its kind, ties included, and is missing only if there's none. With any number, "Keep the topics" is found if some of the safe cuts would fit and leave something to teach.
+
+**The handout's list can be skipped in any combination.** It's proved that:
+
+- Whichever items are skipped, each of them whole, no section that stays lacks anything that it had. No item has an essential section.
+- The list is all the safe cuts, and then topic cuts of up to 120 minutes in lesson order. It has no topic while a need is unmet.
+- Otherwise such a topic is left off only if, were it listed, some combination would strand a section.
+- An item's start times are those of the handout's rows, and its minutes are the sum of its sections'.
 
 **Section and break minutes add up exactly to the length shown.** It's proved that:
 
@@ -107,7 +114,8 @@ These are only tested:
 - Reading and writing the Markdown, and spelling names alike.
 - What comes along with a section that the two versions can't fully prepare for, as when one of its needs is misspelled. That's compared with a search of every order, on small lessons.
 - How near the best a plan comes with more than 18 sections that aren't essential. In a trial on made-up lessons of 24 sections, nine plans in ten were the very best and none was missed.
-- The start times that a cut or a plan shows, and telling a file from an idea.
+- The start times that a cut or a plan shows on the Timetable, and telling a file from an idea.
+- How the handout's items are worded, which of two topics that clash is listed, that the sheet and the download agree, and that a download opens as a version.
 - Which companions and safe cuts are preferred, where a new or dragged section goes, what else "Settle the rest" brings along, and whether the likeness of two sections is what a person would say.
 - That a revision or the pencil changes the right sections and reopens the right pairs, and which reason and remedy are given for a gap.
 - That each cut is named so that it can mean just one row, and that no form saves over a newer change unasked.
@@ -133,7 +141,7 @@ These are only tested:
 
 ## The code
 
-site/src/rules has the rules, with no vars or views: needs, cuts, timetable and review hold the brief's three, topics and plans work out the larger cuts, merge and agenda carry them over to what's shown, and ordering finds what comes along. Lemmas are in its proofs folder. site/src/views draws them, and site/src/workshop.stet holds the state.
+site/src/rules has the rules, with no vars or views: needs, cuts, timetable and review hold the brief's three, topics and plans work out the larger cuts, skips picks those for the handout, merge and agenda carry them over to what's shown, and ordering finds what comes along. Lemmas are in its proofs folder. site/src/views draws them, and site/src/workshop.stet holds the state.
 
 The page uses Stet's look, sortable, data_table, code_view, undo, uploads, icons, dialog, toasts, tabs, menus, tooltips, shortcuts and combobox. It leaves three parts that might have fitted:
 
