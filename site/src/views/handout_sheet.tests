@@ -86,8 +86,8 @@ test "a download that lists topics can be applied as a version, with the same se
   expect text.contains("; “Shell scripts” at 13:10 with “Tally the whole survey” at 13:40.\n")
 
   tab.click("Versions")
-  tab.type("Tomás’s version", text)
-  tab.click("Apply Tomás’s changes")
+  tab.add_file("handout.md", "text/markdown", text.bytes)
+  tab.drop_files(css(".editor.side-right"), ["handout.md"])
   hers = tab.value("Maya’s version").cut_text("## ").1
   expect tab.value("Maya and Tomás’s version").cut_text("## ").1 == hers
   tab.click("Compare")
