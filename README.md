@@ -58,19 +58,19 @@ It has the safe cuts, and then the Timetable's topic cuts of up to 120 minutes, 
 
 ## The rules that it keeps
 
-The proofs are about the merge, from its sections to the rows, cuts and verdict that the page is given to draw. They cover calls that return, and it isn't proved that nothing panics or runs forever.
+The proofs begin with the sections as they were read from the Markdown, and end with the rows, cuts and verdict that the page is given to draw. Reading and drawing are only tested. Nor is it proved that the page never crashes or hangs.
 
 **A lesson is never marked ready while a section needs something that no earlier section provides.** It's proved that:
 
-- A lesson is ready exactly when that holds, no difference is open, it isn't empty and it ends within the day.
-- The lesson that's judged is the chosen sections in their order, and the rows that are listed are those same sections. The unmet needs on each row are all of them, and no others.
-- The open differences are just the pairs that nobody has settled and that aren't the same in both versions. Two sections are the same only if nothing differs but the order of their names.
+- A lesson is ready exactly when every need is met by an earlier section, no difference is open, it isn't empty and it ends within the day.
+- The verdict is on the very sections that are listed, in that order. Each row has all of its unmet needs, and no others.
+- The open differences are just the pairs that nobody has settled and that aren't the same in both versions. Two sections are the same only if nothing differs but the order in which they list ideas and files. Where a section comes in each version isn't compared.
 
 **A suggested cut never strands a later exercise,** or any other section. Of the safe cuts, it's proved that:
 
 - Whichever of the suggestions are taken, no section lacks anything that it had. An essential section is never suggested.
 - If the lesson is out of order, each need that some order of it could meet can still be met by some order afterward.
-- No more could be suggested: one more section would be essential or unsafe. One that provides nothing that's needed is always suggested, unless it's essential.
+- Any other section is essential, or would make the list unsafe. So a section that nothing needs is always suggested, unless it's essential.
 - Making a cut takes out the sections that it names and no others, moves nothing, and gives the end time that it showed.
 
 **A topic cut or a plan never strands a section or takes an essential one, and does what it showed.** It's proved that:
@@ -86,28 +86,29 @@ The proofs are about the merge, from its sections to the rows, cuts and verdict 
 
 - Whichever items are skipped, each of them whole, no section that stays lacks anything that it had. No item has an essential section.
 - The list is all the safe cuts, and then topic cuts of up to 120 minutes in lesson order. It has no topic while a need is unmet.
-- Otherwise such a topic is left off only if, were it listed, some combination would strand a section.
-- An item's start times are those of the handout's rows, and its minutes are the sum of its sections'.
+- With every need met, such a topic is left off only if skipping it along with other items could strand a section.
+- An item's start times are those of the handout's rows, and its minutes are the sum of its sections'. Two items can share sections, so skipping both may save less than their sum.
 
 **Section and break minutes add up exactly to the length shown.** It's proved that:
 
 - Each row has its section's minutes, the length is the sum of the rows and their breaks, and the clock times run from start to end with no overlap or idle minute.
 - Each break and lunch has the minutes that the instructors set. A break comes between two sections just when the second would make the stretch too long, unless lunch comes there.
-- Lunch comes at most once, at the first gap between sections that's at least as near its time as the next would be. There's none if it's off or outside the day.
+- Lunch comes at most once, between two sections, as soon as teaching one more wouldn't bring it nearer its time. There's none if it's off or outside the day, or if the lesson ends first. A lesson with no lunch can still be ready.
 
 **A choice brings along what it needs.** It's proved that:
 
 - The pair is settled, what's kept is in the lesson, and no section of another pair is taken out. Another pair is settled only if one of its sections comes along. Keeping neither adds and moves nothing.
-- If the two versions can teach what the kept sections need, in any order, then they and all that comes along have every need met by an earlier section.
-- In that case, nothing comes along that the kept sections could do without, and a rival stays only if it's needed too.
-- What a card says it would bring along and strand is exactly what the choice does.
+- If sections from the two versions could, in some order, teach what the kept sections need, then those and all that comes along have every need met by an earlier section.
+- In that case, nothing comes along that the kept sections could do without, and the pair's other section stays only if they need it.
+- A card lists exactly the sections that the choice would add or strand. It doesn't say when the pair's other section would have to stay.
 - Putting sections in teaching order meets every need that some order could, never drops or repeats a section, and leaves a good order alone.
 
 It's also proved that:
 
-- After any run of choices, moves and revisions, every section has an id of its own, none is in the lesson twice, and none is there while its pair is open. A saved merge is checked for that as it's read.
+- After any run of choices, moves and revisions, no card's section is in the lesson twice, or while its pair is open. A saved merge is checked for that as it's read. A section that's in both versions can still be taught twice, if its two copies aren't paired with each other.
 - "Settle the rest" leaves no difference open, keeps that instructor's section in each pair that was open, and takes nothing out of the lesson.
-- Automatic pairing never uses a section twice, and leaves two sections that are alike enough apart only if one has a partner that's at least as alike. Sections that are the same, or have the same title, are alike enough, unless that title is all filler such as "Exercise". Two others that share no word or name never are.
+- Automatic pairing never uses a section twice, and leaves two sections that are alike enough apart only if one has a partner that's at least as alike. That's proved only of one Apply, between the sections that it adds and the other version's unpaired ones. Earlier pairs are kept, so the page as a whole can break this rule (REVIEWS.md, bug 1).
+- Two sections are alike enough to pair if they're the same, or share a title that isn't all filler such as "Exercise". Two others never are if they share no idea, no file and no word of their titles.
 
 These are only tested:
 
@@ -116,7 +117,7 @@ These are only tested:
 - How near the best a plan comes with more than 18 sections that aren't essential. In a trial on made-up lessons of 24 sections, nine plans in ten were the very best and none was missed.
 - The start times that a cut or a plan shows on the Timetable, and telling a file from an idea.
 - How the handout's items are worded, which of two topics that clash is listed, that the sheet and the download agree, and that a download opens as a version.
-- Which companions and safe cuts are preferred, where a new or dragged section goes, what else "Settle the rest" brings along, and whether the likeness of two sections is what a person would say.
+- Which section comes along or is suggested as a cut when either of two would do, where a new or dragged section goes, what else "Settle the rest" brings along, and whether the likeness of two sections is what a person would say.
 - That a revision or the pencil changes the right sections and reopens the right pairs, and which reason and remedy are given for a gap.
 - That each cut is named so that it can mean just one row, and that no form saves over a newer change unasked.
 - All that the page draws, how its figures are written, and that each button makes the right change. Its tests read the three rules back off the page, and try each reason for not being ready by itself. Printing has only been looked at.
