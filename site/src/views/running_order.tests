@@ -1,4 +1,5 @@
 import test_tabs { css, open_tab }
+import ./page_steps { apply_change, timetable_of }
 
 with test_tabs
 
@@ -97,4 +98,29 @@ test "each handle is level with its row's first line, under a break or above a l
   for at, handle in handles {
     expect (handle.y + handle.height / 2.0 - clocks[at].y - clocks[at].height / 2.0).abs() <= 2.0
   }
+}
+
+test "a Wrap-up that differs is last once it's settled the right-hand way" {
+  set_time_limit(120s)
+  tab = open_tab("/")
+  apply_change(tab, "Tomás", "Wrap-up (10 min", "Wrap-up (15 min")
+  tab.click("Compare")
+  tab.click("Settle the rest Tomás’s way")
+  expect timetable_of(tab).last() == "14:25 Wrap-up"
+  expect tab.texts(css(".verdict")) == ["Ready to teach"]
+}
+
+test "Wrap-up is last when it's put back, and stays last through a later choice" {
+  set_time_limit(120s)
+  tab = open_tab("/")
+  tab.click("Settle the rest Tomás’s way")
+  tab.click("Leave out Wrap-up")
+  tab.click("Use the shared Wrap-up")
+  expect timetable_of(tab).last() == "14:25 Wrap-up"
+
+  tab.click("Compare")
+  tab.click("Use Maya’s Tally the whole survey")
+  rows = timetable_of(tab)
+  expect rows.any(row => row.ends_with("Tally the whole survey"))
+  expect rows[rows.size - 1].ends_with("Wrap-up")
 }
