@@ -1,6 +1,9 @@
 import ../example/example { maya, tomas }
 import ./agenda
-import ./helpers { Id, Step, example_merge, id_of, merge_of, section_of, take_step, titles_of }
+import ./helpers {
+  Id, Idea, Sketch, Step, example_merge, id_of, lesson_of, merge_of, section_of, take_step,
+  titles_of,
+}
 
 const shared: List<Text> = ["Welcome and setup", "Making and moving files", "Wrap-up"]
 
@@ -368,4 +371,51 @@ test "a pair reports the choice that was made in it" {
   choice = each(Choice.only(:left), Choice.only(:right), Choice.both, Choice.neither)
   merge.choose(id, choice)
   expect merge.choice_in(merge.pair_with(id) else panic("it's there")) == choice
+}
+
+// Which versions have a section, and its rank in the right one's order.
+data Placed { sketch: Sketch, only_in: Side?, rank: u8 }
+
+type Decision = choose(u8, Choice) | supply(u8) | leave_out(u8) | settle_rest(Side) | follow(Side)
+
+// Both end with a Wrap-up. The rest is in two orders, and some of it in just one version.
+fn merge_with_wrap_up(drawn: [Placed], hers: Section, his: Section) -> Merge {
+  parts = lesson_of(drawn.map(placed => placed.sketch))
+  places = List.filled_by(parts.size, at => at)
+  left = places.filter(at => drawn[at].only_in != :right)
+  right = places.filter(at => drawn[at].only_in != :left).sorted_by(at => drawn[at].rank)
+  merge_of(left.map(at => parts[at]) + [hers], right.map(at => parts[at]) + [his])
+}
+
+test "all that comes after a section that's last in both versions rests on it" (
+  drawn: List<Placed>,
+  wrap_up_gives: Idea?,
+  his_gives: Idea?,
+  is_the_same: Bool,
+  decisions: List<Decision>,
+) {
+  hers = section_of("Wrap-up", 10, gives: wrap_up_gives?.name else "")
+  his = if is_the_same { hers } else { section_of("Wrap-up", 15, gives: his_gives?.name else "") }
+  var merge = merge_with_wrap_up(drawn.first_items(6), hers, his)
+  ids = (merge.entries(:left) + merge.entries(:right)).map(entry => entry.id)
+  for decision in decisions.first_items(10) {
+    before = merge.lesson()
+    match decision {
+      :choose(at, choice) => merge.choose(ids[at % ids.size], choice)
+      :supply(at) => merge.supply(ids[at % ids.size])
+      :leave_out(at) => merge.leave_out([ids[at % ids.size]])
+      :settle_rest(side) => merge.settle_rest(side)
+      :follow(side) => merge.follow(side)
+    }
+
+    // A step that only takes sections out moves none.
+    if merge.lesson() == before.filter(entry => merge.is_chosen(entry.id)) { continue }
+
+    lesson = sections_of(merge.lesson())
+    start = lesson.find_where(listed => listed.title == "Wrap-up") else continue
+    for at in start + 1..lesson.size {
+      given = lesson[start..at].flat_map(listed => listed.provides)
+      expect lesson[at].title == "Wrap-up" or lesson[at].needs.any(name => given.has(name))
+    }
+  }
 }
