@@ -22,6 +22,9 @@ pub type Merge {
   pub readonly pairs: List<Pair>,
   // The ids of the lesson's entries, in the order that they're taught.
   order: List<Int>,
+  // Whether a section has been dragged since a version's order was last followed. A merge that was
+  // saved without this may have been.
+  was_dragged: Bool = true,
   // The version whose order the pairs are listed in, and new choices are placed by.
   pub readonly lead: Side,
   pub day: Day,
@@ -82,6 +85,7 @@ pub fn Merge.new(left: Version, right: Version) -> Merge {
     right: unnamed,
     pairs: [],
     order: [],
+    was_dragged: false,
     lead: :left,
     day: Day {},
     next_id: 0,
@@ -176,7 +180,8 @@ pub fn sections_of(entries: [Entry]) -> List<Section> {
   entries.map(entry => entry.section)
 }
 
-// Adds an entry to the lesson, after its partner or else after the nearest chosen pair above it.
+// Adds an entry to the lesson, after its partner. Failing that, it goes last if it's last in both
+// versions, and otherwise after the nearest chosen pair above it.
 fn Merge.place(edit self, id: Int) {
   proved require may_be_chosen(@pairs, id)
   claim identical(self, Merge { ..old self, order: @order })
@@ -191,11 +196,36 @@ fn Merge.place_for(self, id: Int) -> Int {
   claim 0 <= result <= @order.size
 
   row = @pairs.find_where(listed => listed.has(id)) else panic("only an entry can be placed")
+  if @closing_ids().has(id) and not @order.any(chosen => @pairs[row].has(chosen)) {
+    return @order.size
+  }
+
   for above in reverse @pairs[..row + 1] {
     if @order.find_last_where(chosen => above.has(chosen)) is some(at) { return at + 1 }
   }
 
   0
+}
+
+// The last section of each version, if the two are one section: they're paired, or have one title.
+fn Merge.closing_ids(self) -> List<Int> {
+  left = @entries(:left).last() else return []
+  right = @entries(:right).last() else return []
+  ids: List<Int> = [left.id, right.id]
+  if @pairs.any(row => row.has(left.id) and row.has(right.id)) { return ids }
+
+  // One that's shared with some other section stands for that too, which isn't last.
+  ids.filter(id => left.section.title == right.section.title and not @is_shared(id))
+}
+
+// What's last in both versions may be ahead of others for a need that has since gone.
+fn Merge.put_closing_last(edit self) {
+  claim identical(self, Merge { ..old self, order: @order })
+  claim every id: Int { @order.has(id) == (old @order).has(id) }
+
+  if @was_dragged { return }
+  closing = @closing_ids()
+  @order.sort_by(id => closing.has(id))
 }
 
 // Whether each need that some order of the lesson could meet is met by this one.

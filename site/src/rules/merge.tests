@@ -419,3 +419,60 @@ test "all that comes after a section that's last in both versions rests on it" (
     }
   }
 }
+
+test "Wrap-up is ahead of a section that needs it, and last again once that's replaced" {
+  wrap_up = section_of("Wrap-up", 10, gives: "feedback")
+  var merge = merge_of(
+    [section_of("Survey", 5, needs: "feedback"), wrap_up],
+    [section_of("Survey", 10), wrap_up],
+  )
+  merge.choose(id_of(merge, "Survey"), :only(:left))
+  expect titles_of(merge.lesson()) == ["Wrap-up", "Survey"]
+  merge.choose(id_of(merge, "Survey"), :only(:right))
+  expect titles_of(merge.lesson()) == ["Survey", "Wrap-up"]
+}
+
+test "a Wrap-up that was dragged stays put through later choices, until it's put back" {
+  var merge = example_merge(), longer = tomas
+  longer.sections[11].minutes = 15
+  merge.revise(:right, longer)
+  merge.settle_rest(:left)
+  wrap_up = id_of(merge, "Wrap-up")
+  merge.move(wrap_up, id_of(merge, "Tally the whole survey"))
+  merge.choose(id_of(merge, "Searching with grep"), :only(:right))
+  merge.choose(wrap_up, :only(:right))
+  expect titles_of(merge.lesson())[11..] == ["Wrap-up", "Tally the whole survey"]
+
+  merge.choose(wrap_up, :neither)
+  merge.choose(wrap_up, :only(:left))
+  expect titles_of(merge.lesson())[11..] == ["Tally the whole survey", "Wrap-up"]
+}
+
+test "two Wrap-ups that are revised to be the same go last" {
+  var merge = example_merge(), (hers, his) = (maya, tomas)
+  merge.settle_rest(:right)
+  hers.sections[11].minutes = 15
+  his.sections[11].minutes = 15
+  merge.revise(:left, hers)
+  merge.revise(:right, his)
+  expect titles_of(merge.lesson()).last() == "Wrap-up"
+}
+
+test "Wrap-up goes last even if it's been paired with something else" {
+  hello = section_of("Hello", 5)
+  var merge = merge_of(
+    [section_of("Loops", 5, gives: "for"), hello, section_of("Wrap-up", 10)],
+    [hello, section_of("Wrap-up", 15, gives: "for")],
+  )
+  merge.settle_rest(:right)
+  expect titles_of(merge.lesson()) == ["Hello", "Wrap-up"]
+}
+
+test "a shared section isn't sent last for having the title of the other version's last" {
+  (loops, short) = (section_of("Loops", 30), section_of("Questions", 5))
+  his = [short, loops, section_of("Questions", 10)]
+  var merge = merge_of([loops, short], his)
+  merge.settle_rest(:right)
+  merge.follow(:right)
+  expect sections_of(merge.lesson()) == his
+}

@@ -99,6 +99,7 @@ fn Merge.supply_all(edit self, kept: [Entry]) {
   wanted = jointly(kept)
   brought = @companions_of(wanted, @offers_for_all(kept))
   @bring(brought)
+  @put_closing_last()
   @arrange()
   proof same_versions_same_entries(self, before)
   proof companions_carry_over(brought, wanted, before.lesson() + brought, @lesson())
@@ -325,8 +326,10 @@ pub fn Merge.follow(edit self, side: Side) {
   claim is_arranged(@lesson())
 
   @lead = side
+  @was_dragged = false
   @pairs = outline(@pairs, side)
   @order = chosen_in(@pairs, @order)
+  @put_closing_last()
   @arrange()
 }
 
@@ -348,10 +351,11 @@ fn chosen_in(pairs: [Pair], order: [Int]) -> List<Int> {
 
 // Moves a section by hand, to the end if there's no `before`. The review reports any harm done.
 pub fn Merge.move(edit self, id: Int, before: Int?) {
-  claim identical(self, Merge { ..old self, order: @order })
+  claim identical(self, Merge { ..old self, order: @order, was_dragged: @was_dragged })
   claim is_permutation(@order, old @order)
 
   @order.remove(@order.find(id) else return)
+  @was_dragged = true
   @order.insert(@order.find_where(other => other == before) else @order.size, id)
 }
 
