@@ -1,5 +1,19 @@
 // Steps that the tests of several views take.
 import test_tabs { BrowserTab, css }
+import ../rules/pair { Side }
+
+// Applies these sections as the left version, which becomes Ada's, or the right, which is Ben's.
+pub fn apply_as(tab: BrowserTab, side: Side, sections: Str) {
+  name = if side == :left { "Ada" } else { "Ben" }
+  tab.click("Versions")
+  was = tab.texts(css(".editor h2"))[Int(side)]
+  tab.type("{was}’s version", "# Shell\ninstructor: {name}\n{sections}")
+  tab.click("Apply {was}’s changes")
+}
+
+pub fn apply_as_both(tab: BrowserTab, sections: Str) {
+  for side in Side.all { apply_as(tab, side, sections) }
+}
 
 // Makes one replacement in an instructor's text, and applies it.
 pub fn apply_change(tab: BrowserTab, name: Str, from: Str, to: Str) {

@@ -1,5 +1,6 @@
 import test_tabs { BrowserTab, css, open_tab }
 import ../rules/helpers { merge_of, section_of }
+import ./page_steps { apply_as_both, timetable_of }
 import ./saved_tab { open_on }
 
 with test_tabs
@@ -120,4 +121,24 @@ test "the tab says “not applied” just when there's something to apply or dis
     expect tab.is_disabled("Apply Ada’s changes") != is_marked
     expect tab.is_disabled("Discard Ada’s changes") != is_marked
   }
+}
+
+test "the copy of a section that's deleted is the one that goes, and it can be added back" {
+  set_time_limit(120s)
+  (loops, pipes, questions) =
+    ("## Loops (30 min)\n", "## Pipes (30 min)\n", "## Questions (5 min)\n")
+  tab = open_tab("/")
+  apply_as_both(tab, "{loops}{questions}{pipes}{questions}")
+  is_left_out_first = each(false, true)
+  if is_left_out_first {
+    tab.click("Compare")
+    tab.click(css(".pair:nth-child(2) [aria-label='Leave out Questions']"))
+  }
+
+  apply_as_both(tab, "{loops}{pipes}{questions}")
+  expect timetable_of(tab) == ["09:00 Loops", "09:30 Pipes", "10:00 Questions"]
+  expect tab.texts(css(".verdict")) == ["Ready to teach"]
+
+  apply_as_both(tab, "{loops}{questions}{pipes}{questions}")
+  expect timetable_of(tab) == ["09:00 Loops", "09:30 Questions", "09:35 Pipes", "10:05 Questions"]
 }
