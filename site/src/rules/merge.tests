@@ -476,3 +476,73 @@ test "a shared section isn't sent last for having the title of the other version
   merge.follow(:right)
   expect sections_of(merge.lesson()) == his
 }
+
+// A talk, and what becomes of the Questions after it. Every Questions is the very same section.
+type Questions = absent | kept | left_out
+data Talk { questions: Questions, is_revised: Bool, is_longer: Bool }
+
+fn talks_with_questions(talks: [Talk], has_questions: fn(Talk) -> Bool) -> List<Section> {
+  var sections = List<Section>()
+  for at, talk in talks {
+    sections.push(section_of("Talk{at}", 20))
+    if has_questions(talk) { sections.push(section_of("Questions", 5)) }
+  }
+
+  sections
+}
+
+test "each copy of a section keeps its own place and choice, as others are deleted or added" (
+  drawn: List<Talk>,
+  is_deleting: Bool,
+  first: Side,
+) {
+  talks = drawn.first_items(6)
+  full = talks_with_questions(talks, talk => talk.questions != :absent)
+  fewer = talks_with_questions(talks, talk => talk.questions != :absent and not talk.is_revised)
+  var (before, after) = if is_deleting { (full, fewer) } else { (fewer, full) }
+  var merge = merge_of(before, before)
+  for at, talk in talks {
+    if talk.questions == :left_out and (is_deleting or not talk.is_revised) {
+      place = before.find(section_of("Talk{at}", 20)) else panic("it's there")
+      merge.choose(merge.entries(:left)[place + 1].id, :neither)
+    }
+  }
+
+  // Only a copy that was there before can have been left out.
+  var expected = talks_with_questions(talks, talk => {
+    if talk.is_revised {
+      not is_deleting and talk.questions != :absent
+    } else {
+      talk.questions == :kept
+    }
+  })
+
+  // The talks that tell the copies apart may change in the same revision.
+  for at, talk in talks {
+    if not talk.is_longer { continue }
+    for edit listed in after {
+      if listed.title == "Talk{at}" { listed.minutes = 25 }
+    }
+
+    for edit listed in expected {
+      if listed.title == "Talk{at}" { listed.minutes = 25 }
+    }
+  }
+
+  for side in [first, first.other()] {
+    merge.revise(side, Version { ..merge.version(side), sections: after })
+  }
+
+  expect sections_of(merge.lesson()) == expected and merge.review().open_differences == 0
+}
+
+test "a section that one version has more copies of is paired with those in the same places" (
+  drawn: List<Talk>,
+  side: Side,
+) {
+  talks = drawn.first_items(6)
+  full = talks_with_questions(talks, talk => talk.questions != :absent)
+  fewer = talks_with_questions(talks, talk => talk.questions != :absent and not talk.is_revised)
+  merge = if side == :left { merge_of(full, fewer) } else { merge_of(fewer, full) }
+  expect sections_of(merge.lesson()) == fewer
+}
