@@ -120,7 +120,11 @@ fn Merge.heading(self, side: Side) -> Heading {
 pub fn Merge.entries(self, side: Side) -> List<Entry> {
   claim every entry: Entry { result.has(entry) == (@holds(entry) and entry.side == side) }
 
-  @pairs.filter_map(row => row.on(side)).sorted_by(entry => entry.position)
+  entries_in(@pairs, side)
+}
+
+fn entries_in(pairs: [Pair], side: Side) -> List<Entry> {
+  pairs.filter_map(row => row.on(side)).sorted_by(entry => entry.position)
 }
 
 pub fn Merge.version(self, side: Side) -> Version {

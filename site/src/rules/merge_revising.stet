@@ -8,36 +8,30 @@ pub fn Merge.revise(edit self, side: Side, revised: Version) {
   heading = Heading { title: revised.title, instructor: revised.instructor }
   if side == :left { @left = heading } else { @right = heading }
 
-  var pairs = copy @pairs, unmatched = @entries(side), added = List<Entry>()
+  before = @entries(side)
+  originals = pairing.originals(sections_of(before), revised.sections)
+  var pairs = copy @pairs, added = List<Int>()
   for position, listed in revised.sections {
-    invariant are_well_formed(pairs, @next_id) and are_new(added, side, @next_id)
+    invariant are_well_formed(pairs, @next_id + added.size)
 
-    if find_original(unmatched, listed, revised.sections[position + 1..]) is some(at) {
-      replace_section(edit pairs, unmatched.remove(at).id, position, listed)
+    if originals[position] is some(at) {
+      replace_section(edit pairs, before[at].id, position, listed)
     } else {
-      added.push(Entry { id: @next_id + added.size, side, position, section: listed })
+      id = @next_id + added.size
+      pairs.push(Pair.of(Entry { id, side, position, section: listed }))
+      added.push(id)
     }
   }
 
-  for gone in unmatched {
+  @next_id += added.size
+  for at, entry in before {
     invariant are_well_formed(pairs, @next_id)
 
-    detach(edit pairs, gone.id)
+    if not originals.has(at) { detach(edit pairs, entry.id) }
   }
 
-  pair_up(edit pairs, added, side.other())
-  @next_id += added.size
+  pair_up(edit pairs, added, side)
   @adopt(pairs)
-}
-
-// Finds the entry that `revised` is a revision of. Titles can repeat, so an entry that's still
-// there unchanged, among the `later` sections, isn't taken for another of the same title.
-fn find_original(entries: [Entry], revised: Section, later: [Section]) -> Int? {
-  entries.find_where(entry => entry.section.is_same_as(revised)) else entries.find_where(entry => {
-    entry.section.title == revised.title
-      and entries.count(other => other.section.is_same_as(entry.section))
-        > later.count(other => other.is_same_as(entry.section))
-  })
 }
 
 // Changes one section, and leaves what was chosen alone. A shared one changes in both versions.
@@ -88,31 +82,22 @@ fn detach(edit pairs: List<Pair>, id: Int) {
   }
 }
 
-spec fn are_new(entries: [Entry], side: Side, next_id: Int) -> Bool {
-  every at, entry in entries { entry.side == side and entry.id == next_id + at }
+// Pairs two entries, and leaves any partners that they had by themselves.
+fn bind(edit pairs: List<Pair>, take entry: Entry, take partner: Entry) {
+  detach(edit pairs, entry.id)
+  detach(edit pairs, partner.id)
+  pairs.push(Pair.of(entry, partner: partner))
 }
 
-// Gives each new entry a pair, with a related single from the other side if there is one.
-fn pair_up(edit pairs: List<Pair>, added: [Entry], other_side: Side) {
-  claim every next_id: Int {
-    if are_well_formed(old pairs, next_id) and are_new(added, other_side.other(), next_id) {
-      are_well_formed(pairs, next_id + added.size)
-    }
-  }
+// Pairs each of the `added` entries with a related single from the other side, if there is one.
+fn pair_up(edit pairs: List<Pair>, added: [Int], side: Side) {
+  (own, others) = (entries_in(pairs, side), entries_in(pairs, side.other()))
+  free = singles_in(pairs, side.other()).map(entry => entry.id)
+  matches = pairing.related(sections_of(own), sections_of(others), (i, j) => {
+    added.has(own[i].id) and free.has(others[j].id)
+  })
 
-  singles = singles_in(pairs, other_side)
-  matches = pairing.related(sections_of(added), sections_of(singles))
-  for at, entry in added {
-    invariant every next_id: Int {
-      if are_well_formed(old pairs, next_id) and are_new(added, other_side.other(), next_id) {
-        are_well_formed(pairs, next_id + at)
-      }
-    }
-
-    partner = matches.first_where(found => found.0 == at).map(found => singles[found.1])
-    if partner is some(taken) { detach(edit pairs, taken.id) }
-    pairs.push(Pair.of(entry, partner: partner))
-  }
+  for (i, j) in matches { bind(edit pairs, own[i], others[j]) }
 }
 
 pub fn Merge.singles(self, side: Side) -> List<Entry> { singles_in(@pairs, side) }
@@ -153,9 +138,7 @@ pub fn Merge.join(edit self, id: Int, other_id: Int) {
   if not @singles(entry.side).has(entry) { return }
 
   var pairs = copy @pairs
-  detach(edit pairs, id)
-  detach(edit pairs, other_id)
-  pairs.push(Pair.of(entry, partner: partner))
+  bind(edit pairs, entry, partner)
   @adopt(pairs)
 }
 

@@ -9,8 +9,13 @@ const filler_words: List<Text> = [
   "a", "an", "and", "the", "of", "for", "to", "in", "on", "with", "your", "exercise", "challenge",
 ]
 
-// Returns positions in `left` and `right`. The most alike are paired first, and nothing twice.
-pub fn related(left: [Section], right: [Section]) -> List<(Int, Int)> {
+// Returns positions in `left` and `right`, of those that `may_pair`. The most alike are paired
+// first, and nothing twice.
+pub fn related(
+  left: [Section],
+  right: [Section],
+  may_pair: fn(Int, Int) -> Bool,
+) -> List<(Int, Int)> {
   claim every i in 0..result.size {
     every j in 0..i { result[i].0 != result[j].0 and result[i].1 != result[j].1 }
   }
@@ -18,13 +23,14 @@ pub fn related(left: [Section], right: [Section]) -> List<(Int, Int)> {
   claim every pair in result {
     0 <= pair.0 < left.size
       and 0 <= pair.1 < right.size
+      and may_pair(pair.0, pair.1)
       and likeness(left[pair.0], right[pair.1]) >= least_likeness
   }
 
   // Two sections that are alike enough stay apart only if one has a partner that's as good.
   claim every i in 0..left.size {
     every j in 0..right.size {
-      if likeness(left[i], right[j]) >= least_likeness {
+      if may_pair(i, j) and likeness(left[i], right[j]) >= least_likeness {
         any pair in result {
           (pair.0 == i or pair.1 == j)
             and likeness(left[pair.0], right[pair.1]) >= likeness(left[i], right[j])
@@ -34,7 +40,9 @@ pub fn related(left: [Section], right: [Section]) -> List<(Int, Int)> {
   }
 
   var pairs = List<(Int, Int)>()
-  ranked = candidates(left, right).sorted_by(((score, _, _)) => -score)
+  in_step = line_up(left, right)
+  ranked = candidates(left, right, may_pair)
+    .sorted_by(((score, i, j)) => (-score, not in_step.has((i, j))))
   for at, (_, i, j) in ranked {
     invariant every pair in pairs {
       any tried in ranked[..at] { (tried.1, tried.2) == pair }
@@ -54,10 +62,15 @@ pub fn related(left: [Section], right: [Section]) -> List<(Int, Int)> {
 }
 
 // Each is a likeness, and the positions of the two sections that have it.
-fn candidates(left: [Section], right: [Section]) -> List<(Int, Int, Int)> {
+fn candidates(
+  left: [Section],
+  right: [Section],
+  may_pair: fn(Int, Int) -> Bool,
+) -> List<(Int, Int, Int)> {
   claim every (score, i, j) in result {
     0 <= i < left.size
       and 0 <= j < right.size
+      and may_pair(i, j)
       and score == likeness(left[i], right[j])
       and score >= least_likeness
   }
@@ -65,19 +78,94 @@ fn candidates(left: [Section], right: [Section]) -> List<(Int, Int, Int)> {
   claim every i in 0..left.size {
     every j in 0..right.size {
       score = likeness(left[i], right[j])
-      score < least_likeness or result.has((score, i, j))
+      not may_pair(i, j) or score < least_likeness or result.has((score, i, j))
     }
   }
 
   var found = List<(Int, Int, Int)>()
   for i, one in left {
     for j, other in right {
+      if not may_pair(i, j) { continue }
       score = likeness(one, other)
       if score >= least_likeness { found.push((score, i, j)) }
     }
   }
 
   found
+}
+
+// For each section of a revision, the position of the one that it's a revision of, if any.
+pub fn originals(before: [Section], revised: [Section]) -> List<Int?> {
+  var found = List<Int?>.filled(revised.size, none)
+  for (was, now) in namesakes(before, revised) {
+    if found[now] is none and not found.has(was) { found[now] = was }
+  }
+
+  found
+}
+
+// The positions of every two sections with one title. Exact copies come first, and then those that
+// are in the same place among the others.
+pub fn namesakes(ones: [Section], others: [Section]) -> List<(Int, Int)> {
+  claim every (i, j) in result { 0 <= i < ones.size and 0 <= j < others.size }
+  claim every i, one in ones {
+    every j, other in others { result.has((i, j)) == (one.title == other.title) }
+  }
+
+  var found = List<(Int, Int)>()
+  for i, one in ones {
+    for j, other in others {
+      if one.title == other.title { found.push((i, j)) }
+    }
+  }
+
+  in_step = line_up(ones, others)
+  found.sorted_by(((i, j)) => (not ones[i].is_same_as(others[j]), not in_step.has((i, j))))
+}
+
+// Tells apart sections that have one title, by their places. It matches as much of the two lists as
+// it can with both kept in order. Where that leaves a choice, the first of a title goes with the
+// first and the second with the second, or else the earliest is taken.
+fn line_up(ones: [Section], others: [Section]) -> Set<(Int, Int)> {
+  var matched = Set<(Int, Int)>()
+  (my_turns, their_turns) = (turns_in(ones), turns_in(others))
+  if (my_turns + their_turns).all(turn => turn == 0) { return matched }
+
+  // best[i][j] rates the best matching from those positions on, by its likeness and then its turns.
+  var best = List.filled(ones.size + 1, List.filled(others.size + 1, (0, 0)))
+  for i, one in reverse ones {
+    for j, other in reverse others {
+      best[i][j] = max(best[i + 1][j], best[i][j + 1])
+      score = likeness(one, other)
+      if score < least_likeness and one.title != other.title { continue }
+
+      lateness = if my_turns[i] == their_turns[j] { 0 } else { my_turns[i] + their_turns[j] }
+      rest = best[i + 1][j + 1]
+      best[i][j] = max(best[i][j], (rest.0 + max(score, least_likeness), rest.1 - lateness))
+    }
+  }
+
+  var i = 0, j = 0
+  while i < ones.size and j < others.size {
+    if best[i][j] == best[i + 1][j] {
+      i += 1
+    } else if best[i][j] == best[i][j + 1] {
+      j += 1
+    } else {
+      matched.add((i, j))
+      (i, j) = (i + 1, j + 1)
+    }
+  }
+
+  matched
+}
+
+// For each section, how many earlier ones have its title.
+fn turns_in(sections: [Section]) -> List<Int> {
+  List.filled_by(
+    sections.size,
+    at => sections[..at].count(earlier => earlier.title == sections[at].title),
+  )
 }
 
 fn likeness(one: Section, other: Section) -> Int {

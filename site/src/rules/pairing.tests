@@ -1,8 +1,12 @@
 import ../example/example { maya, tomas }
 import ./helpers { section_of }
 
+fn paired(left: [Section], right: [Section]) -> List<(Int, Int)> {
+  related(left, right, (_, _) => true)
+}
+
 test "the example's sections are paired as a person would pair them" {
-  titles = related(maya.sections, tomas.sections)
+  titles = paired(maya.sections, tomas.sections)
     .sorted()
     .map(((i, j)) => { "{maya.sections[i].title} = {tomas.sections[j].title}" })
   expect titles == [
@@ -19,15 +23,47 @@ test "the example's sections are paired as a person would pair them" {
 
 test "the closest match wins, wherever it stands" {
   loops = section_of("Loops", 30, gives: "loops")
-  expect related([section_of("More loops", 10, gives: "loops, while"), loops], [loops]) == [(1, 0)]
+  expect paired([section_of("More loops", 10, gives: "loops, while"), loops], [loops]) == [(1, 0)]
 }
 
 test "sections that only share a filler word, or say nothing, stay apart" {
-  expect related([section_of("The shell", 5)], [section_of("The end", 5)]).is_empty()
+  expect paired([section_of("The shell", 5)], [section_of("The end", 5)]).is_empty()
 }
 
 test "an exercise pairs with a talk only if they have the same title" {
   talk = section_of("Loops", 30, gives: "loops")
-  expect related([talk], [Section { ..talk, is_exercise: true }]) == [(0, 0)]
-  expect related([talk], [Section { ..talk, title: "Loop drill", is_exercise: true }]).is_empty()
+  expect paired([talk], [Section { ..talk, is_exercise: true }]) == [(0, 0)]
+  expect paired([talk], [Section { ..talk, title: "Loop drill", is_exercise: true }]).is_empty()
+}
+
+// Each letter is a section, and a capital is a longer take on it.
+fn lettered(letters: Str) -> List<Section> {
+  letters.split(' ').list().map(letter => {
+    section_of("Part{letter.lower_ascii()}", if letter == letter.lower_ascii() { 5 } else { 10 })
+  })
+}
+
+fn origins(before: Str, revised: Str) -> Text {
+  originals(lettered(before), lettered(revised))
+    .map(at => if at is some(was) { "{was}" } else { "new" })
+    .join(" ")
+}
+
+test origins {
+  // Places tell the copies apart, even when they change or the others repeat too.
+  "l q p q", "l p Q"       => "0 2 3"
+  "l q p q", "l Q p q"     => "0 1 2 3"
+  "q p q p", "p q p"       => "1 2 3"
+  "l q p q r", "l p q r q" => "0 2 3 4 1"
+  // They can't here, so the first goes with the first, or else the earliest is taken.
+  "q q", "q"               => "0"
+  "q", "q q"               => "0 new"
+  "l q p q", "p q l q"     => "2 1 0 3"
+  "q p q q", "p r q"       => "1 new 2"
+  // A section that has only moved isn't taken for a change to another.
+  "q p Q", "Q p q"         => "2 1 0"
+}
+
+test "a take on a repeated section is paired with the copy in its place" {
+  expect paired(lettered("l q p q"), lettered("l p Q")).sorted() == [(0, 0), (2, 1), (3, 2)]
 }

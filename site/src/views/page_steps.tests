@@ -7,8 +7,7 @@ pub fn apply_as(tab: BrowserTab, side: Side, sections: Str) {
   name = if side == :left { "Ada" } else { "Ben" }
   tab.click("Versions")
   was = tab.texts(css(".editor h2"))[Int(side)]
-  tab.type("{was}’s version", "# Shell\ninstructor: {name}\n{sections}")
-  tab.click("Apply {was}’s changes")
+  apply(tab, was, "# Shell\ninstructor: {name}\n{sections}")
 }
 
 pub fn apply_as_both(tab: BrowserTab, sections: Str) {
@@ -20,8 +19,13 @@ pub fn apply_change(tab: BrowserTab, name: Str, from: Str, to: Str) {
   tab.click("Versions")
   text = tab.value("{name}’s version")
   expect text.contains(from)
-  tab.type("{name}’s version", text.replace(from, to))
-  tab.click("Apply {name}’s changes")
+  apply(tab, name, text.replace(from, to))
+}
+
+// It uses the keyboard, since the toast of an earlier Apply may be over the button.
+fn apply(tab: BrowserTab, name: Str, text: Str) {
+  tab.type("{name}’s version", text)
+  tab.press_in("Apply {name}’s changes", "enter")
 }
 
 // Each section of the running order, as in "09:00 Loops".
