@@ -1,5 +1,6 @@
-import test_tabs { css, open_tab }
+import test_tabs { BrowserTab, css, open_tab }
 import ../rules/helpers { Step, example_merge, take_step }
+import ./page_steps { apply_as, apply_change, timetable_of }
 import ./saved_tab { open_on }
 
 with test_tabs
@@ -103,4 +104,71 @@ test "each card's button brings along just what the card lists, whatever its sta
   added = tab.texts(css(".take.chosen h3"))
     .filter(title => not before.has(title) and title != entry.section.title)
   expect added.sorted() == listed.sorted()
+}
+
+// Ada's Setup is paired with the blank lesson's Welcome at first, since both make data.csv.
+fn open_own_lesson(his_setup: Int) -> BrowserTab {
+  rest = "- makes: data.csv\n## Loops (30 min)\n- needs: data.csv"
+  tab = open_tab("/")
+  tab.click("merge your own lesson")
+  apply_as(tab, :left, "## Setup (10 min)\n{rest}")
+  apply_as(tab, :right, "## Welcome (5 min)\n## Setup ({his_setup} min)\n{rest}")
+  tab.click("Compare")
+  tab
+}
+
+test "a section that's the same in both is paired with its copy, whatever it was paired with" {
+  set_time_limit(120s)
+  tab = open_own_lesson(10)
+  expect tab.texts(css(".pair.shared h3")) == ["Setup", "Loops"]
+  expect tab.texts(css(".pair.open h3")) == ["Welcome"]
+  tab.click("Settle the rest Ben’s way")
+  expect timetable_of(tab) == ["09:00 Welcome", "09:05 Setup", "09:15 Loops"]
+}
+
+test "a section that has changed is paired afresh" {
+  set_time_limit(120s)
+  tab = open_own_lesson(15)
+  expect tab.texts(css(".pair:nth-child(1).open h3")) == ["Welcome"]
+  expect tab.texts(css(".pair:nth-child(2).open h3")) == ["Setup", "Setup"]
+}
+
+test "a section that's copied into the other version is taught once, and its rival is reopened" {
+  set_time_limit(120s)
+  tab = open_tab("/")
+  tab.click("Settle the rest Maya’s way")
+  tab.click("Versions")
+  pipes = tab.value("Maya’s version").split_text("## ").list()[6]
+  apply_change(tab, "Tomás", "## Wrap-up", "## {pipes}## Wrap-up")
+  tab.click("Compare")
+  expect tab.texts(css(".pair.shared h3")).has("Pipes and filters")
+  expect tab.texts(css(".pair.open h3")) == ["Building pipelines"]
+  expect timetable_of(tab).filter(row => row.contains("Pipes")) == ["10:50 Pipes and filters"]
+}
+
+test "two sections that were unpaired stay apart when one changes, even after a reload" {
+  set_time_limit(120s)
+  tab = open_tab("/")
+  tab.click("Unpair Pipes and filters")
+  tab.reload()
+  apply_change(tab, "Tomás", "Building pipelines (35 min", "Building pipelines (40 min")
+  tab.click("Compare")
+  expect tab.texts(css("#pair-5 h3")) == ["Pipes and filters"]
+  expect tab.texts(css("#pair-16 h3")) == ["Building pipelines"]
+}
+
+test "a handout that's opened as both versions has no difference, and each section once" {
+  set_time_limit(120s)
+  tab = open_tab("/")
+  tab.click("Both takes on Finding your way around")
+  tab.click("Settle the rest Maya’s way")
+  before = timetable_of(tab)
+  tab.click("Handout")
+  tab.click("Download Markdown")
+  tab.add_file("handout.md", "text/markdown", tab.downloads()[0].body)
+  tab.click("Versions")
+  for side in ["left", "right"] { tab.drop_files(css(".editor.side-{side}"), ["handout.md"]) }
+
+  expect before.size == 13 and timetable_of(tab) == before
+  expect tab.is_visible("Every difference is settled")
 }
