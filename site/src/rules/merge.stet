@@ -3,7 +3,7 @@ import json { Json }
 import ./day { Day }
 import ./needs { is_in_teaching_order }
 import ./ordering { can_prepare_for, can_teach, with_offers }
-import ./pair { Choice, Entry, Pair, Side, are_well_formed, outline }
+import ./pair { Choice, Entry, Pair, Side, are_copies_paired, are_well_formed, outline }
 import ./pairing
 import ./review { Review }
 import ./section { Section }

@@ -5,6 +5,8 @@ part of merge
 // Replaces one side's version. A section that keeps its title keeps its partner, and if nothing
 // else about it has changed, what was chosen stands.
 pub fn Merge.revise(edit self, side: Side, revised: Version) {
+  claim are_copies_paired(@pairs)
+
   heading = Heading { title: revised.title, instructor: revised.instructor }
   if side == :left { @left = heading } else { @right = heading }
 

@@ -47,6 +47,18 @@ pub spec fn are_well_formed(pairs: [Pair], next_id: Int) -> Bool {
     }
 }
 
+// No section stands apart from its exact copy in the other version, unless one of the two is paired
+// with another copy.
+pub spec fn are_copies_paired(pairs: [Pair]) -> Bool {
+  every one in pairs {
+    every other in pairs {
+      if one.left is some(left) and other.right is some(right) and left.section.is_same_as(right.section) {
+        one.is_shared() or other.is_shared()
+      }
+    }
+  }
+}
+
 pub fn Pair.of(entry: Entry, partner: Entry? = none) -> Pair {
   match entry.side {
     :left => Pair { left: entry, right: partner }
