@@ -105,9 +105,10 @@ The proofs begin with the sections as they were read from the Markdown, and end 
 
 It's also proved that:
 
-- After any run of choices, moves and revisions, no card's section is in the lesson twice, or while its pair is open. A saved merge is checked for that as it's read. A section that's in both versions can still be taught twice, if its two copies aren't paired with each other.
+- After any run of choices, moves and revisions, no card's section is in the lesson twice, or while its pair is open. A saved merge is checked for that as it's read.
+- After any Apply, no section stands apart from its exact copy in the other version, unless one of them is paired with another copy. The pencil pairs nothing, so two sections that it makes the same stay apart until the next Apply.
 - "Settle the rest" leaves no difference open, keeps that instructor's section in each pair that was open, and takes nothing out of the lesson.
-- Automatic pairing never uses a section twice, and leaves two sections that are alike enough apart only if one has a partner that's at least as alike. That's proved only of one Apply, between the sections that it adds and the other version's unpaired ones. Earlier pairs are kept, so the page as a whole can break this rule (REVIEWS.md, bug 1).
+- Automatic pairing never uses a section twice, and leaves two sections that are alike enough apart only if one has a partner that's at least as alike. That's proved of the sections that are free to pair in one Apply. Which those are is only tested.
 - Two sections are alike enough to pair if they're the same, or share a title that isn't all filler such as "Exercise". Two others never are if they share no idea, no file and no word of their titles.
 
 These are only tested:
@@ -118,7 +119,7 @@ These are only tested:
 - The start times that a cut or a plan shows on the Timetable, and telling a file from an idea.
 - How the handout's items are worded, which of two topics that clash is listed, that the sheet and the download agree, and that a download opens as a version.
 - Which section comes along or is suggested as a cut when either of two would do, where a new or dragged section goes, that the last section stays last, what else "Settle the rest" brings along, and whether the likeness of two sections is what a person would say.
-- That a revision or the pencil changes the right sections and reopens the right pairs, which of two identical sections is which, and which reason and remedy are given for a gap.
+- That a revision or the pencil changes the right sections and reopens the right pairs, which of two identical sections is which, that pairs made or split by hand stand, and which reason and remedy are given for a gap.
 - That each cut is named so that it can mean just one row, and that no form saves over a newer change unasked.
 - All that the page draws, how its figures are written, and that each button makes the right change. Its tests read the three rules back off the page, and try each reason for not being ready by itself. Printing has only been looked at.
 
@@ -133,6 +134,8 @@ These are only tested:
 - A section is last in both versions if their last sections are paired or have one title. It goes last when it's chosen, settled or put back. After each choice, only sections that rest on it come after it. Once something has been dragged, it still joins the lesson at the end, but isn't moved back there until an instructor's order is followed. A merge that was saved by an earlier release counts as dragged.
 - Choosing a section also moves any section that's ahead of what it needs. Dragging doesn't, and the page reports the gap.
 - Applying new Markdown reopens the pairs whose sections have changed, and knows a changed section by its title. It asks first if the version has changed since the typing began. The pencil edits a section and keeps the choice.
+- Apply pairs exact copies first, whatever they were paired with. Short of that, pairs that were made or split by hand stand. Any other new or changed section takes the most alike of the unpaired ones and its old partner, and breaks no other pair. A section that loses its partner is settled again.
+- A merge that was saved by an earlier release doesn't say what was done by hand. That's taken to be wherever its pairs differ from those that the page would make.
 - Sections with one title, such as two "Questions", are told apart by their places among the others, both from one Apply to the next and between the versions. Where that can't tell them apart, the first goes with the first and the second with the second, or else the earliest is taken. So of two copies back to back, deleting either keeps the first one's choice.
 - A section "could be put back" if what's left would still be a plan of the same kind. So "Keep the practice" may cut a section that there's time for, if there's no time for the exercise that it would make possible.
 - With more than 18 sections that aren't essential, the page always says that it hasn't tried everything, and says that a plan wasn't found, not that there's none.

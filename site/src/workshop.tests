@@ -1,4 +1,5 @@
 import ./rules/handout
+import ./rules/section { Section }
 import ./rules/weave { Weave }
 
 // A merge as the first release saved it: a shared section, a settled pair and an open single.
@@ -49,4 +50,29 @@ test "whatever a number in a saved merge is changed to, it's refused or can be w
   merge.settle_rest(:right)
   expect merge.version(:right) == example.tomas and Weave(merge).span > 0
   expect handout.markdown(merge).contains("## Finding files")
+}
+
+// This was saved before the page noted what's done by hand. The two Tags were unpaired, Hello was
+// paired with Welcome, and the page paired the Commits.
+const rearranged_text = """
+  \{"left":\{"title":"Git","instructor":"Ada"},"right":\{"title":"Git","instructor":"Ben"},"pairs":[
+  \{"left":\{"id":0,"side":"left","position":0,"section":\{"title":"Hello","minutes":5}},
+  "right":\{"id":3,"side":"right","position":0,"section":\{"title":"Welcome","minutes":5}}},
+  \{"left":\{"id":1,"side":"left","position":1,
+  "section":\{"title":"Commits","minutes":20,"provides":["git add"]}},
+  "right":\{"id":4,"side":"right","position":1,
+  "section":\{"title":"Staging","minutes":25,"provides":["git add"]}}},
+  \{"left":\{"id":2,"side":"left","position":2,"section":\{"title":"Tags","minutes":10}}},
+  \{"right":\{"id":5,"side":"right","position":2,"section":\{"title":"Tags","minutes":15}}}],
+  "order":[],"lead":"left","day":\{"start":540,"end":600},"next_id":6}
+  """
+
+test "in a merge from an earlier release, what was paired or unpaired by hand stands too" {
+  var merge = read_merge(rearranged_text) else panic("it was refused")
+  var revised = merge.version(:right)
+  for edit listed in revised.sections { listed = Section { title: listed.title, minutes: 40 } }
+
+  merge.revise(:right, revised)
+  expect merge.pairs.map(row => row.entries().map(entry => entry.id))
+    == [[0, 3], [1], [2], [4], [5]]
 }

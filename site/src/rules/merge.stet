@@ -16,10 +16,15 @@ part proofs/merge
 
 data Heading { title: Text, instructor: Text }
 
+// The ids of two entries from opposite sides.
+data Link { left: Int, right: Int }
+
 pub type Merge {
   left: Heading,
   right: Heading,
   pub readonly pairs: List<Pair>,
+  // The entries that were joined or split by hand. It's none if the merge was saved without this.
+  by_hand: List<Link>? = none,
   // The ids of the lesson's entries, in the order that they're taught.
   order: List<Int>,
   // Whether a section has been dragged since a version's order was last followed. A merge that was
@@ -84,6 +89,7 @@ pub fn Merge.new(left: Version, right: Version) -> Merge {
     left: unnamed,
     right: unnamed,
     pairs: [],
+    by_hand: [],
     order: [],
     was_dragged: false,
     lead: :left,

@@ -45,7 +45,20 @@ test "a pair that's split stays apart through a revision, and can be joined agai
   expect merge.review().open_differences == 14
 
   merge.join(other, loops)
-  expect merge == example_merge()
+  expect merge == Merge { ..example_merge(), by_hand: [Link { left: loops, right: other }] }
+}
+
+test "a pair that's made by hand stands through a change, until one of them has a copy" {
+  var merge = example_merge(), revised = tomas
+  (wildcards, finding) = (id_of(merge, "Wildcards"), id_of(merge, "Finding files"))
+  merge.join(wildcards, finding)
+  revised.sections[9].minutes = 30
+  merge.revise(:right, revised)
+  expect partner_of(merge, wildcards)?.id == finding
+
+  revised.sections.push(maya.sections[4])
+  merge.revise(:right, revised)
+  expect merge.is_shared(wildcards) and partner_of(merge, finding) is none
 }
 
 test "only singles from opposite sides can be joined" {

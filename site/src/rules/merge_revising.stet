@@ -2,8 +2,9 @@
 // pairs, which `adopt` then takes in, so that the lesson is never out of step with them.
 part of merge
 
-// Replaces one side's version. A section that keeps its title keeps its partner, and if nothing
-// else about it has changed, what was chosen stands.
+// Replaces one side's version. Exact copies are paired first. Short of that, what was joined or
+// split by hand stands, and any other new or changed section is paired afresh. Where neither a
+// section nor its partner has changed, what was chosen stands.
 pub fn Merge.revise(edit self, side: Side, revised: Version) {
   claim are_copies_paired(@pairs)
 
@@ -12,28 +13,69 @@ pub fn Merge.revise(edit self, side: Side, revised: Version) {
 
   before = @entries(side)
   originals = pairing.originals(sections_of(before), revised.sections)
-  var pairs = copy @pairs, added = List<Int>()
+  var pairs = copy @pairs, changed = List<Int>(), next_id = @next_id
   for position, listed in revised.sections {
-    invariant are_well_formed(pairs, @next_id + added.size)
+    invariant are_well_formed(pairs, next_id)
 
     if originals[position] is some(at) {
       replace_section(edit pairs, before[at].id, position, listed)
+      if not before[at].section.is_same_as(listed) { changed.push(before[at].id) }
     } else {
-      id = @next_id + added.size
-      pairs.push(Pair.of(Entry { id, side, position, section: listed }))
-      added.push(id)
+      pairs.push(Pair.of(Entry { id: next_id, side, position, section: listed }))
+      changed.push(next_id)
+      next_id += 1
     }
   }
 
-  @next_id += added.size
   for at, entry in before {
-    invariant are_well_formed(pairs, @next_id)
+    invariant are_well_formed(pairs, next_id)
 
     if not originals.has(at) { detach(edit pairs, entry.id) }
   }
 
-  pair_up(edit pairs, added, side)
+  pair_copies(edit pairs)
+  by_hand = @handiwork().filter(link => link.stands_in(pairs, @pairs))
+  pair_afresh(edit pairs, changed, side, by_hand)
+  (@next_id, @by_hand) = (next_id, by_hand)
   @adopt(pairs)
+}
+
+fn Link.of(entry: Entry, other: Entry) -> Link {
+  if entry.side == :left {
+    Link { left: entry.id, right: other.id }
+  } else {
+    Link { left: other.id, right: entry.id }
+  }
+}
+
+fn Link.is_pair_in(self, pairs: [Pair]) -> Bool {
+  pairs.any(row => row.has(@left) and row.has(@right))
+}
+
+// Whether both entries are still there, and are together or apart as they were.
+fn Link.stands_in(self, pairs: [Pair], before: [Pair]) -> Bool {
+  [@left, @right].all(id => pairs.any(row => row.has(id)))
+    and @is_pair_in(pairs) == @is_pair_in(before)
+}
+
+// If that wasn't saved, it's taken to be wherever the pairs differ from those that the page would
+// make.
+fn Merge.handiwork(self) -> List<Link> {
+  if @by_hand is some(saved) { return saved }
+
+  differing = @pairs.filter(row => not row.is_shared())
+  (left, right) = (entries_in(differing, :left), entries_in(differing, :right))
+  automatic = pairing
+    .related(sections_of(left), sections_of(right), (_, _) => true)
+    .map(((i, j)) => Link.of(left[i], right[j]))
+  joined = differing.filter_map(row => Link.of(try row.left, try row.right))
+  joined.filter(link => not automatic.has(link)) + automatic.filter(link => not joined.has(link))
+}
+
+fn Merge.note_handiwork(edit self, link: Link) {
+  var links = @handiwork()
+  links.push_unique(link)
+  @by_hand = links
 }
 
 // Changes one section, and leaves what was chosen alone. A shared one changes in both versions.
@@ -91,15 +133,48 @@ fn bind(edit pairs: List<Pair>, take entry: Entry, take partner: Entry) {
   pairs.push(Pair.of(entry, partner: partner))
 }
 
-// Pairs each of the `added` entries with a related single from the other side, if there is one.
-fn pair_up(edit pairs: List<Pair>, added: [Int], side: Side) {
+fn unbind(edit pairs: List<Pair>, take entry: Entry) {
+  detach(edit pairs, entry.id)
+  pairs.push(Pair.of(entry))
+}
+
+fn pair_copies(edit pairs: List<Pair>) {
+  claim are_copies_paired(pairs)
+
+  (left, right) = (entries_in(pairs, :left), entries_in(pairs, :right))
+  for (i, j) in pairing.namesakes(sections_of(left), sections_of(right)) {
+    if not left[i].section.is_same_as(right[j].section) { continue }
+    if pairs.any(row => (row.has(left[i].id) or row.has(right[j].id)) and row.is_shared()) {
+      continue
+    }
+
+    bind(edit pairs, left[i], right[j])
+  }
+}
+
+// Each changed entry that's free to gives up its partner, and takes the most related single that it
+// wasn't split from.
+fn pair_afresh(edit pairs: List<Pair>, changed: [Int], side: Side, by_hand: [Link]) {
   (own, others) = (entries_in(pairs, side), entries_in(pairs, side.other()))
-  free = singles_in(pairs, side.other()).map(entry => entry.id)
+  seeking = own.filter(entry => changed.has(entry.id) and is_free(pairs, entry.id, by_hand))
+  for entry in seeking { unbind(edit pairs, entry) }
+
+  (seekers, singles) =
+    (seeking.map(entry => entry.id), singles_in(pairs, side.other()).map(entry => entry.id))
   matches = pairing.related(sections_of(own), sections_of(others), (i, j) => {
-    added.has(own[i].id) and free.has(others[j].id)
+    seekers.has(own[i].id)
+      and singles.has(others[j].id)
+      and not by_hand.has(Link.of(own[i], others[j]))
   })
 
   for (i, j) in matches { bind(edit pairs, own[i], others[j]) }
+}
+
+// Whether it's neither paired with its copy, nor paired or left alone by hand.
+fn is_free(pairs: [Pair], id: Int, by_hand: [Link]) -> Bool {
+  row = pairs.first_where(listed => listed.has(id)) else panic("every entry has a pair")
+  links = by_hand.filter(link => link.left == id or link.right == id)
+  not row.is_shared() and not links.any(link => row.is_single() or link.is_pair_in(pairs))
 }
 
 pub fn Merge.singles(self, side: Side) -> List<Entry> { singles_in(@pairs, side) }
@@ -139,6 +214,7 @@ pub fn Merge.join(edit self, id: Int, other_id: Int) {
   partner = @singles(entry.side.other()).first_where(single => single.id == other_id) else return
   if not @singles(entry.side).has(entry) { return }
 
+  @note_handiwork(Link.of(entry, partner))
   var pairs = copy @pairs
   bind(edit pairs, entry, partner)
   @adopt(pairs)
@@ -147,8 +223,11 @@ pub fn Merge.join(edit self, id: Int, other_id: Int) {
 // Says that the two sections of a pair aren't related after all.
 pub fn Merge.split(edit self, id: Int) {
   entry = @entry(id) else return
+  if @pair_with(id)?.on(entry.side.other()) is some(partner) {
+    @note_handiwork(Link.of(entry, partner))
+  }
+
   var pairs = copy @pairs
-  detach(edit pairs, id)
-  pairs.push(Pair.of(entry))
+  unbind(edit pairs, entry)
   @adopt(pairs)
 }
