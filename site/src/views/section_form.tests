@@ -76,3 +76,16 @@ test "each field of the form goes to its own part of the section" {
     "## Wildcards (15 min, exercise)\n- needs: ls\n- teaches: wildcards, globs\n> Go slowly.\n"
   )
 }
+
+test "the pencil keeps a name's capitals, and two spellings of one" {
+  set_time_limit(120s)
+  tab = open_editing("Edit Maya’s Wildcards")
+  for name in ["ls -F", "ls -f", "LS"] {
+    tab.type("Teaches or makes", name)
+    tab.press("enter")
+  }
+
+  tab.click("Save")
+  tab.click("Versions")
+  expect tab.value("Maya’s version").contains("- teaches: wildcards, ls -F, ls -f, LS\n")
+}

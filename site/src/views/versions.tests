@@ -1,6 +1,6 @@
 import test_tabs { BrowserTab, css, open_tab }
 import ../rules/helpers { merge_of, section_of }
-import ./page_steps { apply_as_both, timetable_of }
+import ./page_steps { apply_as_both, apply_change, timetable_of }
 import ./saved_tab { open_on }
 
 with test_tabs
@@ -141,4 +141,36 @@ test "the copy of a section that's deleted is the one that goes, and it can be a
 
   apply_as_both(tab, "{loops}{questions}{pipes}{questions}")
   expect timetable_of(tab) == ["09:00 Loops", "09:30 Questions", "09:35 Pipes", "10:05 Questions"]
+}
+
+test "names keep their capitals everywhere, match without them, and can differ by them" {
+  set_time_limit(180s)
+  taught: List<Text> = ["ls -F", "ls -f", "For Loops", "Makefile"]
+  tab = open_tab("/")
+  apply_as_both(
+    tab,
+    "## Listing (20 min)\n- teaches: ls -F, ls -f, For Loops\n- makes: Makefile\n"
+      + "## Try it (10 min, exercise)\n- needs: for loops, makefile",
+  )
+  is_reloaded = each(false, true)
+  if is_reloaded { tab.reload() }
+
+  expect tab.texts(css(".verdict")) == ["Ready to teach"]
+  tab.click("Compare")
+  expect tab.texts(css(".take .name")) == taught + ["for loops", "makefile"]
+  tab.click("Handout")
+  expect tab.texts(css(".handout .name")) == taught + ["for loops", "makefile"]
+  tab.press_in("Download Markdown", "enter")
+  tab.click("Versions")
+  for text in [tab.value("Ada’s version"), tab.value("Ben’s version"), tab.downloads()[0].text()] {
+    expect text.contains("- teaches: {taught.join(", ")}\n")
+  }
+
+  tab.click("Ideas")
+  expect tab.texts(css("tbody strong")) == ["ls -F", "For Loops", "Makefile"]
+
+  apply_change(tab, "Ben", "For Loops", "for loops")
+  tab.click("Compare")
+  expect tab.is_visible("1 difference to settle")
+  expect tab.texts(css(".differs")) == ["For Loops", "for loops"]
 }
