@@ -1,5 +1,6 @@
 import test_tabs { BrowserTab, css, open_tab }
 import ./rules/helpers { merge_of, section_of }
+import ./views/page_steps { apply_as_both }
 import ./views/saved_tab { open_on }
 
 with test_tabs
@@ -123,4 +124,24 @@ test "clicking and typing at random never breaks the page" {
   tab = open_tab("/")
   tab.click(each(Stage.compare, Stage.timetable, Stage.versions).label)
   tab.run_random_steps(40)
+}
+
+test "no part of the page shows a name without the capitals that were typed" {
+  set_time_limit(180s)
+  (talk, drill) = ("## Talk (20 min)\n- teaches: ZSH\n", "## Drill (10 min)\n- needs: ZSH\n")
+
+  // One lesson has an unmet need. The other has a topic cut, and runs over, so it has plans.
+  lesson = each("{drill}{talk}", "## Long (340 min, essential)\n{talk}{drill}")
+  tab = open_tab("/")
+  apply_as_both(tab, lesson)
+  for stage in Stage.all {
+    tab.click(stage.label)
+    expect not tab.screen().contains("zsh")
+    expect tab.screen().contains("ZSH") or stage == :versions
+  }
+
+  tab.click("Compare")
+  tab.press_in("Edit the shared Drill", "enter")
+  tab.type("Teaches or makes", "z")
+  expect tab.texts(css("[role=option]")).has("ZSH") and not tab.screen().contains("zsh")
 }

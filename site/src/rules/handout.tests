@@ -1,3 +1,4 @@
+import json
 import ./cuts
 import ./helpers { Sketch, example_merge, id_of, lesson_of, merge_of, section_of }
 import ./skips
@@ -99,4 +100,39 @@ fn rows_called(rows: [Str], name: Str) -> List<Int> {
   }
 
   found
+}
+
+table Spelling | typed: Str   | means: Str {
+  flag_upper   | "ls -F"      | "listing"
+  flag_lower   | "ls -f"      | "listing"
+  title_case   | "Éditer Vim" | "editing"
+  lower_case   | "éditer vim" | "editing"
+  file_upper   | "Data.csv"   | "one file"
+  file_lower   | "data.csv"   | "another file"
+}
+
+fn spelled_line(field: Str, names: [Spelling]) -> Text {
+  if names.is_empty() {
+    ""
+  } else {
+    "- {field}: {names.map(name => Text(name.typed)).join(", ")}\n"
+  }
+}
+
+test "however names are spelled, they're saved and printed as typed, and match as they mean" (
+  teaches: Set<Spelling>,
+  needs: Set<Spelling>,
+) {
+  (taught, needed) = (teaches.into_list(), needs.into_list())
+  sections = "## Talk (5 min)\n"
+    + spelled_line("teaches", taught.filter(name => not name.typed.has('.')))
+    + spelled_line("makes", taught.filter(name => name.typed.has('.')))
+    + "\n## Drill (5 min)\n{spelled_line("needs", needed)}"
+  text = "# Shell\ninstructor: Ada\n\n{sections}"
+  saved = json.encode(Merge(version.read(text), version.read(text)))
+  merge = json.try_decode<Merge>(saved) else panic("it was refused")
+  expect merge.version(:left).text() == text and merge.version(:right).text() == text
+  expect markdown(merge).ends_with(sections)
+  expect merge.review().is_ready()
+    == needed.all(need => taught.any(name => name.means == need.means))
 }
