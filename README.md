@@ -113,7 +113,7 @@ It's also proved that:
 
 These are only tested:
 
-- Reading and writing the Markdown, and spelling names alike.
+- Reading and writing the Markdown, matching names whatever their capitals, and showing them as they were typed.
 - What comes along with a section that the two versions can't fully prepare for, as when one of its needs is misspelled. That's compared with a search of every order, on small lessons.
 - How near the best a plan comes with more than 18 sections that aren't essential. In a trial on made-up lessons of 24 sections, nine plans in ten were the very best and none was missed.
 - The start times that a cut or a plan shows on the Timetable, and telling a file from an idea.
@@ -125,7 +125,8 @@ These are only tested:
 
 ## What the brief left open
 
-- Ideas match by name, whatever their capitals, so both instructors have to use the same words. A name with a dot or a slash and no space is a file's, and there capitals count.
+- Ideas match by name, whatever their capitals, so both instructors have to use the same words. That has a limit for commands: **`ls -R` meets a need for `ls -r`.** A name with a dot or a slash and no space is a file's, and there capitals count.
+- Each name is saved and shown with the capitals that were typed, and a section that lists two spellings keeps both. Two takes that differ in capitals are a difference to settle. The Ideas table has one row for each idea, under the first spelling in the left version, or else the right.
 - Nothing counts as known beforehand. List what learners bring under a first section, such as a welcome.
 - A line of Markdown that isn't understood is refused, so that a misspelled `needs` can't pass for a note. So is one that wouldn't be kept: a second title or instructor, or a note above the first section. The exception is the block of notes that a downloaded handout begins with, which is passed over.
 - A section that's the same in both versions starts in the lesson. Every other pair has to be settled.

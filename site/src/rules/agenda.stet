@@ -7,7 +7,7 @@ import ./needs { is_gap, is_in_teaching_order }
 import ./pair { Entry }
 import ./plans { Aim }
 import ./review { Review }
-import ./section { Section, is_file }
+import ./section { Section, is_file, spellings_of }
 import ./skips
 import ./timetable { Slot }
 import ./topics

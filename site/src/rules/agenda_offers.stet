@@ -4,6 +4,11 @@ part of agenda
 // A cut of several sections at once, with what it would cost the learners.
 pub data Offer { cut: Cut, minutes: Int, lost_ideas: List<Text> }
 
+// The lost ideas, as the sections that go spell them.
+pub fn Offer.written_losses(self) -> List<Text> {
+  spellings_of(@lost_ideas, @cut.entries.flat_map(entry => entry.section.written_provides()))
+}
+
 spec fn teaches(merge: Merge, name: Text) -> Bool {
   any taught in sections_of(merge.lesson()) { taught.provides.has(name) }
 }

@@ -5,6 +5,7 @@ import ./merge { Merge, sections_of }
 import ./needs { first_provider }
 import ./pair { Side }
 import ./review { Review }
+import ./section { key_of }
 
 // A text is empty if there's no such section. `is_unmet` means that some section goes without it.
 pub data Coverage {
@@ -20,16 +21,21 @@ pub Coverage is fields.Fields
 
 pub fn coverage(merge: Merge) -> List<Coverage> {
   checked = merge.review()
-  merge.names().map(name => Coverage {
+
+  // An idea has one row, under the first of its spellings.
+  var names = Map<Text, Text>()
+  for name in merge.names() { _ = names.get_or_insert(key_of(name), name) }
+
+  names.map((key, name) => Coverage {
     name,
-    left: provider_in(merge, :left, name),
-    right: provider_in(merge, :right, name),
-    taught_at: taught_at(checked, name),
+    left: provider_in(merge, :left, key),
+    right: provider_in(merge, :right, key),
+    taught_at: taught_at(checked, key),
     needed_by: checked.lesson
-      .filter(listed => listed.needs.has(name))
+      .filter(listed => listed.needs.has(key))
       .map(listed => listed.title)
       .join(", "),
-    is_unmet: checked.gaps.any(gap => gap.name == name),
+    is_unmet: checked.gaps.any(gap => gap.name == key),
   })
 }
 

@@ -5,7 +5,10 @@ import ./section { Section, Minutes, names_in }
 import ./version { Version }
 
 pub fn section_of(title: Str, minutes: Minutes, gives: Str = "", needs: Str = "") -> Section {
-  Section { title, minutes, provides: names_in(gives), needs: names_in(needs) }
+  var made = Section { title, minutes }
+  made.set_provides(names_in(gives))
+  made.set_needs(names_in(needs))
+  made
 }
 
 // Generated sections draw on just a few ideas, so that they often depend on each other.

@@ -177,10 +177,11 @@ pub fn Merge.review(self) -> Review {
   Review(sections_of(@lesson()), @day, @pairs.count(row => row.is_open()))
 }
 
-// Every idea and file that either version mentions.
+// Every idea and file that either version mentions, in each of its spellings.
 pub fn Merge.names(self) -> List<Text> {
   sections = sections_of(@entries(:left) + @entries(:right))
-  Set.of(sections.flat_map(listed => listed.provides + listed.needs)).into_list()
+  Set.of(sections.flat_map(listed => listed.written_provides() + listed.written_needs()))
+    .into_list()
 }
 
 pub fn sections_of(entries: [Entry]) -> List<Section> {

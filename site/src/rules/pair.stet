@@ -52,7 +52,9 @@ pub spec fn are_well_formed(pairs: [Pair], next_id: Int) -> Bool {
 pub spec fn are_copies_paired(pairs: [Pair]) -> Bool {
   every one in pairs {
     every other in pairs {
-      if one.left is some(left) and other.right is some(right) and left.section.is_same_as(right.section) {
+      if one.left is some(left)
+          and other.right is some(right)
+          and left.section.is_same_as(right.section) {
         one.is_shared() or other.is_shared()
       }
     }

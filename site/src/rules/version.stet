@@ -12,7 +12,7 @@
 // lesson could be called ready when it isn't. A line that wouldn't be kept is refused too, since
 // Apply writes over what was typed.
 import unicode
-import ./section { Minutes, Section, is_file, names_in, single_spaced }
+import ./section { Minutes, Section, is_file, key_of, names_in, single_spaced }
 
 pub data Version { title: Text, instructor: Text, sections: List<Section> }
 
@@ -95,7 +95,7 @@ fn read_heading(heading: Str) -> Section {
 
   (length, marks) = details.cut(',')
   var made = Section { title: single_spaced(title), minutes: read_minutes(length) }
-  for mark in names_in(marks else "") {
+  for mark in names_in(marks else "").map(name => key_of(name)) {
     match mark {
       "exercise" => made.is_exercise = true
       "essential" => made.is_essential = true
@@ -123,16 +123,19 @@ fn read_detail(edit current: Section, line: Str) {
   }
 
   match field_in(line) {
-    some(("teaches" | "introduces" | "makes", list)) => add_names(edit current.provides, list)
-    some(("needs", list)) => add_names(edit current.needs, list)
+    some(("teaches" | "introduces" | "makes", list)) =>
+      current.set_provides(with_names(current.written_provides(), list))
+    some(("needs", list)) => current.set_needs(with_names(current.written_needs(), list))
     else => fail BadLine {
       message: "Begin with “teaches:”, “makes:” or “needs:”, or “>” for a note.",
     }
   }
 }
 
-fn add_names(edit names: List<Text>, list: Str) {
+fn with_names(take names: List<Text>, list: Str) -> List<Text> {
   for name in names_in(list) { names.push_unique(name) }
+
+  names
 }
 
 // Splits a line such as "- Needs: loops" into "needs" and the rest.
@@ -161,9 +164,10 @@ fn section_text(listed: Section) -> Text {
   if listed.is_exercise { text.add(", exercise") }
   if listed.is_essential { text.add(", essential") }
   text.add(")\n")
-  text.add(field_text("needs", listed.needs))
-  text.add(field_text("teaches", listed.provides.filter(name => not is_file(name))))
-  text.add(field_text("makes", listed.provides.filter(name => is_file(name))))
+  provided = listed.written_provides()
+  text.add(field_text("needs", listed.written_needs()))
+  text.add(field_text("teaches", provided.filter(name => not is_file(name))))
+  text.add(field_text("makes", provided.filter(name => is_file(name))))
   if not listed.notes.is_empty() { text.add("> {listed.notes}\n") }
 
   text

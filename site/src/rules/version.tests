@@ -16,6 +16,7 @@ test "a version is read with all of its details" {
     minutes: 15,
     provides: ["counts.txt"],
     needs: ["pipes", "survey/"],
+    typed_needs: ["Pipes", "survey/", "pipes"],
     is_exercise: true,
     is_essential: true,
     notes: "Work in pairs.",

@@ -3,7 +3,7 @@ import icons { Icon }
 import ../navigation
 import ../rules/day { clock_text, length_text }
 import ../rules/snags { Snag }
-import ../words { title_list }
+import ../words { and_list, title_list }
 import ../workshop
 import ./section_form
 
@@ -66,7 +66,8 @@ view SnagNote(snag: Snag) {
 
   <div class="snag" class.pending={snag.remedy is :settle(_)}>
     <p>
-      "“{snag.entry.section.title}” needs " <b>{snag.name}</b>
+      "“{snag.entry.section.title}” needs "
+      <b>{and_list(snag.entry.section.needs_called([snag.name]))}</b>
       ", which {snag.cause.phrase}."
     </p>
     match snag.remedy {

@@ -3,13 +3,15 @@ import ../rules/section { Section, is_file }
 
 // What a section needs and provides. Names that its `rival` doesn't share stand out.
 pub view Names(shown: Section, rival: Section? = none) {
+  live (needed, provided) = (shown.written_needs(), shown.written_provides())
   live (ideas, files) =
-    (shown.provides.filter(name => not is_file(name)), shown.provides.filter(name => is_file(name)))
+    (@provided.filter(name => not is_file(name)), @provided.filter(name => is_file(name)))
+  live in_rival = rival?.written_provides() else @provided
 
   <dl class="names">
-    <NameGroup label="Needs" names={shown.needs} common={rival?.needs else shown.needs}/>
-    <NameGroup label="Teaches" names={@ideas} common={rival?.provides else shown.provides}/>
-    <NameGroup label="Makes" names={@files} common={rival?.provides else shown.provides}/>
+    <NameGroup label="Needs" names={@needed} common={rival?.written_needs() else @needed}/>
+    <NameGroup label="Teaches" names={@ideas} common={@in_rival}/>
+    <NameGroup label="Makes" names={@files} common={@in_rival}/>
   </dl>
 }
 

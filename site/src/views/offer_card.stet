@@ -15,7 +15,7 @@ pub view OfferCard(offer: Offer, title: Str, button_label: Str, exercises_left: 
   var has_pointer = false
   var has_focus = false
   live ids = offer.cut.ids()
-  live (entries, ideas) = (offer.cut.entries, offer.lost_ideas)
+  live (entries, ideas) = (offer.cut.entries, offer.written_losses())
   live listed = if @is_unfolded { @entries.size } else { min(@entries.size, most_sections) }
 
   // As tasks, the marks follow a cut that changes, and go when its card does.

@@ -63,7 +63,9 @@ view SectionLine(item: Item) {
         {item.source} if @shown.is_exercise { " · exercise" }
       </small>
       if not item.unmet.is_empty() {
-        <p class="unmet">"Needs {and_list(item.unmet)}, which nothing before it provides."</p>
+        <p class="unmet">
+          "Needs {and_list(@shown.needs_called(item.unmet))}, which nothing before it provides."
+        </p>
       }
     </div>
     <EditButton entry={item.entry}/>

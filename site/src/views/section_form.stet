@@ -3,7 +3,7 @@ import icons { Icon }
 import widgets/combobox { MultiSelect, Option }
 import widgets/dialog
 import ../rules/pair { Entry }
-import ../rules/section { Minutes, Section, names_in, single_spaced, tidy_name }
+import ../rules/section { Minutes, Section, key_of, names_in, single_spaced, tidy_name }
 import ../workshop
 
 // The section that's being edited, as it was when the dialog opened.
@@ -29,6 +29,8 @@ pub view SectionDialog() {
 view SectionForm(entry: Entry) {
   var draft = copy entry.section
   var minutes: Int? = entry.section.minutes
+  var needs = entry.section.written_needs()
+  var provides = entry.section.written_provides()
   var mistake = ""
   live is_shared = workshop.current.is_shared(entry.id)
   live heading = if @is_shared {
@@ -45,7 +47,9 @@ view SectionForm(entry: Entry) {
       return refuse("This section has changed in another tab. Cancel, and look at it again.")
     }
 
-    rewritten = Section { ..@draft, title, notes, minutes: length }
+    var rewritten = Section { ..@draft, title, notes, minutes: length }
+    rewritten.set_needs(@needs)
+    rewritten.set_provides(@provides)
     workshop.change(it => it.rewrite(entry.id, rewritten))
     @editing = none
   }
@@ -59,8 +63,8 @@ view SectionForm(entry: Entry) {
         <label>"Title" <input value={edit @draft.title}/></label>
         <label>"Minutes" <input inputmode="numeric" value={edit @minutes}/></label>
       </div>
-      <NamesField id="needs" label="Needs" names={edit @draft.needs}/>
-      <NamesField id="provides" label="Teaches or makes" names={edit @draft.provides}/>
+      <NamesField id="needs" label="Needs" names={edit @needs}/>
+      <NamesField id="provides" label="Teaches or makes" names={edit @provides}/>
       <label>"Notes" <textarea value={edit @draft.notes}></textarea></label>
       <label><input type="checkbox" checked={edit @draft.is_exercise}/> "An exercise"</label>
       <label>
@@ -79,7 +83,8 @@ view SectionForm(entry: Entry) {
 // It offers the names that are already in use, so that both instructors spell an idea alike.
 view NamesField(id: HtmlName, label: Str, edit names: List<Text>) {
   var search = ""
-  live matches = workshop.current.names().filter(name => name.contains(tidy_name(@search)))
+  live sought = key_of(tidy_name(@search))
+  live matches = workshop.current.names().filter(name => key_of(name).contains(@sought))
 
   <div class="names-field">
     <label for={id}>{label}</label>
@@ -87,13 +92,20 @@ view NamesField(id: HtmlName, label: Str, edit names: List<Text>) {
       id={id}
       allows_custom={true}
       chosen={options_of(@names)}
-      options={options_of(@matches)}
+      options={suggestions_of(@matches)}
       on.search={@search = value}
       on.change={@names = names_in(value.map(option => option.value).join(","))}
-    />
+    >
+      view row(option) { {option.value} }
+    </MultiSelect>
   </div>
 }
 
 fn options_of(names: [Text]) -> List<Option> {
   names.map(name => Option { value: name, label: name })
+}
+
+// MultiSelect swaps a typed name for any label that differs only in capitals, so these are quoted.
+fn suggestions_of(names: [Text]) -> List<Option> {
+  names.map(name => Option { value: name, label: "“{name}”" })
 }

@@ -22,7 +22,7 @@ test "a need that's typed and not entered still counts, and takes away ready" {
   tab = open_editing("Edit Maya’s Loops")
   tab.type("Needs", "SSH")
   tab.click("Save")
-  expect tab.texts(css(".snag p")) == ["“Loops” needs ssh, which neither version provides in time."]
+  expect tab.texts(css(".snag p")) == ["“Loops” needs SSH, which neither version provides in time."]
   expect tab.texts(css(".verdict")) == ["Not ready yet"]
   tab.click("Edit the section")
   expect tab.value("Title") == "Loops"
@@ -82,7 +82,7 @@ test "the pencil keeps a name's capitals, and two spellings of one" {
   tab = open_editing("Edit Maya’s Wildcards")
   for name in ["ls -F", "ls -f", "LS"] {
     tab.type("Teaches or makes", name)
-    tab.press("enter")
+    tab.press("tab")
   }
 
   tab.click("Save")

@@ -9,7 +9,7 @@ import ../drafts
 import ../rules/needs
 import ../rules/pair { Side }
 import ../rules/version { Problem, Version }
-import ../words { file_stem }
+import ../words { and_list, file_stem }
 import ../workshop
 
 pub view Versions() {
@@ -152,7 +152,8 @@ fn problems_in(text: Str) -> List<Problem> {
 fn warnings_in(text: Str) -> List<Text> {
   written = version.read(text) catch _ { return [] }
   needs.gaps(written.sections).map(gap => {
-    "“{written.sections[gap.position].title}” needs {gap.name}, which nothing before it here provides."
+    lacking = written.sections[gap.position]
+    "“{lacking.title}” needs {and_list(lacking.needs_called([gap.name]))}, which nothing before it here provides."
   })
 }
 
