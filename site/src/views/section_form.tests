@@ -1,4 +1,5 @@
 import test_tabs { BrowserTab, css, open_tab }
+import ./page_steps { apply_as_both }
 
 with test_tabs
 
@@ -88,4 +89,38 @@ test "the pencil keeps a name's capitals, and two spellings of one" {
   tab.click("Save")
   tab.click("Versions")
   expect tab.value("Maya’s version").contains("- teaches: wildcards, ls -F, ls -f, LS\n")
+}
+
+test "Enter takes a name that's typed in full, so a need that comes too late is seen" {
+  set_time_limit(120s)
+  tab = open_tab("/")
+  apply_as_both(
+    tab,
+    "## Setup (10 min)\n- teaches: tools\n## Explore (15 min, exercise)\n"
+      + "## Listing (20 min)\n- teaches: ls",
+  )
+  tab.click("Compare")
+  tab.press_in("Edit the shared Explore", "enter")
+  tab.type("Needs", "ls")
+  tab.press("enter")
+  tab.click("Save")
+  expect tab.texts(css(".snag p")) == ["“Explore” needs ls, which comes too late."]
+  expect tab.texts(css(".verdict")) == ["Not ready yet"]
+}
+
+test "a suggestion is taken by a click or the arrows, and otherwise isn't" {
+  set_time_limit(120s)
+  (way, taken) = each(("enter", "sh"), ("click", "tally.sh"), ("arrows", "tally.sh"))
+  tab = open_editing("Edit Maya’s Wildcards")
+  tab.type("Needs", "sh")
+  if way == "arrows" { tab.press("down") }
+  if way == "click" {
+    tab.click(css("[role=option]", text: "tally.sh"))
+  } else {
+    tab.press("enter")
+  }
+
+  tab.click("Save")
+  tab.click("Versions")
+  expect tab.value("Maya’s version").contains("## Wildcards (15 min)\n- needs: ls, {taken}\n")
 }
