@@ -1,5 +1,7 @@
 import test_tabs { BrowserTab, css, open_tab }
+import ../rules/helpers { merge_of, section_of }
 import ./page_steps { apply_as_both }
+import ./saved_tab { open_on }
 
 with test_tabs
 
@@ -123,4 +125,23 @@ test "a suggestion is taken by a click or the arrows, and otherwise isn't" {
   tab.click("Save")
   tab.click("Versions")
   expect tab.value("Maya’s version").contains("## Wildcards (15 min)\n- needs: ls, {taken}\n")
+}
+
+// The text is nothing, part of a name, a name that's inside another, one that the section has
+// already, another spelling of either, or like no name at all.
+test "whatever is typed and however it's ended, the section gains just that" {
+  set_time_limit(300s)
+  lesson = [section_of("Setup", 10, gives: "tools, ls, cdrom"), section_of("Drill", 5, needs: "cd")]
+  tab = open_on(merge_of(lesson, lesson))
+  ending = each("enter", "tab", ",")
+  for typed in ["", "too", "ls", "cd", "LS", "CD", "ssh"] {
+    tab.click("Edit the shared Drill")
+    tab.click("Needs")
+    tab.type("Needs", typed)
+    tab.press(ending)
+    tab.press_in("Save", "enter")
+    is_new = typed is not ("" | "cd")
+    expect tab.texts(css(".pair:last-child .name")) == if is_new { ["cd", typed] } else { ["cd"] }
+    if is_new { tab.click("Undo") }
+  }
 }
