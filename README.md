@@ -135,6 +135,7 @@ These are only tested:
 - A section is last in both versions if their last sections are paired or have one title. It goes last when it's chosen, settled or put back. After each choice, only sections that rest on it come after it. Once something has been dragged, it still joins the lesson at the end, but isn't moved back there until an instructor's order is followed. A merge that was saved by an earlier release counts as dragged.
 - Choosing a section also moves any section that's ahead of what it needs. Dragging doesn't, and the page reports the gap.
 - Applying new Markdown reopens the pairs whose sections have changed, and knows a changed section by its title. It asks first if the version has changed since the typing began. The pencil edits a section and keeps the choice.
+- In the pencil, Enter takes just what's typed, which heads the list of suggestions. A click or the arrow keys take another.
 - Apply pairs exact copies first, whatever they were paired with. Short of that, pairs that were made or split by hand stand. Any other new or changed section takes the most alike of the unpaired ones and its old partner, and breaks no other pair. A section that loses its partner is settled again.
 - A merge that was saved by an earlier release doesn't say what was done by hand. That's taken to be wherever its pairs differ from those that the page would make.
 - Sections with one title, such as two "Questions", are told apart by their places among the others, both from one Apply to the next and between the versions. Where that can't tell them apart, the first goes with the first and the second with the second, or else the earliest is taken. So of two copies back to back, deleting either keeps the first one's choice.

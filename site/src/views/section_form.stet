@@ -84,7 +84,8 @@ view SectionForm(entry: Entry) {
 view NamesField(id: HtmlName, label: Str, edit names: List<Text>) {
   var search = ""
   live sought = key_of(tidy_name(@search))
-  live matches = workshop.current.names().filter(name => key_of(name).contains(@sought))
+  live matches =
+    workshop.current.names().filter(name => key_of(name).contains(@sought) and not @names.has(name))
 
   <div class="names-field">
     <label for={id}>{label}</label>
@@ -92,11 +93,19 @@ view NamesField(id: HtmlName, label: Str, edit names: List<Text>) {
       id={id}
       allows_custom={true}
       chosen={options_of(@names)}
-      options={suggestions_of(@matches)}
+      options={suggestions_for(@search, @matches)}
       on.search={@search = value}
       on.change={@names = names_in(value.map(option => option.value).join(","))}
     >
-      view row(option) { {option.value} }
+      view row(option) {
+        if @matches.has(option.value) {
+          {option.value}
+        } else if @search.is_blank() {
+          <span class="muted">"Type a name, or choose one"</span>
+        } else {
+          "Add “{@search.trim()}”"
+        }
+      }
     </MultiSelect>
   </div>
 }
@@ -105,7 +114,12 @@ fn options_of(names: [Text]) -> List<Option> {
   names.map(name => Option { value: name, label: name })
 }
 
-// MultiSelect swaps a typed name for any label that differs only in capitals, so these are quoted.
-fn suggestions_of(names: [Text]) -> List<Option> {
-  names.map(name => Option { value: name, label: "“{name}”" })
+// Enter takes MultiSelect's first option, so that's the text itself. Its comma keeps it from being
+// left out as a name that's already chosen. The other labels are quoted, or a typed name would be
+// swapped for one that differs only in capitals.
+fn suggestions_for(typed: Str, names: [Text]) -> List<Option> {
+  if names.is_empty() { return [] }
+
+  [Option { value: "{typed},", label: typed }]
+    + names.map(name => Option { value: name, label: "“{name}”" })
 }
