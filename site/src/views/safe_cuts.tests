@@ -1,4 +1,5 @@
 import test_tabs { BrowserTab, css, open_tab }
+import ./page_steps { apply_as_both }
 
 with test_tabs
 
@@ -43,4 +44,30 @@ test "a double click cuts one section" {
   tab.click("Cut to fit: Keep the topics")
   tab.double_click("Cut The busiest site for owls")
   expect tab.count(css(".slot")) == 12
+}
+
+test "a cut that would end the lesson later says so, and the others don't" {
+  set_time_limit(120s)
+  var sections = ""
+  for at, minutes in [25, 5, 35, 40, 40, 30, 15, 5] {
+    sections.add("## Part{at} ({minutes} min)\n")
+  }
+
+  tab = open_tab("/")
+  apply_as_both(tab, sections)
+  tab.click("Timetable")
+  tab.press_in("Change the day", "enter")
+  tab.type("Ends by", "13:15")
+  tab.click("Save")
+  expect tab.texts(css(".verdict")) == ["Ready to teach"]
+  expect tab.texts(css("#safe-cuts small")) == [
+    "25 min from 09:00, to end at 12:50",
+    "5 min from 09:25, to end at 13:25, which is 10 min later, as the breaks move",
+    "35 min from 09:30, to end at 11:55",
+    "40 min from 10:20, to end at 11:50",
+    "40 min from 11:00, to end at 11:50",
+    "30 min from 12:25, to end at 13:00",
+    "15 min from 12:55, to end at 13:00",
+    "5 min from 13:10, to end at 13:10",
+  ]
 }
