@@ -1,8 +1,10 @@
 // No claim says what a view draws, so these check the brief's rules on what's read off the page.
 import test_tabs { BrowserTab, css }
-import ../rules/day { Day, Lunch }
-import ../rules/helpers { Step, example_merge, take_step }
+import ../rules/agenda
+import ../rules/day { Day, Lunch, clock_text }
+import ../rules/helpers { Step, example_merge, merge_of, section_of, take_step }
 import ../rules/merge { Merge }
+import ../rules/section { Minutes }
 import ./saved_tab { open_on }
 
 with test_tabs
@@ -115,4 +117,27 @@ test "a Cut button takes out its own section, strands none, and gives the end th
 
   tab.click("Handout")
   expect unmet_on_handout(tab).all(need => unmet.has(need))
+}
+
+test "every cut on the Timetable says that it ends the lesson later just when it does" {
+  set_time_limit(120s)
+
+  // These two make a topic. Among the cuts are some that end later, earlier, and at the same time.
+  (talk, drill) = (section_of("Talk", 3, gives: "x"), section_of("Drill", 2, needs: "x"))
+  rest = [35, 40, 40, 30, 15, 5].map(minutes => section_of("Part", Minutes(minutes)))
+  lesson = [section_of("Hello", each(25, 29, 60)), talk, drill] + rest
+  var merge = merge_of(lesson, lesson)
+  merge.day.break_minutes = each(5, 15)
+  tab = open_on(merge)
+  tab.click("Timetable")
+
+  offered = agenda.safe_cuts(merge) + agenda.topic_cuts(merge).map(offer => offer.cut)
+  lines = tab.texts(css("#safe-cuts small")) + tab.texts(css("#topic-cuts .figures"))
+  expect lines.size == offered.size
+  for at, cut in offered {
+    end = merge.without(cut.ids()).review().timetable.end()
+    later = end - merge.review().timetable.end()
+    warning = if later > 0 { ", which is {later} min later, as the breaks move" } else { "" }
+    expect lines[at].ends_with(", to end at {clock_text(end)}{warning}")
+  }
 }
