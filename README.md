@@ -116,7 +116,7 @@ These are only tested:
 - Reading and writing the Markdown, matching names whatever their capitals, and showing them as they were typed.
 - What comes along with a section that the two versions can't fully prepare for, as when one of its needs is misspelled. That's compared with a search of every order, on small lessons.
 - How near the best a plan comes with more than 18 sections that aren't essential. In a trial on made-up lessons of 24 sections, nine plans in ten were the very best and none was missed.
-- The start times that a cut or a plan shows on the Timetable, and telling a file from an idea.
+- The start times that a cut or a plan shows on the Timetable, the warning that a cut ends the lesson later, and telling a file from an idea.
 - How the handout's items are worded, which of two topics that clash is listed, that the sheet and the download agree, and that a download opens as a version.
 - Which section comes along or is suggested as a cut when either of two would do, where a new or dragged section goes, that the last section stays last, what else "Settle the rest" brings along, and whether the likeness of two sections is what a person would say.
 - That a revision or the pencil changes the right sections and reopens the right pairs, which of two identical sections is which, that pairs made or split by hand stand, and which reason and remedy are given for a gap.
@@ -142,6 +142,7 @@ These are only tested:
 - A section "could be put back" if what's left would still be a plan of the same kind. So "Keep the practice" may cut a section that there's time for, if there's no time for the exercise that it would make possible.
 - With more than 18 sections that aren't essential, the page always says that it hasn't tried everything, and says that a plan wasn't found, not that there's none.
 - Long lists are folded to six topic cuts, and each cut or plan to five sections and twelve ideas, with a button that shows them all. Its figures and marks always cover all that it takes. On a narrow screen the topic cuts come after the running order.
+- A cut can end the lesson later, since the breaks are laid out afresh. It's still offered, and the Timetable says how much later after its end time.
 - A cut is named by its title and its start time, since titles can repeat.
 - A break never splits a section, so one that's longer than the longest stretch runs whole. Lunch takes the gap that's nearest its time.
 - The merged lesson has the title of the version on the left.

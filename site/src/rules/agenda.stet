@@ -86,6 +86,13 @@ pub fn Cut.label(self) -> Text {
   if names.size == 1 { names[0] } else { "{names[0]} with {and_list(names[1..])}" }
 }
 
+// Less teaching can take longer, since the breaks are laid out afresh.
+pub fn Cut.ending_text(self, present_end: Int) -> Text {
+  later = @ends_at - present_end
+  warning = if later > 0 { ", which is {later} min later, as the breaks move" } else { "" }
+  "to end at {clock_text(@ends_at)}{warning}"
+}
+
 pub fn Cut.minutes(self) -> Int { @entries.sum(entry => entry.section.minutes) }
 
 pub fn Cut.ids(self) -> List<Int> { @entries.map(entry => entry.id) }

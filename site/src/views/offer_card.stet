@@ -4,6 +4,7 @@ import ../rules/agenda { Offer }
 import ../rules/day { clock_text }
 import ../spotlight
 import ../words { and_list }
+import ../workshop
 import ./safe_cuts { make_cut }
 
 // Longer lists than these are folded, so that one card can't fill the screen.
@@ -16,6 +17,7 @@ pub view OfferCard(offer: Offer, title: Str, button_label: Str, exercises_left: 
   var has_focus = false
   live ids = offer.cut.ids()
   live (entries, ideas) = (offer.cut.entries, offer.written_losses())
+  live ending = offer.cut.ending_text(workshop.review.timetable.end())
   live listed = if @is_unfolded { @entries.size } else { min(@entries.size, most_sections) }
 
   // As tasks, the marks follow a cut that changes, and go when its card does.
@@ -45,7 +47,7 @@ pub view OfferCard(offer: Offer, title: Str, button_label: Str, exercises_left: 
     <header>
       <h3>{title}</h3>
       <p class="figures">
-        "{@entries.size.with_noun("section", "sections")}, {offer.minutes} min, to end at {clock_text(offer.cut.ends_at)}"
+        "{@entries.size.with_noun("section", "sections")}, {offer.minutes} min, {@ending}"
       </p>
       <button class="small" aria-label={button_label} on.click={make_cut(offer.cut)}>
         <Icon name={icons.scissors}/>

@@ -25,13 +25,12 @@ pub view SafeCuts() {
 
 view CutLine(cut: Cut) {
   live entry = cut.entries[0]
+  live ending = cut.ending_text(workshop.review.timetable.end())
 
   <li on.pointerenter={spotlight.point_at(@entry.id)} on.pointerleave={spotlight.point_at(none)}>
     <div>
       <strong>{@entry.section.title}</strong>
-      <small>
-        "{@entry.section.minutes} min from {clock_text(cut.starts[0])}, to end at {clock_text(cut.ends_at)}"
-      </small>
+      <small>"{@entry.section.minutes} min from {clock_text(cut.starts[0])}, {@ending}"</small>
     </div>
     <button class="small" aria-label="Cut {@entry.section.title}" on.click={make_cut(cut)}>
       <Icon name={icons.scissors}/>
