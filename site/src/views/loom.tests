@@ -1,4 +1,6 @@
-import test_tabs { css, open_tab }
+import test_tabs { BrowserTab, css, open_tab }
+import ../rules/pair { Side }
+import ./page_steps { apply_as }
 
 with test_tabs
 
@@ -68,4 +70,26 @@ test "a tile leads to its pair" {
   tab = open_tab("/")
   tab.click("Writing scripts, 25 min")
   expect tab.is_focused(css("#pair-9"))
+}
+
+fn check_hour_labels(tab: BrowserTab) {
+  frame = tab.bounding_box(css(".loom"))
+  labels = tab.bounding_boxes(css(".hour"))
+  expect labels.size >= 3
+  for at, label in labels {
+    expect label.x > frame.x and label.x + label.width < frame.x + frame.width
+    expect label.y > frame.y and label.y + label.height <= tab.bounding_box(css(".cloth")).y
+    if at > 0 {
+      expect labels[at - 1].x + labels[at - 1].width + 2.0 <= label.x
+    }
+  }
+}
+
+test "on a phone, the hours past midnight are whole and clear of each other" {
+  set_time_limit(120s)
+  tab = open_tab("/")
+  tab.resize(390, 800)
+  apply_as(tab, Side.left, "## Part (90 min)\n".repeat(12))
+  expect tab.texts(css(".hour")).any(label => label.ends_with("+1d"))
+  check_hour_labels(tab)
 }
