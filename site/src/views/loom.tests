@@ -1,6 +1,8 @@
 import test_tabs { BrowserTab, css, open_tab }
+import ../rules/helpers { merge_of, section_of }
 import ../rules/pair { Side }
 import ./page_steps { apply_as }
+import ./saved_tab { open_on }
 
 with test_tabs
 
@@ -92,4 +94,18 @@ test "on a phone, the hours past midnight are whole and clear of each other" {
   apply_as(tab, Side.left, "## Part (90 min)\n".repeat(12))
   expect tab.texts(css(".hour")).any(label => label.ends_with("+1d"))
   check_hour_labels(tab)
+}
+
+// Up to a day, each of these has as many labels as there can be, and one at the very end.
+test "the hours are whole and clear of each other, however long the lesson or wide the screen" {
+  set_time_limit(180s)
+  hours = each(8, 16, 24, 12 * 24)
+  var merge = merge_of(List.filled(hours / 8, section_of("Part", 480)), [section_of("Hello", 5)])
+  merge.day.lunch = none
+  merge.day.longest_stretch = 1440
+  tab = open_on(merge)
+  for width in [280, 320, 360, 390, 600, 704, 1280] {
+    tab.resize(width, 800)
+    check_hour_labels(tab)
+  }
 }
