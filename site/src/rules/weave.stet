@@ -67,9 +67,11 @@ fn lane_of(entries: [Entry], day: Day) -> Lane {
   Lane { blocks, pauses, length: planned.length }
 }
 
-// The times of day to label, which are on the hour, and further apart when there would be many.
+// The minutes from one label to the next, which are more when there would be many labels.
+pub fn Weave.hour_step(self) -> Int { 60 * @span.ceil_div(8 * 60) }
+
+// The times of day to label, which are on the hour.
 pub fn Weave.hours(self, day: Day) -> List<Int> {
-  step = 60 * @span.ceil_div(8 * 60)
   first = 60 * day.start.ceil_div(60)
-  List.filled_by(9, count => first + count * step).filter(time => time <= day.start + @span)
+  List.filled_by(9, count => first + count * @hour_step()).filter(time => time <= day.start + @span)
 }

@@ -3,7 +3,7 @@
   grid-template-columns: 5.5rem minmax(0, 1fr);
   gap: 0.5rem;
   margin: 0;
-  padding: 2rem 1.5rem 0.6rem 1rem;
+  padding: 2.3rem 1.5rem 0.6rem 1rem;
   overflow: hidden;
   border: 1px solid var(--border);
   border-radius: var(--radius);
@@ -17,8 +17,14 @@
 
 .cloth { position: relative; height: 240px }
 .cloth > svg { position: absolute; inset: 0; width: 100%; height: 100% }
-.hour { position: absolute; top: -1.4rem; translate: -50%; color: var(--muted-foreground); font-size: 0.7rem; white-space: nowrap }
-.hour::after { content: ""; position: absolute; top: 1.1rem; left: 50%; height: 244px; border-left: 1px solid var(--border) }
+
+/* A label's "+1d" goes on a second line, so that none is much wider than a time. Where there isn't
+   room even for that, every other one is left out. */
+.hour-room { position: absolute; top: 0; container-type: inline-size; font-size: 0.7rem }
+.hour { position: absolute; top: -1.7rem; width: min-content; translate: -50%; color: var(--muted-foreground); line-height: 1; text-align: center; overflow-wrap: normal }
+.hour::after { content: ""; position: absolute; top: 1.4rem; left: 50%; height: 244px; border-left: 1px solid var(--border) }
+@container (width < 5.5ch) { .hour-room:nth-child(even) .hour { display: none } }
+
 .overtime {
   position: absolute;
   inset: -4px 0;
@@ -82,6 +88,6 @@ figcaption { display: flex; flex-wrap: wrap; grid-column: 2; gap: 0 1rem; margin
 @media (width < 44rem) {
   .loom { grid-template-columns: 3.9rem minmax(0, 1fr); padding-inline: 0.6rem 1.1rem }
   .labels strong { font-size: 0.9rem }
-  .labels small, .hour { font-size: 0.625rem }
+  .labels small, .hour-room { font-size: 0.625rem }
   .tile span { display: none }
 }

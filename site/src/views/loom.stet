@@ -26,9 +26,13 @@ pub view Loom() {
     </div>
     <div class="cloth">
       for time in @woven.hours(@hours) {
-        <span class="hour" style.left="{share(time - @hours.start, @woven.span)}%">
-          {clock_text(time)}
-        </span>
+        <div
+          class="hour-room"
+          style.left="{share(time - @hours.start, @woven.span)}%"
+          style.width="{share(@woven.hour_step(), @woven.span)}%"
+        >
+          <span class="hour">{clock_text(time)}</span>
+        </div>
       }
       if @woven.span > @day_length {
         <div class="overtime" style.left="{share(@day_length, @woven.span)}%"></div>
