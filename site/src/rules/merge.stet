@@ -220,8 +220,8 @@ fn Merge.place_for(self, id: Int) -> Int {
 
 // The last section of each version, if the two are one section: they're paired, or have one title.
 fn Merge.closing_ids(self) -> List<Int> {
-  left = @entries(:left).last() else return []
-  right = @entries(:right).last() else return []
+  left = @pairs.max_by(row => row.left?.position else -1)?.left else return []
+  right = @pairs.max_by(row => row.right?.position else -1)?.right else return []
   ids: List<Int> = [left.id, right.id]
   if @pairs.any(row => row.has(left.id) and row.has(right.id)) { return ids }
 
