@@ -130,6 +130,10 @@ pub fn Merge.entries(self, side: Side) -> List<Entry> {
 }
 
 fn entries_in(pairs: [Pair], side: Side) -> List<Entry> {
+  claim every entry: Entry {
+    result.has(entry) == any row in pairs { row.on(side) == entry }
+  }
+
   pairs.filter_map(row => row.on(side)).sorted_by(entry => entry.position)
 }
 

@@ -109,9 +109,13 @@ fn replace_section(edit pairs: List<Pair>, id: Int, position: Int, revised: Sect
 fn detach(edit pairs: List<Pair>, id: Int) {
   claim every next_id: Int {
     if are_well_formed(old pairs, next_id) {
-      are_well_formed(pairs, next_id) and not pairs.any(row => row.has(id))
+      are_well_formed(pairs, next_id) and not pairs.any(row => row.has(id)) and every entry: Entry {
+        is_in(pairs, entry) == (is_in(old pairs, entry) and entry.id != id)
+      }
     }
   }
+
+  claim every row in old pairs { row.has(id) or pairs.has(row) }
 
   claim every row in pairs {
     every other: Int {
@@ -126,55 +130,159 @@ fn detach(edit pairs: List<Pair>, id: Int) {
   }
 }
 
+fn is_shared_in(pairs: [Pair], id: Int) -> Bool {
+  pairs.any(row => row.has(id) and row.is_shared())
+}
+
 // Pairs two entries, and leaves any partners that they had by themselves.
 fn bind(edit pairs: List<Pair>, take entry: Entry, take partner: Entry) {
+  claim pairs.has(Pair.of(entry, partner: partner))
+  claim every next_id: Int {
+    if are_well_formed(old pairs, next_id)
+        and entry.side != partner.side
+        and is_loose(old pairs, entry)
+        and is_loose(old pairs, partner) {
+      is_regrouping(pairs, old pairs, next_id)
+    }
+  }
+
   detach(edit pairs, entry.id)
   detach(edit pairs, partner.id)
   pairs.push(Pair.of(entry, partner: partner))
 }
 
 fn unbind(edit pairs: List<Pair>, take entry: Entry) {
+  claim every next_id: Int {
+    if are_well_formed(old pairs, next_id) and is_in(old pairs, entry) {
+      are_well_formed(pairs, next_id)
+        and if not is_shared_in(old pairs, entry.id) { is_regrouping(pairs, old pairs, next_id) }
+    }
+  }
+
   detach(edit pairs, entry.id)
   pairs.push(Pair.of(entry))
 }
 
 fn pair_copies(edit pairs: List<Pair>) {
-  claim are_copies_paired(pairs)
+  claim every next_id: Int {
+    if are_well_formed(old pairs, next_id) {
+      are_well_formed(pairs, next_id) and are_copies_paired(pairs)
+    }
+  }
 
   (left, right) = (entries_in(pairs, :left), entries_in(pairs, :right))
-  for (i, j) in pairing.namesakes(sections_of(left), sections_of(right)) {
-    if not left[i].section.is_same_as(right[j].section) { continue }
-    if pairs.any(row => (row.has(left[i].id) or row.has(right[j].id)) and row.is_shared()) {
-      continue
+  namesakes = pairing.namesakes(sections_of(left), sections_of(right))
+  for done, (i, j) in namesakes {
+    invariant every next_id: Int {
+      if are_well_formed(old pairs, next_id) {
+        is_regrouping(pairs, old pairs, next_id) and every (one, other) in namesakes[..done] {
+          are_not_loose_copies(pairs, left[one], right[other])
+        }
+      }
     }
 
+    if not left[i].section.is_same_as(right[j].section) { continue }
+    if is_shared_in(pairs, left[i].id) or is_shared_in(pairs, right[j].id) { continue }
+
+    prove every next_id: Int {
+      if are_well_formed(old pairs, next_id) {
+        is_loose(pairs, left[i]) and is_loose(pairs, right[j]) and left[i].side != right[j].side
+      }
+    }
+
+    spec before = pairs
     bind(edit pairs, left[i], right[j])
+    prove is_shared_in(pairs, left[i].id)
+    prove every next_id: Int {
+      if are_well_formed(old pairs, next_id) {
+        is_regrouping(pairs, before, next_id) and every id: Int {
+          if is_shared_in(before, id) { is_shared_in(pairs, id) }
+        }
+      }
+    }
+  }
+
+  prove every next_id: Int {
+    if are_well_formed(old pairs, next_id) { are_copies_paired(pairs) }
+  } by {
+    every_copy_was_tried(pairs, old pairs, left, right, namesakes, next_id)
   }
 }
 
 // Each changed entry that's free to gives up its partner, and takes the most related single that it
 // wasn't split from.
 fn pair_afresh(edit pairs: List<Pair>, changed: [Int], side: Side, by_hand: [Link]) {
+  claim every next_id: Int {
+    if are_well_formed(old pairs, next_id) and are_copies_paired(old pairs) {
+      are_well_formed(pairs, next_id) and are_copies_paired(pairs)
+    }
+  }
+
   (own, others) = (entries_in(pairs, side), entries_in(pairs, side.other()))
   seeking = own.filter(entry => changed.has(entry.id) and is_free(pairs, entry.id, by_hand))
-  for entry in seeking { unbind(edit pairs, entry) }
+  prove every entry in seeking { is_loose(pairs, entry) }
+  for entry in seeking {
+    invariant every next_id: Int {
+      if are_well_formed(old pairs, next_id) { is_regrouping(pairs, old pairs, next_id) }
+    }
 
-  (seekers, singles) =
-    (seeking.map(entry => entry.id), singles_in(pairs, side.other()).map(entry => entry.id))
+    unbind(edit pairs, entry)
+  }
+
+  singles = singles_in(pairs, side.other())
+  prove every next_id: Int {
+    if are_well_formed(old pairs, next_id) and are_copies_paired(old pairs) {
+      (every entry in singles { is_loose(old pairs, entry) and entry.side == side.other() })
+        and every entry in seeking { entry.side == side }
+    }
+  } by {
+    singles_are_loose(pairs, singles, side.other(), next_id)
+    regrouping_shares_nothing_new(pairs, old pairs, next_id)
+  }
+
   matches = pairing.related(sections_of(own), sections_of(others), (i, j) => {
-    seekers.has(own[i].id)
-      and singles.has(others[j].id)
-      and not by_hand.has(Link.of(own[i], others[j]))
+    seeking.has(own[i]) and singles.has(others[j]) and not by_hand.has(Link.of(own[i], others[j]))
   })
 
-  for (i, j) in matches { bind(edit pairs, own[i], others[j]) }
+  for (i, j) in matches {
+    invariant every next_id: Int {
+      if are_well_formed(old pairs, next_id) and are_copies_paired(old pairs) {
+        is_regrouping(pairs, old pairs, next_id)
+      }
+    }
+
+    prove seeking.has(own[i]) and singles.has(others[j])
+    prove every next_id: Int {
+      if are_well_formed(old pairs, next_id) and are_copies_paired(old pairs) {
+        is_loose(pairs, own[i]) and is_loose(pairs, others[j]) and own[i].side != others[j].side
+      }
+    } by {
+      regrouping_shares_nothing_new(pairs, old pairs, next_id)
+    }
+
+    spec before = pairs
+    bind(edit pairs, own[i], others[j])
+    prove every next_id: Int {
+      if are_well_formed(old pairs, next_id) and are_copies_paired(old pairs) {
+        is_regrouping(pairs, before, next_id)
+      }
+    }
+  }
+
+  prove every next_id: Int {
+    if are_well_formed(old pairs, next_id) and are_copies_paired(old pairs) {
+      are_copies_paired(pairs)
+    }
+  } by {
+    regrouping_shares_nothing_new(pairs, old pairs, next_id)
+  }
 }
 
 // Whether it's neither paired with its copy, nor paired or left alone by hand.
 fn is_free(pairs: [Pair], id: Int, by_hand: [Link]) -> Bool {
-  row = pairs.first_where(listed => listed.has(id)) else panic("every entry has a pair")
+  is_single = pairs.any(row => row.has(id) and row.is_single())
   links = by_hand.filter(link => link.left == id or link.right == id)
-  not row.is_shared() and not links.any(link => row.is_single() or link.is_pair_in(pairs))
+  not is_shared_in(pairs, id) and not links.any(link => is_single or link.is_pair_in(pairs))
 }
 
 pub fn Merge.singles(self, side: Side) -> List<Entry> { singles_in(@pairs, side) }
@@ -190,6 +298,7 @@ fn singles_in(pairs: [Pair], side: Side) -> List<Entry> {
 // Takes in changed pairs. Open ones go out of the lesson, and shared ones come in.
 fn Merge.adopt(edit self, changed: [Pair]) {
   proved require are_well_formed(changed, @next_id)
+  claim every row: Pair { @pairs.has(row) == changed.has(row) }
 
   pairs = outline(changed, @lead)
 

@@ -114,7 +114,15 @@ pub fn namesakes(ones: [Section], others: [Section]) -> List<(Int, Int)> {
 
   var found = List<(Int, Int)>()
   for i, one in ones {
+    invariant every (a, b) in found {
+      0 <= a < ones.size and 0 <= b < others.size and ones[a].title == others[b].title
+    }
+
     for j, other in others {
+      invariant every (a, b) in found {
+        0 <= a < ones.size and 0 <= b < others.size and ones[a].title == others[b].title
+      }
+
       if one.title == other.title { found.push((i, j)) }
     }
   }
