@@ -15,8 +15,6 @@ pub fn Merge.revise(edit self, side: Side, revised: Version) {
   originals = pairing.originals(sections_of(before), revised.sections)
   var pairs = copy @pairs, changed = List<Int>(), next_id = @next_id
   for position, listed in revised.sections {
-    invariant are_well_formed(pairs, next_id)
-
     if originals[position] is some(at) {
       replace_section(edit pairs, before[at].id, position, listed)
       if not before[at].section.is_same_as(listed) { changed.push(before[at].id) }
@@ -237,7 +235,6 @@ fn pair_afresh(edit pairs: List<Pair>, changed: [Int], side: Side, by_hand: [Lin
     }
   } by {
     singles_are_loose(pairs, singles, side.other(), next_id)
-    regrouping_shares_nothing_new(pairs, old pairs, next_id)
   }
 
   matches = pairing.related(sections_of(own), sections_of(others), (i, j) => {

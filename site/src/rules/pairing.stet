@@ -119,10 +119,6 @@ pub fn namesakes(ones: [Section], others: [Section]) -> List<(Int, Int)> {
     }
 
     for j, other in others {
-      invariant every (a, b) in found {
-        0 <= a < ones.size and 0 <= b < others.size and ones[a].title == others[b].title
-      }
-
       if one.title == other.title { found.push((i, j)) }
     }
   }

@@ -82,6 +82,7 @@ pub proof fn only_the_order_of_names_is_ignored(one: Section, other: Section) {
       and is_permutation(one.typed_provides, other.typed_provides)
       and is_permutation(one.typed_needs, other.typed_needs))
 
+  // The same goes for each of the four lists.
   same_names_sort_alike(one.provides, other.provides)
   same_names_sort_alike(one.needs, other.needs)
   same_names_sort_alike(one.typed_provides, other.typed_provides)

@@ -281,17 +281,9 @@ proof fn every_copy_was_tried(
 
   claim are_copies_paired(after)
 
-  prove every entry: Entry {
-    if is_in(after, entry) {
-      if entry.side == :left { left.has(entry) } else { right.has(entry) }
-    }
-  }
-
   prove every one in left {
     every other in right { are_not_loose_copies(after, one, other) }
   }
 
   prove has_no_loose_copies(after)
-
-  loose_copies_are_unpaired_ones(after, next_id)
 }
