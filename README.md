@@ -136,15 +136,16 @@ These are only tested:
 - Choosing a section also moves any section that's ahead of what it needs. Dragging doesn't, and the page reports the gap.
 - Applying new Markdown reopens the pairs whose sections have changed, and knows a changed section by its title. It asks first if the version has changed since the typing began. The pencil edits a section and keeps the choice.
 - In the pencil, Enter takes just what's typed, which heads the list of suggestions. A click or the arrow keys take another.
-- Apply pairs exact copies first, whatever they were paired with. Short of that, pairs that were made or split by hand stand. Any other new or changed section takes the most alike of the unpaired ones and its old partner, and breaks no other pair. A section that loses its partner is settled again.
+- Apply pairs exact copies first, whatever they were paired with. Short of that, pairs that were made or split by hand stand. Any other new or changed section takes the most alike of the unpaired ones and its old partner, and breaks no other pair. A section that loses its partner is settled again. One that Apply gives a new title counts as new.
 - A merge that was saved by an earlier release doesn't say what was done by hand. That's taken to be wherever its pairs differ from those that the page would make.
-- Sections with one title, such as two "Questions", are told apart by their places among the others, both from one Apply to the next and between the versions. Where that can't tell them apart, the first goes with the first and the second with the second, or else the earliest is taken. So of two copies back to back, deleting either keeps the first one's choice.
+- Sections with one title, such as two "Questions", are told apart by their places among the others, both from one Apply to the next and between the versions. Where that can't tell them apart, the first goes with the first and the second with the second, or else the earliest is taken. So of two copies back to back, deleting either keeps the first one's choice. Two copies that are paired stay so, wherever they're moved.
 - A section "could be put back" if what's left would still be a plan of the same kind. So "Keep the practice" may cut a section that there's time for, if there's no time for the exercise that it would make possible.
 - With more than 18 sections that aren't essential, the page always says that it hasn't tried everything, and says that a plan wasn't found, not that there's none.
 - Long lists are folded to six topic cuts, and each cut or plan to five sections and twelve ideas, with a button that shows them all. Its figures and marks always cover all that it takes. On a narrow screen the topic cuts come after the running order.
 - A cut can end the lesson later, since the breaks are laid out afresh. It's still offered, and the Timetable says how much later after its end time.
 - A cut is named by its title and its start time, since titles can repeat.
 - A break never splits a section, so one that's longer than the longest stretch runs whole. Lunch takes the gap that's nearest its time.
+- Where the picture has no room for all of its hours, it labels every other one.
 - The merged lesson has the title of the version on the left.
 - A choice takes about a tenth of a second with 30 sections in each version, and about half a second with 60.
 

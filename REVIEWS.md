@@ -1,5 +1,7 @@
 # Reviews
 
+Bugs 1 to 5 below have since been fixed. README.md says what holds today.
+
 ## 2027-01-09, at b572bc9
 
 Two bugs, both in how a version is taken in. The brief's three rules held on the lessons as they were read.
