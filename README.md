@@ -132,7 +132,7 @@ These are only tested:
 - A section that's the same in both versions starts in the lesson. Every other pair has to be settled.
 - What comes along is taken from the same instructor where it can be, and sections that were turned down are the last resort. It's added to the lesson, and never replaces an earlier choice. "Both" and "Settle the rest" say what came along afterward, and not before.
 - For a section with a need that nobody provides, a companion that has such a need too counts as well as a sound one. Each gap is listed.
-- A section is last in both versions if their last sections are paired or have one title. It goes last when it's chosen, settled or put back. After each choice, only sections that rest on it come after it. Once something has been dragged, it still joins the lesson at the end, but isn't moved back there until an instructor's order is followed. A merge that was saved by an earlier release counts as dragged.
+- A section is last in both versions if their last sections are paired or have one title. It goes last when it's chosen, settled or put back. After each choice that keeps a section, only those that rest on it come after it. Once something has been dragged, it still joins the lesson at the end, but isn't moved back there until an instructor's order is followed. A merge that was saved by an earlier release counts as dragged.
 - Choosing a section also moves any section that's ahead of what it needs. Dragging doesn't, and the page reports the gap.
 - Applying new Markdown reopens the pairs whose sections have changed, and knows a changed section by its title. It asks first if the version has changed since the typing began. The pencil edits a section and keeps the choice.
 - In the pencil, Enter takes just what's typed, which heads the list of suggestions. A click or the arrow keys take another.
