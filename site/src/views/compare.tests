@@ -172,3 +172,41 @@ test "a handout that's opened as both versions has no difference, and each secti
   expect before.size == 13 and timetable_of(tab) == before
   expect tab.is_visible("Every difference is settled")
 }
+
+test "the pencil pairs nothing, and the next Apply pairs the copies that it made" {
+  set_time_limit(120s)
+  tab = open_tab("/")
+  apply_as(tab, :left, "## Loops (30 min)\n## Pipes (30 min)")
+  apply_as(tab, :right, "## Loops (35 min)\n## Pipes (30 min)")
+  tab.click("Compare")
+  tab.press_in("Unpair Loops", "enter")
+  tab.press_in("Edit Ben’s Loops", "enter")
+  tab.type("Minutes", "30")
+  tab.press_in("Save", "enter")
+  expect tab.texts(css(".pair.open:has(.absent) h3")) == ["Loops", "Loops"]
+  expect tab.texts(css(".pair.open .minutes")) == ["30 min", "30 min"]
+  expect tab.is_visible("2 differences to settle")
+
+  apply_as(tab, :right, "## Loops (30 min)\n## Pipes (30 min)\n## Questions (5 min)")
+  tab.click("Compare")
+  expect tab.texts(css(".pair.shared h3")) == ["Loops", "Pipes"]
+  expect tab.texts(css(".pair.shared .kind")) == ["Same in both", "Same in both"]
+  expect tab.texts(css(".pair.open h3")) == ["Questions"]
+}
+
+test "a section that Apply gives a new title loses the partner that it was given by hand" {
+  set_time_limit(120s)
+  tab = open_tab("/")
+  apply_as(tab, :left, "## Loops (30 min)\n## Pipes (30 min)\n## Wrap-up (10 min)")
+  apply_as(tab, :right, "## Pipes (30 min)\n## Loops (35 min)\n## Feedback (15 min)")
+  tab.click("Compare")
+  tab.press_in("Pair Wrap-up with", "enter")
+  tab.press_in(css("[role=menuitem]", text: "Feedback"), "enter")
+  tab.press_in("Settle the rest Ben’s way", "enter")
+  expect timetable_of(tab) == ["09:00 Loops", "09:35 Pipes", "10:05 Feedback"]
+
+  apply_change(tab, "Ben", "Feedback", "Goodbye")
+  tab.click("Compare")
+  expect tab.texts(css(".pair.open:has(.absent) h3")).sorted() == ["Goodbye", "Wrap-up"]
+  expect tab.is_visible("2 differences to settle")
+}

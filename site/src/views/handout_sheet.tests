@@ -1,5 +1,6 @@
 import test_tabs { BrowserTab, css, open_tab }
 import ../rules/helpers { merge_of, section_of }
+import ./page_steps { apply_as_both }
 import ./saved_tab { open_on }
 
 with test_tabs
@@ -169,4 +170,23 @@ test "a topic that would strand a section along with a safe cut is only on the T
     == ["“Drill” at 09:20 (10 min)", "“Variables” at 09:30 (15 min)", "“Quiz” at 09:45 (5 min)"]
   tab.click("Timetable")
   expect tab.texts(css("#topic-cuts h3")) == ["Loops"]
+}
+
+test "a lesson with nothing to cut says so everywhere, and an empty one can't be downloaded" {
+  set_time_limit(120s)
+  tab = open_tab("/")
+  apply_as_both(tab, "## Welcome (10 min, essential)")
+  tab.click("Timetable")
+  expect tab.texts(css("#safe-cuts p"))
+    == ["There are none. Every section is essential, or another depends on it."]
+
+  tab.click("Handout")
+  expect tab.texts(css(".if-late p")) == ["Nothing can be skipped safely."]
+  text = download_text(tab)
+  expect text.contains("## Welcome") and not text.contains("Safe to cut")
+
+  tab.click("Compare")
+  tab.press_in("Leave out Welcome", "enter")
+  tab.click("Handout")
+  expect tab.is_disabled("Download Markdown")
 }

@@ -2,6 +2,7 @@ import test_tabs { BrowserTab, css, open_tab }
 import ../rules/day { Day }
 import ../rules/helpers { merge_of, section_of }
 import ../rules/section { Section }
+import ./page_steps { apply_as_both }
 import ./saved_tab { open_on }
 
 with test_tabs
@@ -83,6 +84,26 @@ test "long lists are folded, can be opened in full, and fit a phone" {
   expect tab.count(css(".offer")) == 14 and tab.count(css("{first} li")) == 15
   expect tab.has_text(css("{first} .losses"), "i13, i14 and i15.")
   expect not tab.overflows_horizontally(css("html"))
+}
+
+test "a cut of few sections that loses many ideas folds those, and keeps their capitals" {
+  set_time_limit(120s)
+  tab = open_tab("/")
+  apply_as_both(
+    tab,
+    "## Welcome (10 min, essential)\n"
+      + "## Basics (30 min)\n- teaches: A, B, C, D, E, F, G, H, I, J, K, L, M\n"
+      + "## Drill (10 min, exercise)\n- needs: a",
+  )
+  tab.click("Timetable")
+  expect tab.texts(css("#topic-cuts .offer p")) == [
+    "2 sections, 40 min, to end at 09:10",
+    "Loses A, B, C, D, E, F, G, H, I, J, K, L and 1 more.",
+  ]
+
+  tab.press_in("Show all 13 ideas", "enter")
+  expect tab.texts(css(".losses")) == ["Loses A, B, C, D, E, F, G, H, I, J, K, L and M."]
+  expect tab.texts(css(".offer .fold")) == ["Show fewer"]
 }
 
 // The running order and the picture always have to agree.

@@ -33,3 +33,11 @@ pub fn timetable_of(tab: BrowserTab) -> List<Text> {
   tab.click("Timetable")
   tab.texts(css(".slot .editable :is(.clock, strong)")).chunks(2).map(parts => parts.join(" "))
 }
+
+// Moves a section of the running order ahead of the one above it.
+pub fn drag_up(tab: BrowserTab, title: Str) {
+  tab.click("Timetable")
+  tab.press_in("Move {title}", "space")
+  tab.press("up")
+  tab.press("space")
+}

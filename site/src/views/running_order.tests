@@ -1,5 +1,5 @@
 import test_tabs { css, open_tab }
-import ./page_steps { apply_change, timetable_of }
+import ./page_steps { apply_change, drag_up, timetable_of }
 
 with test_tabs
 
@@ -123,4 +123,17 @@ test "Wrap-up is last when it's put back, and stays last through a later choice"
   rows = timetable_of(tab)
   expect rows.any(row => row.ends_with("Tally the whole survey"))
   expect rows[rows.size - 1].ends_with("Wrap-up")
+}
+
+test "a Wrap-up that was dragged is last again once an instructor's order is followed" {
+  set_time_limit(120s)
+  tab = open_tab("/")
+  tab.click("Settle the rest Maya’s way")
+  drag_up(tab, "Wrap-up")
+  tab.click("Compare")
+  tab.click("Use Tomás’s Finding files")
+  expect timetable_of(tab)[11..] == ["14:00 Wrap-up", "14:25 Tally the whole survey"]
+
+  tab.click("Follow Maya’s order")
+  expect timetable_of(tab)[11..] == ["14:15 Tally the whole survey", "14:40 Wrap-up"]
 }

@@ -34,6 +34,19 @@ test "text with a mistake can't be applied, and the line is named" {
   expect tab.is_disabled("Apply Maya’s changes")
 }
 
+test "the first five bad lines are named, and the text can still be downloaded as it was typed" {
+  typed = "# Shell\ninstructor: Maya\n## Loops (30 min)\n" + "oops\n".repeat(7)
+  tab = open_versions()
+  tab.type("Maya’s version", typed)
+  expect tab.texts(css(".findings li")).map(finding => Text(finding.cut(':').0))
+    == ["Line 4", "Line 5", "Line 6", "Line 7", "Line 8", "And 2 more."]
+  expect tab.is_disabled("Apply Maya’s changes")
+
+  tab.click("Download Maya’s version")
+  [saved] = tab.downloads() else panic("expected one download")
+  expect saved.name == "maya.md" and saved.text() == typed
+}
+
 test "a version that uses something too early gets a warning" {
   tab = open_versions()
   tab.type("Maya’s version", ada.replace("needs: commits", "needs: remotes"))
