@@ -1,7 +1,6 @@
 import test_tabs { BrowserTab, css, open_tab }
 import ./rules/helpers { merge_of, section_of }
-import ./views/page_steps { apply_as_both }
-import ./views/saved_tab { open_on }
+import ./views/page_steps { apply_as_both, open_on }
 
 with test_tabs
 

@@ -1,6 +1,6 @@
 import test_tabs { BrowserTab, css, open_tab }
 import ../rules/helpers { example_merge, id_of }
-import ./saved_tab { open_on }
+import ./page_steps { open_mayas_way, open_on, pair_of }
 
 with test_tabs
 
@@ -43,8 +43,7 @@ test "each of a section's unmet needs is given its own reason" {
 }
 
 test "a lesson that runs over isn't ready" {
-  tab = open_tab("/")
-  tab.click("Settle the rest Maya’s way")
+  tab = open_mayas_way(:compare)
   tab.click("Use Tomás’s Searching with grep")
   tab.click("Use Tomás’s Finding files")
   expect tab.is_visible("It runs 15 min over")
@@ -56,7 +55,7 @@ test "the next difference is the first that's open" {
   tab = open_tab("/")
   tab.click("Use Maya’s Finding your way around")
   tab.click("Go to the next one")
-  expect tab.is_focused(css("#pair-2"))
+  expect tab.is_focused(css(pair_of("Treasure hunt")))
 }
 
 type Flaw = nothing | unsettled | gap | overrun | empty

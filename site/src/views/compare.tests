@@ -1,16 +1,14 @@
 import test_tabs { BrowserTab, css, open_tab }
-import ../rules/helpers { Step, example_merge, take_step }
-import ./page_steps { apply_as, apply_change, timetable_of }
-import ./saved_tab { open_on }
+import ../rules/helpers { example_merge, id_of }
+import ./page_steps { apply_as, apply_change, open_mayas_way, open_on, pair_of, timetable_of }
 
 with test_tabs
 
-// Maya's sections have the ids 0 to 11, in her order, and Tomás's have 12 to 23.
 test "a card says what must come along, and choosing it brings just that" {
   tab = open_tab("/")
-  expect tab.texts(css("#pair-6 .side-right .brings li"))
+  expect tab.texts(css("{pair_of("The busiest site")} .side-right .brings li"))
     == ["Navigating the file system", "Searching with grep", "Spot the owls", "Building pipelines"]
-  expect tab.texts(css("#pair-6 .brings strong"))
+  expect tab.texts(css("{pair_of("The busiest site")} .brings strong"))
     == ["Brings along 1 h 10 min", "Brings along 1 h 35 min"]
 
   tab.click("Use Maya’s Wildcards")
@@ -22,19 +20,23 @@ test "a card says what must come along, and choosing it brings just that" {
     "Wildcards",
     "Wrap-up",
   ]
-  expect tab.texts(css("#pair-6 .take.side-left .brings li")) == ["Pipes and filters"]
+  expect tab.texts(css("{pair_of("The busiest site")} .take.side-left .brings li"))
+    == ["Pipes and filters"]
 }
 
 test "the names that only one of a pair has stand out" {
   tab = open_tab("/")
-  expect tab.texts(css("#pair-5 .differs")) == ["wildcards", "survey/", "counts.txt", "grep"]
+  expect tab.texts(css("{pair_of("Pipes and filters")} .differs"))
+    == ["wildcards", "survey/", "counts.txt", "grep"]
 }
 
 test "a card warns of what it would strand, before and after" {
   tab = open_tab("/")
   tab.click("Use Maya’s The busiest site")
-  expect tab.texts(css("#pair-5 .strands")) == ["Using only this would strand “The busiest site”."]
-  expect tab.texts(css("#pair-5 .dependents")) == ["Needed for “The busiest site”."]
+  expect tab.texts(css("{pair_of("Pipes and filters")} .strands"))
+    == ["Using only this would strand “The busiest site”."]
+  expect tab.texts(css("{pair_of("Pipes and filters")} .dependents"))
+    == ["Needed for “The busiest site”."]
   tab.click("Use Tomás’s Building pipelines")
   expect tab.is_visible("That strands “The busiest site”.")
 }
@@ -42,28 +44,30 @@ test "a card warns of what it would strand, before and after" {
 test "both takes can be kept, or neither" {
   tab = open_tab("/")
   tab.click("Both takes on Finding your way around")
-  expect tab.count(css("#pair-1 .chosen")) == 2
+  expect tab.count(css("{pair_of("Finding your way around")} .chosen")) == 2
   tab.click("Use Tomás’s Navigating the file system")
-  expect tab.texts(css("#pair-1 .chosen h3")) == ["Navigating the file system"]
+  expect tab.texts(css("{pair_of("Finding your way around")} .chosen h3"))
+    == ["Navigating the file system"]
   tab.click("Neither take on Finding your way around")
-  expect tab.count(css("#pair-1 .chosen")) == 0 and tab.count(css(".pair.open")) == 12
+  expect tab.count(css("{pair_of("Finding your way around")} .chosen")) == 0
+    and tab.count(css(".pair.open")) == 12
 }
 
 test "a shared section can be left out and put back" {
   tab = open_tab("/")
   tab.click("Leave out Wrap-up")
-  expect tab.count(css("#pair-11 .chosen")) == 0
+  expect tab.count(css("{pair_of("Wrap-up")} .chosen")) == 0
   tab.click("Use the shared Wrap-up")
-  expect tab.count(css("#pair-11 .chosen")) == 1
+  expect tab.count(css("{pair_of("Wrap-up")} .chosen")) == 1
 }
 
 test "sections can be unpaired, and paired by hand" {
   tab = open_tab("/")
   tab.click("Unpair Loops")
-  expect tab.texts(css("#pair-7 h3")) == ["Loops"]
+  expect tab.texts(css("{pair_of("Loops")} h3")) == ["Loops"]
   tab.click("Pair Wildcards with")
   tab.click(css("[role=menuitem]", text: "Loops inside scripts"))
-  expect tab.texts(css("#pair-4 h3")) == ["Wildcards", "Loops inside scripts"]
+  expect tab.texts(css("{pair_of("Wildcards")} h3")) == ["Wildcards", "Loops inside scripts"]
 }
 
 test "settling the rest leaves earlier choices alone" {
@@ -92,10 +96,22 @@ test "each card's button brings along just what the card lists, whatever its sta
 
   // This has cards that are open, passed over, one of both, and chosen with and without a gap.
   var merge = example_merge()
-  steps: List<Step> = [:choose(6, :both), :leave_out(4), :leave_out(14)]
-  for step in steps { take_step(edit merge, step) }
+  merge.choose(id_of(merge, "The busiest site"), :both)
+  merge.leave_out([id_of(merge, "Wildcards"), id_of(merge, "Searching with grep")])
 
-  entry = merge.entry(each(0, 1, 3, 4, 5, 6, 7, 15, 16, 17)) else panic("it's in the example")
+  section = each(
+    "Welcome and setup",
+    "Finding your way around",
+    "Making and moving files",
+    "Wildcards",
+    "Pipes and filters",
+    "The busiest site",
+    "Loops",
+    "Spot the owls",
+    "Building pipelines",
+    "The busiest site for owls",
+  )
+  entry = merge.entry(id_of(merge, section)) else panic("it's in the example")
   row = merge.pair_with(entry.id) else panic("it has a pair")
   card = "#pair-{row.first().id} .take.side-{entry.side.name}"
   tab = open_on(merge)
@@ -135,9 +151,7 @@ test "a section that has changed is paired afresh" {
 
 test "a section that's copied into the other version is taught once, and its rival is reopened" {
   set_time_limit(120s)
-  tab = open_tab("/")
-  tab.click("Settle the rest Maya’s way")
-  tab.click("Versions")
+  tab = open_mayas_way(:versions)
   pipes = tab.value("Maya’s version").split_text("## ").list()[6]
   apply_change(tab, "Tomás", "## Wrap-up", "## {pipes}## Wrap-up")
   tab.click("Compare")
@@ -153,8 +167,8 @@ test "two sections that were unpaired stay apart when one changes, even after a 
   tab.reload()
   apply_change(tab, "Tomás", "Building pipelines (35 min", "Building pipelines (40 min")
   tab.click("Compare")
-  expect tab.texts(css("#pair-5 h3")) == ["Pipes and filters"]
-  expect tab.texts(css("#pair-16 h3")) == ["Building pipelines"]
+  expect tab.texts(css("{pair_of("Pipes and filters")} h3")) == ["Pipes and filters"]
+  expect tab.texts(css("{pair_of("Building pipelines")} h3")) == ["Building pipelines"]
 }
 
 test "a handout that's opened as both versions has no difference, and each section once" {

@@ -1,11 +1,10 @@
 import test_tabs { BrowserTab, css, open_tab }
+import ./page_steps { open_mayas_way }
 
 with test_tabs
 
 fn open_day_form() -> BrowserTab {
-  tab = open_tab("/")
-  tab.click("Settle the rest Maya’s way")
-  tab.click("Timetable")
+  tab = open_mayas_way(:timetable)
   tab.click("Change the day")
   tab
 }

@@ -1,7 +1,6 @@
 import test_tabs { BrowserTab, css, open_tab }
 import ../rules/helpers { merge_of, section_of }
-import ./page_steps { apply_as_both }
-import ./saved_tab { open_on }
+import ./page_steps { apply_as_both, drag_up, open_mayas_way, open_on }
 
 with test_tabs
 
@@ -18,12 +17,6 @@ const mayas_list: List<Text> = [
     + "“Shell scripts” at 13:10 and “Tally the whole survey” at 13:40 (105 min)",
   "“Shell scripts” at 13:10 with “Tally the whole survey” at 13:40 (55 min)",
 ]
-
-fn open_mayas_way() -> BrowserTab {
-  tab = open_tab("/")
-  tab.click("Settle the rest Maya’s way")
-  tab
-}
 
 fn download_text(tab: BrowserTab) -> Text {
   tab.click("Download Markdown")
@@ -45,7 +38,7 @@ fn in_brief(item: Str) -> Text {
 }
 
 test "the handout has the times, the safe cuts, the short topics and the stamp" {
-  tab = open_mayas_way()
+  tab = open_mayas_way(:compare)
   expect late_list(tab) == mayas_list
   expect tab.texts(css(".stamp")) == ["Ready"]
   expect tab.texts(css(".handout .clock")).join(" ")
@@ -81,8 +74,7 @@ test "an exercise that a later one needs isn't marked safe to cut, and a spare t
 
 test "a download that lists topics can be applied as a version, with the same sections" {
   set_time_limit(120s)
-  tab = open_mayas_way()
-  tab.click("Handout")
+  tab = open_mayas_way(:handout)
   (titles, text) = (tab.texts(css(".handout li h3 > span")), download_text(tab))
   expect text.contains("; “Shell scripts” at 13:10 with “Tally the whole survey” at 13:40.\n")
 
@@ -104,7 +96,7 @@ fn set_minutes(tab: BrowserTab, title: Str, minutes: Int) {
 
 test "a topic is listed at 120 minutes, and gone at 121" {
   set_time_limit(120s)
-  tab = open_mayas_way()
+  tab = open_mayas_way(:compare)
   set_minutes(tab, "Loops", 45)
   topics = late_list(tab)[4..].list()
   expect topics.size == 4 and topics[2].starts_with("“Loops” at 12:20 with")
@@ -120,8 +112,7 @@ test "a topic is listed at 120 minutes, and gone at 121" {
 
 test "the list follows a topic cut and its Undo, and names all of a long topic's sections" {
   set_time_limit(120s)
-  tab = open_mayas_way()
-  tab.click("Timetable")
+  tab = open_mayas_way(:timetable)
   tab.click("Cut the topic Shell scripts at 13:10")
   items = late_list(tab)
   expect items[..3] == mayas_list[..3]
@@ -140,8 +131,7 @@ test "the list follows a topic cut and its Undo, and names all of a long topic's
 }
 
 test "no topic is listed that would take an essential exercise" {
-  tab = open_mayas_way()
-  tab.click("Timetable")
+  tab = open_mayas_way(:timetable)
   tab.click("Edit Maya’s Tally the whole survey")
   tab.click("Essential, so never suggested as a cut")
   tab.click("Save")
@@ -150,11 +140,8 @@ test "no topic is listed that would take an essential exercise" {
 
 test "no topic is listed while a move leaves a need unmet" {
   set_time_limit(120s)
-  tab = open_mayas_way()
-  tab.click("Timetable")
-  tab.press_in("Move Treasure hunt", "space")
-  tab.press("up")
-  tab.press("space")
+  tab = open_mayas_way(:compare)
+  drag_up(tab, "Treasure hunt")
   expect late_list(tab) == ["“Treasure hunt” at 09:15 (15 min)"] + mayas_list[1..4]
 }
 

@@ -1,11 +1,10 @@
 import test_tabs { css, open_tab, wait }
+import ./page_steps { open_mayas_way }
 
 with test_tabs
 
 test "an idea's row says who has it, when it's taught and what needs it" {
-  tab = open_tab("/")
-  tab.click("Settle the rest Maya’s way")
-  tab.click("Ideas")
+  tab = open_mayas_way(:ideas)
   expect tab.texts(css(".ideas h2")) == ["The lesson has 15 of 20 ideas and files"]
   tab.type("Search the ideas", "variables")
   wait(1s)

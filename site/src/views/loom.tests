@@ -1,8 +1,7 @@
 import test_tabs { BrowserTab, css, open_tab }
 import ../rules/helpers { merge_of, section_of }
 import ../rules/pair { Side }
-import ./page_steps { apply_as }
-import ./saved_tab { open_on }
+import ./page_steps { apply_as, open_on, pair_of }
 
 with test_tabs
 
@@ -71,7 +70,7 @@ test "pointing at a section lights up what would come along" {
 test "a tile leads to its pair" {
   tab = open_tab("/")
   tab.click("Writing scripts, 25 min")
-  expect tab.is_focused(css("#pair-9"))
+  expect tab.is_focused(css(pair_of("Shell scripts")))
 }
 
 fn check_hour_labels(tab: BrowserTab) {

@@ -2,18 +2,9 @@ import test_tabs { BrowserTab, css, open_tab }
 import ../rules/day { Day }
 import ../rules/helpers { merge_of, section_of }
 import ../rules/section { Section }
-import ./page_steps { apply_as_both }
-import ./saved_tab { open_on }
+import ./page_steps { apply_as_both, drag_up, open_mayas_way, open_on }
 
 with test_tabs
-
-// This lesson ends at 14:15.
-fn open_mayas_way() -> BrowserTab {
-  tab = open_tab("/")
-  tab.click("Settle the rest Maya’s way")
-  tab.click("Timetable")
-  tab
-}
 
 // All that the cards say, line by line.
 fn lines_of(tab: BrowserTab, cards: Str) -> List<Text> {
@@ -21,7 +12,7 @@ fn lines_of(tab: BrowserTab, cards: Str) -> List<Text> {
 }
 
 test "the topic cuts are listed in order, each with its sections, minutes, losses and end" {
-  tab = open_mayas_way()
+  tab = open_mayas_way(:timetable)
   expect lines_of(tab, "#topic-cuts header") == [
     "Finding your way around",
     "10 sections, 230 min, to end at 09:25",
@@ -46,7 +37,7 @@ test "the topic cuts are listed in order, each with its sections, minutes, losse
 }
 
 test "one press makes a topic cut, and one Undo takes it all back" {
-  tab = open_mayas_way()
+  tab = open_mayas_way(:timetable)
   before = tab.texts(css(".slot strong"))
   tab.click("Cut the topic Loops at 11:35")
   expect tab.texts(css(".slot strong")) == before[..7] + ["Wrap-up"]
@@ -115,7 +106,7 @@ fn marked(tab: BrowserTab) -> List<Text> {
 
 test "the pointer or the keyboard marks a topic cut's sections, whichever got there last" {
   set_time_limit(120s)
-  tab = open_mayas_way()
+  tab = open_mayas_way(:timetable)
   tab.resize(1400, 2400)
   scripts: List<Text> = ["Shell scripts", "Tally the whole survey"]
   tab.focus("Cut the topic Loops at 11:35")
@@ -131,7 +122,7 @@ test "the pointer or the keyboard marks a topic cut's sections, whichever got th
 
 test "the marks follow a cut that changes, and don't outlast one that's made" {
   set_time_limit(120s)
-  tab = open_mayas_way()
+  tab = open_mayas_way(:timetable)
   tab.resize(1400, 2400)
   tab.click("Cut Tally the whole survey")
   tab.hover(css("h1"))
@@ -166,7 +157,7 @@ const plans_for_half_past_one: List<Text> = [
 
 test "two plans come when the day is too short, and each marks and takes just what it shows" {
   set_time_limit(120s)
-  tab = open_mayas_way()
+  tab = open_mayas_way(:timetable)
   expect tab.count(css("#plans")) == 0
   end_day(tab, "13:30")
   expect lines_of(tab, "#plans .offer") == plans_for_half_past_one
@@ -190,7 +181,7 @@ test "two plans come when the day is too short, and each marks and takes just wh
 }
 
 test "the checklist leads to the plans" {
-  tab = open_mayas_way()
+  tab = open_mayas_way(:timetable)
   end_day(tab, "13:30")
   tab.click("Compare")
   tab.click("See the plans")
@@ -198,7 +189,7 @@ test "the checklist leads to the plans" {
 }
 
 test "the plans follow the day, down to a morning" {
-  tab = open_mayas_way()
+  tab = open_mayas_way(:timetable)
   end_day(tab, "13:30")
   end_day(tab, "12:00", skips_lunch: true)
   expect lines_of(tab, "#plans .offer") == [
@@ -220,7 +211,7 @@ test "the plans follow the day, down to a morning" {
 }
 
 test "an essential exercise keeps all that it rests on, so no plan keeps the practice" {
-  tab = open_mayas_way()
+  tab = open_mayas_way(:timetable)
   end_day(tab, "13:30")
   tab.click("Edit Maya’s Tally the whole survey")
   tab.click("Essential, so never suggested as a cut")
@@ -239,11 +230,9 @@ test "an essential exercise keeps all that it rests on, so no plan keeps the pra
 
 test "nothing is offered while a move leaves a need unmet, and Undo brings the plans back" {
   set_time_limit(120s)
-  tab = open_mayas_way()
+  tab = open_mayas_way(:timetable)
   end_day(tab, "13:30")
-  tab.press_in("Move Treasure hunt", "space")
-  tab.press("up")
-  tab.press("space")
+  drag_up(tab, "Treasure hunt")
   expect tab.count(css(".offer")) == 0
   expect tab.has_text(css("#plans"), "Mend the unmet needs first.")
   expect tab.has_text(css("#topic-cuts"), "Mend the unmet needs first.")

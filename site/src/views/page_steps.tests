@@ -1,6 +1,29 @@
 // Steps that the tests of several views take.
-import test_tabs { BrowserTab, css }
+import json
+import test_tabs { BrowserTab, css, open_tab }
+import ../navigation { Stage }
+import ../rules/helpers { example_merge, id_of }
+import ../rules/merge { Merge }
 import ../rules/pair { Side }
+
+// Opens the page as it would be if this merge had been saved there.
+pub fn open_on(merge: Merge) -> BrowserTab {
+  tab = open_tab("/")
+  tab.store(:local, "merge", json.encode(merge))
+  tab.reload()
+  tab
+}
+
+// Opens the example, settles it Maya's way and goes to that stage. The lesson ends at 14:15.
+pub fn open_mayas_way(stage: Stage) -> BrowserTab {
+  tab = open_tab("/")
+  tab.click("Settle the rest Maya’s way")
+  if stage != :compare { tab.click(stage.label) }
+  tab
+}
+
+// The selector of the row under Compare that begins with this section of the example.
+pub fn pair_of(title: Str) -> Text { "#pair-{id_of(example_merge(), title)}" }
 
 // Applies these sections as the left version, which becomes Ada's, or the right, which is Ben's.
 pub fn apply_as(tab: BrowserTab, side: Side, sections: Str) {

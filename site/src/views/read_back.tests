@@ -2,31 +2,42 @@
 import test_tabs { BrowserTab, css }
 import ../rules/agenda
 import ../rules/day { Day, Lunch, clock_text }
-import ../rules/helpers { Step, example_merge, merge_of, section_of, take_step }
+import ../rules/helpers { example_merge, id_of, merge_of, section_of }
 import ../rules/merge { Merge }
 import ../rules/section { Minutes }
-import ./saved_tab { open_on }
+import ./page_steps { open_on }
 
 with test_tabs
 
 const day_end = 14 * 60 + 30
 
-// Maya's sections have the ids 0 to 11, in her order, and Tomás's have 12 to 23.
-const sessions: List<List<Step>> = [
-  // These two can be taught.
-  [:settle_rest(:left)],
-  [:settle_rest(:right), :follow(:right)],
-  // This mixes the versions, teaches paths twice, and runs over.
-  [:choose(1, :both), :choose(17, :only(:right)), :settle_rest(:left)],
-  // One has a section that comes too late, and the other has lost one.
-  [:settle_rest(:left), :move(4, none)],
-  [:settle_rest(:right), :leave_out(14)],
-]
+// Only the first two can be taught. The mixed one teaches paths twice, and runs over.
+type Session = mayas_way | tomas_way | mixed | out_of_order | with_a_gap
 
 // No two of the day's figures are alike, or the same as the ones that the page starts with.
-fn merge_after(steps: [Step]) -> Merge {
+fn merge_after(session: Session) -> Merge {
   var merge = example_merge()
-  for step in steps { take_step(edit merge, step) }
+  match session {
+    :mayas_way => merge.settle_rest(:left)
+    :tomas_way => {
+      merge.settle_rest(:right)
+      merge.follow(:right)
+    }
+    :mixed => {
+      merge.choose(id_of(merge, "Finding your way around"), :both)
+      merge.choose(id_of(merge, "The busiest site for owls"), :only(:right))
+      merge.settle_rest(:left)
+    }
+    :out_of_order => {
+      merge.settle_rest(:left)
+      merge.move(id_of(merge, "Wildcards"), none)
+    }
+    :with_a_gap => {
+      merge.settle_rest(:right)
+      merge.leave_out([id_of(merge, "Searching with grep")])
+    }
+  }
+
   lunch = Lunch { around: 11 * 60, minutes: 37 }
   merge.day = Day { start: 8 * 60 + 30, end: day_end, longest_stretch: 60, break_minutes: 7, lunch }
   merge
@@ -84,8 +95,8 @@ fn unmet_on_handout(tab: BrowserTab) -> List<Text> {
 
 test "each list adds up, and the handout is stamped ready just when it could be taught" {
   set_time_limit(120s)
-  session = each(0..sessions.size)
-  merge = merge_after(sessions[session])
+  session = each(Session.all)
+  merge = merge_after(session)
   tab = open_on(merge)
   tab.resize(1400, 900)
   ends_at = check_sums(tab, ".so-far", ".so-far")
@@ -98,13 +109,13 @@ test "each list adds up, and the handout is stamped ready just when it could be 
   expect check_sums(tab, ".handout", ".handout") == ends_at
   expect tab.texts(css(".handout li h3 > span")) == titles
   is_ready = unmet_on_handout(tab).is_empty() and ends_at <= day_end
-  expect is_ready == (session < 2)
+  expect is_ready == (session is :mayas_way | :tomas_way)
   expect tab.texts(css(".stamp")) == [if is_ready { "Ready" } else { "Draft" }]
 }
 
 test "a Cut button takes out its own section, strands none, and gives the end that it promised" {
   set_time_limit(120s)
-  tab = open_on(merge_after(sessions[each(0..sessions.size)]))
+  tab = open_on(merge_after(each(Session.all)))
   tab.click("Handout")
   unmet = unmet_on_handout(tab)
   tab.click("Timetable")

@@ -1,5 +1,5 @@
 import test_tabs { css, open_tab }
-import ./page_steps { apply_change, drag_up, timetable_of }
+import ./page_steps { apply_change, drag_up, open_mayas_way, timetable_of }
 
 with test_tabs
 
@@ -28,12 +28,8 @@ test "the short list beside the comparison follows each choice" {
 }
 
 test "moving a section ahead of what it needs takes away ready, until the order is fixed" {
-  tab = open_tab("/")
-  tab.click("Settle the rest Maya’s way")
-  tab.click("Timetable")
-  tab.press_in("Move Treasure hunt", "space")
-  tab.press("up")
-  tab.press("space")
+  tab = open_mayas_way(:compare)
+  drag_up(tab, "Treasure hunt")
   expect tab.texts(css(".slot strong"))[1] == "Treasure hunt"
   expect tab.texts(css(".slot .unmet")) == ["Needs paths and cd, which nothing before it provides."]
   expect tab.texts(css(".verdict")) == ["Not ready yet"]
@@ -127,8 +123,7 @@ test "Wrap-up is last when it's put back, and stays last through a later choice"
 
 test "a Wrap-up that was dragged is last again once an instructor's order is followed" {
   set_time_limit(120s)
-  tab = open_tab("/")
-  tab.click("Settle the rest Maya’s way")
+  tab = open_mayas_way(:compare)
   drag_up(tab, "Wrap-up")
   tab.click("Compare")
   tab.click("Use Tomás’s Finding files")

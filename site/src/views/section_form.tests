@@ -1,13 +1,11 @@
 import test_tabs { BrowserTab, css, open_tab }
 import ../rules/helpers { merge_of, section_of }
-import ./page_steps { apply_as_both }
-import ./saved_tab { open_on }
+import ./page_steps { apply_as_both, open_mayas_way, open_on, pair_of }
 
 with test_tabs
 
 fn open_editing(label: Str) -> BrowserTab {
-  tab = open_tab("/")
-  tab.click("Settle the rest Maya’s way")
+  tab = open_mayas_way(:compare)
   tab.click(label)
   tab
 }
@@ -17,7 +15,7 @@ test "a chosen section can be renamed and shortened, and stays chosen" {
   tab.type("Title", " Quick  scripts ")
   tab.type("Minutes", "20")
   tab.click("Save")
-  expect tab.texts(css("#pair-9 .chosen h3")) == ["Quick scripts"]
+  expect tab.texts(css("{pair_of("Shell scripts")} .chosen h3")) == ["Quick scripts"]
   expect tab.is_visible("It ends at 14:05, with 55 min to spare.")
 }
 

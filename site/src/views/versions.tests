@@ -1,7 +1,6 @@
 import test_tabs { BrowserTab, css, open_tab }
 import ../rules/helpers { merge_of, section_of }
-import ./page_steps { apply_as_both, apply_change, timetable_of }
-import ./saved_tab { open_on }
+import ./page_steps { apply_as_both, apply_change, open_on, timetable_of }
 
 with test_tabs
 
