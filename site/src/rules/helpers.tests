@@ -36,6 +36,9 @@ pub fn lesson_of(sketches: [Sketch]) -> List<Section> {
 
 pub fn example_merge() -> Merge { example.start() }
 
+// The sections that the example's two versions share.
+pub const in_both: List<Text> = ["Welcome and setup", "Making and moving files", "Wrap-up"]
+
 pub fn merge_of(hers: [Section], his: [Section]) -> Merge {
   Merge(
     Version { title: "Shell", instructor: "Ada", sections: copy hers },
@@ -50,6 +53,27 @@ pub fn id_of(merge: Merge, title: Str) -> Int {
 }
 
 pub fn titles_of(entries: [Entry]) -> List<Text> { entries.map(entry => entry.section.title) }
+
+pub type Edit = drop(u8) | lengthen(u8) | rename(u8) | need_more(u8) | swap(u8, u8) | repeat(u8)
+
+pub fn edited(original: Version, edits: [Edit]) -> Version {
+  var sections = copy original.sections
+  for change in edits.first_items(4) {
+    size = sections.size
+    if size == 0 { break }
+
+    match change {
+      :drop(at) => _ = sections.remove(at % size)
+      :lengthen(at) => sections[at % size].minutes += 5
+      :rename(at) => sections[at % size].title += " again"
+      :need_more(at) => sections[at % size].needs.push_unique("ssh")
+      :swap(at, other) => sections.swap(at % size, other % size)
+      :repeat(at) => sections.push(copy sections[at % size])
+    }
+  }
+
+  Version { ..original, sections }
+}
 
 // Small numbers, so that most of them are the ids of entries.
 pub type Id = Int where 0 <= it < 26

@@ -11,6 +11,7 @@ import ./version { Version }
 import ./timetable
 
 part merge_choosing
+part merge_pairing
 part merge_revising
 part proofs/merge
 

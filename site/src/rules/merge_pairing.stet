@@ -1,0 +1,26 @@
+// Pairing and unpairing sections by hand.
+part of merge
+
+// Says that two singles from opposite sides are takes on the same thing.
+pub fn Merge.join(edit self, id: Int, other_id: Int) {
+  entry = @entry(id) else return
+  partner = @singles(entry.side.other()).first_where(single => single.id == other_id) else return
+  if not @singles(entry.side).has(entry) { return }
+
+  @note_handiwork(Link.of(entry, partner))
+  var pairs = copy @pairs
+  bind(edit pairs, entry, partner)
+  @adopt(pairs)
+}
+
+// Says that the two sections of a pair aren't related after all.
+pub fn Merge.split(edit self, id: Int) {
+  entry = @entry(id) else return
+  if @pair_with(id)?.on(entry.side.other()) is some(partner) {
+    @note_handiwork(Link.of(entry, partner))
+  }
+
+  var pairs = copy @pairs
+  unbind(edit pairs, entry)
+  @adopt(pairs)
+}
