@@ -75,33 +75,62 @@ pub fn edited(original: Version, edits: [Edit]) -> Version {
   Version { ..original, sections }
 }
 
-// Small numbers, so that most of them are the ids of entries.
-pub type Id = Int where 0 <= it < 26
+// There are so few of these that they're often the same, or alike by their titles or their ideas.
+pub type Title = setup | welcome | loops
+pub data Stock { title: Title, is_long: Bool, gives_data: Bool }
 
+pub fn stock_sections(stock: [Stock]) -> List<Section> {
+  stock.first_items(4).map(drawn => {
+    section_of(
+      drawn.title.name,
+      if drawn.is_long { 15 } else { 10 },
+      gives: if drawn.gives_data { "data" } else { "" },
+    )
+  })
+}
+
+// Small numbers, so that most of them are the ids of the example's entries.
+const drawn_ids = 26
+pub type Id = Int where 0 <= it < drawn_ids
+
+// All that can be done to a merge. A test that wants only some kinds narrows it with a `where`.
 pub type Step =
   | choose(Id, Choice)
   | supply(Id)
   | leave_out(Id)
   | move(Id, Id?)
   | split(Id)
-  | copy_over(Id, Id)
   | join(Id, Id)
   | follow(Side)
   | settle_rest(Side)
-  | revise(Side, List<Sketch>)
+  | copy_over(Id, Id)
+  | apply_sketches(Side, List<Sketch>)
+  | apply_stock(Side, List<Stock>)
+  | apply_longer(Side, u8)
 
-pub fn take_step(edit merge: Merge, step: Step) {
+pub fn Step.is_apply(self) -> Bool {
+  self is :apply_sketches(_, _) | :apply_stock(_, _) | :apply_longer(_, _)
+}
+
+// A step that isn't an Apply or the pencil.
+pub type StepOnSameText = Step where not it.is_apply() and it is not :copy_over(_, _)
+
+// A merge that's smaller than the example passes its number of `ids`, so that no step misses.
+pub fn take_step(edit merge: Merge, step: Step, ids: Int = drawn_ids) {
   match step {
-    :choose(id, choice) => merge.choose(id, choice)
-    :supply(id) => merge.supply(id)
-    :leave_out(id) => merge.leave_out([id])
-    :move(id, before) => merge.move(id, before.map(other => Int(other)))
-    :split(id) => merge.split(id)
-    :copy_over(id, other) => merge.rewrite(id, merge.entry(other)?.section else return)
-    :join(id, other) => merge.join(id, other)
+    :choose(id, choice) => merge.choose(id % ids, choice)
+    :supply(id) => merge.supply(id % ids)
+    :leave_out(id) => merge.leave_out([id % ids])
+    :move(id, before) => merge.move(id % ids, before.map(other => other % ids))
+    :split(id) => merge.split(id % ids)
+    :join(id, other) => merge.join(id % ids, other % ids)
     :follow(side) => merge.follow(side)
     :settle_rest(side) => merge.settle_rest(side)
-    :revise(side, sketches) =>
+    :copy_over(id, other) => merge.rewrite(id % ids, merge.entry(other % ids)?.section else return)
+    :apply_sketches(side, sketches) =>
       merge.revise(side, Version { ..maya, sections: lesson_of(sketches.first_items(6)) })
+    :apply_stock(side, stock) =>
+      merge.revise(side, Version { ..maya, sections: stock_sections(stock) })
+    :apply_longer(side, at) => merge.revise(side, edited(merge.version(side), [:lengthen(at)]))
   }
 }

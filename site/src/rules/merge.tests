@@ -1,7 +1,7 @@
 // A merge as a whole. The files beside this one test choosing, revising, pairing and the last
 // section.
 import ../example/example { maya, tomas }
-import ./helpers { Step, example_merge, in_both, take_step, titles_of }
+import ./helpers { Step, StepOnSameText, example_merge, in_both, take_step, titles_of }
 
 test "a new merge holds what both versions share, and leaves the rest open" {
   merge = example_merge()
@@ -42,11 +42,11 @@ test "no steps leave a merge in pieces, and it's saved whole" (steps: List<Step>
   expect json.try_decode<Merge>(json.encode(merge)) == merge
 }
 
-test "only a revision or an edit changes what either instructor wrote" (steps: List<Step>) {
+test "only a revision or an edit changes what either instructor wrote" (
+  steps: List<StepOnSameText>,
+) {
   var merge = example_merge()
-  for step in steps.first_items(12) {
-    if step is not (:revise(_, _) | :copy_over(_, _)) { take_step(edit merge, step) }
-  }
+  for step in steps.first_items(12) { take_step(edit merge, step) }
 
   expect merge.version(:left) == maya and merge.version(:right) == tomas
 }

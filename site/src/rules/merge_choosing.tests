@@ -2,7 +2,8 @@
 import ../example/example { tomas }
 import ./agenda
 import ./helpers {
-  Id, Step, example_merge, id_of, in_both, merge_of, section_of, take_step, titles_of,
+  Id, Step, StepOnSameText, example_merge, id_of, in_both, merge_of, section_of, take_step,
+  titles_of,
 }
 
 test "a pair reports the choice that was made in it" {
@@ -103,11 +104,12 @@ test "switching sides says what it would strand, and supplying that keeps both" 
   expect merge.choice_in(merge.pair_with(paths) else panic("it's there")) == :both
 }
 
-test "a section that's just been chosen has all that it needs" (steps: List<Step>, id: Id) {
+test "a section that's just been chosen has all that it needs" (
+  steps: List<StepOnSameText>,
+  id: Id,
+) {
   var merge = example_merge()
-  for step in steps.first_items(8) {
-    if step is not (:revise(_, _) | :copy_over(_, _)) { take_step(edit merge, step) }
-  }
+  for step in steps.first_items(8) { take_step(edit merge, step) }
 
   entry = merge.entry(id) else return
   merge.choose(id, :only(entry.side))

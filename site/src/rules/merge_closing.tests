@@ -1,8 +1,10 @@
 // Keeping a section last that both versions end with.
 import ../example/example { maya, tomas }
-import ./helpers { Idea, Sketch, example_merge, id_of, lesson_of, merge_of, section_of, titles_of }
+import ./helpers {
+  Idea, Sketch, Step, example_merge, id_of, lesson_of, merge_of, section_of, take_step, titles_of,
+}
 import ./merge { Merge, sections_of }
-import ./pair { Choice, Side }
+import ./pair { Side }
 import ./section { Section }
 
 test "Wrap-up is ahead of a section that needs it, and last again once that's replaced" {
@@ -65,7 +67,9 @@ test "a shared section isn't sent last for having the title of the other version
 // Which versions have a section, and its rank in the right one's order.
 data Placed { sketch: Sketch, only_in: Side?, rank: u8 }
 
-type Decision = choose(u8, Choice) | supply(u8) | leave_out(u8) | settle_rest(Side) | follow(Side)
+// A step that changes what's in the lesson or its order, other than by dragging.
+type Decision = Step
+  where it is :choose(_, _) | :supply(_) | :leave_out(_) | :settle_rest(_) | :follow(_)
 
 // Both end with a Wrap-up. The rest is in two orders, and some of it in just one version.
 fn merge_with_wrap_up(drawn: [Placed], hers: Section, his: Section) -> Merge {
@@ -86,16 +90,10 @@ test "all that comes after a section that's last in both versions rests on it" (
   hers = section_of("Wrap-up", 10, gives: wrap_up_gives?.name else "")
   his = if is_the_same { hers } else { section_of("Wrap-up", 15, gives: his_gives?.name else "") }
   var merge = merge_with_wrap_up(drawn.first_items(6), hers, his)
-  ids = (merge.entries(:left) + merge.entries(:right)).map(entry => entry.id)
+  entry_count = merge.entries(:left).size + merge.entries(:right).size
   for decision in decisions.first_items(10) {
     before = merge.lesson()
-    match decision {
-      :choose(at, choice) => merge.choose(ids[at % ids.size], choice)
-      :supply(at) => merge.supply(ids[at % ids.size])
-      :leave_out(at) => merge.leave_out([ids[at % ids.size]])
-      :settle_rest(side) => merge.settle_rest(side)
-      :follow(side) => merge.follow(side)
-    }
+    take_step(edit merge, decision, ids: entry_count)
 
     // A step that only takes sections out moves none.
     if merge.lesson() == before.filter(entry => merge.is_chosen(entry.id)) { continue }

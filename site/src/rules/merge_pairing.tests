@@ -1,6 +1,8 @@
 // Which sections are paired, by hand and after an Apply.
 import ../example/example { maya, tomas }
-import ./helpers { edited, example_merge, id_of, merge_of, section_of }
+import ./helpers {
+  Step, Stock, example_merge, id_of, merge_of, section_of, stock_sections, take_step,
+}
 
 fn partner_of(merge: Merge, id: Int) -> Entry? {
   (try merge.pair_with(id)).entries().first_where(entry => entry.id != id)
@@ -30,6 +32,14 @@ test "a pair that's made by hand stands through a change, until one of them has 
   expect merge.is_shared(wildcards) and partner_of(merge, finding) is none
 }
 
+test "a section that was split off by hand takes no other partner when it changes" {
+  var merge =
+    merge_of([section_of("Loops", 30)], [section_of("Loops", 35), section_of("Loops", 40)])
+  merge.split(id_of(merge, "Loops"))
+  merge.revise(:left, Version { ..maya, sections: [section_of("Loops", 25)] })
+  expect merge.pairs.all(row => row.is_single())
+}
+
 test "only singles from opposite sides can be joined" {
   var merge = example_merge()
   merge.join(id_of(merge, "Wildcards"), id_of(merge, "Treasure hunt"))
@@ -37,41 +47,23 @@ test "only singles from opposite sides can be joined" {
   expect merge == example_merge()
 }
 
-// There are so few of these that they're often the same, or alike by their titles or their ideas.
-type Title = setup | welcome | loops
-data Stock { title: Title, is_long: Bool, gives_data: Bool }
-type Move = apply(Side, List<Stock>) | lengthen(Side, u8) | join(u8, u8) | split(u8) | settle(Side)
-
-fn stock_sections(stock: [Stock]) -> List<Section> {
-  stock.first_items(4).map(drawn => {
-    section_of(
-      drawn.title.name,
-      if drawn.is_long { 15 } else { 10 },
-      gives: if drawn.gives_data { "data" } else { "" },
-    )
-  })
-}
-
-// Whether a first pairing would give `section` this partner, if the only other were `rival`.
-fn prefers(section: Section, partner: Section?, rival: Section) -> Bool {
-  taken = partner else return pairing.related([section], [rival], (_, _) => true).is_empty()
-  pairing.related([section], [taken, rival], (_, _) => true) == [(0, 0)]
-}
+type PairingStep = Step
+  where it is :apply_stock(_, _) | :apply_longer(_, _) | :join(_, _) | :split(_) | :settle_rest(_)
 
 test "an Apply pairs the copies, then keeps what was done by hand, and pairs changes afresh" (
   hers: List<Stock>,
   his: List<Stock>,
-  moves: List<Move>,
+  steps: List<PairingStep>,
 ) {
   var merge = merge_of(stock_sections(hers), stock_sections(his))
 
   // The left and right ids that were joined or split by hand, and that no Apply has overruled.
   var by_hand = List<(Int, Int)>()
-  for move in moves.first_items(10) {
+  for step in steps.first_items(10) {
     before = copy merge
-    match move {
-      :apply(side, stock) => merge.revise(side, Version { ..maya, sections: stock_sections(stock) })
-      :lengthen(side, at) => merge.revise(side, edited(merge.version(side), [:lengthen(at)]))
+
+    // Few ids could be joined or split, so here the numbers pick among those that can.
+    match step {
       :join(at, other) => {
         left = merge.singles(:left).get(at % 2) else continue
         right = merge.singles(:right).get(other % 2) else continue
@@ -79,45 +71,70 @@ test "an Apply pairs the copies, then keeps what was done by hand, and pairs cha
         by_hand.push_unique((left.id, right.id))
       }
       :split(at) => {
-        row = copy (merge.pairs
-            .filter(pair => not pair.is_single() and not pair.is_shared())
-            .get(at % 2)
-          else continue)
-        merge.split(row.first().id)
-        by_hand.push_unique((row.entries()[0].id, row.entries()[1].id))
+        rivals = merge.pairs.filter(pair => not pair.is_single() and not pair.is_shared())
+        [left, right] = (rivals.get(at % 2) else continue).entries() else panic("it has two")
+        merge.split(left.id)
+        by_hand.push_unique((left.id, right.id))
       }
-      :settle(side) => merge.settle_rest(side)
+      else => take_step(edit merge, step)
     }
 
-    if move is :apply(_, _) | :lengthen(_, _) { check_pairs(before, merge, edit by_hand) }
+    if not step.is_apply() { continue }
+    expect_copies_paired(merge)
+    expect_only_copies_overrule(by_hand, before, merge)
+    by_hand.retain(ids => is_as_it_was(ids, before, merge))
+    expect_new_partners_unsettled(before, merge)
+    expect_changes_paired_afresh(by_hand, before, merge)
   }
 }
 
-fn check_pairs(before: Merge, after: Merge, edit by_hand: List<(Int, Int)>) {
-  for left in after.entries(:left) {
-    for right in after.entries(:right) {
-      expect left.section != right.section or after.is_shared(left.id) or after.is_shared(right.id)
+fn all_entries(merge: Merge) -> List<Entry> { merge.entries(:left) + merge.entries(:right) }
+
+// No section stands apart from its exact copy, unless one of them is paired with another copy.
+fn expect_copies_paired(merge: Merge) {
+  for left in merge.entries(:left) {
+    for right in merge.entries(:right) {
+      expect left.section != right.section or merge.is_shared(left.id) or merge.is_shared(right.id)
     }
   }
+}
 
-  for (left, right) in copy by_hand {
-    is_whole = after.entry(left) is not none and after.entry(right) is not none
-    if is_whole
-        and (partner_of(before, left)?.id == right) == (partner_of(after, left)?.id == right) {
-      continue
-    }
+fn are_both_in(merge: Merge, ids: (Int, Int)) -> Bool {
+  merge.entry(ids.0) is not none and merge.entry(ids.1) is not none
+}
 
-    expect not is_whole or after.is_shared(left) or after.is_shared(right)
-    by_hand.retain(link => link != (left, right))
+// Whether the two entries are still there, and still together or still apart.
+fn is_as_it_was(ids: (Int, Int), before: Merge, after: Merge) -> Bool {
+  are_both_in(after, ids)
+    and (partner_of(before, ids.0)?.id == ids.1) == (partner_of(after, ids.0)?.id == ids.1)
+}
+
+// What was done by hand stands, unless one of the two is deleted or is paired with its copy.
+fn expect_only_copies_overrule(by_hand: [(Int, Int)], before: Merge, after: Merge) {
+  for ids in by_hand {
+    if is_as_it_was(ids, before, after) { continue }
+    expect not are_both_in(after, ids) or after.is_shared(ids.0) or after.is_shared(ids.1)
   }
+}
 
-  for entry in after.entries(:left) + after.entries(:right) {
-    (had, partner) = (partner_of(before, entry.id), partner_of(after, entry.id))
+// A section that gains, loses or swaps its partner has to be settled again.
+fn expect_new_partners_unsettled(before: Merge, after: Merge) {
+  for entry in all_entries(after) {
     row = after.pair_with(entry.id) else panic("it has a pair")
-    if had?.id != partner?.id { expect not row.is_settled }
+    if partner_of(before, entry.id)?.id != partner_of(after, entry.id)?.id {
+      expect not row.is_settled
+    }
+  }
+}
 
+// Unless it was dealt with by hand, a new or changed section has a partner only if that's alike
+// enough, and passes over no single that's more alike.
+fn expect_changes_paired_afresh(by_hand: [(Int, Int)], before: Merge, after: Merge) {
+  for entry in all_entries(after) {
     is_changed = before.entry(entry.id)?.section != entry.section
-    if not is_changed or by_hand.any(link => link.0 == entry.id or link.1 == entry.id) { continue }
+    if not is_changed or by_hand.any(ids => ids.0 == entry.id or ids.1 == entry.id) { continue }
+
+    partner = partner_of(after, entry.id)
     if partner is some(found) {
       expect prefers(entry.section, found.section, section_of("Other", 1))
     }
@@ -126,4 +143,10 @@ fn check_pairs(before: Merge, after: Merge, edit by_hand: List<(Int, Int)>) {
       expect prefers(entry.section, partner?.section, single.section)
     }
   }
+}
+
+// Whether a first pairing would give `section` this partner, if the only other were `rival`.
+fn prefers(section: Section, partner: Section?, rival: Section) -> Bool {
+  taken = partner else return pairing.related([section], [rival], (_, _) => true).is_empty()
+  pairing.related([section], [taken, rival], (_, _) => true) == [(0, 0)]
 }
