@@ -2,9 +2,9 @@
 import ../words { and_list }
 import ./cuts
 import ./day { clock_text }
-import ./merge { Merge, lacks, sections_of }
+import ./merge { Merge, lacks }
 import ./needs { is_gap, is_in_teaching_order }
-import ./pair { Entry }
+import ./pair { Entry, sections_of }
 import ./plans { Aim }
 import ./review { Review }
 import ./section { Section, is_file, spellings_of }

@@ -1,9 +1,9 @@
 // Follows each idea and file through both versions into the lesson, to show what the merge loses.
 import fields
 import ./day { clock_text }
-import ./merge { Merge, sections_of }
+import ./merge { Merge }
 import ./needs { first_provider }
-import ./pair { Side }
+import ./pair { Side, sections_of }
 import ./review { Review }
 import ./section { key_of }
 

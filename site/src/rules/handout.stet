@@ -1,8 +1,9 @@
 // The merged lesson as a file. It's a version too, so it can be merged again another year.
 import ./agenda
 import ./day { clock_text }
-import ./merge { Merge, sections_of }
+import ./merge { Merge }
 import ./version { Version }
+import ./pair { sections_of }
 
 pub fn markdown(merge: Merge) -> Text {
   merged = Version {

@@ -99,8 +99,8 @@ pub type Step =
   | supply(Id)
   | leave_out(Id)
   | move(Id, Id?)
-  | split(Id)
-  | join(Id, Id)
+  | unpair(Id)
+  | pair(Id, Id)
   | follow(Side)
   | settle_rest(Side)
   | copy_over(Id, Id)
@@ -122,8 +122,8 @@ pub fn take_step(edit merge: Merge, step: Step, ids: Int = drawn_ids) {
     :supply(id) => merge.supply(id % ids)
     :leave_out(id) => merge.leave_out([id % ids])
     :move(id, before) => merge.move(id % ids, before.map(other => other % ids))
-    :split(id) => merge.split(id % ids)
-    :join(id, other) => merge.join(id % ids, other % ids)
+    :unpair(id) => merge.unpair_by_hand(id % ids)
+    :pair(id, other) => merge.pair_by_hand(id % ids, other % ids)
     :follow(side) => merge.follow(side)
     :settle_rest(side) => merge.settle_rest(side)
     :copy_over(id, other) => merge.rewrite(id % ids, merge.entry(other % ids)?.section else return)

@@ -1,9 +1,12 @@
 // The work in progress: both versions, the pairs, and the lesson that's been chosen so far.
 import json { Json }
 import ./day { Day }
+import ./handiwork { Deed, Link }
 import ./needs { is_in_teaching_order }
 import ./ordering { can_prepare_for, can_teach, with_offers }
-import ./pair { Choice, Entry, Pair, Side, are_copies_paired, are_well_formed, outline }
+import ./pair {
+  Choice, Entry, Pair, Side, are_copies_paired, are_well_formed, entries_in, outline, sections_of,
+}
 import ./pairing
 import ./review { Review }
 import ./section { Section }
@@ -17,14 +20,11 @@ part proofs/merge
 
 data Heading { title: Text, instructor: Text }
 
-// The ids of two entries from opposite sides.
-data Link { left: Int, right: Int }
-
 pub type Merge {
   left: Heading,
   right: Heading,
   pub readonly pairs: List<Pair>,
-  // The entries that were joined or split by hand. It's none if the merge was saved without this.
+  // The entries that were paired or unpaired by hand, or none if the merge was saved without them.
   by_hand: List<Link>? = none,
   // The ids of the lesson's entries, in the order that they're taught.
   order: List<Int>,
@@ -130,14 +130,6 @@ pub fn Merge.entries(self, side: Side) -> List<Entry> {
   entries_in(@pairs, side)
 }
 
-fn entries_in(pairs: [Pair], side: Side) -> List<Entry> {
-  claim every entry: Entry {
-    result.has(entry) == any row in pairs { row.on(side) == entry }
-  }
-
-  pairs.filter_map(row => row.on(side)).sorted_by(entry => entry.position)
-}
-
 pub fn Merge.version(self, side: Side) -> Version {
   Heading { title, instructor } = @heading(side)
   Version { title, instructor, sections: sections_of(@entries(side)) }
@@ -187,13 +179,6 @@ pub fn Merge.names(self) -> List<Text> {
   sections = sections_of(@entries(:left) + @entries(:right))
   Set.of(sections.flat_map(listed => listed.written_provides() + listed.written_needs()))
     .into_list()
-}
-
-pub fn sections_of(entries: [Entry]) -> List<Section> {
-  claim result.size == entries.size
-  claim every at in 0..entries.size { result[at] == entries[at].section }
-
-  entries.map(entry => entry.section)
 }
 
 // Adds an entry to the lesson, after its partner. Failing that, it goes last if it's last in both

@@ -78,7 +78,7 @@ test "nothing comes along that the other instructor's section already covers" {
 test "a section that was turned down isn't brought back while another would do" {
   var merge = example_merge()
   hers = id_of(merge, "Finding your way around")
-  merge.split(hers)
+  merge.unpair_by_hand(hers)
   merge.choose(hers, :neither)
   brought = merge.effects_of(id_of(merge, "Treasure hunt"), :only(:left)).brings
   expect titles_of(brought) == ["Navigating the file system"]
@@ -181,6 +181,6 @@ test "a section takes its rival's place, even one that was moved by hand" {
 test "the pairs stay in the order that was followed, through later changes to them" {
   var merge = example_merge()
   merge.follow(:right)
-  merge.split(id_of(merge, "Loops"))
+  merge.unpair_by_hand(id_of(merge, "Loops"))
   expect sections_of(merge.pairs.filter_map(row => row.right)) == tomas.sections
 }

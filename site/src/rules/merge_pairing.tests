@@ -8,21 +8,21 @@ fn partner_of(merge: Merge, id: Int) -> Entry? {
   (try merge.pair_with(id)).entries().first_where(entry => entry.id != id)
 }
 
-test "a pair that's split stays apart through a revision, and can be joined again" {
+test "two sections that are unpaired stay apart through a revision, and can be paired again" {
   var merge = example_merge()
   (loops, other) = (id_of(merge, "Loops"), id_of(merge, "Loops inside scripts"))
-  merge.split(loops)
+  merge.unpair_by_hand(loops)
   merge.revise(:left, maya)
   expect merge.review().open_differences == 14
 
-  merge.join(other, loops)
+  merge.pair_by_hand(other, loops)
   expect merge == Merge { ..example_merge(), by_hand: [Link { left: loops, right: other }] }
 }
 
 test "a pair that's made by hand stands through a change, until one of them has a copy" {
   var merge = example_merge(), revised = tomas
   (wildcards, finding) = (id_of(merge, "Wildcards"), id_of(merge, "Finding files"))
-  merge.join(wildcards, finding)
+  merge.pair_by_hand(wildcards, finding)
   revised.sections[9].minutes = 30
   merge.revise(:right, revised)
   expect partner_of(merge, wildcards)?.id == finding
@@ -32,23 +32,23 @@ test "a pair that's made by hand stands through a change, until one of them has 
   expect merge.is_shared(wildcards) and partner_of(merge, finding) is none
 }
 
-test "a section that was split off by hand takes no other partner when it changes" {
+test "a section that was unpaired by hand takes no other partner when it changes" {
   var merge =
     merge_of([section_of("Loops", 30)], [section_of("Loops", 35), section_of("Loops", 40)])
-  merge.split(id_of(merge, "Loops"))
+  merge.unpair_by_hand(id_of(merge, "Loops"))
   merge.revise(:left, Version { ..maya, sections: [section_of("Loops", 25)] })
   expect merge.pairs.all(row => row.is_single())
 }
 
-test "only singles from opposite sides can be joined" {
+test "only singles from opposite sides can be paired" {
   var merge = example_merge()
-  merge.join(id_of(merge, "Wildcards"), id_of(merge, "Treasure hunt"))
-  merge.join(id_of(merge, "Loops"), id_of(merge, "Finding files"))
+  merge.pair_by_hand(id_of(merge, "Wildcards"), id_of(merge, "Treasure hunt"))
+  merge.pair_by_hand(id_of(merge, "Loops"), id_of(merge, "Finding files"))
   expect merge == example_merge()
 }
 
 type PairingStep = Step
-  where it is :apply_stock(_, _) | :apply_longer(_, _) | :join(_, _) | :split(_) | :settle_rest(_)
+  where it is :apply_stock(_, _) | :apply_longer(_, _) | :pair(_, _) | :unpair(_) | :settle_rest(_)
 
 test "an Apply pairs the copies, then keeps what was done by hand, and pairs changes afresh" (
   hers: List<Stock>,
@@ -57,23 +57,23 @@ test "an Apply pairs the copies, then keeps what was done by hand, and pairs cha
 ) {
   var merge = merge_of(stock_sections(hers), stock_sections(his))
 
-  // The left and right ids that were joined or split by hand, and that no Apply has overruled.
+  // The left and right ids that were paired or unpaired by hand, and that no Apply has overruled.
   var by_hand = List<(Int, Int)>()
   for step in steps.first_items(10) {
     before = copy merge
 
-    // Few ids could be joined or split, so here the numbers pick among those that can.
+    // Few ids could be paired or unpaired, so here the numbers pick among those that can.
     match step {
-      :join(at, other) => {
+      :pair(at, other) => {
         left = merge.singles(:left).get(at % 2) else continue
         right = merge.singles(:right).get(other % 2) else continue
-        merge.join(left.id, right.id)
+        merge.pair_by_hand(left.id, right.id)
         by_hand.push_unique((left.id, right.id))
       }
-      :split(at) => {
+      :unpair(at) => {
         rivals = merge.pairs.filter(pair => not pair.is_single() and not pair.is_shared())
         [left, right] = (rivals.get(at % 2) else continue).entries() else panic("it has two")
-        merge.split(left.id)
+        merge.unpair_by_hand(left.id)
         by_hand.push_unique((left.id, right.id))
       }
       else => take_step(edit merge, step)

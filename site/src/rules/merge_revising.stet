@@ -32,48 +32,10 @@ pub fn Merge.revise(edit self, side: Side, revised: Version) {
   }
 
   pair_copies(edit pairs)
-  by_hand = @handiwork().filter(link => link.stands_in(pairs, @pairs))
-  pair_afresh(edit pairs, changed, side, by_hand)
-  (@next_id, @by_hand) = (next_id, by_hand)
+  deeds = handiwork.deeds_of(@links_by_hand(), @pairs).filter(deed => deed.stands_in(pairs))
+  pair_afresh(edit pairs, changed, side, deeds)
+  (@next_id, @by_hand) = (next_id, deeds.map(deed => deed.link))
   @adopt(pairs)
-}
-
-fn Link.of(entry: Entry, other: Entry) -> Link {
-  if entry.side == :left {
-    Link { left: entry.id, right: other.id }
-  } else {
-    Link { left: other.id, right: entry.id }
-  }
-}
-
-fn Link.is_pair_in(self, pairs: [Pair]) -> Bool {
-  pairs.any(row => row.has(@left) and row.has(@right))
-}
-
-// Whether both entries are still there, and are together or apart as they were.
-fn Link.stands_in(self, pairs: [Pair], before: [Pair]) -> Bool {
-  [@left, @right].all(id => pairs.any(row => row.has(id)))
-    and @is_pair_in(pairs) == @is_pair_in(before)
-}
-
-// If that wasn't saved, it's taken to be wherever the pairs differ from those that the page would
-// make.
-fn Merge.handiwork(self) -> List<Link> {
-  if @by_hand is some(saved) { return saved }
-
-  differing = @pairs.filter(row => not row.is_shared())
-  (left, right) = (entries_in(differing, :left), entries_in(differing, :right))
-  automatic = pairing
-    .related(sections_of(left), sections_of(right), (_, _) => true)
-    .map(((i, j)) => Link.of(left[i], right[j]))
-  joined = differing.filter_map(row => Link.of(try row.left, try row.right))
-  joined.filter(link => not automatic.has(link)) + automatic.filter(link => not joined.has(link))
-}
-
-fn Merge.note_handiwork(edit self, link: Link) {
-  var links = @handiwork()
-  links.push_unique(link)
-  @by_hand = links
 }
 
 // Changes one section, and leaves what was chosen alone. A shared one changes in both versions.
@@ -209,7 +171,7 @@ fn pair_copies(edit pairs: List<Pair>) {
 
 // Each changed entry that's free to gives up its partner, and takes the most related single that it
 // wasn't split from.
-fn pair_afresh(edit pairs: List<Pair>, changed: [Int], side: Side, by_hand: [Link]) {
+fn pair_afresh(edit pairs: List<Pair>, changed: [Int], side: Side, deeds: [Deed]) {
   claim every next_id: Int {
     if are_well_formed(old pairs, next_id) and are_copies_paired(old pairs) {
       are_well_formed(pairs, next_id) and are_copies_paired(pairs)
@@ -217,7 +179,11 @@ fn pair_afresh(edit pairs: List<Pair>, changed: [Int], side: Side, by_hand: [Lin
   }
 
   (own, others) = (entries_in(pairs, side), entries_in(pairs, side.other()))
-  seeking = own.filter(entry => changed.has(entry.id) and is_free(pairs, entry.id, by_hand))
+  seeking = own.filter(
+    entry => changed.has(entry.id)
+      and not is_shared_in(pairs, entry.id)
+      and not handiwork.pins(deeds, entry.id, pairs)
+  )
   prove every entry in seeking { is_loose(pairs, entry) }
   for entry in seeking {
     invariant every next_id: Int {
@@ -238,7 +204,9 @@ fn pair_afresh(edit pairs: List<Pair>, changed: [Int], side: Side, by_hand: [Lin
   }
 
   matches = pairing.related(sections_of(own), sections_of(others), (i, j) => {
-    seeking.has(own[i]) and singles.has(others[j]) and not by_hand.has(Link.of(own[i], others[j]))
+    seeking.has(own[i])
+      and singles.has(others[j])
+      and not handiwork.keeps_apart(deeds, own[i], others[j])
   })
 
   for (i, j) in matches {
@@ -273,13 +241,6 @@ fn pair_afresh(edit pairs: List<Pair>, changed: [Int], side: Side, by_hand: [Lin
   } by {
     regrouping_shares_nothing_new(pairs, old pairs, next_id)
   }
-}
-
-// Whether it's neither paired with its copy, nor paired or left alone by hand.
-fn is_free(pairs: [Pair], id: Int, by_hand: [Link]) -> Bool {
-  is_single = pairs.any(row => row.has(id) and row.is_single())
-  links = by_hand.filter(link => link.left == id or link.right == id)
-  not is_shared_in(pairs, id) and not links.any(link => is_single or link.is_pair_in(pairs))
 }
 
 pub fn Merge.singles(self, side: Side) -> List<Entry> { singles_in(@pairs, side) }

@@ -168,3 +168,18 @@ fn in_order_of(pairs: [Pair], side: Side) -> List<Pair> {
 
   pairs.filter(pair => pair.on(side) is not none).sorted_by(pair => pair.on(side)?.position else 0)
 }
+
+pub fn entries_in(pairs: [Pair], side: Side) -> List<Entry> {
+  claim every entry: Entry {
+    result.has(entry) == any row in pairs { row.on(side) == entry }
+  }
+
+  pairs.filter_map(row => row.on(side)).sorted_by(entry => entry.position)
+}
+
+pub fn sections_of(entries: [Entry]) -> List<Section> {
+  claim result.size == entries.size
+  claim every at in 0..entries.size { result[at] == entries[at].section }
+
+  entries.map(entry => entry.section)
+}

@@ -1,8 +1,8 @@
 // The layout of the picture at the top of the page: each instructor's day, and the merged one
 // between them. Everything is measured in minutes from the start of the day.
 import ./day { Day }
-import ./merge { Merge, sections_of }
-import ./pair { Entry, Side }
+import ./merge { Merge }
+import ./pair { Entry, Side, sections_of }
 import ./timetable { Break }
 
 pub data Block { entry: Entry, from: Int, to: Int }

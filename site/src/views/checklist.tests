@@ -66,7 +66,7 @@ fn open_lesson_with(flaw: Flaw) -> BrowserTab {
   merge.settle_rest(:left)
   match flaw {
     :nothing => {}
-    :unsettled => merge.split(id_of(merge, "Finding files"))
+    :unsettled => merge.unpair_by_hand(id_of(merge, "Finding files"))
     :gap => merge.leave_out([id_of(merge, "Wildcards")])
     :overrun => merge.day.end = 14 * 60 + 14
     :empty => merge.leave_out(merge.lesson().map(entry => entry.id))

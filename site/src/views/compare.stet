@@ -81,7 +81,7 @@ view Between(row: Pair) {
         class="small ghost"
         aria-label="Unpair {@first.section.title}"
         data-tip="These aren’t takes on the same thing"
-        on.click={workshop.change(it => it.split(@first.id))}
+        on.click={workshop.change(it => it.unpair_by_hand(@first.id))}
       >
         "Unpair"
       </button>
@@ -107,7 +107,7 @@ view PairWith(entry: Entry) {
     <menus.Menu class="small ghost" aria-label="Pair {entry.section.title} with">
       view label() { "Pair with…" }
       for other in @singles {
-        <menus.MenuItem on.click={workshop.change(it => it.join(entry.id, other.id))}>
+        <menus.MenuItem on.click={workshop.change(it => it.pair_by_hand(entry.id, other.id))}>
           {other.section.title}
         </menus.MenuItem>
       }
