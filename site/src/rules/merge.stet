@@ -1,11 +1,13 @@
 // The work in progress: both versions, the pairs, and the lesson that's been chosen so far.
 import json { Json }
+import ./comparison { Comparison }
 import ./day { Day }
 import ./handiwork { Deed, Link }
 import ./needs { is_in_teaching_order }
 import ./ordering { can_prepare_for, can_teach, with_offers }
 import ./pair {
   Choice, Entry, Pair, Side, are_copies_paired, are_well_formed, entries_in, outline, sections_of,
+  singles_in,
 }
 import ./pairing
 import ./review { Review }

@@ -1,6 +1,8 @@
 // Pairing and unpairing sections by hand.
 part of merge
 
+pub fn Merge.singles(self, side: Side) -> List<Entry> { singles_in(@pairs, side) }
+
 // Says that two singles from opposite sides are takes on the same thing.
 pub fn Merge.pair_by_hand(edit self, id: Int, other_id: Int) {
   entry = @entry(id) else return
@@ -8,9 +10,9 @@ pub fn Merge.pair_by_hand(edit self, id: Int, other_id: Int) {
   if not @singles(entry.side).has(entry) { return }
 
   @note_by_hand(Link.of(entry, partner))
-  var pairs = copy @pairs
-  bind(edit pairs, entry, partner)
-  @adopt(pairs)
+  var next = @comparison()
+  next.pair_up(entry, partner)
+  @adopt(next)
 }
 
 // Says that the two sections of a pair aren't related after all.
@@ -20,9 +22,9 @@ pub fn Merge.unpair_by_hand(edit self, id: Int) {
     @note_by_hand(Link.of(entry, partner))
   }
 
-  var pairs = copy @pairs
-  unbind(edit pairs, entry)
-  @adopt(pairs)
+  var next = @comparison()
+  next.unpair(entry)
+  @adopt(next)
 }
 
 fn Merge.links_by_hand(self) -> List<Link> { @by_hand else handiwork.guess_links(@pairs) }

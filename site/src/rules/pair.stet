@@ -183,3 +183,11 @@ pub fn sections_of(entries: [Entry]) -> List<Section> {
 
   entries.map(entry => entry.section)
 }
+
+pub fn singles_in(pairs: [Pair], side: Side) -> List<Entry> {
+  claim every entry: Entry {
+    result.has(entry) == any row in pairs { row.is_single() and row.on(side) == entry }
+  }
+
+  pairs.filter(row => row.is_single()).filter_map(row => row.on(side))
+}

@@ -178,112 +178,3 @@ proof fn settling_then_growing(
     }
   }
 }
-
-spec fn is_in(pairs: [Pair], entry: Entry) -> Bool {
-  any row in pairs { row.holds(entry) }
-}
-
-spec fn is_loose(pairs: [Pair], entry: Entry) -> Bool {
-  is_in(pairs, entry) and not is_shared_in(pairs, entry.id)
-}
-
-spec fn are_not_loose_copies(pairs: [Pair], left: Entry, right: Entry) -> Bool {
-  if left.section.is_same_as(right.section) {
-    is_shared_in(pairs, left.id) or is_shared_in(pairs, right.id)
-  }
-}
-
-// Whether the same entries have been paired in some other way, with no shared pair broken up.
-spec fn is_regrouping(after: [Pair], before: [Pair], next_id: Int) -> Bool {
-  are_well_formed(after, next_id)
-    and (every entry: Entry { is_in(after, entry) == is_in(before, entry) })
-    and every row in before {
-      if row.is_shared() { after.has(row) }
-    }
-}
-
-proof fn what_is_shared_stays_so(after: [Pair], before: [Pair], next_id: Int) {
-  require is_regrouping(after, before, next_id)
-  claim every id: Int {
-    if is_shared_in(before, id) { is_shared_in(after, id) }
-  }
-}
-
-// The rule about copies, in terms that don't depend on which pairs the entries are in.
-spec fn has_no_loose_copies(pairs: [Pair]) -> Bool {
-  every left: Entry {
-    every right: Entry {
-      if is_in(pairs, left)
-          and is_in(pairs, right)
-          and left.side == :left
-          and right.side == :right {
-        are_not_loose_copies(pairs, left, right)
-      }
-    }
-  }
-}
-
-proof fn loose_copies_are_unpaired_ones(pairs: [Pair], next_id: Int) {
-  require are_well_formed(pairs, next_id)
-  claim are_copies_paired(pairs) == has_no_loose_copies(pairs)
-}
-
-// Once the copies are paired, no other way of pairing the rest makes another shared pair.
-proof fn regrouping_shares_nothing_new(after: [Pair], before: [Pair], next_id: Int) {
-  require are_well_formed(before, next_id) and are_copies_paired(before)
-  require is_regrouping(after, before, next_id)
-  claim are_copies_paired(after)
-  claim every entry: Entry { is_loose(after, entry) == is_loose(before, entry) }
-
-  loose_copies_are_unpaired_ones(before, next_id)
-  loose_copies_are_unpaired_ones(after, next_id)
-  what_is_shared_stays_so(after, before, next_id)
-  prove every row in after {
-    if row.is_shared() { before.has(row) }
-  }
-}
-
-proof fn singles_are_loose(pairs: [Pair], singles: [Entry], side: Side, next_id: Int) {
-  require are_well_formed(pairs, next_id)
-  require every entry in singles {
-    any row in pairs { row.is_single() and row.on(side) == entry }
-  }
-
-  claim every entry in singles { is_loose(pairs, entry) and entry.side == side }
-}
-
-proof fn every_copy_was_tried(
-  after: [Pair],
-  before: [Pair],
-  left: [Entry],
-  right: [Entry],
-  tried: [(Int, Int)],
-  next_id: Int,
-) {
-  require are_well_formed(before, next_id) and is_regrouping(after, before, next_id)
-  require every entry: Entry {
-    left.has(entry) == any row in before { row.on(:left) == entry }
-  }
-
-  require every entry: Entry {
-    right.has(entry) == any row in before { row.on(:right) == entry }
-  }
-
-  require every i, one in left {
-    every j, other in right {
-      if one.section.title == other.section.title { tried.has((i, j)) }
-    }
-  }
-
-  require every (i, j) in tried {
-    0 <= i < left.size and 0 <= j < right.size and are_not_loose_copies(after, left[i], right[j])
-  }
-
-  claim are_copies_paired(after)
-
-  prove every one in left {
-    every other in right { are_not_loose_copies(after, one, other) }
-  }
-
-  prove has_no_loose_copies(after)
-}
