@@ -16,6 +16,7 @@ import ./version { Version }
 import ./timetable
 
 part merge_choosing
+part merge_closing
 part merge_pairing
 part merge_revising
 part proofs/merge
@@ -31,7 +32,7 @@ pub type Merge {
   // The ids of the lesson's entries, in the order that they're taught.
   order: List<Int>,
   // Whether a section has been dragged since a version's order was last followed. A merge that was
-  // saved without this may have been.
+  // saved without this may have been. Only the rule in merge_closing.stet goes by it.
   was_dragged: Bool = true,
   // The version whose order the pairs are listed in, and new choices are placed by.
   pub readonly lead: Side,
@@ -183,8 +184,8 @@ pub fn Merge.names(self) -> List<Text> {
     .into_list()
 }
 
-// Adds an entry to the lesson, after its partner. Failing that, it goes last if it's last in both
-// versions, and otherwise after the nearest chosen pair above it.
+// Adds an entry to the lesson, after its partner or else the nearest chosen pair above it, unless
+// it's a closing section.
 fn Merge.place(edit self, id: Int) {
   proved require may_be_chosen(@pairs, id)
   claim identical(self, Merge { ..old self, order: @order })
@@ -199,36 +200,13 @@ fn Merge.place_for(self, id: Int) -> Int {
   claim 0 <= result <= @order.size
 
   row = @pairs.find_where(listed => listed.has(id)) else panic("only an entry can be placed")
-  if @closing_ids().has(id) and not @order.any(chosen => @pairs[row].has(chosen)) {
-    return @order.size
-  }
+  if @joins_at_the_end(id, @pairs[row]) { return @order.size }
 
   for above in reverse @pairs[..row + 1] {
     if @order.find_last_where(chosen => above.has(chosen)) is some(at) { return at + 1 }
   }
 
   0
-}
-
-// The last section of each version, if the two are one section: they're paired, or have one title.
-fn Merge.closing_ids(self) -> List<Int> {
-  left = @pairs.max_by(row => row.left?.position else -1)?.left else return []
-  right = @pairs.max_by(row => row.right?.position else -1)?.right else return []
-  ids: List<Int> = [left.id, right.id]
-  if @pairs.any(row => row.has(left.id) and row.has(right.id)) { return ids }
-
-  // One that's shared with some other section stands for that too, which isn't last.
-  ids.filter(id => left.section.title == right.section.title and not @is_shared(id))
-}
-
-// What's last in both versions may be ahead of others for a need that has since gone.
-fn Merge.put_closing_last(edit self) {
-  claim identical(self, Merge { ..old self, order: @order })
-  claim every id: Int { @order.has(id) == (old @order).has(id) }
-
-  if @was_dragged { return }
-  closing = @closing_ids()
-  @order.sort_by(id => closing.has(id))
 }
 
 // Whether each need that some order of the lesson could meet is met by this one.

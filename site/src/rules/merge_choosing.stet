@@ -326,10 +326,9 @@ pub fn Merge.follow(edit self, side: Side) {
   claim is_arranged(@lesson())
 
   @lead = side
-  @was_dragged = false
   @pairs = outline(@pairs, side)
   @order = chosen_in(@pairs, @order)
-  @put_closing_last()
+  @resume_putting_closing_last()
   @arrange()
 }
 
@@ -355,8 +354,8 @@ pub fn Merge.move(edit self, id: Int, before: Int?) {
   claim is_permutation(@order, old @order)
 
   @order.remove(@order.find(id) else return)
-  @was_dragged = true
   @order.insert(@order.find_where(other => other == before) else @order.size, id)
+  @stop_putting_closing_last()
 }
 
 // It's none while the pair is open. A shared section that's kept counts as `both`.

@@ -3,9 +3,6 @@ import ../example/example { maya, tomas }
 import ./helpers {
   Idea, Sketch, Step, example_merge, id_of, lesson_of, merge_of, section_of, take_step, titles_of,
 }
-import ./merge { Merge }
-import ./pair { Side, sections_of }
-import ./section { Section }
 
 test "Wrap-up is ahead of a section that needs it, and last again once that's replaced" {
   wrap_up = section_of("Wrap-up", 10, gives: "feedback")
