@@ -41,9 +41,7 @@ fn Merge.adopt(edit self, changed: Comparison) {
   var order = List<Int>()
   for id in @order {
     row = pairs.first_where(listed => listed.has(id)) else continue
-    if not row.is_open() {
-      order.push_unique(if row.is_shared() { row.first().id } else { id })
-    }
+    if not row.is_open() { order.push_unique(row.lesson_id(id)) }
   }
 
   @pairs = pairs

@@ -98,6 +98,14 @@ pub fn Pair.is_shared(self) -> Bool {
 
 pub fn Pair.is_open(self) -> Bool { not @is_settled and not @is_shared() }
 
+// The id that the lesson knows one of this pair's entries by. A shared section is taught once, and
+// its left half stands for both.
+pub fn Pair.lesson_id(self, id: Int) -> Int {
+  claim if @has(id) and @left?.id != @right?.id { @offers(result) }
+
+  if @left is some(left) and left.id != id and @is_shared() { left.id } else { id }
+}
+
 // The entries that could be taught. The left one stands for both halves of a shared pair.
 pub fn Pair.options(self) -> List<Entry> {
   claim every entry: Entry { result.has(entry) == @has_option(entry) }

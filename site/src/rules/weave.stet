@@ -40,7 +40,7 @@ pub fn Weave.new(merge: Merge) -> Weave {
 
     is_shared = row.is_shared()
     for source in sources {
-      id = if is_shared { row.first().id } else { source.entry.id }
+      id = row.lesson_id(source.entry.id)
       target = merged.blocks.first_where(block => block.entry.id == id) else continue
       ribbons.push(Ribbon { source, target, is_shared })
     }

@@ -79,12 +79,7 @@ view Strip(lane: Lane, span: Int, ...div) {
 view Tile(block: Block, span: Int) {
   live entry = block.entry
   live is_shared = workshop.current.is_shared(@entry.id)
-  live id = if @is_shared and workshop.current.pair_with(@entry.id) is some(row) {
-    row.first().id
-  } else {
-    @entry.id
-  }
-
+  live id = workshop.current.pair_with(@entry.id)?.lesson_id(@entry.id) else @entry.id
   live is_chosen = workshop.current.is_chosen(@id)
   live description = "{@entry.section.title}, {@entry.section.minutes} min"
 
