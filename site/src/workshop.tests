@@ -70,7 +70,7 @@ const rearranged_text = """
 test "in a merge from an earlier release, what was paired or unpaired by hand stands too" {
   var merge = read_merge(rearranged_text) else panic("it was refused")
   var revised = merge.version(:right)
-  for edit listed in revised.sections { listed = Section { title: listed.title, minutes: 40 } }
+  for edit listed in revised.sections { listed = Section(listed.title, 40) }
 
   merge.revise(:right, revised)
   expect merge.pairs.map(row => row.entries().map(entry => entry.id))

@@ -7,7 +7,7 @@ import ./needs { is_gap, is_in_teaching_order }
 import ./pair { Entry, sections_of }
 import ./plans { Aim }
 import ./review { Review }
-import ./section { Section, is_file, spellings_of }
+import ./section { Section, is_file, as_typed }
 import ./skips
 import ./timetable { Slot }
 import ./topics

@@ -6,7 +6,7 @@ pub data Offer { cut: Cut, minutes: Int, lost_ideas: List<Text> }
 
 // The lost ideas, as the sections that go spell them.
 pub fn Offer.written_losses(self) -> List<Text> {
-  spellings_of(@lost_ideas, @cut.entries.flat_map(entry => entry.section.written_provides()))
+  as_typed(@lost_ideas, @cut.entries.flat_map(entry => entry.section.provides_as_typed()))
 }
 
 spec fn teaches(merge: Merge, name: Text) -> Bool {

@@ -22,7 +22,7 @@ pub Coverage is fields.Fields
 pub fn coverage(merge: Merge) -> List<Coverage> {
   checked = merge.review()
 
-  // An idea has one row, under the first of its spellings.
+  // An idea has one row, under its name as it was first typed.
   var names = Map<Text, Text>()
   for name in merge.names() { _ = names.get_or_insert(key_of(name), name) }
 

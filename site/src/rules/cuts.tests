@@ -21,7 +21,7 @@ test "of two sections that teach the same thing, only one is offered" {
 }
 
 test "an essential section isn't offered, and nor is one that's only in the wrong place" {
-  expect safe_cuts([Section { title: "Wrap-up", minutes: 5, is_essential: true }]).is_empty()
+  expect safe_cuts([section_of("Wrap-up", 5, is_essential: true)]).is_empty()
   expect safe_cuts([
     section_of("Drill", 10, needs: "loops"),
     section_of("Loops", 30, gives: "loops"),

@@ -4,11 +4,29 @@ import ./pair { Choice, Entry, Side }
 import ./section { Section, Minutes, names_in }
 import ./version { Version }
 
-pub fn section_of(title: Str, minutes: Minutes, gives: Str = "", needs: Str = "") -> Section {
-  var made = Section { title, minutes }
+pub fn section_of(
+  title: Str,
+  minutes: Minutes,
+  gives: Str = "",
+  needs: Str = "",
+  is_exercise: Bool = false,
+  is_essential: Bool = false,
+) -> Section {
+  var made = Section(title, minutes)
+  (made.is_exercise, made.is_essential) = (is_exercise, is_essential)
   made.set_provides(names_in(gives))
   made.set_needs(names_in(needs))
   made
+}
+
+pub fn lasting(minutes: Minutes, take listed: Section) -> Section {
+  listed.minutes = minutes
+  listed
+}
+
+pub fn essential(take listed: Section) -> Section {
+  listed.is_essential = true
+  listed
 }
 
 // Generated sections draw on just a few ideas, so that they often depend on each other.
@@ -66,7 +84,7 @@ pub fn edited(original: Version, edits: [Edit]) -> Version {
       :drop(at) => _ = sections.remove(at % size)
       :lengthen(at) => sections[at % size].minutes += 5
       :rename(at) => sections[at % size].title += " again"
-      :need_more(at) => sections[at % size].needs.push_unique("ssh")
+      :need_more(at) => sections[at % size].add_needs(["ssh"])
       :swap(at, other) => sections.swap(at % size, other % size)
       :repeat(at) => sections.push(copy sections[at % size])
     }

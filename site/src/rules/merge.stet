@@ -177,10 +177,10 @@ pub fn Merge.review(self) -> Review {
   Review(sections_of(@lesson()), @day, @pairs.count(row => row.is_open()))
 }
 
-// Every idea and file that either version mentions, in each of its spellings.
+// Every idea and file that either version mentions, in each way that it was typed.
 pub fn Merge.names(self) -> List<Text> {
   sections = sections_of(@entries(:left) + @entries(:right))
-  Set.of(sections.flat_map(listed => listed.written_provides() + listed.written_needs()))
+  Set.of(sections.flat_map(listed => listed.provides_as_typed() + listed.needs_as_typed()))
     .into_list()
 }
 

@@ -112,8 +112,7 @@ fn jointly(entries: [Entry]) -> Entry {
   proved require not entries.is_empty()
   claim result.section.needs == entries.flat_map(entry => entry.section.needs)
 
-  needed = entries.flat_map(entry => entry.section.needs)
-  Entry { ..entries[0], section: Section { ..entries[0].section, needs: needed } }
+  Entry { ..entries[0], section: Section.needing_all(sections_of(entries)) }
 }
 
 // Whether the lesson has only gained companions for the `kept` entries, and is arranged for them.

@@ -59,7 +59,9 @@ test "a section that a revision leaves alone keeps its partner and its choice" (
 ) {
   var merge = example_merge()
   for entry in merge.entries(side) {
-    merge.rewrite(entry.id, Section { ..entry.section, title: "Part {entry.position % 3}" })
+    var retitled = copy entry.section
+    retitled.title = "Part {entry.position % 3}"
+    merge.rewrite(entry.id, retitled)
   }
 
   merge.settle_rest(side)

@@ -93,14 +93,15 @@ test "with a need that nobody provides, companions are still enough for the rest
 ) {
   wanted = lesson_of([one])[0]
   (lesson, offers) = (lesson_of(had.first_items(2)), lesson_of(more.first_items(4)))
-  misspelled = Section { ..wanted, needs: wanted.needs + ["the promtp"] }
+  var misspelled = copy wanted
+  misspelled.add_needs(["the promtp"])
 
   // What none of them provides is taken as given, so that it hides nothing that's built on it.
   lacking = (lesson + offers).flat_map(section => section.needs).filter(name => {
     not (lesson + offers).any(section => section.provides.has(name))
   })
 
-  given = Section { title: "Given", minutes: 1, provides: lacking }
+  given = section_of("Given", 1, gives: lacking.join(","))
   if not can_reach(wanted, [given], lesson + offers) { return }
 
   brought = companions(misspelled, lesson, offers).map(position => offers[position])

@@ -32,8 +32,9 @@ test "sections that only share a filler word, or say nothing, stay apart" {
 
 test "an exercise pairs with a talk only if they have the same title" {
   talk = section_of("Loops", 30, gives: "loops")
-  expect paired([talk], [Section { ..talk, is_exercise: true }]) == [(0, 0)]
-  expect paired([talk], [Section { ..talk, title: "Loop drill", is_exercise: true }]).is_empty()
+  expect paired([talk], [section_of("Loops", 30, gives: "loops", is_exercise: true)]) == [(0, 0)]
+  drill = section_of("Loop drill", 30, gives: "loops", is_exercise: true)
+  expect paired([talk], [drill]).is_empty()
 }
 
 // Each letter is a section, and a capital is a longer take on it.

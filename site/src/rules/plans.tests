@@ -2,7 +2,7 @@ import ./helpers { section_of }
 import ./plans_model { best_of_all, is_allowed, made_up, rank }
 import ./section { Minutes }
 
-const welcome = Section { title: "Welcome", minutes: 10, is_essential: true }
+const welcome = section_of("Welcome", 10, is_essential: true)
 
 fn day_of(minutes: Int) -> Day { Day { end: 9 * 60 + minutes, lunch: none } }
 
@@ -11,7 +11,7 @@ test "a plan may take the earlier of two sections that teach the same thing" (ai
     welcome,
     section_of("Paths, slowly", 30, gives: "paths"),
     section_of("Paths, briskly", 15, gives: "paths"),
-    Section { title: "Hunt", minutes: 15, needs: ["paths"], is_exercise: true },
+    section_of("Hunt", 15, needs: "paths", is_exercise: true),
   ]
   expect find(lesson, day_of(45)).keeping(aim) == some([1])
   expect find(lesson, day_of(5)).keeping(aim) is none
@@ -66,7 +66,7 @@ test "the quicker search seldom falls short of the best" {
 // it is, and with 18 more sections that have to go, which leaves it to the quicker search.
 fn cut_from(lengths: [Minutes], optional: [Int], hours: Day) -> List<Int>? {
   lesson = List.filled_by(lengths.size, at => {
-    Section { title: "Part {at}", minutes: lengths[at], is_essential: not optional.has(at) }
+    section_of("Part {at}", lengths[at], is_essential: not optional.has(at))
   })
 
   padding = List.filled(each(0, 18), section_of("Far too long", 1000))

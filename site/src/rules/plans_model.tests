@@ -1,4 +1,4 @@
-// The ticket's rules for plans, as slowly and plainly as they can be put, and lessons to try.
+// README.md's rules for plans, as slowly and plainly as they can be put, and lessons to try.
 import random
 import ./day { Day, Lunch }
 import ./plans { Aim }
@@ -54,19 +54,14 @@ pub fn best_of_all(lesson: [Section], day: Day, aim: Aim) -> List<Int>? {
 pub fn made_up(seed: u64, size: Size) -> (List<Section>, Day) {
   var dice = random.new(seed), lesson = List<Section>(), known = List<Text>()
   for at in 0..size {
-    var next = Section {
-      title: "Part {at}",
-      minutes: 5 + 5 * dice.below(5),
-      is_exercise: dice.below(3) == 0,
-      is_essential: dice.below(8) == 0,
-    }
+    var next = Section("Part {at}", 5 + 5 * dice.below(5))
+    next.is_exercise = dice.below(3) == 0
+    next.is_essential = dice.below(8) == 0
 
-    for _ in 0..min(known.size, dice.below(3)) {
-      next.needs.push_unique(known[dice.below(known.size)])
-    }
+    for _ in 0..min(known.size, dice.below(3)) { next.add_needs([known[dice.below(known.size)]]) }
 
     for _ in 0..dice.below(3) {
-      next.provides.push_unique("n{dice.below(size)}{if dice.below(4) == 0 { ".txt" } else { "" }}")
+      next.add_provides(["n{dice.below(size)}{if dice.below(4) == 0 { ".txt" } else { "" }}"])
     }
 
     known.extend(next.provides)

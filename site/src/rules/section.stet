@@ -1,4 +1,7 @@
 // A section of a lesson, and the ideas and files that tie sections together.
+//
+// A name is shown as it was typed, and is matched by its key, which ignores an idea's capitals.
+// Only the rules can read a section's keys, and only this file can change its names.
 import json { Json }
 import unicode
 
@@ -6,49 +9,67 @@ pub const minutes_in_a_day = 24 * 60
 
 pub type Minutes = Int where 1 <= it <= minutes_in_a_day, "Give from 1 to 1440 minutes."
 
-pub data Section {
-  title: Text,
-  minutes: Minutes,
-  // The ideas that it introduces and the files that it makes, each spelled by `key_of`. These are
-  // for matching. To show them, use `written_provides` and `written_needs`.
-  provides: List<Text> = [],
-  needs: List<Text> = [],
-  // The same two lists as they were typed. Each is empty if that's no different.
+pub type Section {
+  pub title: Text,
+  pub minutes: Minutes,
+  // The keys of the ideas that it introduces and the files that it makes, and of those it needs.
+  internal readonly provides: List<Text> = [],
+  internal readonly needs: List<Text> = [],
+  // The same two lists as they were typed. Each is saved empty if that's no different.
   typed_provides: List<Text> = [],
   typed_needs: List<Text> = [],
-  is_exercise: Bool = false,
+  pub is_exercise: Bool = false,
   // An essential section is never suggested as a cut.
-  is_essential: Bool = false,
-  notes: Text = "",
+  pub is_essential: Bool = false,
+  pub notes: Text = "",
 }
 
 pub Section is Json
 
-pub fn Section.written_provides(self) -> List<Text> { written(@provides, @typed_provides) }
+pub fn Section.new(title: Str, minutes: Minutes) -> Section { Section { title, minutes } }
 
-pub fn Section.written_needs(self) -> List<Text> { written(@needs, @typed_needs) }
+pub fn Section.provides_as_typed(self) -> List<Text> { typed_or_keys(@provides, @typed_provides) }
 
-// How the section spells these of its needs.
-pub fn Section.needs_called(self, keys: [Text]) -> List<Text> {
-  spellings_of(keys, @written_needs())
+pub fn Section.needs_as_typed(self) -> List<Text> { typed_or_keys(@needs, @typed_needs) }
+
+// Those of its needs that have these keys.
+pub fn Section.some_needs_as_typed(self, keys: [Text]) -> List<Text> {
+  as_typed(keys, @needs_as_typed())
 }
 
 pub fn Section.set_provides(edit self, names: [Text]) {
-  claim @provides == keys_of(names) and @written_provides() == names
+  claim @provides == keys_of(names) and @provides_as_typed() == names
 
   @provides = keys_of(names)
   @typed_provides = if @provides == names { [] } else { copy names }
 }
 
 pub fn Section.set_needs(edit self, names: [Text]) {
-  claim @needs == keys_of(names) and @written_needs() == names
+  claim @needs == keys_of(names) and @needs_as_typed() == names
 
   @needs = keys_of(names)
   @typed_needs = if @needs == names { [] } else { copy names }
 }
 
+// These two leave out any name that the section has already.
+pub fn Section.add_provides(edit self, names: [Text]) {
+  @set_provides(Set.of(@provides_as_typed() + names).into_list())
+}
+
+pub fn Section.add_needs(edit self, names: [Text]) {
+  @set_needs(Set.of(@needs_as_typed() + names).into_list())
+}
+
+// A stand-in that needs all that these sections do. It's for matching, and is never shown or saved.
+internal fn Section.needing_all(sections: [Section]) -> Section {
+  proved require not sections.is_empty()
+  claim result.needs == sections.flat_map(section => section.needs)
+
+  Section { ..sections[0], needs: sections.flat_map(section => section.needs) }
+}
+
 // What's shown is never other than what's matched, even in a file that was edited by hand.
-fn written(keys: [Text], typed: [Text]) -> List<Text> {
+fn typed_or_keys(keys: [Text], typed: [Text]) -> List<Text> {
   if keys_of(typed) == keys { copy typed } else { copy keys }
 }
 
@@ -98,7 +119,7 @@ pub fn is_file(name: Str) -> Bool { not name.has(' ') and (name.has('.') or name
 
 pub fn tidy_name(typed: Str) -> Text { single_spaced(unicode.nfc(typed.replace("`", ""))) }
 
-// Returns the one spelling under which a name is matched. "For Loops" and "for loops" are the same
+// Returns the key by which a name is matched. "For Loops" and "for loops" are the same
 // idea, but a file keeps its capitals, since a learner's computer may well tell them apart.
 pub fn key_of(name: Str) -> Text {
   if is_file(name) { name } else { unicode.lower(name) }
@@ -106,9 +127,9 @@ pub fn key_of(name: Str) -> Text {
 
 fn keys_of(names: [Text]) -> List<Text> { Set.of(names.map(name => key_of(name))).into_list() }
 
-// Those of the names that have one of these keys, without repeats.
-pub fn spellings_of(keys: [Text], names: [Text]) -> List<Text> {
-  Set.of(names.filter(name => keys.has(key_of(name)))).into_list()
+// Those of the typed names that have one of these keys, without repeats.
+internal fn as_typed(keys: [Text], typed: [Text]) -> List<Text> {
+  Set.of(typed.filter(name => keys.has(key_of(name)))).into_list()
 }
 
 // Reads names that are separated by commas, and leaves out blanks and repeats.

@@ -1,7 +1,7 @@
-import ./helpers { section_of }
+import ./helpers { lasting, section_of }
 import ./plans_model { made_up }
 
-const welcome = Section { title: "Welcome", minutes: 10, is_essential: true }
+const welcome = section_of("Welcome", 10, is_essential: true)
 const loops = section_of("Loops", 30, gives: "loops, variables")
 const loop_drill = section_of("Loop drill", 10, needs: "loops")
 const scripts = section_of("Scripts", 30, gives: "scripts, variables")
@@ -14,9 +14,9 @@ test "the safe cuts come first, and then the topics in lesson order" {
 }
 
 test "a topic of 120 minutes is listed and a longer one isn't, but a safe cut may be any length" {
-  expect when_late([welcome, Section { ..loops, minutes: 110 }, loop_drill]) == [[2], [1, 2]]
-  expect when_late([welcome, Section { ..loops, minutes: 111 }, loop_drill]) == [[2]]
-  expect when_late([welcome, Section { ..loops, minutes: 121 }]) == [[1]]
+  expect when_late([welcome, lasting(110, loops), loop_drill]) == [[2], [1, 2]]
+  expect when_late([welcome, lasting(111, loops), loop_drill]) == [[2]]
+  expect when_late([welcome, lasting(121, loops)]) == [[1]]
 }
 
 test "no topic is listed while a need is unmet, even one that has nothing to do with it" {
@@ -31,7 +31,7 @@ test "a topic is left off if it counts on a safe cut to stay" {
 
 test "of two topics that count on each other, the later is listed, unless it's too long" {
   expect when_late([loops, loop_drill, scripts, script_drill, quiz]) == [[1], [3], [4], [2, 3]]
-  long_scripts = Section { ..scripts, minutes: 111 }
+  long_scripts = lasting(111, scripts)
   expect when_late([loops, loop_drill, long_scripts, script_drill, quiz]) == [[1], [3], [4], [0, 1]]
 }
 

@@ -18,7 +18,7 @@ test "a section that's been moved too early only needs moving back" {
 
 test "a need that neither version provides calls for a rewrite" {
   var merge = example_merge(), changed = merge.version(:left)
-  changed.sections[2].needs.push("ssh")
+  changed.sections[2].add_needs(["ssh"])
   merge.revise(:left, changed)
   merge.settle_rest(:left)
   expect snags(merge).map(snag => (snag.name, snag.remedy)) == [(Text("ssh"), Remedy.rewrite)]

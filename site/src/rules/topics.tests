@@ -1,4 +1,4 @@
-import ./helpers { section_of }
+import ./helpers { essential, section_of }
 
 const welcome = section_of("Welcome", 10)
 const loops = section_of("Loops", 30, gives: "loops, variables")
@@ -16,8 +16,8 @@ test "a section stays if another provides what it needs, but only if that one co
 
 test "a topic isn't offered if it's one section, has an essential one, or is the whole lesson" {
   expect topic_cuts([]).is_empty() and topic_cuts([welcome, loops]).is_empty()
-  expect topic_cuts([welcome, loops, scripts, Section { ..drill, is_essential: true }]).is_empty()
-  expect topic_cuts([welcome, Section { ..loops, is_essential: true }, scripts]).is_empty()
+  expect topic_cuts([welcome, loops, scripts, essential(drill)]).is_empty()
+  expect topic_cuts([welcome, essential(loops), scripts]).is_empty()
   expect topic_cuts([loops, scripts, drill]) == [[1, 2]]
 }
 

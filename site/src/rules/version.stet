@@ -66,7 +66,7 @@ fn Version.read_line(edit self, line: Str, edit is_handout: Bool) {
 
   if line.strip_prefix("## ") is some(heading) {
     // The section is opened first, so that a bad heading doesn't spoil the lines below it too.
-    @sections.push(Section { title: "", minutes: 1 })
+    @sections.push(Section("", 1))
     @sections[@sections.size - 1] = read_heading(heading)
   } else if line.strip_prefix("# ") is some(title) and @sections.is_empty() {
     if not @title.is_empty() { fail BadLine { message: "The lesson already has a title." } }
@@ -94,7 +94,7 @@ fn read_heading(heading: Str) -> Section {
   if single_spaced(title).is_empty() { fail BadLine { message: "Give the section a title." } }
 
   (length, marks) = details.cut(',')
-  var made = Section { title: single_spaced(title), minutes: read_minutes(length) }
+  var made = Section(single_spaced(title), read_minutes(length))
   for mark in names_in(marks else "").map(name => key_of(name)) {
     match mark {
       "exercise" => made.is_exercise = true
@@ -123,19 +123,12 @@ fn read_detail(edit current: Section, line: Str) {
   }
 
   match field_in(line) {
-    some(("teaches" | "introduces" | "makes", list)) =>
-      current.set_provides(with_names(current.written_provides(), list))
-    some(("needs", list)) => current.set_needs(with_names(current.written_needs(), list))
+    some(("teaches" | "introduces" | "makes", list)) => current.add_provides(names_in(list))
+    some(("needs", list)) => current.add_needs(names_in(list))
     else => fail BadLine {
       message: "Begin with “teaches:”, “makes:” or “needs:”, or “>” for a note.",
     }
   }
-}
-
-fn with_names(take names: List<Text>, list: Str) -> List<Text> {
-  for name in names_in(list) { names.push_unique(name) }
-
-  names
 }
 
 // Splits a line such as "- Needs: loops" into "needs" and the rest.
@@ -164,8 +157,8 @@ fn section_text(listed: Section) -> Text {
   if listed.is_exercise { text.add(", exercise") }
   if listed.is_essential { text.add(", essential") }
   text.add(")\n")
-  provided = listed.written_provides()
-  text.add(field_text("needs", listed.written_needs()))
+  provided = listed.provides_as_typed()
+  text.add(field_text("needs", listed.needs_as_typed()))
   text.add(field_text("teaches", provided.filter(name => not is_file(name))))
   text.add(field_text("makes", provided.filter(name => is_file(name))))
   if not listed.notes.is_empty() { text.add("> {listed.notes}\n") }

@@ -1,4 +1,4 @@
-import ./helpers { Sketch, lesson_of }
+import ./helpers { Sketch, lesson_of, section_of }
 
 const head = "# Shell\ninstructor: Maya\n"
 
@@ -11,17 +11,17 @@ test "a version is read with all of its details" {
   text =
     "\u{feff}# Shell\r\nInstructor:  Maya \r\n\r\n## Count (fast) (15min, Exercise, essential)\r\n"
       + "Needs: Pipes\n* needs: survey/, pipes\n- makes: `counts.txt`\n> Work\n> in pairs."
-  counting = Section {
-    title: "Count (fast)",
-    minutes: 15,
-    provides: ["counts.txt"],
-    needs: ["pipes", "survey/"],
-    typed_needs: ["Pipes", "survey/", "pipes"],
+  var counting = section_of(
+    "Count (fast)",
+    15,
+    gives: "counts.txt",
+    needs: "Pipes, survey/, pipes",
     is_exercise: true,
     is_essential: true,
-    notes: "Work in pairs.",
-  }
-
+  )
+  counting.notes = "Work in pairs."
+  expect counting.provides == ["counts.txt"] and counting.needs == ["pipes", "survey/"]
+  expect counting.needs_as_typed() == ["Pipes", "survey/", "pipes"]
   expect read(text) == Version { title: "Shell", instructor: "Maya", sections: [counting] }
 }
 

@@ -73,7 +73,7 @@ view Lines(item: Item, is_spare: Bool) {
       if not @shown.notes.is_empty() { <p>{@shown.notes}</p> }
       <Names shown={@shown}/>
       if not item.unmet.is_empty() {
-        <p class="unmet">"Not yet provided: {and_list(@shown.needs_called(item.unmet))}."</p>
+        <p class="unmet">"Not yet provided: {and_list(@shown.some_needs_as_typed(item.unmet))}."</p>
       }
     </div>
     <span class="minutes">"{item.slot.minutes} min"</span>

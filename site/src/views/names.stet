@@ -3,13 +3,13 @@ import ../rules/section { Section, is_file }
 
 // What a section needs and provides. Names that its `rival` doesn't share stand out.
 pub view Names(shown: Section, rival: Section? = none) {
-  live (needed, provided) = (shown.written_needs(), shown.written_provides())
+  live (needed, provided) = (shown.needs_as_typed(), shown.provides_as_typed())
   live (ideas, files) =
     (@provided.filter(name => not is_file(name)), @provided.filter(name => is_file(name)))
-  live in_rival = rival?.written_provides() else @provided
+  live in_rival = rival?.provides_as_typed() else @provided
 
   <dl class="names">
-    <NameGroup label="Needs" names={@needed} common={rival?.written_needs() else @needed}/>
+    <NameGroup label="Needs" names={@needed} common={rival?.needs_as_typed() else @needed}/>
     <NameGroup label="Teaches" names={@ideas} common={@in_rival}/>
     <NameGroup label="Makes" names={@files} common={@in_rival}/>
   </dl>

@@ -242,7 +242,7 @@ test "nothing is offered while a move leaves a need unmet, and Undo brings the p
 
 // Both versions have a welcome of 10 minutes, and then these sections.
 fn open_with(rest: [Section], minutes: Int) -> BrowserTab {
-  lesson = [Section { title: "Welcome", minutes: 10, is_essential: true }] + rest
+  lesson = [section_of("Welcome", 10, is_essential: true)] + rest
   var merge = merge_of(lesson, lesson)
   merge.day = Day { end: 9 * 60 + minutes, lunch: none }
   tab = open_on(merge)
@@ -255,7 +255,7 @@ test "plans that come out the same are shown once, and the page says when there'
     [
       section_of("Paths, slowly", 30, gives: "paths"),
       section_of("Paths, briskly", 15, gives: "paths"),
-      Section { title: "Hunt", minutes: 15, needs: ["paths"], is_exercise: true },
+      section_of("Hunt", 15, needs: "paths", is_exercise: true),
     ],
     45,
   )
@@ -288,12 +288,9 @@ test "past 18 sections the page says that it hasn't tried everything, and not th
 fn open_sixty(optional: Int, minutes: Int) -> BrowserTab {
   open_with(
     List.filled_by(59, at => if at < optional {
-      Section {
-        ..section_of("Step {at}", 1 + at * 7 % 19, gives: "a, b, c, d, own {at}"),
-        is_exercise: at == 3,
-      }
+      section_of("Step {at}", 1 + at * 7 % 19, gives: "a, b, c, d, own {at}", is_exercise: at == 3)
     } else {
-      Section { ..section_of("Step {at}", 15 + at % 5, needs: "a, b, c, d"), is_essential: true }
+      section_of("Step {at}", 15 + at % 5, needs: "a, b, c, d", is_essential: true)
     }),
     minutes,
   )

@@ -64,7 +64,7 @@ view SectionLine(item: Item) {
       </small>
       if not item.unmet.is_empty() {
         <p class="unmet">
-          "Needs {and_list(@shown.needs_called(item.unmet))}, which nothing before it provides."
+          "Needs {and_list(@shown.some_needs_as_typed(item.unmet))}, which nothing before it provides."
         </p>
       }
     </div>

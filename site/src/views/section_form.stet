@@ -3,7 +3,7 @@ import icons { Icon }
 import widgets/combobox { MultiSelect, Option }
 import widgets/dialog
 import ../rules/pair { Entry }
-import ../rules/section { Minutes, Section, key_of, names_in, single_spaced, tidy_name }
+import ../rules/section { Minutes, key_of, names_in, single_spaced, tidy_name }
 import ../workshop
 
 // The section that's being edited, as it was when the dialog opened.
@@ -29,8 +29,8 @@ pub view SectionDialog() {
 view SectionForm(entry: Entry) {
   var draft = copy entry.section
   var minutes: Int? = entry.section.minutes
-  var needs = entry.section.written_needs()
-  var provides = entry.section.written_provides()
+  var needs = entry.section.needs_as_typed()
+  var provides = entry.section.provides_as_typed()
   var mistake = ""
   live is_shared = workshop.current.is_shared(entry.id)
   live heading = if @is_shared {
@@ -47,7 +47,8 @@ view SectionForm(entry: Entry) {
       return refuse("This section has changed in another tab. Cancel, and look at it again.")
     }
 
-    var rewritten = Section { ..@draft, title, notes, minutes: length }
+    var rewritten = copy @draft
+    (rewritten.title, rewritten.notes, rewritten.minutes) = (title, notes, length)
     rewritten.set_needs(@needs)
     rewritten.set_provides(@provides)
     workshop.change(it => it.rewrite(entry.id, rewritten))
@@ -80,7 +81,7 @@ view SectionForm(entry: Entry) {
   </dialog.AlertDialog>
 }
 
-// It offers the names that are already in use, so that both instructors spell an idea alike.
+// It offers the names that are already in use, so that both instructors name an idea alike.
 view NamesField(id: HtmlName, label: Str, edit names: List<Text>) {
   var search = ""
   live sought = key_of(tidy_name(@search))

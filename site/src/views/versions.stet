@@ -153,7 +153,7 @@ fn warnings_in(text: Str) -> List<Text> {
   written = version.read(text) catch _ { return [] }
   needs.gaps(written.sections).map(gap => {
     lacking = written.sections[gap.position]
-    "“{lacking.title}” needs {and_list(lacking.needs_called([gap.name]))}, which nothing before it here provides."
+    "“{lacking.title}” needs {and_list(lacking.some_needs_as_typed([gap.name]))}, which nothing before it here provides."
   })
 }
 
