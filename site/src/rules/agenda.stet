@@ -15,16 +15,20 @@ import ./topics
 part agenda_offers
 part proofs/agenda
 
-pub data Item {
-  key id: Int,
-  entry: Entry,
-  slot: Slot,
-  is_shared: Bool,
+pub type Item {
+  pub key id: Int,
+  pub entry: Entry,
+  pub slot: Slot,
+  pub is_shared: Bool,
   // Whose section it is, in words.
-  source: Text,
-  unmet: List<Text>,
-  runs_over: Bool,
+  pub source: Text,
+  unmet_keys: List<Text>,
+  pub runs_over: Bool,
 }
+
+pub fn Item.has_unmet_needs(self) -> Bool { not @unmet_keys.is_empty() }
+
+pub fn Item.unmet_needs(self) -> List<Text> { @entry.section.some_needs_as_typed(@unmet_keys) }
 
 pub fn items(merge: Merge) -> List<Item> {
   // The rows are the lesson that's judged, at the times that it's judged by.
@@ -35,7 +39,7 @@ pub fn items(merge: Merge) -> List<Item> {
       and row.slot.minutes == row.entry.section.minutes
       and row.runs_over == (row.slot.start + row.slot.minutes > merge.day.end)
       and every name: Text {
-        row.unmet.has(name) == is_gap(sections_of(merge.lesson()), at, name)
+        row.unmet_keys.has(name) == is_gap(sections_of(merge.lesson()), at, name)
       }
   }
 
@@ -57,7 +61,7 @@ pub fn items(merge: Merge) -> List<Item> {
 
 fn item(merge: Merge, checked: Review, entry: Entry, position: Size) -> Item {
   claim every name: Text {
-    result.unmet.has(name) == is_gap(checked.lesson, position, name)
+    result.unmet_keys.has(name) == is_gap(checked.lesson, position, name)
   }
 
   slot = checked.timetable.slots[position]
@@ -68,7 +72,7 @@ fn item(merge: Merge, checked: Review, entry: Entry, position: Size) -> Item {
     slot,
     is_shared,
     source: if is_shared { "Both" } else { merge.name(entry.side) },
-    unmet: checked.gaps.filter(gap => gap.position == position).map(gap => gap.name),
+    unmet_keys: checked.gaps.filter(gap => gap.position == position).map(gap => gap.name),
     runs_over: slot.end() > checked.day.end,
   }
 }

@@ -21,7 +21,7 @@ test "Maya's lesson has six topic cuts" {
     ]
   expect titles_of(offers[4].cut.entries)
     == ["Loops", "Rename 200 recordings", "Shell scripts", "Tally the whole survey"]
-  expect offers[4].lost_ideas == ["loops", "variables", "scripts"]
+  expect offers[4].lost_ideas() == ["loops", "variables", "scripts"]
 }
 
 test "an unmet need holds up the topic cuts, and an open difference doesn't" {

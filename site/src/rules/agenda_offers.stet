@@ -2,11 +2,11 @@
 part of agenda
 
 // A cut of several sections at once, with what it would cost the learners.
-pub data Offer { cut: Cut, minutes: Int, lost_ideas: List<Text> }
+pub type Offer { pub cut: Cut, pub minutes: Int, lost_keys: List<Text> }
 
-// The lost ideas, as the sections that go spell them.
-pub fn Offer.written_losses(self) -> List<Text> {
-  as_typed(@lost_ideas, @cut.entries.flat_map(entry => entry.section.provides_as_typed()))
+// The ideas are named as they were typed in the sections that go.
+pub fn Offer.lost_ideas(self) -> List<Text> {
+  as_typed(@lost_keys, @cut.entries.flat_map(entry => entry.section.provides_as_typed()))
 }
 
 spec fn teaches(merge: Merge, name: Text) -> Bool {
@@ -30,7 +30,7 @@ spec fn Offer.is_true_of(self, merge: Merge) -> Bool {
     and @cut.entries.all_distinct(entry => entry.id)
     and @minutes == @cut.entries.sum(entry => entry.section.minutes)
     and every name: Text {
-      @lost_ideas.has(name)
+      @lost_keys.has(name)
         == (not is_file(name) and teaches(merge, name) and not teaches(after, name))
     }
 }
@@ -154,5 +154,5 @@ fn offer_of(merge: Merge, lesson: [Entry], positions: [Int]) -> Offer {
   proof topics.what_is_still_taught(sections_of(lesson), positions)
   proof topics.the_rest_can_be_taught(sections_of(lesson), positions, lesson.size)
   prove cut.entries.all_distinct(entry => entry.id)
-  Offer { cut, minutes, lost_ideas: topics.lost_ideas(sections_of(lesson), positions) }
+  Offer { cut, minutes, lost_keys: topics.lost_ideas(sections_of(lesson), positions) }
 }

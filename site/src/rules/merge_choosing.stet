@@ -414,8 +414,8 @@ pub fn Merge.effects_in(self, after: Merge, asked_for: [Entry]) -> Effects {
 // The sections that would be stranded if this one were left out.
 pub fn Merge.dependents(self, id: Int) -> List<Entry> { @effects_in(@without([id]), []).strands }
 
-// Each is an entry's id, and the name that it lacks.
-pub fn Merge.unmet_needs(self) -> List<(Int, Text)> {
+// Each is an entry's id, and the key of what it lacks.
+internal fn Merge.unmet_needs(self) -> List<(Int, Text)> {
   claim every need: (Int, Text) { result.has(need) == lacks(@lesson(), need.0, need.1) }
 
   lesson = @lesson()

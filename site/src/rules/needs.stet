@@ -1,8 +1,13 @@
 // The first rule: nothing is used before it's taught.
 import ./section { Section }
 
-// The section at `position` needs `name`, and no earlier section provides it.
-pub data Gap { position: Size, name: Text }
+// The section at `position` needs what has the key `name`, and no earlier section provides it.
+pub type Gap { pub position: Size, internal name: Text }
+
+// What the section lacks, in each way that it lists it.
+pub fn Gap.need_in(self, lesson: [Section]) -> List<Text> {
+  lesson[@position].some_needs_as_typed([@name])
+}
 
 // The rule as the brief words it. The claims of the other rules are stated in its terms.
 pub spec fn is_provided_before(lesson: [Section], position: Int, name: Text) -> Bool {

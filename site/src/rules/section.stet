@@ -33,7 +33,7 @@ pub fn Section.provides_as_typed(self) -> List<Text> { typed_or_keys(@provides, 
 pub fn Section.needs_as_typed(self) -> List<Text> { typed_or_keys(@needs, @typed_needs) }
 
 // Those of its needs that have these keys.
-pub fn Section.some_needs_as_typed(self, keys: [Text]) -> List<Text> {
+internal fn Section.some_needs_as_typed(self, keys: [Text]) -> List<Text> {
   as_typed(keys, @needs_as_typed())
 }
 

@@ -19,16 +19,19 @@ pub table Cause | phrase: Str {
   missing       | "neither version provides in time"
 }
 
-pub data Snag { entry: Entry, name: Text, cause: Cause, remedy: Remedy }
+pub type Snag { pub entry: Entry, need_key: Text, pub cause: Cause, pub remedy: Remedy }
+
+// What the section lacks, in each way that it lists it.
+pub fn Snag.need(self) -> List<Text> { @entry.section.some_needs_as_typed([@need_key]) }
 
 pub fn snags(merge: Merge) -> List<Snag> {
-  claim result.map(snag => (snag.entry.id, snag.name)) == merge.unmet_needs()
+  claim result.map(snag => (snag.entry.id, snag.need_key)) == merge.unmet_needs()
 
   merge.unmet_needs().map(((id, name)) => {
     entry = merge.entry(id) else panic("only an entry can lack something")
     remedy = remedy_for(merge, id, name)
     cause = if remedy == :rewrite { Cause.missing } else { cause_of(merge, entry, name) }
-    Snag { entry, name, cause, remedy }
+    Snag { entry, need_key: name, cause, remedy }
   })
 }
 

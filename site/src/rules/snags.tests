@@ -13,7 +13,8 @@ test "a section that's been moved too early only needs moving back" {
   var merge = example_merge()
   merge.settle_rest(:left)
   merge.move(id_of(merge, "Loops"), id_of(merge, "Wildcards"))
-  expect snags(merge).map(snag => (snag.name, snag.remedy)) == [(Text("wildcards"), Remedy.reorder)]
+  expect snags(merge).map(snag => (snag.need_key, snag.remedy))
+    == [(Text("wildcards"), Remedy.reorder)]
 }
 
 test "a need that neither version provides calls for a rewrite" {
@@ -21,7 +22,7 @@ test "a need that neither version provides calls for a rewrite" {
   changed.sections[2].add_needs(["ssh"])
   merge.revise(:left, changed)
   merge.settle_rest(:left)
-  expect snags(merge).map(snag => (snag.name, snag.remedy)) == [(Text("ssh"), Remedy.rewrite)]
+  expect snags(merge).map(snag => (snag.need_key, snag.remedy)) == [(Text("ssh"), Remedy.rewrite)]
 }
 
 test "a gap isn't just waiting if one of the sections that would close it was turned down" {
@@ -44,14 +45,14 @@ test "the reason that's given for a gap is true of the very thing that's needed"
 
   for snag in snags(merge) {
     providers = merge.pairs.flat_map(row => row.options()).filter(entry => {
-      entry != snag.entry and entry.section.provides.has(snag.name)
+      entry != snag.entry and entry.section.provides.has(snag.need_key)
     })
 
     is_in_lesson = providers.any(entry => merge.is_chosen(entry.id))
     is_open = providers.any(entry => merge.is_open(entry.id))
     var supplied = copy merge
     supplied.supply(snag.entry.id)
-    expect (snag.cause == :missing) == supplied.unmet_needs().has((snag.entry.id, snag.name))
+    expect (snag.cause == :missing) == supplied.unmet_needs().has((snag.entry.id, snag.need_key))
     expect match snag.cause {
       :too_late => is_in_lesson
       :still_open => is_open and not is_in_lesson

@@ -67,7 +67,7 @@ view SnagNote(snag: Snag) {
   <div class="snag" class.pending={snag.remedy is :settle(_)}>
     <p>
       "“{snag.entry.section.title}” needs "
-      <b>{and_list(snag.entry.section.some_needs_as_typed([snag.name]))}</b>
+      <b>{and_list(snag.need())}</b>
       ", which {snag.cause.phrase}."
     </p>
     match snag.remedy {

@@ -72,8 +72,8 @@ view Lines(item: Item, is_spare: Bool) {
       </h3>
       if not @shown.notes.is_empty() { <p>{@shown.notes}</p> }
       <Names shown={@shown}/>
-      if not item.unmet.is_empty() {
-        <p class="unmet">"Not yet provided: {and_list(@shown.some_needs_as_typed(item.unmet))}."</p>
+      if item.has_unmet_needs() {
+        <p class="unmet">"Not yet provided: {and_list(item.unmet_needs())}."</p>
       }
     </div>
     <span class="minutes">"{item.slot.minutes} min"</span>

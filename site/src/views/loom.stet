@@ -88,7 +88,7 @@ view Tile(block: Block, span: Int) {
     class.side-shared={@is_shared}
     class.chosen={@is_chosen}
     class.passed-over={not @is_chosen and not workshop.current.is_open(@id)}
-    class.stranded={workshop.items.any(item => item.id == @id and not item.unmet.is_empty())}
+    class.stranded={workshop.items.any(item => item.id == @id and item.has_unmet_needs())}
     class.pointed={spotlight.pointed == @id}
     class.marked={spotlight.marked.has(@id)}
     class.called-for={spotlight.companions.has(@id)}

@@ -16,7 +16,7 @@ pub view OfferCard(offer: Offer, title: Str, button_label: Str, exercises_left: 
   var has_pointer = false
   var has_focus = false
   live ids = offer.cut.ids()
-  live (entries, ideas) = (offer.cut.entries, offer.written_losses())
+  live (entries, ideas) = (offer.cut.entries, offer.lost_ideas())
   live ending = offer.cut.ending_text(workshop.review.timetable.end())
   live listed = if @is_unfolded { @entries.size } else { min(@entries.size, most_sections) }
 

@@ -62,9 +62,9 @@ view SectionLine(item: Item) {
       <small>
         {item.source} if @shown.is_exercise { " · exercise" }
       </small>
-      if not item.unmet.is_empty() {
+      if item.has_unmet_needs() {
         <p class="unmet">
-          "Needs {and_list(@shown.some_needs_as_typed(item.unmet))}, which nothing before it provides."
+          "Needs {and_list(item.unmet_needs())}, which nothing before it provides."
         </p>
       }
     </div>
@@ -108,9 +108,7 @@ pub view LessonSoFar() {
           class.late={item.runs_over}
         >
           <span class="clock">{clock_text(item.slot.start)}</span>
-          <span class="what" class.unmet={not item.unmet.is_empty()}>
-            {item.entry.section.title}
-          </span>
+          <span class="what" class.unmet={item.has_unmet_needs()}>{item.entry.section.title}</span>
           <span class="minutes">"{item.slot.minutes} min"</span>
         </div>
       }

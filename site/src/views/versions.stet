@@ -150,10 +150,10 @@ fn problems_in(text: Str) -> List<Problem> {
 }
 
 fn warnings_in(text: Str) -> List<Text> {
-  written = version.read(text) catch _ { return [] }
-  needs.gaps(written.sections).map(gap => {
-    lacking = written.sections[gap.position]
-    "“{lacking.title}” needs {and_list(lacking.some_needs_as_typed([gap.name]))}, which nothing before it here provides."
+  sections = (version.read(text) catch _ { return [] }).sections
+  needs.gaps(sections).map(gap => {
+    (title, need) = (sections[gap.position].title, and_list(gap.need_in(sections)))
+    "“{title}” needs {need}, which nothing before it here provides."
   })
 }
 
