@@ -77,16 +77,15 @@ fn item(merge: Merge, checked: Review, entry: Entry, position: Size) -> Item {
   }
 }
 
-// Sections to cut, when each now starts, and when the lesson would then end, with its breaks laid
-// out afresh.
-pub data Cut { entries: List<Entry>, starts: List<Int>, ends_at: Int }
+// A section that a cut takes, and the time that it now starts.
+pub data CutRow { entry: Entry, start: Int }
+
+// Sections to cut, and when the lesson would then end, with its breaks laid out afresh.
+pub data Cut { rows: List<CutRow>, ends_at: Int }
 
 // Two sections can have one title, and only one of them be safe to cut, so each is given its time.
 pub fn Cut.label(self) -> Text {
-  names = List.filled_by(@entries.size, at => {
-    "“{@entries[at].section.title}” at {clock_text(@starts[at])}"
-  })
-
+  names = @rows.map(row => "“{row.entry.section.title}” at {clock_text(row.start)}")
   if names.size == 1 { names[0] } else { "{names[0]} with {and_list(names[1..])}" }
 }
 
@@ -97,16 +96,29 @@ pub fn Cut.ending_text(self, present_end: Int) -> Text {
   "to end at {clock_text(@ends_at)}{warning}"
 }
 
-pub fn Cut.minutes(self) -> Int { @entries.sum(entry => entry.section.minutes) }
+// The section that the cut is known by.
+pub fn Cut.first(self) -> read CutRow { @rows[0] }
 
-pub fn Cut.ids(self) -> List<Int> { @entries.map(entry => entry.id) }
+pub spec fn Cut.entries(self) -> [Entry] { @rows.map(row => row.entry) }
+
+pub fn Cut.minutes(self) -> Int {
+  claim result == @entries().sum(entry => entry.section.minutes)
+
+  @rows.sum(row => row.entry.section.minutes)
+}
+
+pub fn Cut.ids(self) -> List<Int> {
+  claim result == @entries().map(entry => entry.id)
+
+  @rows.map(row => row.entry.id)
+}
 
 // Whether making the cut takes just its sections out of the lesson, which then ends when it says.
 spec fn Cut.does_what_it_says(self, merge: Merge) -> Bool {
   after = merge.without(@ids())
-  (every entry in @entries { merge.lesson().has(entry) })
-    and after.lesson() == merge.lesson().filter(entry => not @entries.has(entry))
-    and after.review().timetable.end() == @ends_at
+  (every entry in @entries() { merge.lesson().has(entry) })
+    and after.lesson() == merge.lesson().filter(entry => not @entries().has(entry))
+    and after.ends_at() == @ends_at
 }
 
 // Each of these has one section.
@@ -114,7 +126,7 @@ pub fn safe_cuts(merge: Merge) -> List<Cut> {
   spec positions = cuts.safe_cuts(sections_of(merge.lesson()))
   claim result.size == positions.size
   claim every at, cut in result {
-    cut.entries == [merge.lesson()[positions[at]]] and cut.does_what_it_says(merge)
+    cut.entries() == [merge.lesson()[positions[at]]] and cut.does_what_it_says(merge)
   }
 
   lesson = merge.lesson()
@@ -149,15 +161,15 @@ pub fn skips_when_late(merge: Merge) -> List<Cut> {
   spec found = skips.when_late(sections_of(merge.lesson()))
   claim result.size == found.size
   claim every at, cut in result {
-    cut.entries == found[at].map(position => merge.lesson()[position])
+    cut.entries() == found[at].map(position => merge.lesson()[position])
   }
 
   // Each item has its sections and their times from the very rows that the handout lists.
   claim if items(merge) returns rows {
     every at, cut in result {
-      cut.entries == found[at].map(position => rows[position].entry)
-        and cut.starts == found[at].map(position => rows[position].slot.start)
-        and cut.minutes() == cut.entries.sum(entry => entry.section.minutes)
+      cut.entries() == found[at].map(position => rows[position].entry)
+        and cut.rows.map(row => row.start) == found[at].map(position => rows[position].slot.start)
+        and cut.minutes() == cut.entries().sum(entry => entry.section.minutes)
     }
   }
 
@@ -200,10 +212,10 @@ pub proof fn skipping_strands_nothing(merge: Merge, skipped: [Cut], ids: [Int]) 
 fn cut_of(merge: Merge, lesson: [Entry], positions: [Int]) -> Cut {
   proved require lesson == merge.lesson()
     and every position in positions { 0 <= position < lesson.size }
-  claim result.entries == positions.map(position => lesson[position])
+  claim result.entries() == positions.map(position => lesson[position])
     and result.does_what_it_says(merge)
   claim if timetable.plan(sections_of(lesson), merge.day) returns planned {
-    result.starts == positions.map(position => planned.slots[position].start)
+    result.rows.map(row => row.start) == positions.map(position => planned.slots[position].start)
   }
 
   claim result.ends_at
@@ -211,8 +223,10 @@ fn cut_of(merge: Merge, lesson: [Entry], positions: [Int]) -> Cut {
 
   slots = timetable.plan(sections_of(lesson), merge.day).slots
   cut = Cut {
-    entries: positions.map(position => lesson[position]),
-    starts: positions.map(position => slots[position].start),
+    rows: positions.map(position => CutRow {
+      entry: lesson[position],
+      start: slots[position].start,
+    }),
     ends_at: timetable.plan(cuts.without(sections_of(lesson), positions), merge.day).end(),
   }
 

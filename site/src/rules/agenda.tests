@@ -9,7 +9,7 @@ fn mayas_way() -> Merge {
 test "Maya's lesson has six topic cuts" {
   offers = topic_cuts(mayas_way())
   expect offers.map(offer => {
-    "{offer.cut.entries[0].section.title}, {offer.minutes}, {clock_text(offer.cut.ends_at)}"
+    "{offer.cut.first().entry.section.title}, {offer.cut.minutes()}, {clock_text(offer.cut.ends_at)}"
   })
     == [
       "Finding your way around, 230, 09:25",
@@ -19,7 +19,7 @@ test "Maya's lesson has six topic cuts" {
       "Loops, 105, 11:45",
       "Shell scripts, 55, 13:20",
     ]
-  expect titles_of(offers[4].cut.entries)
+  expect titles_of(offers[4].cut.rows.map(row => row.entry))
     == ["Loops", "Rename 200 recordings", "Shell scripts", "Tally the whole survey"]
   expect offers[4].lost_ideas() == ["loops", "variables", "scripts"]
 }

@@ -1,34 +1,23 @@
 // The topic cuts and the plans as they're listed.
 part of agenda
 
-// A cut of several sections at once, with what it would cost the learners.
-pub type Offer { pub cut: Cut, pub minutes: Int, lost_keys: List<Text> }
+// A cut that may lose ideas, as a topic cut or a plan may.
+pub type Offer { pub cut: Cut, lost_keys: List<Text> }
 
 // The ideas are named as they were typed in the sections that go.
 pub fn Offer.lost_ideas(self) -> List<Text> {
-  as_typed(@lost_keys, @cut.entries.flat_map(entry => entry.section.provides_as_typed()))
+  as_typed(@lost_keys, @cut.rows.flat_map(row => row.entry.section.provides_as_typed()))
 }
 
 spec fn teaches(merge: Merge, name: Text) -> Bool {
   any taught in sections_of(merge.lesson()) { taught.provides.has(name) }
 }
 
-spec fn end_of(merge: Merge) -> Int {
-  timetable.pace_after(sections_of(merge.lesson()), merge.day).now
-}
-
-pub proof fn that_is_the_end_that_is_shown(merge: Merge) {
-  claim merge.review().timetable.end() == end_of(merge)
-}
-
-// Whether taking the offer does just what it shows.
+// Whether its cut does what it says, lists no section twice, and loses just the ideas shown.
 spec fn Offer.is_true_of(self, merge: Merge) -> Bool {
   after = merge.without(@cut.ids())
-  (every entry in @cut.entries { merge.lesson().has(entry) })
-    and after.lesson() == merge.lesson().filter(entry => not @cut.entries.has(entry))
-    and end_of(after) == @cut.ends_at
-    and @cut.entries.all_distinct(entry => entry.id)
-    and @minutes == @cut.entries.sum(entry => entry.section.minutes)
+  @cut.does_what_it_says(merge)
+    and @cut.entries().all_distinct(entry => entry.id)
     and every name: Text {
       @lost_keys.has(name)
         == (not is_file(name) and teaches(merge, name) and not teaches(after, name))
@@ -37,7 +26,7 @@ spec fn Offer.is_true_of(self, merge: Merge) -> Bool {
 
 // The harms: an essential section goes, or one that stays can't be followed.
 spec fn Offer.is_harmless_to(self, merge: Merge) -> Bool {
-  (every entry in @cut.entries { not entry.section.is_essential })
+  (every entry in @cut.entries() { not entry.section.is_essential })
     and is_in_teaching_order(sections_of(merge.without(@cut.ids()).lesson()))
 }
 
@@ -45,7 +34,7 @@ pub fn topic_cuts(merge: Merge) -> List<Offer> {
   spec found = topics.topic_cuts(sections_of(merge.lesson()))
   claim result.size == if merge.review().gaps.is_empty() { found.size } else { 0 }
   claim every at, offer in result {
-    offer.cut.entries == found[at].map(position => merge.lesson()[position])
+    offer.cut.entries() == found[at].map(position => merge.lesson()[position])
   }
 
   claim every offer in result { offer.is_true_of(merge) and offer.is_harmless_to(merge) }
@@ -93,7 +82,7 @@ spec fn lists(listed: [Plan], found: plans.Plans, lesson: [Entry]) -> Bool {
     listed.count(plan => plan.aims.has(aim)) == (if found.keeping(aim) is none { 0 } else { 1 })
       and every plan in listed {
         if plan.aims.has(aim) and found.keeping(aim) is some(taken) {
-          every at, entry in lesson { plan.offer.cut.entries.has(entry) == taken.has(at) }
+          every at, entry in lesson { plan.offer.cut.entries().has(entry) == taken.has(at) }
         }
       }
   }
@@ -106,7 +95,7 @@ spec fn Plan.keeps_its_word(self, merge: Merge) -> Bool {
     and @offer.cut.ends_at <= merge.day.end
     and not left.is_empty()
     and @exercises_left == left.count(kept => kept.is_exercise)
-    and if @aims.has(:practice) { not wastes_an_exercise(merge.lesson(), @offer.cut.entries) }
+    and if @aims.has(:practice) { not wastes_an_exercise(merge.lesson(), @offer.cut.entries()) }
 }
 
 // The harm: an exercise goes, though the sections that stay would have prepared learners for it.
@@ -128,15 +117,15 @@ fn plan_of(merge: Merge, lesson: [Entry], positions: [Int], take aims: List<Aim>
   }
 
   claim result.aims == aims and result.keeps_its_word(merge)
-  claim every at, entry in lesson { result.offer.cut.entries.has(entry) == positions.has(at) }
+  claim every at, entry in lesson { result.offer.cut.entries().has(entry) == positions.has(at) }
 
   left = cuts.without(sections_of(lesson), positions)
   offer = offer_of(merge, lesson, positions)
   proof cutting_does_what_it_says(merge, lesson, positions, offer.cut)
   proof cuts.same_pace(sections_of(lesson), positions, lesson.size, merge.day)
-  prove every at, entry in lesson { offer.cut.entries.has(entry) == positions.has(at) }
-  prove if aims.has(:practice) { not wastes_an_exercise(lesson, offer.cut.entries) } by {
-    no_exercise_is_wasted(lesson, sections_of(lesson), positions, offer.cut.entries)
+  prove every at, entry in lesson { offer.cut.entries().has(entry) == positions.has(at) }
+  prove if aims.has(:practice) { not wastes_an_exercise(lesson, offer.cut.entries()) } by {
+    no_exercise_is_wasted(lesson, sections_of(lesson), positions, offer.cut.entries())
   }
 
   Plan { aims, offer, exercises_left: left.count(kept => kept.is_exercise) }
@@ -149,10 +138,9 @@ fn offer_of(merge: Merge, lesson: [Entry], positions: [Int]) -> Offer {
   claim result.is_true_of(merge) and result.is_harmless_to(merge)
 
   cut = cut_of(merge, lesson, positions)
-  minutes = cut.entries.sum(entry => entry.section.minutes)
   proof cutting_does_what_it_says(merge, lesson, positions, cut)
   proof topics.what_is_still_taught(sections_of(lesson), positions)
   proof topics.the_rest_can_be_taught(sections_of(lesson), positions, lesson.size)
-  prove cut.entries.all_distinct(entry => entry.id)
-  Offer { cut, minutes, lost_keys: topics.lost_ideas(sections_of(lesson), positions) }
+  prove cut.entries().all_distinct(entry => entry.id)
+  Offer { cut, lost_keys: topics.lost_ideas(sections_of(lesson), positions) }
 }

@@ -164,9 +164,13 @@ pub fn Merge.lesson(self) -> List<Entry> {
   @order.map(id => @entry(id) else panic("only an entry can be chosen"))
 }
 
+// When the lesson ends, with its breaks.
+pub spec fn Merge.ends_at(self) -> Int { timetable.pace_after(sections_of(@lesson()), @day).now }
+
 pub fn Merge.review(self) -> Review {
   claim result.lesson == sections_of(@lesson()) and result.day == @day
   claim result.timetable == timetable.plan(sections_of(@lesson()), @day)
+  claim result.timetable.end() == @ends_at()
   claim result.open_differences == @pairs.count(row => {
     not row.is_settled
       and not (row.left is some(left)

@@ -150,7 +150,7 @@ test "whichever of the listed cuts are made, no section loses what it had" (
 
   var taken = List<Int>()
   for at, cut in agenda.safe_cuts(merge) {
-    if picks.get(at) else true { taken.push(cut.entries[0].id) }
+    if picks.get(at) else true { taken.push(cut.first().entry.id) }
   }
 
   (before, size) = (merge.unmet_needs(), merge.lesson().size)

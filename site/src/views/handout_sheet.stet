@@ -11,7 +11,7 @@ import ./running_order { Totals }
 
 pub view HandoutSheet() {
   live is_ready = workshop.review.is_ready()
-  live spares = agenda.safe_cuts(workshop.current).flat_map(cut => cut.entries)
+  live spares = agenda.safe_cuts(workshop.current).flat_map(cut => cut.ids())
   live skips = agenda.skips_when_late(workshop.current)
 
   <div class="actions">
@@ -31,7 +31,7 @@ pub view HandoutSheet() {
       </span>
     </header>
     <ol>
-      for item in workshop.items { <Lines item={item} is_spare={@spares.has(item.entry)}/> }
+      for item in workshop.items { <Lines item={item} is_spare={@spares.has(item.id)}/> }
     </ol>
     <Totals/>
     <section class="if-late">

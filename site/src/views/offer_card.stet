@@ -1,11 +1,10 @@
 // A topic cut or a plan, with all that it would take.
-import icons { Icon }
 import ../rules/agenda { Offer }
 import ../rules/day { clock_text }
 import ../spotlight
 import ../words { and_list }
 import ../workshop
-import ./safe_cuts { make_cut }
+import ./cut_button { CutButton }
 
 // Longer lists than these are folded, so that one card can't fill the screen.
 const most_sections = 5
@@ -16,9 +15,9 @@ pub view OfferCard(offer: Offer, title: Str, button_label: Str, exercises_left: 
   var has_pointer = false
   var has_focus = false
   live ids = offer.cut.ids()
-  live (entries, ideas) = (offer.cut.entries, offer.lost_ideas())
+  live (rows, ideas) = (offer.cut.rows, offer.lost_ideas())
   live ending = offer.cut.ending_text(workshop.review.timetable.end())
-  live listed = if @is_unfolded { @entries.size } else { min(@entries.size, most_sections) }
+  live listed = if @is_unfolded { @rows.size } else { min(@rows.size, most_sections) }
 
   // As tasks, the marks follow a cut that changes, and go when its card does.
   task mark_for_pointer {
@@ -47,26 +46,21 @@ pub view OfferCard(offer: Offer, title: Str, button_label: Str, exercises_left: 
     <header>
       <h3>{title}</h3>
       <p class="figures">
-        "{@entries.size.with_noun("section", "sections")}, {offer.minutes} min, {@ending}"
+        "{@rows.size.with_noun("section", "sections")}, {offer.cut.minutes()} min, {@ending}"
       </p>
-      <button class="small" aria-label={button_label} on.click={make_cut(offer.cut)}>
-        <Icon name={icons.scissors}/>
-        "Cut"
-      </button>
+      <CutButton cut={offer.cut} label={button_label}/>
     </header>
     <p class="losses">
       {loss_text(@ideas, @is_unfolded)}
       if exercises_left is some(count) { " {count.with_noun("exercise stays", "exercises stay")}." }
     </p>
     <ol>
-      for at, entry in @entries[..@listed] {
-        <li>
-          <time>{clock_text(offer.cut.starts[at])}</time>" "<span>{entry.section.title}</span>
-        </li>
+      for row in @rows[..@listed] key row.entry.id {
+        <li><time>{clock_text(row.start)}</time>" "<span>{row.entry.section.title}</span></li>
       }
     </ol>
-    if @entries.size > most_sections {
-      <FoldButton is_unfolded={edit @is_unfolded} all="{@entries.size} sections"/>
+    if @rows.size > most_sections {
+      <FoldButton is_unfolded={edit @is_unfolded} all="{@rows.size} sections"/>
     } else if @ideas.size > most_ideas {
       <FoldButton is_unfolded={edit @is_unfolded} all="{@ideas.size} ideas"/>
     }

@@ -23,12 +23,12 @@ pub view TopicCuts() {
     } else {
       <p class="hint">"Each takes a section with all that rests on it."</p>
       <ul>
-        for offer in @offers[..@listed] key offer.cut.entries[0].id {
-          title = offer.cut.entries[0].section.title
+        for offer in @offers[..@listed] key offer.cut.first().entry.id {
+          (title, start) = (offer.cut.first().entry.section.title, offer.cut.first().start)
           <OfferCard
             offer={offer}
             title={title}
-            button_label="Cut the topic {title} at {clock_text(offer.cut.starts[0])}"
+            button_label="Cut the topic {title} at {clock_text(start)}"
           />
         }
       </ul>

@@ -1,9 +1,9 @@
 // The sections that can go without stranding anything.
-import icons { Icon }
 import ../rules/agenda { Cut }
 import ../rules/day { clock_text }
 import ../spotlight
 import ../workshop
+import ./cut_button { CutButton }
 
 pub view SafeCuts() {
   live offered = agenda.safe_cuts(workshop.current)
@@ -17,29 +17,21 @@ pub view SafeCuts() {
         "Any of these can go, in any combination, and the rest still have what they need."
       </p>
       <ul>
-        for cut in @offered key cut.entries[0].id { <CutLine cut={cut}/> }
+        for cut in @offered key cut.first().entry.id { <CutLine cut={cut}/> }
       </ul>
     }
   </section>
 }
 
 view CutLine(cut: Cut) {
-  live entry = cut.entries[0]
+  live entry = cut.first().entry
   live ending = cut.ending_text(workshop.review.timetable.end())
 
   <li on.pointerenter={spotlight.point_at(@entry.id)} on.pointerleave={spotlight.point_at(none)}>
     <div>
       <strong>{@entry.section.title}</strong>
-      <small>"{@entry.section.minutes} min from {clock_text(cut.starts[0])}, {@ending}"</small>
+      <small>"{@entry.section.minutes} min from {clock_text(cut.first().start)}, {@ending}"</small>
     </div>
-    <button class="small" aria-label="Cut {@entry.section.title}" on.click={make_cut(cut)}>
-      <Icon name={icons.scissors}/>
-      "Cut"
-    </button>
+    <CutButton cut={cut} label="Cut {@entry.section.title}"/>
   </li>
-}
-
-pub fn make_cut(cut: Cut) {
-  workshop.change(it => it.leave_out(cut.ids()))
-  spotlight.point_at(none)
 }

@@ -3,13 +3,13 @@ part of agenda
 
 proof fn cutting_does_what_it_says(merge: Merge, lesson: [Entry], positions: [Int], cut: Cut) {
   require lesson == merge.lesson() and every position in positions { 0 <= position < lesson.size }
-  require cut.entries == positions.map(position => lesson[position])
-  claim merge.without(cut.ids()).lesson() == lesson.filter(entry => not cut.entries.has(entry))
+  require cut.entries() == positions.map(position => lesson[position])
+  claim merge.without(cut.ids()).lesson() == lesson.filter(entry => not cut.entries().has(entry))
   claim sections_of(merge.without(cut.ids()).lesson())
     == cuts.without(sections_of(lesson), positions)
 
   prove every at, entry in lesson {
-    positions.has(at) == cut.ids().has(entry.id) and positions.has(at) == cut.entries.has(entry)
+    positions.has(at) == cut.ids().has(entry.id) and positions.has(at) == cut.entries().has(entry)
   }
 
   cutting_by_id(lesson, positions, cut.ids())
@@ -102,6 +102,6 @@ proof fn whole_items_leave_no_lack(
 proof fn ids_match_positions(lesson: [Entry], positions: [Int], cut: Cut) {
   require lesson.all_distinct(entry => entry.id)
   require every position in positions { 0 <= position < lesson.size }
-  require cut.entries == positions.map(position => lesson[position])
+  require cut.entries() == positions.map(position => lesson[position])
   claim every at, entry in lesson { cut.ids().has(entry.id) == positions.has(at) }
 }
