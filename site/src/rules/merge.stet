@@ -4,7 +4,7 @@ import ./comparison { Comparison }
 import ./day { Day }
 import ./handiwork { Deed, Link }
 import ./needs { is_in_teaching_order }
-import ./ordering { can_prepare_for, can_teach, with_offers }
+import ./ordering { can_prepare_for, can_teach, with_reserves }
 import ./pair {
   Choice, Entry, Pair, Side, are_copies_paired, are_well_formed, entries_in, outline, sections_of,
   singles_in,
@@ -53,7 +53,7 @@ spec fn has_no_repeats(ids: [Int]) -> Bool {
 }
 
 spec fn may_be_chosen(pairs: [Pair], id: Int) -> Bool {
-  any row in pairs { row.offers(id) and not row.is_open() }
+  any row in pairs { row.has_option_id(id) and not row.is_open() }
 }
 
 // Whether the lesson has the entry with this id, and nothing ahead of it provides what it needs.

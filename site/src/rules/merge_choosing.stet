@@ -44,7 +44,7 @@ spec fn Merge.has_settled(self, row: Pair, kept: [Entry], before: Merge) -> Bool
 // versions can provide that. All else that's new, or is a rival of what's kept, is there for its
 // sake.
 spec fn Merge.has_supplied(self, row: Pair, kept: [Entry], before: Merge) -> Bool {
-  if every wanted in kept { can_follow(wanted, before.on_offer()) } {
+  if every wanted in kept { can_follow(wanted, before.options()) } {
     every entry in @lesson() {
       if row.has(entry.id) or not before.order.has(entry.id) {
         lacks_nothing(@lesson(), entry)
@@ -97,13 +97,13 @@ fn Merge.supply_all(edit self, kept: [Entry]) {
   // Their needs are met together, since what comes for one may do for the other too.
   spec before = self
   wanted = jointly(kept)
-  brought = @companions_of(wanted, @offers_for_all(kept))
+  brought = @companions_of(wanted, @reserves_for_all(kept))
   @bring(brought)
   @put_closing_last()
   @arrange()
   proof same_versions_same_entries(self, before)
   proof companions_carry_over(brought, wanted, before.lesson() + brought, @lesson())
-  proof following_jointly(kept, wanted, before.on_offer())
+  proof following_jointly(kept, wanted, before.options())
   proof companions_serve_each(kept, wanted, brought, @lesson())
 }
 
@@ -123,7 +123,7 @@ spec fn Merge.has_grown_for(self, kept: [Entry], before: Merge) -> Bool {
       row == before.pairs[at] or @order.any(chosen => row.has(chosen))
     })
     and (if kept.is_empty() { identical(self, before) } else { is_arranged(@lesson()) })
-    and if every wanted in kept { can_follow(wanted, before.on_offer()) } {
+    and if every wanted in kept { can_follow(wanted, before.options()) } {
       (every wanted in kept { can_follow(wanted, @lesson()) }) and every entry in @lesson() {
         if not before.order.has(entry.id) {
           can_follow(entry, @lesson()) and any wanted in kept {
@@ -157,21 +157,22 @@ pub fn Merge.supply(edit self, id: Int) {
   @supply_all([@entry(id) else return])
 }
 
-// Picks from the offers, and prefers the earlier ones.
-fn Merge.companions_of(self, wanted: Entry, offers: [Entry]) -> List<Entry> {
-  proved require @are_offers(offers)
-  claim every entry in result { @offers(entry) and not @order.has(entry.id) }
-  claim if can_follow(wanted, @on_offer()) { are_companions(result, wanted, @lesson() + result) }
+// Picks from the reserves, and prefers the earlier ones.
+fn Merge.companions_of(self, wanted: Entry, reserves: [Entry]) -> List<Entry> {
+  proved require @are_reserves(reserves)
+  claim every entry in result { @has_option(entry) and not @order.has(entry.id) }
+  claim if can_follow(wanted, @options()) { are_companions(result, wanted, @lesson() + result) }
 
   others = @lesson().filter(entry => entry != wanted)
-  taken = ordering.companions(wanted.section, sections_of(others), sections_of(offers))
-  brought = taken.map(at => offers[at])
-  prove if can_follow(wanted, @on_offer()) {
+  taken = ordering.companions(wanted.section, sections_of(others), sections_of(reserves))
+  brought = taken.map(at => reserves[at])
+  prove if can_follow(wanted, @options()) {
     are_companions(brought, wanted, @lesson() + brought)
   } by {
-    more_entries_prepare_more(@on_offer(), others + offers, wanted)
-    prove sections_of(others) + sections_of(offers) == (others + offers).map(entry => entry.section)
-    companions_by_position(wanted, others, offers, taken, brought)
+    more_entries_prepare_more(@options(), others + reserves, wanted)
+    prove sections_of(others) + sections_of(reserves)
+      == (others + reserves).map(entry => entry.section)
+    companions_by_position(wanted, others, reserves, taken, brought)
     companions_carry_over(brought, wanted, others + brought, @lesson() + brought)
   }
 
@@ -180,7 +181,7 @@ fn Merge.companions_of(self, wanted: Entry, offers: [Entry]) -> List<Entry> {
 
 // Adds entries to the lesson, which settles their pairs.
 fn Merge.bring(edit self, entries: [Entry]) {
-  proved require every entry in entries { @offers(entry) }
+  proved require every entry in entries { @has_option(entry) }
   claim @has_versions_of(old self) and if entries.is_empty() { identical(self, old self) }
   claim every id: Int {
     @order.has(id) == ((old @order).has(id) or entries.any(entry => entry.id == id))
@@ -198,24 +199,24 @@ fn Merge.bring(edit self, entries: [Entry]) {
   }
 }
 
-spec fn Merge.offers(self, entry: Entry) -> Bool {
+spec fn Merge.has_option(self, entry: Entry) -> Bool {
   any row in @pairs { row.has_option(entry) }
 }
 
 // Every entry of both versions, with a shared section just once.
-spec fn Merge.on_offer(self) -> [Entry] {
+spec fn Merge.options(self) -> [Entry] {
   opaque
 
-  claim every entry: Entry { result.has(entry) == @offers(entry) }
+  claim every entry: Entry { result.has(entry) == @has_option(entry) }
 
   @pairs.filter_map(row => row.left)
     + @pairs.filter_map(row => if row.is_shared() { none } else { row.right })
 }
 
-// The sections that aren't in the lesson, best first. Those that the instructors have turned down
+// The options that aren't in the lesson, best first. Those that the instructors have turned down
 // come last, and otherwise a section goes best with the ones that it was written to follow.
-fn Merge.offers_for(self, wanted: Entry) -> List<Entry> {
-  claim @are_offers(result)
+fn Merge.reserves_for(self, wanted: Entry) -> List<Entry> {
+  claim @are_reserves(result)
 
   options_in(@pairs).filter(entry => not @is_chosen(entry.id)).sorted_by(entry => {
     (@pair_with(entry.id)?.is_settled else false, entry.side != wanted.side, entry.position)
@@ -223,19 +224,19 @@ fn Merge.offers_for(self, wanted: Entry) -> List<Entry> {
 }
 
 // For several sections, the best are those that each would bring by itself.
-fn Merge.offers_for_all(self, kept: [Entry]) -> List<Entry> {
+fn Merge.reserves_for_all(self, kept: [Entry]) -> List<Entry> {
   proved require not kept.is_empty()
-  claim @are_offers(result)
+  claim @are_reserves(result)
 
-  offers = @offers_for(kept[0])
-  if kept.size == 1 { return offers }
-  favorites = kept.flat_map(wanted => @companions_of(wanted, @offers_for(wanted)))
-  offers.sorted_by(entry => not favorites.has(entry))
+  reserves = @reserves_for(kept[0])
+  if kept.size == 1 { return reserves }
+  favorites = kept.flat_map(wanted => @companions_of(wanted, @reserves_for(wanted)))
+  reserves.sorted_by(entry => not favorites.has(entry))
 }
 
-spec fn Merge.are_offers(self, entries: [Entry]) -> Bool {
+spec fn Merge.are_reserves(self, entries: [Entry]) -> Bool {
   every entry: Entry {
-    entries.has(entry) == (@offers(entry) and not @order.has(entry.id))
+    entries.has(entry) == (@has_option(entry) and not @order.has(entry.id))
   }
 }
 

@@ -184,58 +184,59 @@ pub fn teachable(sections: [Section]) -> Set<Text> {
   within_reach(sections, Set())
 }
 
-// The lesson, with the offers that are at these positions.
-pub spec fn with_offers(lesson: [Section], offers: [Section], taken: [Int]) -> [Section] {
-  require every position in taken { 0 <= position < offers.size }
+// The reserves are the sections that aren't in the lesson, and could be brought into it. This is
+// the lesson with those that are at these positions.
+pub spec fn with_reserves(lesson: [Section], reserves: [Section], taken: [Int]) -> [Section] {
+  require every position in taken { 0 <= position < reserves.size }
 
-  lesson + taken.map(position => offers[position])
+  lesson + taken.map(position => reserves[position])
 }
 
 pub spec fn can_prepare_for(sections: [Section], wanted: Section) -> Bool {
   every name in wanted.needs { can_teach(sections, name) }
 }
 
-// Returns the positions of the `offers` that have to join `lesson` before `wanted` can be taught.
-// None of them could be done without, and where there's a choice, earlier offers are preferred.
-// A need that no offer can meet is left for the review to report.
-pub fn companions(wanted: Section, lesson: [Section], offers: [Section]) -> List<Int> {
-  claim every position in result { 0 <= position < offers.size }
+// Returns the positions of the `reserves` that have to join `lesson` before `wanted` can be taught.
+// None of them could be done without, and where there's a choice, earlier reserves are preferred.
+// A need that no reserve can meet is left for the review to report.
+pub fn companions(wanted: Section, lesson: [Section], reserves: [Section]) -> List<Int> {
+  claim every position in result { 0 <= position < reserves.size }
 
   // They're enough for the section, and for each other.
-  claim if can_prepare_for(lesson + offers, wanted) {
-    can_prepare_for(with_offers(lesson, offers, result), wanted) and every position in result {
-      can_prepare_for(with_offers(lesson, offers, result), offers[position])
+  claim if can_prepare_for(lesson + reserves, wanted) {
+    can_prepare_for(with_reserves(lesson, reserves, result), wanted) and every position in result {
+      can_prepare_for(with_reserves(lesson, reserves, result), reserves[position])
     }
   }
 
   // A need that can't be met doesn't leave another without a provider.
   claim every name in wanted.needs {
-    if can_teach(lesson + offers, name) {
-      any section in with_offers(lesson, offers, result) { section.provides.has(name) }
+    if can_teach(lesson + reserves, name) {
+      any section in with_reserves(lesson, reserves, result) { section.provides.has(name) }
     }
   }
 
   // None is brought needlessly.
-  claim if can_prepare_for(lesson + offers, wanted) {
+  claim if can_prepare_for(lesson + reserves, wanted) {
     every spared in result {
       not can_prepare_for(
-        with_offers(lesson, offers, result.filter(position => position != spared)),
+        with_reserves(lesson, reserves, result.filter(position => position != spared)),
         wanted,
       )
     }
   }
 
-  everything = lesson + offers
+  everything = lesson + reserves
 
   // One need that nobody provides, such as a misspelled one, mustn't hide all that's built on it.
   soundly = within_reach(everything, Set())
   is_sound = wanted.needs.all(name => soundly.has(name))
   assumed = if is_sound { Set<Text>() } else { unprovided(everything) }
-  on_offer = within_reach(everything, assumed)
-  goals = wanted.needs.filter(name => on_offer.has(name))
-  taken = fewest_offers(goals, assumed, lesson, offers)
-  proof each_goal_has_a_provider(assumed, everything, with_offers(lesson, offers, taken), goals)
-  proof each_companion_can_be_taught(wanted, lesson, offers, taken)
+  reachable = within_reach(everything, assumed)
+  goals = wanted.needs.filter(name => reachable.has(name))
+  taken = fewest_reserves(goals, assumed, lesson, reserves)
+  proof each_goal_has_a_provider(assumed, everything, with_reserves(lesson, reserves, taken), goals)
+  proof each_companion_can_be_taught(wanted, lesson, reserves, taken)
   taken
 }
 
@@ -243,82 +244,83 @@ spec fn can_teach_all(assumed: Set<Text>, sections: [Section], goals: [Text]) ->
   every name in goals { can_teach_from(assumed, sections, name) }
 }
 
-// Whether the goals would be out of reach without the offer at `spared`.
+// Whether the goals would be out of reach without the reserve at `spared`.
 spec fn would_be_missed(
   spared: Int,
   taken: [Int],
   goals: [Text],
   assumed: Set<Text>,
   lesson: [Section],
-  offers: [Section],
+  reserves: [Section],
 ) -> Bool {
-  require every position in taken { 0 <= position < offers.size }
+  require every position in taken { 0 <= position < reserves.size }
 
   fewer = taken.filter(position => position != spared)
-  not can_teach_all(assumed, with_offers(lesson, offers, fewer), goals)
+  not can_teach_all(assumed, with_reserves(lesson, reserves, fewer), goals)
 }
 
-// Begins with every offer that might help, and drops each that it can, from the last to the first.
-fn fewest_offers(
+// Begins with every reserve that might help, and drops each that it can, from the last to the
+// first.
+fn fewest_reserves(
   goals: [Text],
   assumed: Set<Text>,
   lesson: [Section],
-  offers: [Section],
+  reserves: [Section],
 ) -> List<Int> {
-  proved require can_teach_all(assumed, lesson + offers, goals)
-  claim every position in result { 0 <= position < offers.size }
-  claim can_teach_all(assumed, with_offers(lesson, offers, result), goals)
+  proved require can_teach_all(assumed, lesson + reserves, goals)
+  claim every position in result { 0 <= position < reserves.size }
+  claim can_teach_all(assumed, with_reserves(lesson, reserves, result), goals)
   claim every spared in result {
-    would_be_missed(spared, result, goals, assumed, lesson, offers)
+    would_be_missed(spared, result, goals, assumed, lesson, reserves)
   }
 
-  var taken = related_offers(goals, assumed, lesson, offers)
+  var taken = related_reserves(goals, assumed, lesson, reserves)
   doubts = taken.reversed()
   for turn, doubtful in doubts {
-    invariant every position in taken { 0 <= position < offers.size and doubts.has(position) }
-    invariant can_teach_all(assumed, with_offers(lesson, offers, taken), goals)
+    invariant every position in taken { 0 <= position < reserves.size and doubts.has(position) }
+    invariant can_teach_all(assumed, with_reserves(lesson, reserves, taken), goals)
     invariant every spared in doubts[..turn] {
       if taken.has(spared) {
-        would_be_missed(spared, taken, goals, assumed, lesson, offers)
+        would_be_missed(spared, taken, goals, assumed, lesson, reserves)
       }
     }
 
     fewer = taken.filter(position => position != doubtful)
-    proof what_was_missed_still_is(taken, fewer, goals, assumed, lesson, offers)
-    taught = within_reach(lesson + fewer.map(position => offers[position]), assumed)
+    proof what_was_missed_still_is(taken, fewer, goals, assumed, lesson, reserves)
+    taught = within_reach(lesson + fewer.map(position => reserves[position]), assumed)
     if goals.all(name => taught.has(name)) { taken = fewer }
   }
 
   taken
 }
 
-// The offers that could help toward the goals, however indirectly. This only saves time.
-fn related_offers(
+// The reserves that could help toward the goals, however indirectly. This only saves time.
+fn related_reserves(
   goals: [Text],
   assumed: Set<Text>,
   lesson: [Section],
-  offers: [Section],
+  reserves: [Section],
 ) -> List<Int> {
-  proved require can_teach_all(assumed, lesson + offers, goals)
-  claim every position in result { 0 <= position < offers.size }
-  claim can_teach_all(assumed, with_offers(lesson, offers, result), goals)
+  proved require can_teach_all(assumed, lesson + reserves, goals)
+  claim every position in result { 0 <= position < reserves.size }
+  claim can_teach_all(assumed, with_reserves(lesson, reserves, result), goals)
 
   taught = within_reach(lesson, assumed)
-  sought = groundwork(goals, taught, lesson + offers)
+  sought = groundwork(goals, taught, lesson + reserves)
   related = List
-    .filled_by(offers.size, position => position)
-    .filter(position => offers[position].provides.any(name => sought.has(name)))
+    .filled_by(reserves.size, position => position)
+    .filter(position => reserves[position].provides.any(name => sought.has(name)))
 
-  prove every at in 0..offers.size {
-    if any name in offers[at].provides { sought.has(name) } {
-      related.has(at) and with_offers(lesson, offers, related).has(offers[at])
+  prove every at in 0..reserves.size {
+    if any name in reserves[at].provides { sought.has(name) } {
+      related.has(at) and with_reserves(lesson, reserves, related).has(reserves[at])
     }
   }
 
   proof groundwork_is_enough(
     assumed,
-    lesson + offers,
-    with_offers(lesson, offers, related),
+    lesson + reserves,
+    with_reserves(lesson, reserves, related),
     taught,
     sought,
     goals,

@@ -54,7 +54,7 @@ test "a need that nobody provides doesn't hide the sections that are built on it
   expect teaching_order([drill, loops, misspelled]) == [2, 1, 0]
 }
 
-test "the earlier of two offers is preferred" {
+test "the earlier of two reserves is preferred" {
   expect companions(loops, [], [section_of("Other paths", 60, gives: "paths"), paths]) == [0]
 }
 
@@ -74,10 +74,10 @@ test "companions are enough, and each is necessary" (
   more: List<Sketch>,
 ) {
   wanted = lesson_of([one])[0]
-  (lesson, offers) = (lesson_of(had.first_items(2)), lesson_of(more.first_items(4)))
-  if not can_reach(wanted, [], lesson + offers) { return }
+  (lesson, reserves) = (lesson_of(had.first_items(2)), lesson_of(more.first_items(4)))
+  if not can_reach(wanted, [], lesson + reserves) { return }
 
-  brought = companions(wanted, lesson, offers).map(position => offers[position])
+  brought = companions(wanted, lesson, reserves).map(position => reserves[position])
   expect can_reach(wanted, [], lesson + brought)
   for spared in brought {
     expect not can_reach(wanted, [], lesson + brought.filter(other => other != spared))
@@ -92,19 +92,19 @@ test "with a need that nobody provides, companions are still enough for the rest
   more: List<Sketch>,
 ) {
   wanted = lesson_of([one])[0]
-  (lesson, offers) = (lesson_of(had.first_items(2)), lesson_of(more.first_items(4)))
+  (lesson, reserves) = (lesson_of(had.first_items(2)), lesson_of(more.first_items(4)))
   var misspelled = copy wanted
   misspelled.add_needs(["the promtp"])
 
   // What none of them provides is taken as given, so that it hides nothing that's built on it.
-  lacking = (lesson + offers).flat_map(section => section.needs).filter(name => {
-    not (lesson + offers).any(section => section.provides.has(name))
+  lacking = (lesson + reserves).flat_map(section => section.needs).filter(name => {
+    not (lesson + reserves).any(section => section.provides.has(name))
   })
 
   given = section_of("Given", 1, gives: lacking.join(","))
-  if not can_reach(wanted, [given], lesson + offers) { return }
+  if not can_reach(wanted, [given], lesson + reserves) { return }
 
-  brought = companions(misspelled, lesson, offers).map(position => offers[position])
+  brought = companions(misspelled, lesson, reserves).map(position => reserves[position])
   expect can_reach(wanted, [given], lesson + brought)
   for spared in brought {
     expect not can_reach(wanted, [given], lesson + brought.filter(other => other != spared))

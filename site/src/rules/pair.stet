@@ -23,7 +23,7 @@ pub spec fn Pair.holds(self, entry: Entry) -> Bool { @left == entry or @right ==
 
 // Whether this is an entry that could be taught. The left one stands for both halves of a shared
 // pair.
-pub spec fn Pair.offers(self, id: Int) -> Bool {
+pub spec fn Pair.has_option_id(self, id: Int) -> Bool {
   @left?.id == id or (@right?.id == id and not @is_shared())
 }
 
@@ -101,7 +101,7 @@ pub fn Pair.is_open(self) -> Bool { not @is_settled and not @is_shared() }
 // The id that the lesson knows one of this pair's entries by. A shared section is taught once, and
 // its left half stands for both.
 pub fn Pair.lesson_id(self, id: Int) -> Int {
-  claim if @has(id) and @left?.id != @right?.id { @offers(result) }
+  claim if @has(id) and @left?.id != @right?.id { @has_option_id(result) }
 
   if @left is some(left) and left.id != id and @is_shared() { left.id } else { id }
 }

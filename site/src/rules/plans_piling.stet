@@ -39,13 +39,13 @@ fn good_plans(lesson: [Section], day: Day) -> Plans {
 // save about the same time it goes on with only the cheapest. It's just a proposal, to be checked.
 fn Search.pile_up(self, starts: [Int]) -> List<Int>? {
   band = 1 + @lesson.sum(section => section.minutes) / most_piles
-  var cheapest = Map<Int, Draft>(), best: Draft? = none
+  var cheapest = Map<Int, Selection>(), best: Selection? = none
 
   // In a very short day, only the pile that takes all that it can may fit.
-  var deepest = Draft(@lesson.size)
+  var deepest = Selection(@lesson.size)
   for start in starts {
     if @aim == :practice and @lesson[start].is_exercise { continue }
-    for pile in cheapest.values() + [copy deepest, Draft(@lesson.size)] {
+    for pile in cheapest.values() + [copy deepest, Selection(@lesson.size)] {
       more = @cut_topic(pile, start) else continue
       if more.minutes() > deepest.minutes() { deepest = copy more }
       if not more.beats(best) { continue }
@@ -61,17 +61,17 @@ fn Search.pile_up(self, starts: [Int]) -> List<Int>? {
   best?.taken()
 }
 
-fn Draft.minutes(self) -> Int { @cost.2 }
+fn Selection.minutes(self) -> Int { @cost.2 }
 
-fn Draft.beats(self, rival: read Draft?) -> Bool {
+fn Selection.beats(self, rival: read Selection?) -> Bool {
   other = rival else return true
   if @cost == other.cost { @is_cut < other.is_cut } else { @cost < other.cost }
 }
 
 // Returns none if that would take an essential section.
-fn Search.cut_topic(self, take pile: Draft, start: Int) -> Draft? {
+fn Search.cut_topic(self, take pile: Selection, start: Int) -> Selection? {
   for at in start..@lesson.size {
-    if not pile.is_cut[at] and (at == start or @is_short(pile, at)) {
+    if not pile.is_cut[at] and (at == start or @leaves_short(pile, at)) {
       if @lesson[at].is_essential { return none }
       pile = @cut(pile, at)
     }
@@ -80,10 +80,10 @@ fn Search.cut_topic(self, take pile: Draft, start: Int) -> Draft? {
   pile
 }
 
-fn Search.fits(self, draft: Draft) -> Bool {
+fn Search.fits(self, selection: Selection) -> Bool {
   var pace = Pace(@day)
   for at, section in @lesson {
-    if not draft.is_cut[at] { pace = pace.after(section.minutes, @day) }
+    if not selection.is_cut[at] { pace = pace.after(section.minutes, @day) }
   }
 
   pace.stretch > 0 and pace.now <= @day.end
@@ -134,9 +134,11 @@ fn allows(lesson: [Section], taken: [Int], day: Day, aim: Aim) -> Bool {
   for at, section in lesson {
     invariant every earlier in 0..at { is_fair_to(lesson, taken, earlier, aim) }
 
-    is_short = topics.leaves_short(lesson, taken, at)
-    if is_short and not taken.has(at) { return false }
-    if aim == :practice and section.is_exercise and taken.has(at) and not is_short { return false }
+    lacks_a_need = topics.leaves_short(lesson, taken, at)
+    if lacks_a_need and not taken.has(at) { return false }
+    if aim == :practice and section.is_exercise and taken.has(at) and not lacks_a_need {
+      return false
+    }
   }
 
   true

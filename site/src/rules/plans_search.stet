@@ -7,17 +7,19 @@ fn best_plan(lesson: [Section], day: Day, aim: Aim) -> List<Int>? {
   claim is_unbeaten(lesson, result, day, aim)
 
   search = Search { lesson, day, aim, ties: ties_in(lesson) }
-  uncut = Draft(lesson.size)
+  uncut = Selection(lesson.size)
   proof no_cuts_cost_nothing(lesson, uncut.cuts())
   search.best_from(0, uncut, Pace(day), none)?.taken()
 }
 
 // The sections that have been cut so far, and what that costs.
-data Draft { is_cut: List<Bool>, cost: Cost }
+data Selection { is_cut: List<Bool>, cost: Cost }
 
-fn Draft.new(size: Size) -> Draft { Draft { is_cut: List.filled(size, false), cost: (0, 0, 0) } }
+fn Selection.new(size: Size) -> Selection {
+  Selection { is_cut: List.filled(size, false), cost: (0, 0, 0) }
+}
 
-spec fn Draft.cuts(self) -> [Int] {
+spec fn Selection.cuts(self) -> [Int] {
   opaque
 
   claim result.all_distinct(at => at) and result.size <= @is_cut.size
@@ -26,13 +28,13 @@ spec fn Draft.cuts(self) -> [Int] {
   range_list(0, @is_cut.size).filter(at => @is_cut[at])
 }
 
-spec fn Draft.is_of(self, lesson: [Section]) -> Bool {
+spec fn Selection.is_of(self, lesson: [Section]) -> Bool {
   @is_cut.size == lesson.size
     and @cost == cost_of(lesson, @cuts())
     and every at in 0..lesson.size { not (@is_cut[at] and lesson[at].is_essential) }
 }
 
-fn Draft.taken(self) -> List<Int> {
+fn Selection.taken(self) -> List<Int> {
   claim result == @cuts()
 
   positions_before(@is_cut.size).filter(at => @is_cut[at])
@@ -120,36 +122,36 @@ fn is_gone(group: [Int], is_cut: [Bool]) -> Bool {
 type Search { lesson: [Section], day: Day, aim: Aim, ties: [Ties] }
   claim @ties.size == @lesson.size and every at, tied in @ties { tied.are_for(@lesson, at) }
 
-fn Search.is_short(self, draft: Draft, at: Int) -> Bool {
-  require 0 <= at < @lesson.size and draft.is_cut.size == @lesson.size
-  claim if is_in_teaching_order(@lesson) and draft.is_of(@lesson) {
-    result == is_left_short(@lesson, draft.cuts(), at)
+fn Search.leaves_short(self, selection: Selection, at: Int) -> Bool {
+  require 0 <= at < @lesson.size and selection.is_cut.size == @lesson.size
+  claim if is_in_teaching_order(@lesson) and selection.is_of(@lesson) {
+    result == is_left_short(@lesson, selection.cuts(), at)
   } by {
-    providers_are_checked(@lesson, @ties[at], draft, at)
+    providers_are_checked(@lesson, @ties[at], selection, at)
   }
 
-  @ties[at].providers.any(group => is_gone(group, draft.is_cut))
+  @ties[at].providers.any(group => is_gone(group, selection.is_cut))
 }
 
-fn Search.cut(self, draft: Draft, at: Int) -> Draft {
-  require 0 <= at < @lesson.size and draft.is_cut.size == @lesson.size
-  claim is_one_more(result.cuts(), draft.cuts(), at)
-  claim if draft.is_of(@lesson) and not draft.is_cut[at] and not @lesson[at].is_essential {
+fn Search.cut(self, selection: Selection, at: Int) -> Selection {
+  require 0 <= at < @lesson.size and selection.is_cut.size == @lesson.size
+  claim is_one_more(result.cuts(), selection.cuts(), at)
+  claim if selection.is_of(@lesson) and not selection.is_cut[at] and not @lesson[at].is_essential {
     result.is_of(@lesson)
   } by {
-    cost_of_one_more(@lesson, draft.cuts(), result.cuts(), at)
+    cost_of_one_more(@lesson, selection.cuts(), result.cuts(), at)
     teachers_are_counted(@lesson, @ties[at], result, at)
   }
 
-  var is_cut = copy draft.is_cut
+  var is_cut = copy selection.is_cut
   is_cut[at] = true
-  (ideas, practice, minutes) = draft.cost
+  (ideas, practice, minutes) = selection.cost
   cost = (
     ideas + @ties[at].teachers.count(group => is_gone(group, is_cut)),
     practice + practice_minutes(@lesson[at]),
     minutes + @lesson[at].minutes,
   )
-  Draft { is_cut, cost }
+  Selection { is_cut, cost }
 }
 
 // Whether the cuts keep to a plan's rules as far as `end`, and go no further.
@@ -168,21 +170,21 @@ spec fn is_fair_to(lesson: [Section], taken: [Int], at: Int, aim: Aim) -> Bool {
     and if aim == :practice and lesson[at].is_exercise { is_left_short(lesson, taken, at) }
 }
 
-// The best plan that does as `draft` does with the sections before `at`, if it costs less than
+// The best plan that does as `selection` does with the sections before `at`, if it costs less than
 // `to_beat`. Each level adds a minute or cuts a section, so the day's length limits the depth.
-fn Search.best_from(self, at: Int, draft: Draft, pace: Pace, to_beat: Cost?) -> Draft? {
+fn Search.best_from(self, at: Int, selection: Selection, pace: Pace, to_beat: Cost?) -> Selection? {
   proved require is_in_teaching_order(@lesson) and 0 <= at <= @lesson.size
-  proved require draft.is_of(@lesson) and has_reached(@lesson, draft.cuts(), at, @aim)
-  proved require pace == pace_without(@lesson, draft.cuts(), at, @day)
+  proved require selection.is_of(@lesson) and has_reached(@lesson, selection.cuts(), at, @aim)
+  proved require pace == pace_without(@lesson, selection.cuts(), at, @day)
   claim if result is some(best) {
     best.is_of(@lesson)
       and is_plan(@lesson, best.cuts(), @day, @aim)
-      and agree_before(best.cuts(), draft.cuts(), at)
+      and agree_before(best.cuts(), selection.cuts(), at)
       and if to_beat is some(limit) { best.cost < limit }
   }
 
   claim every other: List<Int> {
-    if is_plan(@lesson, other, @day, @aim) and agree_before(other, draft.cuts(), at) {
+    if is_plan(@lesson, other, @day, @aim) and agree_before(other, selection.cuts(), at) {
       match result {
         some(best) => not is_better(@lesson, other, best.cuts())
         none => to_beat is some(limit) and cost_of(@lesson, other) >= limit
@@ -190,27 +192,27 @@ fn Search.best_from(self, at: Int, draft: Draft, pace: Pace, to_beat: Cost?) -> 
     }
   }
 
-  proof what_follows_from(@lesson, draft.cuts(), at, @day, @aim)
-  if to_beat is some(limit) and draft.cost >= limit { return none }
+  proof what_follows_from(@lesson, selection.cuts(), at, @day, @aim)
+  if to_beat is some(limit) and selection.cost >= limit { return none }
   if at == @lesson.size {
-    return if pace.stretch > 0 and pace.now <= @day.end { copy draft } else { none }
+    return if pace.stretch > 0 and pace.now <= @day.end { copy selection } else { none }
   }
 
   if pace.now + @ties[at].fixed_minutes > @day.end { return none }
 
-  (section, is_short) = (@lesson[at], @is_short(draft, at))
-  kept = if is_short {
+  (section, lacks_a_need) = (@lesson[at], @leaves_short(selection, at))
+  kept = if lacks_a_need {
     none
   } else {
-    @best_from(at + 1, draft, pace.after(section.minutes, @day), to_beat)
+    @best_from(at + 1, selection, pace.after(section.minutes, @day), to_beat)
   }
 
-  if section.is_essential or (@aim == :practice and section.is_exercise and not is_short) {
+  if section.is_essential or (@aim == :practice and section.is_exercise and not lacks_a_need) {
     return kept
   }
 
   // Cutting the section has to cost less than keeping it, so a tie keeps the earliest.
-  more = @cut(draft, at)
-  proof a_cut_changes_nothing_before_it(@lesson, draft.cuts(), more.cuts(), at, @day, @aim)
+  more = @cut(selection, at)
+  proof a_cut_changes_nothing_before_it(@lesson, selection.cuts(), more.cuts(), at, @day, @aim)
   @best_from(at + 1, more, pace, kept?.cost else to_beat) else kept
 }

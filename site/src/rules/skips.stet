@@ -12,7 +12,7 @@ part proofs/skips
 // The instructors are never later than this.
 const most_topic_minutes = 120
 
-spec fn is_short(lesson: [Section], topic: [Int]) -> Bool {
+spec fn is_within_the_limit(lesson: [Section], topic: [Int]) -> Bool {
   (every at in topic { 0 <= at < lesson.size }) and topic.sum(at => lesson[at].minutes) <= 120
 }
 
@@ -47,7 +47,9 @@ pub fn when_late(lesson: [Section]) -> List<List<Int>> {
   spec offered = topics.topic_cuts(lesson)
   claim result.size >= safe.size and every at, position in safe { result[at] == [position] }
   claim every at in safe.size..result.size {
-    is_in_teaching_order(lesson) and offered.has(result[at]) and is_short(lesson, result[at])
+    is_in_teaching_order(lesson)
+      and offered.has(result[at])
+      and is_within_the_limit(lesson, result[at])
   }
 
   claim every at in safe.size + 1..result.size { result[at - 1][0] < result[at][0] }
@@ -58,7 +60,7 @@ pub fn when_late(lesson: [Section]) -> List<List<Int>> {
 
   // No short topic is left off unless it clashes with what's listed.
   claim every topic in offered {
-    if is_in_teaching_order(lesson) and is_short(lesson, topic) {
+    if is_in_teaching_order(lesson) and is_within_the_limit(lesson, topic) {
       result.has(topic) or not are_safe_together(lesson, result + [topic])
     }
   }
@@ -73,12 +75,12 @@ fn topics_beside(lesson: [Section], spares: [List<Int>]) -> List<List<Int>> {
   proved require is_in_teaching_order(lesson) and are_safe_together(lesson, spares)
   claim are_safe_together(lesson, spares + result)
   claim every topic in result {
-    topics.topic_cuts(lesson).has(topic) and is_short(lesson, topic)
+    topics.topic_cuts(lesson).has(topic) and is_within_the_limit(lesson, topic)
   }
 
   claim every at in 1..result.size { result[at - 1][0] < result[at][0] }
   claim every topic in topics.topic_cuts(lesson) {
-    if is_short(lesson, topic) {
+    if is_within_the_limit(lesson, topic) {
       result.has(topic) or not are_safe_together(lesson, spares + result + [topic])
     }
   }
@@ -87,11 +89,12 @@ fn topics_beside(lesson: [Section], spares: [List<Int>]) -> List<List<Int>> {
   var listed = List<List<Int>>()
   for index, topic in reverse offered {
     invariant every kept in listed {
-      is_short(lesson, kept) and any later in index..offered.size { offered[later] == kept }
+      is_within_the_limit(lesson, kept)
+        and any later in index..offered.size { offered[later] == kept }
     }
 
     invariant every later in index..offered.size {
-      if is_short(lesson, offered[later]) {
+      if is_within_the_limit(lesson, offered[later]) {
         listed.has(offered[later])
           or not are_safe_together(lesson, spares + listed + [offered[later]])
       }

@@ -75,37 +75,37 @@ proof fn companions_carry_over(brought: [Entry], wanted: Entry, before: [Entry],
 proof fn companions_by_position(
   wanted: Entry,
   others: [Entry],
-  offers: [Entry],
+  reserves: [Entry],
   taken: [Int],
   brought: [Entry],
 ) {
   spec lesson = others.map(entry => entry.section)
-  spec offered = offers.map(entry => entry.section)
+  spec reserved = reserves.map(entry => entry.section)
 
-  require every position in taken { 0 <= position < offers.size }
-  require brought == taken.map(position => offers[position])
-  require can_prepare_for(with_offers(lesson, offered, taken), wanted.section)
+  require every position in taken { 0 <= position < reserves.size }
+  require brought == taken.map(position => reserves[position])
+  require can_prepare_for(with_reserves(lesson, reserved, taken), wanted.section)
   require every position in taken {
-    can_prepare_for(with_offers(lesson, offered, taken), offered[position])
+    can_prepare_for(with_reserves(lesson, reserved, taken), reserved[position])
       and not can_prepare_for(
-        with_offers(lesson, offered, taken.filter(other => other != position)),
+        with_reserves(lesson, reserved, taken.filter(other => other != position)),
         wanted.section,
       )
   }
 
   claim are_companions(brought, wanted, others + brought)
 
-  prove with_offers(lesson, offered, taken) == (others + brought).map(entry => entry.section)
+  prove with_reserves(lesson, reserved, taken) == (others + brought).map(entry => entry.section)
   prove every position in taken {
-    not can_follow(wanted, (others + brought).filter(other => other != offers[position]))
+    not can_follow(wanted, (others + brought).filter(other => other != reserves[position]))
   } by {
-    rest = (others + brought).filter(other => other != offers[position])
+    rest = (others + brought).filter(other => other != reserves[position])
     fewer = taken.filter(other => other != position)
-    prove every entry in rest { with_offers(lesson, offered, fewer).has(entry.section) }
+    prove every entry in rest { with_reserves(lesson, reserved, fewer).has(entry.section) }
     if can_follow(wanted, rest) {
       ordering.more_sections_prepare_more(
         rest.map(entry => entry.section),
-        with_offers(lesson, offered, fewer),
+        with_reserves(lesson, reserved, fewer),
         wanted.section,
       )
     }
@@ -115,20 +115,21 @@ proof fn companions_by_position(
 proof fn same_versions_same_entries(after: Merge, before: Merge) {
   require after.has_versions_of(before)
   claim every entry: Entry {
-    after.holds(entry) == before.holds(entry) and after.offers(entry) == before.offers(entry)
+    after.holds(entry) == before.holds(entry)
+      and after.has_option(entry) == before.has_option(entry)
   }
 }
 
 proof fn same_versions_same_options(after: Merge, before: Merge) {
   require after.has_versions_of(before)
   claim every wanted: Entry {
-    if can_follow(wanted, before.on_offer()) { can_follow(wanted, after.on_offer()) }
+    if can_follow(wanted, before.options()) { can_follow(wanted, after.options()) }
   }
 
   prove every wanted: Entry {
-    if can_follow(wanted, before.on_offer()) { can_follow(wanted, after.on_offer()) }
+    if can_follow(wanted, before.options()) { can_follow(wanted, after.options()) }
   } by {
-    more_entries_prepare_more(before.on_offer(), after.on_offer(), wanted)
+    more_entries_prepare_more(before.options(), after.options(), wanted)
   }
 }
 

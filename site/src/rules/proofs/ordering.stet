@@ -8,21 +8,21 @@ proof fn has_a_provider(sections: [Section], name: Text) {
   prove is_complete(SpecSet.of(sections.flat_map(section => section.provides)), sections)
 }
 
-proof fn more_offers_teach_more(
+proof fn more_reserves_teach_more(
   assumed: Set<Text>,
   lesson: [Section],
-  offers: [Section],
+  reserves: [Section],
   fewer: [Int],
   more: [Int],
   goals: [Text],
 ) {
-  require every position in more { 0 <= position < offers.size }
+  require every position in more { 0 <= position < reserves.size }
   require every position in fewer { more.has(position) }
-  require can_teach_all(assumed, with_offers(lesson, offers, fewer), goals)
-  claim can_teach_all(assumed, with_offers(lesson, offers, more), goals)
+  require can_teach_all(assumed, with_reserves(lesson, reserves, fewer), goals)
+  claim can_teach_all(assumed, with_reserves(lesson, reserves, more), goals)
 
-  prove every section in with_offers(lesson, offers, fewer) {
-    with_offers(lesson, offers, more).has(section)
+  prove every section in with_reserves(lesson, reserves, fewer) {
+    with_reserves(lesson, reserves, more).has(section)
   }
 }
 
@@ -159,18 +159,18 @@ proof fn what_was_missed_still_is(
   goals: [Text],
   assumed: Set<Text>,
   lesson: [Section],
-  offers: [Section],
+  reserves: [Section],
 ) {
-  require every position in taken { 0 <= position < offers.size }
+  require every position in taken { 0 <= position < reserves.size }
   require every position in fewer { taken.has(position) }
   claim every spared in fewer {
-    if would_be_missed(spared, taken, goals, assumed, lesson, offers) {
-      would_be_missed(spared, fewer, goals, assumed, lesson, offers)
+    if would_be_missed(spared, taken, goals, assumed, lesson, reserves) {
+      would_be_missed(spared, fewer, goals, assumed, lesson, reserves)
     }
   } by {
     (ones, others) = (fewer.filter(at => at != spared), taken.filter(at => at != spared))
-    if can_teach_all(assumed, with_offers(lesson, offers, ones), goals) {
-      more_offers_teach_more(assumed, lesson, offers, ones, others, goals)
+    if can_teach_all(assumed, with_reserves(lesson, reserves, ones), goals) {
+      more_reserves_teach_more(assumed, lesson, reserves, ones, others, goals)
     }
   }
 }
@@ -196,23 +196,23 @@ proof fn each_goal_has_a_provider(
 proof fn each_companion_can_be_taught(
   wanted: Section,
   lesson: [Section],
-  offers: [Section],
+  reserves: [Section],
   taken: [Int],
 ) {
-  require every position in taken { 0 <= position < offers.size }
+  require every position in taken { 0 <= position < reserves.size }
 
-  spec all = with_offers(lesson, offers, taken)
+  spec all = with_reserves(lesson, reserves, taken)
   claim every spared in taken {
     if can_prepare_for(all, wanted)
         and not can_prepare_for(
-          with_offers(lesson, offers, taken.filter(at => at != spared)),
+          with_reserves(lesson, reserves, taken.filter(at => at != spared)),
           wanted,
         ) {
-      can_prepare_for(all, offers[spared])
+      can_prepare_for(all, reserves[spared])
     }
   } by {
-    rest = with_offers(lesson, offers, taken.filter(at => at != spared))
-    what_is_missed_can_be_taught(rest, offers[spared], all, wanted)
+    rest = with_reserves(lesson, reserves, taken.filter(at => at != spared))
+    what_is_missed_can_be_taught(rest, reserves[spared], all, wanted)
   }
 }
 

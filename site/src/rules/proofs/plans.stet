@@ -43,29 +43,31 @@ proof fn minutes_of_one_more(lesson: [Section], fewer: [Int], more: [Int], cut: 
   if end > 0 { minutes_of_one_more(lesson, fewer, more, cut, end - 1) }
 }
 
-proof fn what_is_gone(lesson: [Section], draft: Draft, end: Int) {
-  require 0 <= end <= lesson.size and draft.is_cut.size == lesson.size
+proof fn what_is_gone(lesson: [Section], selection: Selection, end: Int) {
+  require 0 <= end <= lesson.size and selection.is_cut.size == lesson.size
   claim every name: Text {
-    is_gone(providing(lesson, name, end), draft.is_cut)
-      == not is_still_provided_before(lesson, draft.cuts(), end, name)
+    is_gone(providing(lesson, name, end), selection.is_cut)
+      == not is_still_provided_before(lesson, selection.cuts(), end, name)
   }
 }
 
-proof fn providers_are_checked(lesson: [Section], ties: Ties, draft: Draft, at: Int) {
+proof fn providers_are_checked(lesson: [Section], ties: Ties, selection: Selection, at: Int) {
   require 0 <= at < lesson.size and ties.are_for(lesson, at)
-  require is_in_teaching_order(lesson) and draft.is_of(lesson)
-  claim ties.providers.any(group => is_gone(group, draft.is_cut))
-    == is_left_short(lesson, draft.cuts(), at)
+  require is_in_teaching_order(lesson) and selection.is_of(lesson)
+  claim ties.providers.any(group => is_gone(group, selection.is_cut))
+    == is_left_short(lesson, selection.cuts(), at)
 
-  what_is_gone(lesson, draft, at)
+  what_is_gone(lesson, selection, at)
 }
 
-proof fn teachers_are_counted(lesson: [Section], ties: Ties, draft: Draft, at: Int) {
-  require 0 <= at < lesson.size and ties.are_for(lesson, at) and draft.is_cut.size == lesson.size
-  claim ties.teachers.count(group => is_gone(group, draft.is_cut))
-    == lost_with(lesson, draft.cuts(), at)
+proof fn teachers_are_counted(lesson: [Section], ties: Ties, selection: Selection, at: Int) {
+  require 0 <= at < lesson.size
+    and ties.are_for(lesson, at)
+    and selection.is_cut.size == lesson.size
+  claim ties.teachers.count(group => is_gone(group, selection.is_cut))
+    == lost_with(lesson, selection.cuts(), at)
 
-  what_is_gone(lesson, draft, lesson.size)
+  what_is_gone(lesson, selection, lesson.size)
 }
 
 proof fn more_cuts_cost_no_less(lesson: [Section], fewer: [Int], more: [Int]) {
