@@ -75,7 +75,7 @@ fn search(lesson: [Section], offered: [Int], day: Day) -> List<Int>? {
 
   for pace, cuts in ways {
     proof same_pace(lesson, cuts, lesson.size, day)
-    if pace.stretch > 0 and pace.now <= day.end { return cuts }
+    if pace.fits(day) { return cuts }
   }
 
   none
@@ -166,7 +166,31 @@ pub proof fn a_fit_is_never_missed(lesson: [Section], day: Day, taken: [Int]) {
 }
 
 pub fn fits_without(lesson: [Section], cuts: [Int], day: Day) -> Bool {
-  claim result == (timetable.plan(without(lesson, cuts), day).length <= day.end - day.start)
+  claim result == would_fit(lesson, cuts, day)
+  claim result
+    == (not without(lesson, cuts).is_empty()
+      and timetable.plan(without(lesson, cuts), day).length <= day.end - day.start)
 
-  timetable.plan(without(lesson, cuts), day).end() <= day.end
+  proof same_pace(lesson, cuts, lesson.size, day)
+  pace_skipping(lesson, day, at => cuts.has(at)).fits(day)
+}
+
+// The pace at the end of the lesson, apart from the sections at the positions that are cut.
+pub fn pace_skipping(lesson: [Section], day: Day, is_cut: fn(Int) -> Bool) -> Pace {
+  claim result == pace_after(
+    range_list(0, lesson.size).filter(at => not is_cut(at)).map(at => lesson[at]),
+    day,
+  )
+
+  var pace = Pace(day)
+  for at, section in lesson {
+    invariant pace == pace_after(
+      range_list(0, at).filter(done => not is_cut(done)).map(done => lesson[done]),
+      day,
+    )
+
+    if not is_cut(at) { pace = pace.after(section.minutes, day) }
+  }
+
+  pace
 }

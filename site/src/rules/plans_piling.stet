@@ -50,7 +50,7 @@ fn Search.pile_up(self, starts: [Int]) -> List<Int>? {
       if more.minutes() > deepest.minutes() { deepest = copy more }
       if not more.beats(best) { continue }
 
-      if @fits(more) {
+      if cuts.pace_skipping(@lesson, @day, at => more.is_cut[at]).fits(@day) {
         best = more
       } else if more.beats(cheapest.get(more.minutes() / band)) {
         cheapest[more.minutes() / band] = more
@@ -78,15 +78,6 @@ fn Search.cut_topic(self, take pile: Selection, start: Int) -> Selection? {
   }
 
   pile
-}
-
-fn Search.fits(self, selection: Selection) -> Bool {
-  var pace = Pace(@day)
-  for at, section in @lesson {
-    if not selection.is_cut[at] { pace = pace.after(section.minutes, @day) }
-  }
-
-  pace.stretch > 0 and pace.now <= @day.end
 }
 
 // The best of the proposals that are plans, once all that can be has been put back.
@@ -126,10 +117,8 @@ fn all_but(taken: [Int], spared: Int) -> List<Int> { taken.filter(at => at != sp
 fn allows(lesson: [Section], taken: [Int], day: Day, aim: Aim) -> Bool {
   claim result == is_plan(lesson, taken, day, aim)
 
-  proof cuts.same_pace(lesson, taken, lesson.size, day)
   if not taken.all(at => 0 <= at < lesson.size and not lesson[at].is_essential) { return false }
-  if Set.of(taken).size < taken.size or cuts.without(lesson, taken).is_empty() { return false }
-  if not cuts.fits_without(lesson, taken, day) { return false }
+  if Set.of(taken).size < taken.size or not cuts.fits_without(lesson, taken, day) { return false }
 
   for at, section in lesson {
     invariant every earlier in 0..at { is_fair_to(lesson, taken, earlier, aim) }

@@ -195,7 +195,7 @@ fn Search.best_from(self, at: Int, selection: Selection, pace: Pace, to_beat: Co
   proof what_follows_from(@lesson, selection.cuts(), at, @day, @aim)
   if to_beat is some(limit) and selection.cost >= limit { return none }
   if at == @lesson.size {
-    return if pace.stretch > 0 and pace.now <= @day.end { copy selection } else { none }
+    return if pace.fits(@day) { copy selection } else { none }
   }
 
   if pace.now + @ties[at].fixed_minutes > @day.end { return none }

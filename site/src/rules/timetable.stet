@@ -143,6 +143,9 @@ pub fn Pace.after(self, minutes: Minutes, day: Day) -> Pace {
   }
 }
 
+// Whether a lesson that ends at this pace has taught something, and ends within the day.
+pub fn Pace.fits(self, day: Day) -> Bool { @stretch > 0 and @now <= day.end }
+
 // No section, with its pause, takes more than two days, so the pace never overflows.
 pub spec fn Pace.is_within(self, sections: Int) -> Bool {
   0 <= @stretch <= @now <= 2 * minutes_in_a_day * (sections + 1)
