@@ -29,8 +29,6 @@ pub spec fn is_plan(lesson: [Section], taken: [Int], day: Day, aim: Aim) -> Bool
 }
 
 // The ideas lost, the minutes of exercises cut, and all the minutes cut, which count in that order.
-type Cost = (Int, Int, Int)
-
 spec fn cost_of(lesson: [Section], taken: [Int]) -> (Int, Int, Int) {
   opaque
 

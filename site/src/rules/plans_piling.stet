@@ -14,25 +14,28 @@ fn good_plans(lesson: [Section], day: Day) -> Plans {
 
   ties = ties_in(lesson)
   starts = optional_sections(lesson)
-  var proposals = List<List<Int>>()
-  for aim in Aim.all {
-    search = Search { lesson, day, aim, ties }
-    if search.pile_up(starts) is some(taken) { proposals.push(taken) }
-    if search.pile_up(starts.reversed()) is some(taken) { proposals.push(taken) }
-  }
-
-  if best_among(lesson, proposals, day, :topics) is none
-      and cuts.cuts_to_fit(lesson, day) is some(safe) {
+  for_topics = Search { lesson, day, aim: :topics, ties }
+  for_practice = Search { lesson, day, aim: :practice, ties }
+  var proposals = for_topics.propose(starts) + for_practice.propose(starts)
+  if for_topics.best_among(proposals) is none and cuts.cuts_to_fit(lesson, day) is some(safe) {
     proof safe_cuts_make_a_plan(lesson, safe, day)
     proposals.push(safe)
   }
 
   // A plan that keeps the practice is a plan too, so the other one mustn't be worse.
-  practice = best_among(lesson, proposals, day, :practice)
+  practice = for_practice.best_among(proposals)
   if practice is some(taken) { proposals.push(taken) }
-  best = best_among(lesson, proposals, day, :topics)
+  best = for_topics.best_among(proposals)
   is_both = best is some(taken) and allows(lesson, taken, day, :practice)
   Plans { topics: best, practice: if is_both { best } else { practice } }
+}
+
+// Piles up cuts from each end of the lesson.
+fn Search.propose(self, starts: [Int]) -> List<List<Int>> {
+  var proposals = List<List<Int>>()
+  if @pile_up(starts) is some(taken) { proposals.push(taken) }
+  if @pile_up(starts.reversed()) is some(taken) { proposals.push(taken) }
+  proposals
 }
 
 // Piles topic cuts on each other, in the order of `starts`, until the day fits. Of the piles that
@@ -47,13 +50,13 @@ fn Search.pile_up(self, starts: [Int]) -> List<Int>? {
     if @aim == :practice and @lesson[start].is_exercise { continue }
     for pile in cheapest.values() + [copy deepest, Selection(@lesson.size)] {
       more = @cut_topic(pile, start) else continue
-      if more.minutes() > deepest.minutes() { deepest = copy more }
+      if more.cost.minutes > deepest.cost.minutes { deepest = copy more }
       if not more.beats(best) { continue }
 
       if cuts.pace_skipping(@lesson, @day, at => more.is_cut[at]).fits(@day) {
         best = more
-      } else if more.beats(cheapest.get(more.minutes() / band)) {
-        cheapest[more.minutes() / band] = more
+      } else if more.beats(cheapest.get(more.cost.minutes / band)) {
+        cheapest[more.cost.minutes / band] = more
       }
     }
   }
@@ -61,12 +64,7 @@ fn Search.pile_up(self, starts: [Int]) -> List<Int>? {
   best?.taken()
 }
 
-fn Selection.minutes(self) -> Int { @cost.2 }
-
-fn Selection.beats(self, rival: read Selection?) -> Bool {
-  other = rival else return true
-  if @cost == other.cost { @is_cut < other.is_cut } else { @cost < other.cost }
-}
+fn Selection.beats(self, rival: read Selection?) -> Bool { self < (rival else return true) }
 
 // Returns none if that would take an essential section.
 fn Search.cut_topic(self, take pile: Selection, start: Int) -> Selection? {
@@ -81,23 +79,23 @@ fn Search.cut_topic(self, take pile: Selection, start: Int) -> Selection? {
 }
 
 // The best of the proposals that are plans, once all that can be has been put back.
-fn best_among(lesson: [Section], proposals: [List<Int>], day: Day, aim: Aim) -> List<Int>? {
-  claim (result is none) == every taken in proposals { not is_plan(lesson, taken, day, aim) }
-  claim if result is some(taken) { is_lean_plan(lesson, taken, day, aim) }
+fn Search.best_among(self, proposals: [List<Int>]) -> List<Int>? {
+  claim (result is none) == every taken in proposals { not is_plan(@lesson, taken, @day, @aim) }
+  claim if result is some(taken) { is_lean_plan(@lesson, taken, @day, @aim) }
 
   var found = List<List<Int>>()
   for taken in proposals {
-    if allows(lesson, taken, day, aim) { found.push(put_back(lesson, taken, day, aim)) }
+    if allows(@lesson, taken, @day, @aim) { found.push(put_back(@lesson, taken, @day, @aim)) }
   }
 
-  found.min_by(
-    taken => (
-      topics.lost_ideas(lesson, taken).size,
-      taken.sum(at => practice_minutes(lesson[at])),
-      taken.sum(at => lesson[at].minutes),
-      taken.map(at => -at),
-    )
-  )
+  found.min_by(taken => @select(taken))
+}
+
+fn Search.select(self, taken: [Int]) -> Selection {
+  var selection = Selection(@lesson.size)
+  for at in taken { selection = @cut(selection, at) }
+
+  selection
 }
 
 // One section that's put back can save a break, or provide for another that has been tried already.

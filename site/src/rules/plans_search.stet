@@ -12,11 +12,22 @@ fn best_plan(lesson: [Section], day: Day, aim: Aim) -> List<Int>? {
   search.best_from(0, uncut, Pace(day), none)?.taken()
 }
 
-// The sections that have been cut so far, and what that costs.
-data Selection { is_cut: List<Bool>, cost: Cost }
+// What some cuts cost. The fields count in this order.
+data Cost { ideas_lost: Int = 0, practice_minutes: Int = 0, minutes: Int = 0 }
+
+Cost is Ordered
+
+// The same figures, in the form that `cost_of` gives.
+spec fn Cost.figures(self) -> (Int, Int, Int) { (@ideas_lost, @practice_minutes, @minutes) }
+
+// The sections that have been cut so far, and what that costs. The lesser of two is the better
+// plan: it's cheaper, or else it keeps the earliest section on which they differ.
+data Selection { cost: Cost, is_cut: List<Bool> }
+
+Selection is Ordered
 
 fn Selection.new(size: Size) -> Selection {
-  Selection { is_cut: List.filled(size, false), cost: (0, 0, 0) }
+  Selection { cost: Cost {}, is_cut: List.filled(size, false) }
 }
 
 spec fn Selection.cuts(self) -> [Int] {
@@ -30,7 +41,7 @@ spec fn Selection.cuts(self) -> [Int] {
 
 spec fn Selection.is_of(self, lesson: [Section]) -> Bool {
   @is_cut.size == lesson.size
-    and @cost == cost_of(lesson, @cuts())
+    and @cost.figures() == cost_of(lesson, @cuts())
     and every at in 0..lesson.size { not (@is_cut[at] and lesson[at].is_essential) }
 }
 
@@ -145,13 +156,14 @@ fn Search.cut(self, selection: Selection, at: Int) -> Selection {
 
   var is_cut = copy selection.is_cut
   is_cut[at] = true
-  (ideas, practice, minutes) = selection.cost
-  cost = (
-    ideas + @ties[at].teachers.count(group => is_gone(group, is_cut)),
-    practice + practice_minutes(@lesson[at]),
-    minutes + @lesson[at].minutes,
-  )
-  Selection { is_cut, cost }
+  cost = Cost {
+    ideas_lost: selection.cost.ideas_lost
+      + @ties[at].teachers.count(group => is_gone(group, is_cut)),
+    practice_minutes: selection.cost.practice_minutes + practice_minutes(@lesson[at]),
+    minutes: selection.cost.minutes + @lesson[at].minutes,
+  }
+
+  Selection { cost, is_cut }
 }
 
 // Whether the cuts keep to a plan's rules as far as `end`, and go no further.
@@ -187,7 +199,7 @@ fn Search.best_from(self, at: Int, selection: Selection, pace: Pace, to_beat: Co
     if is_plan(@lesson, other, @day, @aim) and agree_before(other, selection.cuts(), at) {
       match result {
         some(best) => not is_better(@lesson, other, best.cuts())
-        none => to_beat is some(limit) and cost_of(@lesson, other) >= limit
+        none => to_beat is some(limit) and cost_of(@lesson, other) >= limit.figures()
       }
     }
   }
