@@ -1,13 +1,91 @@
 # Two Instructors, One Lesson
 
-Two instructors have each adapted the same computing lesson. This page merges their versions, section by section, into one timed lesson in which nothing is used before it's taught and the day still fits. It runs in the browser with no server, and opens on an example.
+Two instructors have each adapted the same computing lesson. This page helps them merge their versions, section by section, into one timed lesson in which nothing is used before it's taught and the day still fits. It runs in the browser with no server.
 
-It's written in Stet, whose pages are experimental. It has only been tried in Chromium.
+To start it, run this in the project's folder and open http://127.0.0.1:8080. It needs Stet, and Node 22.15 or later.
 
-    stet run --watch    # serves it at http://127.0.0.1:8080, and needs Node 22.15 or later
-    stet test           # checks the code and runs its tests
-    stet prove          # proves the claims
-    stet release        # writes the site to site/dist
+    stet run --watch
+
+The page opens on a full-sized example that you can play with. Stet's pages are experimental, and this one has only been tried in Chromium.
+
+## A worked example
+
+Press "merge your own lesson". Under Versions, paste Ada's version over the text on the left, and press Apply below it.
+
+```markdown
+# The Unix Shell
+instructor: Ada
+
+## Setup (15 min, essential)
+- makes: birds.csv
+
+## Pipes (40 min)
+- needs: birds.csv
+- teaches: pipes
+
+## Count the owls (20 min, exercise)
+- needs: pipes
+> Work in pairs.
+```
+
+Paste Ben's version over the text on the right, and apply that too.
+
+```markdown
+# The Unix Shell
+instructor: Ben
+
+## Setup (15 min, essential)
+- makes: birds.csv
+
+## Pipes (30 min)
+- needs: birds.csv
+- teaches: pipes
+
+## Loops (30 min)
+- teaches: loops
+
+## Rename the files (15 min, exercise)
+- needs: loops
+```
+
+Go to Compare. Setup is the same in both, so it's in the lesson already, and there are 4 differences to settle.
+
+1. Press "Use Ada’s" on Count the owls. That exercise needs pipes, so her Pipes comes along, as its card said it would.
+2. Press "Settle the rest Ben’s way", which adds his Loops and its exercise.
+
+The page now says "Ready to teach". Go to Timetable, where the lesson runs from 09:00 to 11:15 with a break worked in.
+
+| Starts | Section | Length |
+|-|-|-|
+| 09:00 | Setup | 15 min |
+| 09:15 | Pipes | 40 min |
+| 09:55 | Count the owls | 20 min |
+| 10:15 | Break | 15 min |
+| 10:30 | Loops | 30 min |
+| 11:00 | Rename the files | 15 min |
+
+Beside it are two safe cuts, which nothing else depends on.
+
+- Count the owls: 20 min from 09:55, to end at 10:55.
+- Rename the files: 15 min from 11:00, to end at 11:00.
+
+There are also two topic cuts, each of which takes a section with the exercise that rests on it.
+
+- Pipes: 2 sections, 60 min, to end at 10:00. Loses pipes.
+- Loops: 2 sections, 45 min, to end at 10:15. Loses loops.
+
+Press Cut to make one, or go to Handout to print the lesson with a list of what to skip if you're running late.
+
+## What is proved, and what is only tested
+
+Stet proves these for every lesson:
+
+- A lesson is never marked ready while a section needs something that no earlier section provides.
+- No cut that the page suggests strands a later section, or takes an essential one.
+- Section and break minutes add up exactly to the length shown.
+- Choosing a section brings along what it needs, if the two versions can provide all of that.
+
+The proofs begin with the sections as they were read from the Markdown, and end with the rows, cuts and verdict that the page is given to draw. Reading the Markdown, matching names and drawing the page are only tested. So is most of how sections are paired, and where each goes in the lesson. Nor is it proved that the page never crashes or hangs. [The proofs and tests in detail](#the-proofs-and-tests-in-detail) has the whole list.
 
 ## Using it
 
@@ -20,19 +98,6 @@ The picture at the top shows each instructor's day, with the merged one between 
 5. **Handout.** Print the lesson with its times and a list of what to skip if you're running late, or download it as Markdown.
 
 Work is saved in the browser, and Undo goes back 200 steps until the page is reloaded. A browser that's killed may lose the last minute of work. Under File, you can save the whole merge to send to the other instructor.
-
-```markdown
-# The Unix Shell
-instructor: Maya
-
-## Pipes (30 min, essential)
-- teaches: pipes
-- makes: counts.txt
-> A note for whoever teaches it.
-
-## The busiest site (15 min, exercise)
-- needs: pipes, counts.txt
-```
 
 ## Topic cuts and plans
 
