@@ -74,7 +74,6 @@ fn search(lesson: [Section], offered: [Int], day: Day) -> List<Int>? {
   }
 
   for pace, cuts in ways {
-    proof same_pace(lesson, cuts, lesson.size, day)
     if pace.fits(day) { return cuts }
   }
 
@@ -161,8 +160,6 @@ pub proof fn a_fit_is_never_missed(lesson: [Section], day: Day, taken: [Int]) {
   require every cut in taken { safe_cuts(lesson).has(cut) }
   require not without(lesson, taken).is_empty() and fits_without(lesson, taken, day)
   claim cuts_to_fit(lesson, day) is not none
-
-  same_pace(lesson, taken, lesson.size, day)
 }
 
 pub fn fits_without(lesson: [Section], cuts: [Int], day: Day) -> Bool {

@@ -57,6 +57,7 @@ proof fn regrouping_shares_nothing_new(after: Comparison, before: Comparison) {
   require are_copies_paired(before.pairs) and after.is_regrouping_of(before)
   claim after.shares_the_same_as(before)
 
+  // Both are put in terms of their entries, which are the same.
   unshared_copies_are_unpaired_ones(before)
   unshared_copies_are_unpaired_ones(after)
   what_is_shared_stays_so(after, before)
@@ -92,6 +93,4 @@ proof fn every_copy_was_tried(
   prove every one in left {
     every other in right { not after.are_unshared_copies(one, other) }
   }
-
-  prove after.has_no_unshared_copies()
 }
