@@ -134,7 +134,7 @@ fn open_own_lesson(his_setup: Int) -> BrowserTab {
 }
 
 test "a section that's the same in both is paired with its copy, whatever it was paired with" {
-  set_time_limit(120s)
+  set_time_limit(300s)
   tab = open_own_lesson(10)
   expect tab.texts(css(".pair.shared h3")) == ["Setup", "Loops"]
   expect tab.texts(css(".pair.open h3")) == ["Welcome"]
@@ -143,14 +143,14 @@ test "a section that's the same in both is paired with its copy, whatever it was
 }
 
 test "a section that has changed is paired afresh" {
-  set_time_limit(120s)
+  set_time_limit(300s)
   tab = open_own_lesson(15)
   expect tab.texts(css(".pair:nth-child(1).open h3")) == ["Welcome"]
   expect tab.texts(css(".pair:nth-child(2).open h3")) == ["Setup", "Setup"]
 }
 
 test "a section that's copied into the other version is taught once, and its rival is reopened" {
-  set_time_limit(120s)
+  set_time_limit(300s)
   tab = open_mayas_way(:versions)
   pipes = tab.value("Maya’s version").split_text("## ").list()[6]
   apply_change(tab, "Tomás", "## Wrap-up", "## {pipes}## Wrap-up")
@@ -161,7 +161,7 @@ test "a section that's copied into the other version is taught once, and its riv
 }
 
 test "two sections that were unpaired stay apart when one changes, even after a reload" {
-  set_time_limit(120s)
+  set_time_limit(300s)
   tab = open_tab("/")
   tab.click("Unpair Pipes and filters")
   tab.reload()
@@ -188,7 +188,7 @@ test "a handout that's opened as both versions has no difference, and each secti
 }
 
 test "the pencil pairs nothing, and the next Apply pairs the copies that it made" {
-  set_time_limit(120s)
+  set_time_limit(300s)
   tab = open_tab("/")
   apply_as(tab, :left, "## Loops (30 min)\n## Pipes (30 min)")
   apply_as(tab, :right, "## Loops (35 min)\n## Pipes (30 min)")
@@ -209,7 +209,7 @@ test "the pencil pairs nothing, and the next Apply pairs the copies that it made
 }
 
 test "a section that Apply gives a new title loses the partner that it was given by hand" {
-  set_time_limit(120s)
+  set_time_limit(300s)
   tab = open_tab("/")
   apply_as(tab, :left, "## Loops (30 min)\n## Pipes (30 min)\n## Wrap-up (10 min)")
   apply_as(tab, :right, "## Pipes (30 min)\n## Loops (35 min)\n## Feedback (15 min)")

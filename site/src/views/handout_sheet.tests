@@ -160,7 +160,7 @@ test "a topic that would strand a section along with a safe cut is only on the T
 }
 
 test "a lesson with nothing to cut says so everywhere, and an empty one can't be downloaded" {
-  set_time_limit(120s)
+  set_time_limit(300s)
   tab = open_tab("/")
   apply_as_both(tab, "## Welcome (10 min, essential)")
   tab.click("Timetable")

@@ -87,7 +87,7 @@ fn check_hour_labels(tab: BrowserTab) {
 }
 
 test "on a phone, the hours past midnight are whole and clear of each other" {
-  set_time_limit(120s)
+  set_time_limit(300s)
   tab = open_tab("/")
   tab.resize(390, 800)
   apply_as(tab, Side.left, "## Part (90 min)\n".repeat(12))

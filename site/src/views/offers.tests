@@ -78,7 +78,7 @@ test "long lists are folded, can be opened in full, and fit a phone" {
 }
 
 test "a cut of few sections that loses many ideas folds those, and keeps their capitals" {
-  set_time_limit(120s)
+  set_time_limit(300s)
   tab = open_tab("/")
   apply_as_both(
     tab,

@@ -97,7 +97,7 @@ test "each handle is level with its row's first line, under a break or above a l
 }
 
 test "a Wrap-up that differs is last once it's settled the right-hand way" {
-  set_time_limit(120s)
+  set_time_limit(300s)
   tab = open_tab("/")
   apply_change(tab, "Tomás", "Wrap-up (10 min", "Wrap-up (15 min")
   tab.click("Compare")

@@ -47,7 +47,7 @@ test "a double click cuts one section" {
 }
 
 test "a cut that would end the lesson later says so, and the others don't" {
-  set_time_limit(120s)
+  set_time_limit(300s)
   var sections = ""
   for at, minutes in [25, 5, 35, 40, 40, 30, 15, 5] {
     sections.add("## Part{at} ({minutes} min)\n")

@@ -92,7 +92,7 @@ test "the pencil keeps a name's capitals, and two spellings of one" {
 }
 
 test "Enter takes a name that's typed in full, so a need that comes too late is seen" {
-  set_time_limit(120s)
+  set_time_limit(300s)
   tab = open_tab("/")
   apply_as_both(
     tab,

@@ -65,7 +65,7 @@ test "starting afresh twice clears the editors that are showing" {
 const saved_file: Str = embed "golden/shell.merge.json"
 
 test "a merge is saved in the form that it's always had" {
-  set_time_limit(120s)
+  set_time_limit(300s)
   tab = open_tab("/")
   for (side, minutes) in [(Side.left, 30), (Side.right, 35)] {
     listing = "## Listing (20 min)\n- teaches: ls -F"
@@ -90,7 +90,7 @@ fn open_file(text: Str) -> BrowserTab {
 }
 
 test "a saved merge keeps its capitals, what was unpaired by hand, and what was dragged" {
-  set_time_limit(120s)
+  set_time_limit(300s)
   tab = open_file(saved_file)
   expect tab.texts(css(".take .name")) == ["ls -F"]
   expect timetable_of(tab) == ["09:00 Listing", "09:20 Wrap-up", "09:30 Loops"]

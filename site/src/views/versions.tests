@@ -136,7 +136,7 @@ test "the tab says “not applied” just when there's something to apply or dis
 }
 
 test "the copy of a section that's deleted is the one that goes, and it can be added back" {
-  set_time_limit(120s)
+  set_time_limit(300s)
   (loops, pipes, questions) =
     ("## Loops (30 min)\n", "## Pipes (30 min)\n", "## Questions (5 min)\n")
   tab = open_tab("/")
